@@ -1,0 +1,3 @@
+# seats
+
+Shares a team's software licenses between its jobs, with lock files.
