@@ -8,45 +8,122 @@ pub fn is_offered(offers: [Offer], need: Name) -> Bool {
 
 // Whether `cover` is made of `offers`, and has every one of `needs`.
 pub spec fn is_cover(cover: [Offer], offers: [Offer], needs: [Name]) -> Bool {
-  (every offer in cover { offers.has(offer) }) and (every need in needs { is_offered(cover, need) })
+  (every offer in cover { offers.has(offer) })
+    and (every need in needs {
+      any offer in cover { offer.features.has(need) }
+    })
+}
+
+fn opened_features(offer: Offer) -> Size {
+  if offer.is_reused { 0 } else { offer.features.size }
+}
+
+fn opened_slots(offer: Offer) -> Size {
+  if offer.is_reused { 0 } else { 1 }
+}
+
+fn reused_features(offer: Offer) -> Size {
+  if offer.is_reused { offer.features.size } else { 0 }
 }
 
 // What a cover keeps from others, most important first. Reused slots are taken already, but the
 // job may keep them for longer, so small ones are better.
 fn waste(cover: [Offer]) -> (Int, Int, Int) {
-  opened_features = cover.sum(offer => if offer.is_reused { 0 } else { offer.features.size })
-  opened_slots = cover.count(offer => not offer.is_reused)
-  reused_features = cover.sum(offer => if offer.is_reused { offer.features.size } else { 0 })
-  (opened_features, opened_slots, reused_features)
+  claim result == exact_waste(cover)
+
+  (cover.sum(opened_features), cover.sum(opened_slots), cover.sum(reused_features))
+}
+
+spec fn exact_waste(cover: [Offer]) -> (Int, Int, Int) {
+  (
+    cover.sum(offer => if offer.is_reused { 0 } else { offer.features.size }),
+    cover.sum(offer => if offer.is_reused { 0 } else { 1 }),
+    cover.sum(offer => if offer.is_reused { offer.features.size } else { 0 }),
+  )
+}
+
+pub spec fn is_no_worse(cover: [Offer], other: [Offer]) -> Bool {
+  exact_waste(cover) <= exact_waste(other)
+}
+
+pub spec fn is_best(cover: [Offer], offers: [Offer], needs: [Name]) -> Bool {
+  is_cover(cover, offers, needs) and every other: [Offer] {
+    if is_cover(other, offers, needs) { is_no_worse(cover, other) }
+  }
 }
 
 pub fn least_wasteful(offers: [Offer], needs: [Name]) -> List<Offer> {
   require every need in needs { is_offered(offers, need) }
+  claim is_best(result, offers, needs)
 
-  var solved = Map<List<Name>, List<Offer>>()
+  var solved = Solved()
   search(offers, needs, edit solved)
 }
 
+// The best cover of each list of needs that the search has met.
+type Solved = Map<List<Name>, List<Offer>>
+
+spec fn are_best(solved: Solved, offers: [Offer]) -> Bool {
+  every needs, cover in solved { is_best(cover, offers, needs) }
+}
+
+fn left_after(offer: Offer, needs: [Name]) -> List<Name> {
+  needs.filter(need => not offer.features.has(need))
+}
+
 // Some slot has to cover the first need, so this tries each that does with the best cover of the
-// needs that it leaves. Many choices leave the same needs, which `solved` remembers.
-fn search(
-  offers: [Offer],
-  needs: [Name],
-  edit solved: Map<List<Name>, List<Offer>>,
-) -> List<Offer> {
+// needs that it leaves. Many choices leave the same needs, which are only solved once.
+fn search(offers: [Offer], needs: [Name], edit solved: Solved) -> List<Offer> {
+  proved require are_best(solved, offers)
+  proved require every need in needs { is_offered(offers, need) }
+  claim are_best(solved, offers) and is_best(result, offers, needs)
+
   first = needs.first() else return []
   if solved.get(needs) is some(known) { return known }
 
   var best: List<Offer>? = none
-  for offer in offers {
+  for at, offer in offers {
+    invariant are_best(solved, offers)
+    invariant if best is some(leader) { is_cover(leader, offers, needs) }
+    invariant every tried in offers[..at] {
+      if tried.features.has(first) {
+        best is some(leader) and beats_all_with(leader, tried, offers, needs)
+      }
+    }
+
     if not offer.features.has(first) { continue }
-    rest = needs.filter(need => not offer.features.has(need))
-    cover = [offer] + search(offers, rest, edit solved)
+    rest = search(offers, left_after(offer, needs), edit solved)
+    proof extends_best(offer, rest, offers, needs)
+    cover = [offer] + rest
     if best is some(leader) and waste(leader) <= waste(cover) { continue }
     best = cover
   }
 
   winner = best else panic("every need has an offer")
+  prove is_best(winner, offers, needs)
   solved[needs] = winner
   winner
+}
+
+// Whether `cover` is as good as any that uses `offer`.
+spec fn beats_all_with(cover: [Offer], offer: Offer, offers: [Offer], needs: [Name]) -> Bool {
+  every other: [Offer] {
+    if is_cover(other, offers, needs) and other.has(offer) { is_no_worse(cover, other) }
+  }
+}
+
+// The best cover that uses a slot is that slot and the best cover of what it leaves.
+proof fn extends_best(offer: Offer, rest: [Offer], offers: [Offer], needs: [Name]) {
+  require offers.has(offer) and is_best(rest, offers, left_after(offer, needs))
+  claim is_cover([offer] + rest, offers, needs)
+  claim beats_all_with([offer] + rest, offer, offers, needs)
+
+  prove every other: [Offer] {
+    if is_cover(other, offers, needs) and other.has(offer) { is_no_worse([offer] + rest, other) }
+  } by {
+    if other.find(offer) is some(at) {
+      prove is_cover(other.without(at), offers, left_after(offer, needs))
+      prove is_no_worse(rest, other.without(at))
+    }
+  }
 }
