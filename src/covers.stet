@@ -127,3 +127,41 @@ proof fn extends_best(offer: Offer, rest: [Offer], offers: [Offer], needs: [Name
     }
   }
 }
+
+// Whether one of `offers` has the same features as `slot`, and costs no more.
+pub spec fn has_stand_in(offers: [Offer], slot: Offer) -> Bool {
+  any offer in offers { stands_in(offer, slot) }
+}
+
+spec fn stands_in(offer: Offer, slot: Offer) -> Bool {
+  offer.features == slot.features and (offer.is_reused or not slot.is_reused)
+}
+
+// Turns any cover into one that's made of `offers` and is no worse.
+spec fn stand_ins(cover: [Offer], offers: [Offer]) -> [Offer] {
+  claim every offer in result { offers.has(offer) }
+  claim is_no_worse(result, cover) and result.size <= cover.size
+  claim every slot in cover {
+    if has_stand_in(offers, slot) { has_stand_in(result, slot) }
+  }
+
+  last = cover.last() else return []
+  earlier = stand_ins(cover[..cover.size - 1], offers)
+  stand_in = offers.first_where(offer => stands_in(offer, last)) else return earlier
+  earlier + [stand_in]
+}
+
+// The best cover also beats one that's made of other slots, if the offers stand in for those.
+// That's why the search needs only one offer from each allowance.
+pub proof fn beats_other_slots(best: [Offer], other: [Offer], offers: [Offer], needs: [Name]) {
+  require is_best(best, offers, needs) and other.size <= Size.max_items()
+  require every slot in other { has_stand_in(offers, slot) }
+  require every need in needs {
+    any slot in other { slot.features.has(need) }
+  }
+
+  claim is_no_worse(best, other)
+
+  prove is_cover(stand_ins(other, offers), offers, needs)
+  prove is_no_worse(best, stand_ins(other, offers))
+}

@@ -75,7 +75,8 @@ pub fn Stock.offer(self, request: Request) -> Offer? {
   claim if result is some(offer) { @permits(offer, request) }
   claim every other: Offer {
     if @permits(other, request) {
-      result is some(offer) and (offer.is_reused or not other.is_reused)
+      result is some(offer)
+        and (not offer.is_reused, offer.number) <= (not other.is_reused, other.number)
     }
   }
 

@@ -1,0 +1,123 @@
+// Decides a whole request: the job gets slots for all of its needs, or for none.
+import ./covers
+import ./licenses { Name }
+import ./slots { Offer, Request, Stock }
+
+// Why a job can't have a feature.
+pub table Cause    | description: Str                 | can_pass: Bool {
+  in_use           | "all in use"                     | true
+  set_aside        | "set aside for interactive work" | true
+  interactive_only | "only for interactive work"      | false
+  not_purchased    | "not purchased"                  | false
+}
+
+pub data Shortage { feature: Name, cause: Cause }
+
+pub fn describe(shortages: [Shortage]) -> Text {
+  shortages.map(each => "{each.feature} ({each.cause.description})").join(", ")
+}
+
+pub type Decision = granted(List<Offer>) | short(List<Shortage>)
+
+fn offers_for(stocks: [Stock], request: Request) -> List<Offer> {
+  stocks.filter_map(stock => stock.offer(request))
+}
+
+// Explains a need that no slot is offered for.
+fn cause_of(need: Name, stocks: [Stock], request: Request) -> Cause {
+  purchased =
+    stocks.filter(stock => stock.allowance.features.has(need) and stock.allowance.count > 0)
+  if purchased.is_empty() { return :not_purchased }
+  if request.mode == :interactive { return :in_use }
+  if purchased.all(stock => stock.allowance.interactive == stock.allowance.count) {
+    return :interactive_only
+  }
+
+  as_interactive = Request { ..request, mode: :interactive }
+  if offers_for(purchased, as_interactive).is_empty() { :in_use } else { :set_aside }
+}
+
+spec fn is_permitted(offer: Offer, stocks: [Stock], request: Request) -> Bool {
+  any stock in stocks { stock.permits(offer, request) }
+}
+
+spec fn is_available(need: Name, stocks: [Stock], request: Request) -> Bool {
+  any offer: Offer {
+    is_permitted(offer, stocks, request) and offer.features.has(need)
+  }
+}
+
+spec fn is_permitted_cover(cover: [Offer], stocks: [Stock], request: Request) -> Bool {
+  (every offer in cover { is_permitted(offer, stocks, request) })
+    and (every need in request.needs {
+      any offer in cover { offer.features.has(need) }
+    })
+}
+
+spec fn have_different_names(stocks: [Stock]) -> Bool {
+  every a in stocks {
+    every b in stocks {
+      if a.allowance.name == b.allowance.name { identical(a, b) }
+    }
+  }
+}
+
+pub fn decide(stocks: [Stock], request: Request) -> Decision {
+  // A job gets all that it needs, within the rules, and nothing else within them wastes less.
+  claim if result is :granted(cover) { is_permitted_cover(cover, stocks, request) }
+  claim if result is :granted(cover) {
+    every other: [Offer] {
+      if is_permitted_cover(other, stocks, request) { covers.is_no_worse(cover, other) }
+    }
+  }
+
+  // It waits only for a shortage, and exactly the features that it can't have are blamed.
+  claim if result is :short(shortages) {
+    not shortages.is_empty()
+      and (every shortage in shortages {
+        request.needs.has(shortage.feature) and not is_available(shortage.feature, stocks, request)
+      })
+      and (every need in request.needs {
+        is_available(need, stocks, request)
+          or any shortage in shortages { shortage.feature == need }
+      })
+  }
+
+  // The harms. No allowance gives two slots at once, or goes over its count, or loses an
+  // interactive place to a batch job, and nobody is put in another engineer's slot.
+  claim if result is :granted(cover) and have_different_names(stocks) {
+    every stock in stocks {
+      every offer in cover {
+        if offer.allowance == stock.allowance.name {
+          (every other in cover { other.allowance != offer.allowance or other == offer })
+            and (stock.taken.has(offer.number) or stock.taken.size < stock.allowance.count)
+            and (request.mode == :interactive or offer.number > stock.allowance.interactive)
+            and (if stock.taken.get(offer.number) is some(holder) {
+              holder.engineer == request.owner.engineer
+            })
+        }
+      }
+    }
+  }
+
+  offers = offers_for(stocks, request)
+  missing = request.needs.filter(need => not covers.is_offered(offers, need))
+  if not missing.is_empty() {
+    return :short(missing.map(need => Shortage {
+      feature: need,
+      cause: cause_of(need, stocks, request),
+    }))
+  }
+
+  best = covers.least_wasteful(offers, request.needs)
+  prove every other: [Offer] {
+    if is_permitted_cover(other, stocks, request) { covers.is_no_worse(best, other) }
+  } by {
+    if is_permitted_cover(other, stocks, request) {
+      prove every slot in other { covers.has_stand_in(offers, slot) }
+      covers.beats_other_slots(best, other, offers, request.needs)
+    }
+  }
+
+  :granted(best)
+}

@@ -1,0 +1,45 @@
+const bob = slots.Owner { engineer: "bob" }
+
+// An allowance whose last `in_use` slots are Bob's.
+fn stock_of(
+  features: licenses.Features,
+  count: Size,
+  interactive: Size = 0,
+  in_use: Size = 0,
+) -> Stock {
+  Stock {
+    allowance: licenses.Allowance { name: features.join("-"), features, count, interactive },
+    taken: Map.of_pairs(List.filled_by(in_use, at => (count - at, bob))),
+  }
+}
+
+fn outcome(stocks: [Stock], mode: slots.Mode, needs: licenses.Features) -> Text {
+  match decide(stocks, Request { owner: slots.Owner { engineer: "ann" }, mode, needs }) {
+    :granted(cover) => cover.map(offer => "{offer.allowance}.{offer.number}").join(" ")
+    :short(shortages) => describe(shortages)
+  }
+}
+
+test "a bundle stands in once the single feature has run out" {
+  expect outcome([stock_of(["a", "b"], 1), stock_of(["a"], 1)], :batch, ["a"]) == "a.1"
+  expect outcome([stock_of(["a", "b"], 1), stock_of(["a"], 1, in_use: 1)], :batch, ["a"]) == "a-b.1"
+}
+
+test "only the features that are short are blamed" {
+  stocks = [stock_of(["a"], 1), stock_of(["b", "c"], 1, in_use: 1)]
+  expect outcome(stocks, each(slots.Mode.all), ["a", "b", "c"]) == "b (all in use), c (all in use)"
+}
+
+test "a place that's set aside is blamed only while it's free" {
+  expect outcome([stock_of(["a"], 2, interactive: 1, in_use: 1)], :batch, ["a"])
+    == "a (set aside for interactive work)"
+  expect outcome([stock_of(["a"], 2, interactive: 1, in_use: 2)], :batch, ["a"]) == "a (all in use)"
+}
+
+test "some shortages can never pass" {
+  expect outcome([], :batch, ["a"]) == "a (not purchased)"
+  expect outcome([stock_of(["a"], 0)], :interactive, ["a"]) == "a (not purchased)"
+  expect outcome([stock_of(["a"], 1, interactive: 1)], :batch, ["a"])
+    == "a (only for interactive work)"
+  expect outcome([stock_of(["a"], 1, interactive: 1)], :interactive, ["a"]) == "a.1"
+}
