@@ -4,8 +4,8 @@ import error
 import io
 import settings
 import system
-import unicode
-import ./licenses
+import ./pool
+import ./tables
 
 // Shares a team's software licenses between its jobs.
 data Options {
@@ -22,12 +22,8 @@ Options is cli.Cli { pool as "--pool FOLDER", action as "COMMAND" }
 const failure_code: u8 = 125
 
 fn show_status(folder: Path) {
-  var rows: List<List<Text>> = [["ALLOWANCE", "FEATURES", "COUNT"]]
-  for allowance in licenses.parse(io.read("{folder}/licenses.json")) {
-    rows.push([allowance.name, allowance.features.join(" "), "{allowance.count}"])
-  }
-
-  io.write_stdout(unicode.format_table(rows, []))
+  stocks = pool.take_turn(folder).stocks()
+  io.write_stdout(tables.status(stocks))
 }
 
 fn perform(options: Options) -> u8 {

@@ -19,9 +19,28 @@ fn with_pool(scene: fn()) {
   )
 }
 
+const idle_status = """
+  ALLOWANCE  FEATURES       IN USE  SET ASIDE  SHARING
+  heat       thermal        0 of 2  1          off
+  pack       thermal aging  0 of 1  0          engineer
+  grid       mesh           0 of 1  0          off
+
+  """
+
 test "status lists the allowances" with scenarios {
   with_pool(() => {
-    expect run_command("status").stdout.contains("pack       thermal aging  1")
+    expect run_command("status") == CommandResult { stdout: idle_status }
+  })
+}
+
+test "a mistake in licenses.json is reported with its place" with scenarios {
+  with_pool(() => {
+    scenarios.write_file("pool/licenses.json", team_licenses.replace("interactive", "interactiv"))
+    place = `"pool/licenses.json": "allowances[0]": line 2`
+    expect run_command("status") == CommandResult {
+      exit_code: 125,
+      stderr: "seats: {place}: interactiv isn't allowed here. Did you mean interactive?\n",
+    }
   })
 }
 

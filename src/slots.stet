@@ -1,10 +1,12 @@
 // The rules for one allowance: which of its slots, if any, a job may use right now.
+import json { Json }
 import ./licenses { Allowance, Features, Name, Sharing }
 
 pub type Label = Text where not it.is_blank(), "can't be blank"
 
 // Whose work a run is. A slot belongs to the owner of the run that opened it.
 pub data Owner { engineer: Label, study: Label? = none }
+pub Owner is Json { is_saved = true }
 
 pub type Mode = batch | interactive
 pub data Request { owner: Owner, mode: Mode, needs: Features }

@@ -1,0 +1,103 @@
+// The pool's folder, and the slot files that count its licenses.
+//
+// Slot 2 of the allowance "heat" is slots/heat.2. Each run that uses it holds a shared flock on it,
+// so the kernel frees it when the last of them ends, however that happens. The file names the
+// slot's owner, which only means something while it's locked.
+import io
+import json
+import system
+import ./decisions { Shortage }
+import ./licenses { Allowance }
+import ./slots { Offer, Owner, Request, Stock }
+import ./team_files
+
+const licenses_name = "licenses.json"
+const slots_name = "slots"
+
+// A file of the pool's that a person has to mend before anything more is granted.
+pub data Invalid { file: Text, reason: Text }
+
+pub Invalid is Shown {
+  fn text(self) -> LogLine { "{@file}: {system.unquoted_line(@reason)}" }
+}
+
+// Sole use of the pool, until this is dropped. Slots are only looked at or taken during a turn, so
+// one that was seen to be free stays free, and nobody sees half of a grant.
+pub type Turn { pub readonly folder: io.Folder, slot_files: io.Folder, lock: io.Lock }
+
+// A turn takes milliseconds, so this runs out only if a process was stopped during one.
+const patience = 10s
+
+pub fn take_turn(pool: Path) -> Turn {
+  folder = io.Folder.open_to_edit(pool)
+  if not folder.exists(licenses_name) { fail folder.error(licenses_name, :missing) }
+  lock = folder.lock(patience)
+  slot_files = team_files.open_folder(folder, slots_name)
+  Turn { folder, slot_files, lock }
+}
+
+fn Turn.allowances(self) -> List<Allowance> {
+  licenses.parse(@folder.read(licenses_name)) catch json.Error(e) {
+    fail Invalid { file: @folder.name_of(licenses_name), reason: "{e}" }
+  }
+}
+
+// Returns none if the slot is free.
+fn Turn.owner_of(self, slot_name: Str) -> Owner? {
+  file = @slot_files.open_to_write(slot_name, create: false)
+  file.lock(0s) catch io.Error { reason: :busy, .. } {
+    return json.decode_saved<Owner>(file.read_all()) catch json.Error(_) {
+      fail Invalid { file: file.name, reason: "it's locked, but doesn't name an engineer" }
+    }
+  }
+
+  none
+}
+
+// Every allowance, with the slots that are taken right now.
+pub fn Turn.stocks(self) -> List<Stock> {
+  var stocks = @allowances().map(allowance => Stock { allowance, taken: Map() })
+  for slot_name in @slot_files.list_names() {
+    (name, some(suffix)) = slot_name.cut_last('.') else continue
+    number = suffix.to_int() else continue
+    owner = @owner_of(slot_name) else continue
+
+    // Ignoring this slot would count a renamed allowance from zero again.
+    edit stock = stocks.first_where(each => each.allowance.name == name) else fail Invalid {
+      file: @folder.name_of(licenses_name),
+      reason: "{name} is still in use, so list it (its count can be 0) until its runs end",
+    }
+
+    stock.taken[number] = owner
+  }
+
+  stocks
+}
+
+// A run's locks on its slots. They last until this and every copy of its files are closed.
+pub type Hold { pub readonly files: List<io.File> }
+
+pub type Attempt = held(Hold) | short(List<Shortage>)
+
+pub fn Turn.attempt(self, request: Request) -> Attempt {
+  match decisions.decide(@stocks(), request) {
+    :short(shortages) => :short(shortages)
+    :granted(cover) => {
+      var files = List<io.File>()
+      for offer in cover { files.push(@hold_slot(offer, request.owner)) }
+      :held(Hold { files })
+    }
+  }
+}
+
+fn Turn.hold_slot(self, offer: Offer, owner: Owner) -> io.File {
+  file = team_files.open_file(@slot_files, "{offer.allowance}.{offer.number}")
+  if not offer.is_reused {
+    // Written in place, because the lock belongs to the file and not to its name.
+    file.resize(0)
+    file.write_at(0, "{json.encode(owner)}\n")
+  }
+
+  file.lock(0s, shared: true)
+  file
+}
