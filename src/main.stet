@@ -3,8 +3,14 @@ import cli
 import error
 import io
 import settings
+import sockets
 import system
+import unix { SignalKind }
+import ./decisions
+import ./jobs { Job }
+import ./licenses { Features }
 import ./pool
+import ./slots { Label, Owner, Request }
 import ./tables
 
 // Shares a team's software licenses between its jobs.
@@ -14,12 +20,55 @@ data Options {
 }
 
 type Action =
-  | status  // show the allowances
+  | run(program: Text, arguments: cli.Rest, RunOptions)  // run a job once it has its licenses
+  | status                                               // show what's in use
+
+data RunOptions {
+  engineer: Label,    // whose job this is
+  needs: Features,    // a feature that the job needs; repeat it for each
+  study: Label?,      // what the job is part of, for licenses that are shared within a study
+  interactive: Bool,  // a person is at work, so the job may use the places set aside
+} where needs.size <= jobs.max_needs, "a job can need at most 64 features"
 
 Options is cli.Cli { pool as "--pool FOLDER", action as "COMMAND" }
 
-// As in env(1) and timeout(1), this is unlikely to be mistaken for a job's own exit code.
+RunOptions is cli.Cli {
+  engineer as "-e --engineer NAME"
+  needs as "-n --need FEATURE"
+  study as "-s --study NAME"
+  interactive as "-i --interactive"
+}
+
+// These follow timeout(1), so that they're unlikely to be mistaken for a job's own exit code.
+const gave_up_code: u8 = 124
 const failure_code: u8 = 125
+const not_runnable_code: u8 = 126
+const not_found_code: u8 = 127
+
+fn exit_code_of(ending: jobs.Ending) -> u8 {
+  match ending {
+    :exited(code) => u8(code)
+    :killed(number) => {
+      // A shell leaves its loop at Ctrl-C only if its command dies of that signal.
+      if number == SignalKind.int.number { Signals.exit_with_signal(:int) }
+      u8(128 + number)
+    }
+  }
+}
+
+fn run_job(folder: Path, job: Job, options: RunOptions) -> u8 {
+  request = Request {
+    owner: Owner { engineer: options.engineer, study: options.study },
+    mode: if options.interactive { :interactive } else { :batch },
+    needs: options.needs,
+  }
+
+  attempt = pool.take_turn(folder).attempt(request)
+  match attempt {
+    :held(hold) => exit_code_of(jobs.run(job, hold))
+    :short(shortages) => complain(gave_up_code, "short of {decisions.describe(shortages)}")
+  }
+}
 
 fn show_status(folder: Path) {
   stocks = pool.take_turn(folder).stocks()
@@ -27,19 +76,33 @@ fn show_status(folder: Path) {
 }
 
 fn perform(options: Options) -> u8 {
-  folder = options.pool?.path()
-    else settings.path("SEATS_POOL")
-    else fail error.other("name the pool's folder with --pool or SEATS_POOL")
+  named = options.pool?.path() else settings.path("SEATS_POOL")
+  folder = named else fail error.other("name the pool's folder with --pool or SEATS_POOL")
   match options.action {
+    :run(program, rest, run) =>
+      return run_job(folder, Job { program, arguments: rest.texts() }, run)
     :status => show_status(folder)
   }
 
   0
 }
 
+fn complain(code: u8, message: Str) -> u8 {
+  io.report(code, "seats: {system.unquoted_line(message)}")
+}
+
 fn main() -> u8 {
   options = cli.read<Options>("seats") catch e { return cli.report(e) }
   perform(options) catch e {
-    io.report(failure_code, "seats: {system.unquoted_line("{e}")}")
+    code = match e {
+      jobs.NotStarted(failure) => if failure.reason is some(:missing) {
+        not_found_code
+      } else {
+        not_runnable_code
+      }
+      else => failure_code
+    }
+
+    complain(code, "{e}")
   }
 }

@@ -1,5 +1,8 @@
 // These tests run the real main on a simulated machine.
-import server/scenarios { CommandResult, run_command }
+import exec { Script }
+import server/scenarios { CommandResult, HostProcess, run_command, start_command, wait }
+
+with scenarios
 
 const team_licenses = `
   {"allowances": [
@@ -15,8 +18,19 @@ fn with_pool(scene: fn()) {
     autostart: false,
     settings: ["SEATS_POOL=pool"],
     files: [("pool/licenses.json", team_licenses)],
-    scene,
+    () => {
+      Exec.register("quick", Script {})
+      Exec.register("minute", Script { steps: [:sleep(1m)] })
+      scene()
+    },
   )
+}
+
+// Starts a job, and gives it a second to get its slots.
+fn start_job(arguments: Str) -> HostProcess {
+  process = start_command("run {arguments}")
+  wait(1s)
+  process
 }
 
 const idle_status = """
@@ -27,13 +41,13 @@ const idle_status = """
 
   """
 
-test "status lists the allowances" with scenarios {
+test "status lists the allowances" {
   with_pool(() => {
     expect run_command("status") == CommandResult { stdout: idle_status }
   })
 }
 
-test "a mistake in licenses.json is reported with its place" with scenarios {
+test "a mistake in licenses.json is reported with its place" {
   with_pool(() => {
     scenarios.write_file("pool/licenses.json", team_licenses.replace("interactive", "interactiv"))
     place = `"pool/licenses.json": "allowances[0]": line 2`
@@ -44,11 +58,60 @@ test "a mistake in licenses.json is reported with its place" with scenarios {
   })
 }
 
-test "the pool has to be named" with scenarios {
+test "the pool has to be named" {
   scenarios.run(main, autostart: false, () => {
     expect run_command("status") == CommandResult {
       exit_code: 125,
       stderr: "seats: name the pool's folder with --pool or SEATS_POOL\n",
+    }
+  })
+}
+
+test "a job gets its arguments, and its exit code comes back" {
+  with_pool(() => {
+    Exec.register("solve", Script { code: 7 })
+    expect run_command("run -e ann -n mesh solve -n 3 --help") == CommandResult { exit_code: 7 }
+    expect Exec.calls.last() == ["solve", "-n", "3", "--help"]
+    expect run_command("status").stdout == idle_status
+  })
+}
+
+test "running jobs hold the least wasteful slots" {
+  with_pool(() => {
+    _ = start_job("-e ann -s cold -n thermal -n aging minute")
+    _ = start_job("-e ann -n thermal minute")
+    _ = start_job("-e bob -n thermal minute")
+    _ = start_job("-e cat -i -n thermal minute")
+    expect run_command("status").stdout == """
+      ALLOWANCE  FEATURES       IN USE  SET ASIDE  SHARING
+      heat       thermal        2 of 2  1          off
+      pack       thermal aging  1 of 1  0          engineer
+      grid       mesh           0 of 1  0          off
+
+      SLOT    HELD BY
+      heat.1  cat
+      heat.2  bob
+      pack.1  ann (cold)
+
+      """
+  })
+}
+
+test "a signal reaches the job, and its slots come back" {
+  with_pool(() => {
+    signal: SignalKind = each(:term, :int, :kill)
+    process = start_job("-e ann -n mesh minute")
+    process.signal(signal)
+    expect process.wait_for_exit(1s) == 128 + signal.number
+    expect run_command("status").stdout == idle_status
+  })
+}
+
+test "a job has to name its engineer, and each need once" {
+  with_pool(() => {
+    too_many = List.filled_by(65, n => "-n f{n}").join(" ")
+    for arguments in ["-n mesh", "-e ann", "-e ann -n mesh -n mesh", "-e ann {too_many}"] {
+      expect run_command("run {arguments} quick").exit_code == 2
     }
   })
 }

@@ -91,13 +91,16 @@ pub fn Turn.attempt(self, request: Request) -> Attempt {
 }
 
 fn Turn.hold_slot(self, offer: Offer, owner: Owner) -> io.File {
-  file = team_files.open_file(@slot_files, "{offer.allowance}.{offer.number}")
+  name = "{offer.allowance}.{offer.number}"
   if not offer.is_reused {
-    // Written in place, because the lock belongs to the file and not to its name.
-    file.resize(0)
-    file.write_at(0, "{json.encode(owner)}\n")
+    // Written in place, because a lock belongs to the file and not to its name.
+    label = team_files.open_file(@slot_files, name)
+    label.resize(0)
+    label.write_at(0, "{json.encode(owner)}\n")
   }
 
+  // The job inherits this, so it's read-only: a stray write mustn't change the slot's owner.
+  file = @slot_files.open(name)
   file.lock(0s, shared: true)
   file
 }
