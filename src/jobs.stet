@@ -1,4 +1,5 @@
 // Runs a job so that none of its processes outlives its slots.
+import error
 import exec
 import net
 import sockets
@@ -6,6 +7,7 @@ import system
 import tasks
 import unix { SignalKind }
 import ./pool { Hold }
+import ./slots { Mode }
 
 pub data Job { program: Text, arguments: List<Text> }
 pub type Ending = exited(Int) | killed(Int)
@@ -22,7 +24,17 @@ pub NotStarted is Shown {
 // A child can be given this many files, and a job may have a slot for each of its needs.
 pub const max_needs = 64
 
-const relayed_signals: List<SignalKind> = [:term, :hup, :int, :quit, :usr1, :usr2, :tstp, :cont]
+const caught_signals: List<SignalKind> = [
+  :term,
+  :hup,
+  :int,
+  :quit,
+  :usr1,
+  :usr2,
+  :tstp,
+  :cont,
+  :chld,
+]
 
 // The job's descriptors from 3 up. Copies of the slot files fill the gaps between those that this
 // program inherited, so that `3> log` and make's jobserver still reach the job.
@@ -42,16 +54,25 @@ fn descriptors_for(hold: Hold) -> List<net.Conn> {
   descriptors
 }
 
-// The runtime tracks every process of a tree, even one that starts its own session. If this program
-// is killed, the tracker kills them all, and only then closes its copies of the slot files.
-fn start(job: Job, hold: Hold) -> exec.Child {
+// How the job's processes are followed.
+// - `tree`: the runtime tracks them all, even one that starts its own session. If this program is
+//   killed, the tracker kills them, and only then closes its copies of the slot files.
+// - `foreground`: a tree can't use the terminal, so the job stays in this program's group, and this
+//   program adopts what it leaves behind.
+type Placement = tree | foreground
+
+fn start(job: Job, hold: Hold, placement: Placement) -> exec.Child {
+  if placement == :foreground and Exec.adopt_orphans() is :failed(reason) {
+    fail NotStarted { program: job.program, reason }
+  }
+
   descriptors = descriptors_for(hold)
   options = exec.Start {
     // Reading the terminal from the background would stop the job, with its slots held.
-    input: if Terminal.is_terminal(:input) { :discard } else { :inherit },
+    input: if placement == :tree and Terminal.is_terminal(:input) { :discard } else { :inherit },
     output: :inherit,
     error: :inherit,
-    group: :tree(forever),
+    group: if placement == :tree { :tree(forever) } else { :inherit },
     passes_inherited_fds: true,
     extra_fds: descriptors.map(each => each.id()),
   }
@@ -66,7 +87,16 @@ fn start(job: Job, hold: Hold) -> exec.Child {
 // Stops this process until it's sent SIGCONT, as the Ctrl-Z that it caught would have.
 pub fn suspend_self() { _ = ProcessControl.signal(Process.pid(), :stop) }
 
-fn supervise(child: exec.Child, signals: sockets.SignalQueue) -> Ending {
+// A job in the foreground gets the terminal's signals directly, and mustn't get them twice.
+fn should_relay(signal: SignalKind, placement: Placement) -> Bool {
+  placement == :tree or signal is not :int | :quit | :tstp | :cont
+}
+
+fn reap_orphans() {
+  while Exec.reap() is :exited(_, _) | :killed(_, _) {}
+}
+
+fn supervise(child: exec.Child, placement: Placement, signals: sockets.SignalQueue) -> Ending {
   loop {
     (ending, received) = tasks.race(() => exec.wait_for_end(child), () => signals.next())
     match ending {
@@ -77,12 +107,45 @@ fn supervise(child: exec.Child, signals: sockets.SignalQueue) -> Ending {
     }
 
     signal = received else continue
-    _ = Exec.signal(child, signal, group: true)  // The job may have just ended.
+    if signal == :chld {
+      reap_orphans()
+    } else if should_relay(signal, placement) {
+      _ = Exec.signal(child, signal, group: placement == :tree)  // The job may have just ended.
+    }
+
+    if signal == :tstp { suspend_self() }
+  }
+}
+
+// Waits for the processes that a job in the foreground has left behind.
+fn outlast_orphans(signals: sockets.SignalQueue) {
+  loop {
+    reap_orphans()
+    orphans = match Exec.adopted() {
+      :ok(pids) => pids
+      :failed(reason) => fail error.other("can't list the job's processes: {reason}")
+    }
+
+    if orphans.is_empty() { return }
+
+    signal = signals.next(wait: 1s) else continue
+    if signal == :chld { continue }
+    for pid in orphans { _ = Exec.signal_adopted(pid, signal) }  // It may have just ended.
     if signal == :tstp { suspend_self() }
   }
 }
 
 // Returns how the job's first process ended, once all of its processes have.
-pub fn run(job: Job, hold: Hold) -> Ending {
-  sockets.receive_signals(relayed_signals, signals => supervise(start(job, hold), signals))
+pub fn run(job: Job, mode: Mode, hold: Hold) -> Ending {
+  placement: Placement = if mode == :interactive and Terminal.is_terminal(:input) {
+    :foreground
+  } else {
+    :tree
+  }
+
+  sockets.receive_signals(caught_signals, signals => {
+    ending = supervise(start(job, hold, placement), placement, signals)
+    if placement == :foreground { outlast_orphans(signals) }
+    ending
+  })
 }

@@ -65,7 +65,7 @@ fn run_job(folder: Path, job: Job, options: RunOptions) -> u8 {
 
   attempt = pool.take_turn(folder).attempt(request)
   match attempt {
-    :held(hold) => exit_code_of(jobs.run(job, hold))
+    :held(hold) => exit_code_of(jobs.run(job, request.mode, hold))
     :short(shortages) => complain(gave_up_code, "short of {decisions.describe(shortages)}")
   }
 }

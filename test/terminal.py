@@ -1,0 +1,70 @@
+#!/usr/bin/env python3
+"""Runs jobs on a real pseudo-terminal."""
+import os
+import pty
+import signal
+import sys
+import time
+from harness import *
+
+signal.alarm(60)
+purchase({"name": "heat", "features": ["thermal"], "count": 2, "interactive": 1})
+
+
+class Session:
+    def __init__(self, flags, *command):
+        self.pid, self.terminal = pty.fork()
+        if self.pid == 0:
+            signal.signal(signal.SIGINT, signal.SIG_DFL)
+            os.execv(PROGRAM, [PROGRAM, "run", *flags.split(), *command])
+
+    def expect(self, text):
+        seen = b""
+        while text not in seen:
+            seen += os.read(self.terminal, 1)
+
+    def type(self, keys):
+        os.write(self.terminal, keys)
+
+    def ending(self):
+        return os.waitstatus_to_exitcode(os.waitpid(self.pid, 0)[1])
+
+
+BATCH = "-e ann -n thermal"
+INTERACTIVE = f"{BATCH} -i"
+
+# An interactive job reads the terminal, and gets each Ctrl-C exactly once.
+console = """
+import os, signal
+presses = []
+signal.signal(signal.SIGINT, lambda *_: presses.append(os.write(1, b"caught")))
+print("got", input("ready"), len(presses))
+"""
+session = Session(INTERACTIVE, sys.executable, "-c", console)
+session.expect(b"ready")
+time.sleep(0.3)
+session.type(b"\x03")
+time.sleep(0.3)
+assert is_taken("heat.1")
+session.type(b"cells\n")
+session.expect(b"got cells 1")
+assert session.ending() == 0
+
+# What it leaves behind keeps the slot, even with no slot file open, and can still be stopped.
+launch = f"import subprocess; subprocess.Popen(['sh', '-c', {until('gui')!r}], start_new_session=True)"
+session = Session(INTERACTIVE, sys.executable, "-c", launch)
+solver = started("gui")
+eventually(lambda: open(f"/proc/{solver}/stat").read().split()[3] == str(session.pid))
+time.sleep(0.5)
+assert is_taken("heat.1") and state_of(solver)
+os.kill(session.pid, signal.SIGTERM)
+assert session.ending() == 0
+assert not is_taken("heat.1") and not state_of(solver)
+
+# A batch job isn't stopped by reading its input, and Ctrl-C ends it and the wrapper alike.
+session = Session(BATCH, "sh", "-c", "cat; echo ready; exec sleep 50")
+session.expect(b"ready")
+time.sleep(0.3)
+session.type(b"\x03")
+assert session.ending() == -signal.SIGINT
+assert not is_taken("heat.2")
