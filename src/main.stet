@@ -6,10 +6,9 @@ import settings
 import sockets
 import system
 import unix { SignalKind }
-import ./decisions
+import ./admission
 import ./jobs { Job }
 import ./licenses { Features }
-import ./pool
 import ./slots { Label, Owner, Request }
 import ./tables
 
@@ -24,10 +23,11 @@ type Action =
   | status                                               // show what's in use
 
 data RunOptions {
-  engineer: Label,    // whose job this is
-  needs: Features,    // a feature that the job needs; repeat it for each
-  study: Label?,      // what the job is part of, for licenses that are shared within a study
-  interactive: Bool,  // a person is at work, so the job may use the places set aside
+  engineer: Label,      // whose job this is
+  needs: Features,      // a feature that the job needs; repeat it for each
+  study: Label?,        // what the job is part of, for licenses that are shared within a study
+  interactive: Bool,    // a person is at work, so the job may use the places set aside
+  max_wait: Duration?,  // give up after this long, such as 0s or 2h
 } where needs.size <= jobs.max_needs, "a job can need at most 64 features"
 
 Options is cli.Cli { pool as "--pool FOLDER", action as "COMMAND" }
@@ -37,6 +37,7 @@ RunOptions is cli.Cli {
   needs as "-n --need FEATURE"
   study as "-s --study NAME"
   interactive as "-i --interactive"
+  max_wait as "-w --max-wait TIME"
 }
 
 // These follow timeout(1), so that they're unlikely to be mistaken for a job's own exit code.
@@ -63,15 +64,12 @@ fn run_job(folder: Path, job: Job, options: RunOptions) -> u8 {
     needs: options.needs,
   }
 
-  attempt = pool.take_turn(folder).attempt(request)
-  match attempt {
-    :held(hold) => exit_code_of(jobs.run(job, request.mode, hold))
-    :short(shortages) => complain(gave_up_code, "short of {decisions.describe(shortages)}")
-  }
+  hold = admission.acquire(folder, request, options.max_wait else forever)
+  exit_code_of(jobs.run(job, request.mode, hold))
 }
 
 fn show_status(folder: Path) {
-  stocks = pool.take_turn(folder).stocks()
+  stocks = admission.with_turn(folder, turn => turn.stocks())
   io.write_stdout(tables.status(stocks))
 }
 
@@ -100,6 +98,7 @@ fn main() -> u8 {
       } else {
         not_runnable_code
       }
+      admission.Refusal(:gave_up(_)) => gave_up_code
       else => failure_code
     }
 

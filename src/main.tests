@@ -115,3 +115,48 @@ test "a job has to name its engineer, and each need once" {
     }
   })
 }
+
+test "a waiting job holds nothing, and starts once it can have everything" {
+  with_pool(() => {
+    _ = start_job("-e ann -n mesh minute")
+    waiter = start_job("-e bob -n aging -n mesh quick")
+    expect run_command("run -e cat -n aging -w 0s quick") == CommandResult {}
+    wait(55s)
+    expect waiter.exit_code() is none
+    expect waiter.wait_for_exit(4s) == 0
+    expect waiter.stderr() == "seats: waiting for mesh (all in use)\n"
+  })
+}
+
+test "a batch job gives up beside a free interactive place" {
+  with_pool(() => {
+    for _ in 0..2 { _ = start_job("-e ann -n thermal minute") }
+    obstacle = "waiting for thermal (set aside for interactive work)"
+    expect run_command("run -e bob -n thermal -w 5s quick")
+      == CommandResult { exit_code: 124, stderr: "seats: {obstacle}\nseats: gave up {obstacle}\n" }
+    expect run_command("run -e bob -n thermal -w 0s -i quick") == CommandResult {}
+  })
+}
+
+test "a job that could never start is refused at once" {
+  with_pool(() => {
+    expect run_command("run -e ann -n mesh -n termal quick") == CommandResult {
+      exit_code: 125,
+      stderr: "seats: this job can never get termal (not purchased)\n",
+    }
+  })
+}
+
+test "a waiting job outlasts a bad edit, and uses a new purchase" {
+  with_pool(() => {
+    _ = start_job("-e ann -n mesh minute")
+    waiter = start_job("-e bob -n mesh quick")
+    scenarios.remove_file("pool/licenses.json")
+    wait(1s)
+    scenarios.write_file("pool/licenses.json", "oops")
+    wait(1s)
+    expect waiter.exit_code() is none
+    scenarios.write_file("pool/licenses.json", team_licenses.replace(`"count": 1`, `"count": 2`))
+    expect waiter.wait_for_exit(1s) == 0
+  })
+}

@@ -1,0 +1,80 @@
+// Keeps a job waiting until all of its request can be granted at once.
+import io
+import sockets
+import system
+import tasks
+import ./decisions { Shortage }
+import ./jobs
+import ./pool { Hold }
+import ./slots { Request }
+
+pub type Refusal = hopeless(List<Shortage>) | gave_up(obstacle: Text)
+
+pub Refusal is Shown {
+  fn text(self) -> LogLine {
+    system.unquoted_line(match self {
+      :hopeless(shortages) => "this job can never get {decisions.describe(shortages)}"
+      :gave_up(obstacle) => "gave up waiting for {obstacle}"
+    })
+  }
+}
+
+// Puts off Ctrl-Z until `work` is done, since a turn that's suspended holds up the whole team.
+pub fn with_turn<R: Owned>(
+  folder: Path,
+  work: fn(pool.Turn) -> R fails io.Error | pool.Invalid,
+) -> R {
+  sockets.receive_signals([:tstp], signals => {
+    outcome = work(pool.take_turn(folder))
+    if signals.next(wait: 0s) is not none { jobs.suspend_self() }
+    outcome
+  })
+}
+
+// A lock can only be waited for alone, so a job that several slots would suit has to poll. Looks
+// take longer when many jobs are waiting, and the pauses grow too, which leaves turns for others.
+fn pause_after(look_time: Duration) -> Duration {
+  100ms + Duration.from_ms(Random.below(100)) + min(look_time * 10, 10s)
+}
+
+type Look = held(Hold) | blocked(obstacle: Text)
+
+// A job that's already waiting outlasts a bad edit of the pool, so that one typo in licenses.json
+// doesn't cost a night's jobs.
+fn look(folder: Path, request: Request, is_waiting: Bool) -> Look {
+  attempt = with_turn(folder, turn => turn.attempt(request)) catch e {
+    may_pass = match e {
+      io.Error(failure) => failure.reason is :busy or (is_waiting and failure.reason is :missing)
+      pool.Invalid(_) => is_waiting
+    }
+
+    if not may_pass { fail e }
+    return :blocked("the pool: {e}")
+  }
+
+  match take attempt {
+    :held(hold) => :held(hold)
+    :short(shortages) => {
+      lasting = shortages.filter(shortage => not shortage.cause.can_pass)
+      if not lasting.is_empty() { fail Refusal.hopeless(lasting) }
+      :blocked(decisions.describe(shortages))
+    }
+  }
+}
+
+pub fn acquire(folder: Path, request: Request, max_wait: Duration) -> Hold {
+  deadline = Clock.monotonic() + max_wait
+  var announced = Set<Text>()
+  loop {
+    look_began = Clock.monotonic()
+    obstacle = match look(folder, request, is_waiting: not announced.is_empty()) {
+      :held(hold) => return hold
+      :blocked(obstacle) => obstacle
+    }
+
+    now = Clock.monotonic()
+    if now >= deadline { fail Refusal.gave_up(obstacle) }
+    if announced.add(obstacle) { io.print_error("seats: waiting for {obstacle}") }
+    _ = tasks.sleep(min(pause_after(now - look_began), deadline - now))
+  }
+}
