@@ -7,6 +7,7 @@ import ./decisions { Shortage }
 import ./jobs
 import ./pool { Hold }
 import ./slots { Request }
+import ./wait_log { Recorder }
 
 pub type Refusal = hopeless(List<Shortage>) | gave_up(obstacle: Text)
 
@@ -37,26 +38,49 @@ fn pause_after(look_time: Duration) -> Duration {
   100ms + Duration.from_ms(Random.below(100)) + min(look_time * 10, 10s)
 }
 
+// One job's wait. `announced` has the messages that it has printed, so that none is repeated.
+type Waiter { request: Request, recorder: Recorder, announced: Set<Text> }
+
 type Look = held(Hold) | blocked(obstacle: Text)
+
+fn Waiter.announce(edit self, message: Str) {
+  if @announced.add(message) { io.print_error("seats: {message}") }
+}
+
+// The job matters more than the report, so it goes on if its wait can't be recorded.
+fn Waiter.attempt(edit self, turn: pool.Turn) -> pool.Attempt {
+  attempt = turn.attempt(@request)
+  waits_for: List<Shortage> = match attempt {
+    :short(shortages) if lasting(shortages).is_empty() => shortages
+    else => []
+  }
+
+  @recorder.record(turn, waits_for) catch e { @announce("can't record this wait: {e}") }
+  attempt
+}
+
+fn lasting(shortages: [Shortage]) -> List<Shortage> {
+  shortages.filter(shortage => not shortage.cause.can_pass)
+}
 
 // A job that's already waiting outlasts a bad edit of the pool, so that one typo in licenses.json
 // doesn't cost a night's jobs.
-fn look(folder: Path, request: Request, is_waiting: Bool) -> Look {
-  attempt = with_turn(folder, turn => turn.attempt(request)) catch e {
+fn Waiter.look(edit self, folder: Path, is_waiting: Bool) -> Look {
+  attempt = with_turn(folder, turn => @attempt(turn)) catch e {
     may_pass = match e {
       io.Error(failure) => failure.reason is :busy or (is_waiting and failure.reason is :missing)
       pool.Invalid(_) => is_waiting
     }
 
     if not may_pass { fail e }
+    @recorder.miss_look()
     return :blocked("the pool: {e}")
   }
 
   match take attempt {
     :held(hold) => :held(hold)
     :short(shortages) => {
-      lasting = shortages.filter(shortage => not shortage.cause.can_pass)
-      if not lasting.is_empty() { fail Refusal.hopeless(lasting) }
+      if not lasting(shortages).is_empty() { fail Refusal.hopeless(lasting(shortages)) }
       :blocked(decisions.describe(shortages))
     }
   }
@@ -64,17 +88,18 @@ fn look(folder: Path, request: Request, is_waiting: Bool) -> Look {
 
 pub fn acquire(folder: Path, request: Request, max_wait: Duration) -> Hold {
   deadline = Clock.monotonic() + max_wait
-  var announced = Set<Text>()
+  var waiter = Waiter { request, recorder: Recorder(request), announced: Set() }, is_waiting = false
   loop {
     look_began = Clock.monotonic()
-    obstacle = match look(folder, request, is_waiting: not announced.is_empty()) {
+    obstacle = match waiter.look(folder, is_waiting) {
       :held(hold) => return hold
       :blocked(obstacle) => obstacle
     }
 
     now = Clock.monotonic()
     if now >= deadline { fail Refusal.gave_up(obstacle) }
-    if announced.add(obstacle) { io.print_error("seats: waiting for {obstacle}") }
+    waiter.announce("waiting for {obstacle}")
+    is_waiting = true
     _ = tasks.sleep(min(pause_after(now - look_began), deadline - now))
   }
 }

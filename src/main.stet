@@ -11,6 +11,7 @@ import ./jobs { Job }
 import ./licenses { Features }
 import ./slots { Label, Owner, Request }
 import ./tables
+import ./wait_log
 
 // Shares a team's software licenses between its jobs.
 data Options {
@@ -20,7 +21,7 @@ data Options {
 
 type Action =
   | run(program: Text, arguments: cli.Rest, RunOptions)  // run a job once it has its licenses
-  | status                                               // show what's in use
+  | status                                               // show what's in use, and who is waiting
 
 data RunOptions {
   engineer: Label,      // whose job this is
@@ -69,8 +70,8 @@ fn run_job(folder: Path, job: Job, options: RunOptions) -> u8 {
 }
 
 fn show_status(folder: Path) {
-  stocks = admission.with_turn(folder, turn => turn.stocks())
-  io.write_stdout(tables.status(stocks))
+  (stocks, waiting) = admission.with_turn(folder, turn => (turn.stocks(), wait_log.current(turn)))
+  io.write_stdout(tables.status(stocks, waiting))
 }
 
 fn perform(options: Options) -> u8 {

@@ -160,3 +160,24 @@ test "a waiting job outlasts a bad edit, and uses a new purchase" {
     expect waiter.wait_for_exit(1s) == 0
   })
 }
+
+test "status shows a waiting job until it's killed" {
+  with_pool(() => {
+    _ = start_job("-e ann -n mesh minute")
+    waiter = start_job("-e bob -n aging -n mesh quick")
+    wait(9s)
+    expect run_command("status").stdout.lines().last_items(2)
+      == ["WAITING  KIND   SO FAR   SHORT OF", "bob      batch  0:00:10  mesh (all in use)"]
+    waiter.signal(:kill)
+    expect not run_command("status").stdout.contains("bob")
+  })
+}
+
+test "a job still runs if its wait can't be recorded" {
+  with_pool(() => {
+    scenarios.write_file("pool/waiting", "not a folder")
+    _ = start_job("-e ann -n mesh minute")
+    outcome = run_command("run -e bob -n mesh quick")
+    expect outcome.exit_code == 0 and outcome.stderr.count("can't record this wait") == 1
+  })
+}

@@ -1,6 +1,8 @@
 // The tables that the commands print.
 import unicode
+import ./decisions
 import ./slots { Owner, Stock }
+import ./waits { Wait }
 
 // A table with no rows is left out.
 fn layout(headings: List<Text>, rows: List<List<Text>>) -> Text? {
@@ -31,10 +33,28 @@ fn slot_rows(stock: Stock) -> List<List<Text>> {
   rows
 }
 
-pub fn status(stocks: [Stock]) -> Text {
+// As in 26:03:09, to the nearest second.
+fn clock_time(length: Duration) -> Text {
+  seconds = (length + 500ms).seconds()
+  "{seconds / 3600}:{(seconds / 60 % 60).zero_pad(2)}:{(seconds % 60).zero_pad(2)}"
+}
+
+expect clock_time(26h + 3m + 8.5s) == "26:03:09"
+
+fn waiter_row(wait: Wait) -> List<Text> {
+  [
+    describe(wait.request.owner),
+    wait.request.mode.name,
+    clock_time(wait.length()),
+    decisions.describe(wait.stretches.last()?.shortages else []),
+  ]
+}
+
+pub fn status(stocks: [Stock], waiting: [Wait]) -> Text {
   [
     layout(["ALLOWANCE", "FEATURES", "IN USE", "SET ASIDE", "SHARING"], stocks.map(allowance_row)),
     layout(["SLOT", "HELD BY"], stocks.flat_map(slot_rows)),
+    layout(["WAITING", "KIND", "SO FAR", "SHORT OF"], waiting.map(waiter_row)),
   ]
     .filter_map(section => section)
     .join("\n")

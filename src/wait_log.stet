@@ -1,0 +1,89 @@
+// Where waits are kept.
+//
+// A waiting job has a ticket in waiting/, which it keeps locked and rewrites at each look. So its
+// wait is on record even if it's killed. The next job that has to wait moves the tickets that
+// nobody holds to waits.jsonl.
+import codec
+import io
+import json
+import ./decisions { Shortage }
+import ./pool { Turn }
+import ./slots { Request }
+import ./team_files
+import ./waits { Wait }
+
+const tickets_name = "waiting"
+const log_name = "waits.jsonl"
+
+// A job looks more often than this, so after a longer gap it has been suspended and not waiting.
+const longest_gap = 30s
+
+data Ticket { name: Text, record: List<u8>, is_held: Bool }
+
+fn read_tickets(turn: Turn) -> List<Ticket> {
+  folder = team_files.open_folder(turn.folder, tickets_name)
+  folder.list_names().map(name => {
+    file = folder.open(name)
+    var is_held = false
+    file.lock(0s, shared: true) catch io.Error { reason: :busy, .. } { is_held = true }
+
+    // What follows the first line is left over from a longer version.
+    Ticket { name, record: file.read_all().cut('\n').0, is_held }
+  })
+}
+
+// A crash between the two steps leaves a wait in both places, so readers go by its id.
+fn archive_finished(turn: Turn) {
+  finished = read_tickets(turn).filter(ticket => not ticket.is_held)
+  if finished.is_empty() { return }
+
+  _ = team_files.open_file(turn.folder, log_name)
+  turn.folder.append_lines(log_name, finished.flat_map(ticket => concat([ticket.record, "\n"])))
+  for ticket in finished {
+    turn.folder.remove("{tickets_name}/{ticket.name}", durable: false)
+  }
+}
+
+// Keeps one job's ticket up to date. Dropping it ends the wait.
+pub type Recorder { wait: Wait, ticket: io.File?, last_look: MonotonicTime? }
+
+pub fn Recorder.new(request: Request) -> Recorder {
+  wait = Wait { id: codec.hex(Random.bytes(8)), request, began: Clock.now(), stretches: [] }
+  Recorder { wait, ticket: none, last_look: none }
+}
+
+// Records a look at the pool. A job that's never short of anything leaves no record.
+pub fn Recorder.record(edit self, turn: Turn, shortages: [Shortage]) {
+  now = Clock.monotonic()
+  gap = now - (@last_look else now)
+  @last_look = now
+  @wait.advance(if gap <= longest_gap { gap } else { 0s }, shortages)
+  if @wait.stretches.is_empty() { return }
+
+  is_new = @ticket is none
+  if is_new { @ticket = open_ticket(turn, @wait.id) }
+  if @ticket is some(file) { file.write_at(0, "{json.encode(@wait)}\n") }
+  if is_new { archive_finished(turn) }
+}
+
+// Notes that the pool couldn't be looked at, so that no shortage is blamed for this time.
+pub fn Recorder.miss_look(edit self) { @last_look = none }
+
+fn open_ticket(turn: Turn, id: Str) -> io.File {
+  file = team_files.open_file(team_files.open_folder(turn.folder, tickets_name), id)
+  file.lock(0s)
+  file
+}
+
+// The jobs that are waiting now, oldest first.
+pub fn current(turn: Turn) -> List<Wait> {
+  read_tickets(turn)
+    .filter(ticket => ticket.is_held)
+    .filter_map(ticket => decode(ticket.record))
+    .sorted_by(wait => wait.began)
+}
+
+// Returns none for a record that's damaged, as by a power cut or a full disk.
+fn decode(record: [u8]) -> Wait? {
+  json.decode_saved<Wait>(record) catch _ { return none }
+}
