@@ -5,10 +5,12 @@ import io
 import settings
 import sockets
 import system
+import time
 import unix { SignalKind }
 import ./admission
 import ./jobs { Job }
 import ./licenses { Features }
+import ./reports
 import ./slots { Label, Owner, Request }
 import ./tables
 import ./wait_log
@@ -21,7 +23,8 @@ data Options {
 
 type Action =
   | run(program: Text, arguments: cli.Rest, RunOptions)  // run a job once it has its licenses
-  | status                                               // show what's in use, and who is waiting
+  | status  // show what's in use, and who is waiting
+  | report(ReportOptions)  // show which shortages caused the most waiting
 
 data RunOptions {
   engineer: Label,      // whose job this is
@@ -30,6 +33,10 @@ data RunOptions {
   interactive: Bool,    // a person is at work, so the job may use the places set aside
   max_wait: Duration?,  // give up after this long, such as 0s or 2h
 } where needs.size <= jobs.max_needs, "a job can need at most 64 features"
+
+data ReportOptions {
+  since: time.Date?,  // only count waits that began on or after this day (UTC)
+}
 
 Options is cli.Cli { pool as "--pool FOLDER", action as "COMMAND" }
 
@@ -74,6 +81,17 @@ fn show_status(folder: Path) {
   io.write_stdout(tables.status(stocks, waiting))
 }
 
+fn show_report(folder: Path, options: ReportOptions) {
+  history = admission.with_turn(folder, wait_log.history)
+  var report = reports.Report(options.since?.start_of_day())
+  damaged = history.each_wait(wait => report.add(wait))
+  if damaged > 0 {
+    io.print_error("seats: left out {damaged.with_noun("damaged record", "damaged records")}")
+  }
+
+  io.write_stdout(tables.report(report.ranking()))
+}
+
 fn perform(options: Options) -> u8 {
   named = options.pool?.path() else settings.path("SEATS_POOL")
   folder = named else fail error.other("name the pool's folder with --pool or SEATS_POOL")
@@ -81,6 +99,7 @@ fn perform(options: Options) -> u8 {
     :run(program, rest, run) =>
       return run_job(folder, Job { program, arguments: rest.texts() }, run)
     :status => show_status(folder)
+    :report(report) => show_report(folder, report)
   }
 
   0

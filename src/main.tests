@@ -181,3 +181,54 @@ test "a job still runs if its wait can't be recorded" {
     expect outcome.exit_code == 0 and outcome.stderr.count("can't record this wait") == 1
   })
 }
+
+test "the report ranks shortages, however each wait ended" {
+  with_pool(() => {
+    expect run_command("report") == CommandResult { stdout: "No job has had to wait.\n" }
+    _ = start_job("-e ann -n mesh minute")  // It ends at 60 s.
+    bundle = start_job("-e ann -n aging minute")
+    served = start_job("-e bob -n aging -n mesh quick")  // It waits from 2 s.
+    killed = start_job("-e cat -n mesh quick")           // It waits from 3 s.
+    wait(3s)
+    killed.signal(:kill)
+    expect run_command("run -e dan -n aging -w 5s quick").exit_code == 124
+    bundle.signal(:term)  // That's at 12 s.
+    expect served.wait_for_exit(1m) == 0
+    expect run_command("report") == CommandResult {
+      stdout: """
+        FEATURE  CAUSE       WAITED   ALONE    JOBS  LONGEST
+        mesh     all in use  0:01:02  0:00:52  2     0:00:58
+        aging    all in use  0:00:15  0:00:05  2     0:00:10
+
+        """,
+    }
+
+    expect run_command("report --since 2999-01-01").stdout == "No job has had to wait.\n"
+  })
+}
+
+test "the report counts a wait in progress, but not the time that it was suspended" {
+  with_pool(() => {
+    _ = start_job("-e ann -n mesh minute")
+    waiter = start_job("-e bob -n mesh quick")
+    waiter.signal(:stop)
+    wait(40s)
+    waiter.signal(:cont)
+    wait(2s)
+    expect run_command("report").stdout.contains("mesh     all in use  0:00:03")
+  })
+}
+
+test "a torn record is reported, and spoils no other" {
+  with_pool(() => {
+    scenarios.write_file("pool/waits.jsonl", `{"id":"ab`)
+    _ = start_job("-e ann -n mesh minute")
+    for _ in 0..2 {
+      expect run_command("run -e bob -n mesh -w 2s quick").exit_code == 124
+    }
+
+    report = run_command("report")
+    expect report.stderr == "seats: left out 1 damaged record\n"
+    expect report.stdout.contains("0:00:04  0:00:04  2")
+  })
+}

@@ -1,6 +1,7 @@
 // The tables that the commands print.
 import unicode
 import ./decisions
+import ./reports { Blame }
 import ./slots { Owner, Stock }
 import ./waits { Wait }
 
@@ -58,4 +59,20 @@ pub fn status(stocks: [Stock], waiting: [Wait]) -> Text {
   ]
     .filter_map(section => section)
     .join("\n")
+}
+
+fn blame_row(blame: Blame) -> List<Text> {
+  [
+    blame.shortage.feature,
+    blame.shortage.cause.description,
+    clock_time(blame.waited),
+    clock_time(blame.alone),
+    "{blame.jobs}",
+    clock_time(blame.longest),
+  ]
+}
+
+pub fn report(ranking: [Blame]) -> Text {
+  headings: List<Text> = ["FEATURE", "CAUSE", "WAITED", "ALONE", "JOBS", "LONGEST"]
+  layout(headings, ranking.map(blame_row)) else "No job has had to wait.\n"
 }

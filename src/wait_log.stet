@@ -87,3 +87,26 @@ pub fn current(turn: Turn) -> List<Wait> {
 fn decode(record: [u8]) -> Wait? {
   json.decode_saved<Wait>(record) catch _ { return none }
 }
+
+// Every wait so far. The log only grows, so its first `log_size` bytes can be read after the turn.
+pub type History { tickets: List<Ticket>, log: io.File, log_size: Size }
+
+pub fn history(turn: Turn) -> History {
+  log = team_files.open_file(turn.folder, log_name)
+  History { tickets: read_tickets(turn), log_size: log.size(), log }
+}
+
+// Passes each wait to `visit`, and returns how many records were damaged.
+pub fn History.each_wait(self, visit: fn(Wait)) -> Int {
+  var damaged = 0
+  @each_record(record => {
+    if decode(record) is some(wait) { visit(wait) } else { damaged += 1 }
+  })
+
+  damaged
+}
+
+fn History.each_record(self, visit: fn([u8])) {
+  @log.reader(max_bytes: @log_size).each_line(line => visit(line))
+  for ticket in @tickets { visit(ticket.record) }
+}

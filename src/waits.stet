@@ -12,11 +12,17 @@ pub data Wait { id: Text, request: Request, began: Moment, stretches: List<Stret
 
 pub Wait is Json { is_saved = true }
 
-pub fn Wait.length(self) -> Duration {
+// How long the job's shortages were ones that `matches` accepts.
+pub fn Wait.time_when(self, matches: fn([Shortage]) -> Bool) -> Duration {
   var total = 0s
-  for stretch in @stretches { total += stretch.length }
+  for stretch in @stretches {
+    if matches(stretch.shortages) { total += stretch.length }
+  }
+
   total
 }
+
+pub fn Wait.length(self) -> Duration { @time_when(_ => true) }
 
 // Blames the time since the last look on what was short then, and notes what's short now.
 pub fn Wait.advance(edit self, elapsed: Duration, shortages: [Shortage]) {
