@@ -1,6 +1,7 @@
 // The command line of `seats`. README.md describes its commands.
 import cli
 import error
+import exec
 import io
 import settings
 import sockets
@@ -10,10 +11,18 @@ import unix { SignalKind }
 import ./admission
 import ./jobs { Job }
 import ./licenses { Features }
+import ./pool
 import ./reports
 import ./slots { Label, Owner, Request }
 import ./tables
 import ./wait_log
+
+// Nothing is started until an attempt has got its slots, and they're only taken there.
+claim before exec.start(_, _) {
+  any pool.Turn.attempt(_, _) returned attempt { attempt is :held(_) }
+}
+
+claim never uses pool.Turn.hold_slot except [pool.Turn.attempt]
 
 // Shares a team's software licenses between its jobs.
 data Options {

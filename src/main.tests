@@ -232,3 +232,24 @@ test "a torn record is reported, and spoils no other" {
     expect report.stdout.contains("0:00:04  0:00:04  2")
   })
 }
+
+test "whatever the order and the disk's faults, the last slot goes to at most one job" {
+  with_pool(() => {
+    Exec.register("day", Script { steps: [:sleep(24h)] })
+    rivals = simulate(() => {
+      started =
+        ["ann", "bob", "cat"].map(name => start_command("run -e {name} -n aging -n mesh -w 0s day"))
+      wait(10m)
+      started
+    })
+
+    expect rivals.count(rival => rival.exit_code() is none) <= 1
+
+    // Nothing that they left behind keeps the slots from the next job.
+    for rival in rivals {
+      if rival.exit_code() is none { rival.signal(:kill) }
+    }
+
+    expect run_command("run -e dan -n aging -n mesh -w 0s quick") == CommandResult {}
+  })
+}

@@ -80,6 +80,21 @@ pub type Hold { pub readonly files: List<io.File> }
 pub type Attempt = held(Hold) | short(List<Shortage>)
 
 pub fn Turn.attempt(self, request: Request) -> Attempt {
+  // Only granted slots are held, all of them or, for a job that has to wait, none.
+  claim before Turn.hold_slot(_, offer, owner) {
+    last decisions.decide(_, request) returned :granted(cover)
+      and cover.has(offer)
+      and owner == request.owner
+  }
+
+  claim if succeeds and result is :held(hold) {
+    last decisions.decide(_, request) returned :granted(cover)
+      and hold.files.size == cover.size
+      and every offer in cover { Turn.hold_slot(_, offer, _) returned _ }
+  }
+
+  claim if succeeds and result is :short(_) { Turn.hold_slot never called }
+
   match decisions.decide(@stocks(), request) {
     :short(shortages) => :short(shortages)
     :granted(cover) => {
