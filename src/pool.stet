@@ -3,6 +3,7 @@
 // Slot 2 of the allowance "heat" is slots/heat.2. Each run that uses it holds a shared flock on it,
 // so the kernel frees it when the last of them ends, however that happens. The file names the
 // slot's owner, which only means something while it's locked.
+import backoff
 import io
 import json
 import system
@@ -25,13 +26,23 @@ pub Invalid is Shown {
 // one that was seen to be free stays free, and nobody sees half of a grant.
 pub type Turn { pub readonly folder: io.Folder, slot_files: io.Folder, lock: io.Lock }
 
-// A turn takes milliseconds, so this runs out only if a process was stopped during one.
-const patience = 10s
+// A turn takes milliseconds, so these tries, which last about 15 s, should only run out if a
+// process was stopped during one. A plain wait would try every millisecond, and a thousand jobs
+// that do so starve the one whose turn it is.
+fn lock_pool(folder: io.Folder) -> io.Lock {
+  var retries = backoff.Backoff(max_attempts: 28, first_delay: 4ms, max_delay: 1s)
+  loop {
+    return folder.lock(0s) catch e {
+      if e.reason is :busy and retries.wait() { continue }
+      fail e
+    }
+  }
+}
 
 pub fn take_turn(pool: Path) -> Turn {
   folder = io.Folder.open_to_edit(pool)
   if not folder.exists(licenses_name) { fail folder.error(licenses_name, :missing) }
-  lock = folder.lock(patience)
+  lock = lock_pool(folder)
   slot_files = team_files.open_folder(folder, slots_name)
   Turn { folder, slot_files, lock }
 }

@@ -1,0 +1,19 @@
+#!/usr/bin/env python3
+"""Runs each command at a size well beyond one team's."""
+import json
+import subprocess
+from harness import *
+
+# A sweep of 600 jobs arrives at once for 100 slots.
+purchase({"name": "heat", "features": ["thermal"], "count": 100})
+jobs = [start("-e ann -n thermal", "sleep", "0.5", stderr=subprocess.DEVNULL) for _ in range(600)]
+assert {job.wait(120) for job in jobs} == {0}
+
+# The log has 200,000 waits, of 1.8 s each.
+request = {"owner": {"engineer": "ann"}, "mode": "batch", "needs": ["mesh"]}
+stretch = {"shortages": [{"feature": "mesh", "cause": "in_use"}], "length": 1800}
+wait = {"request": request, "began": "2027-01-08T10:00:00Z", "stretches": [stretch]}
+with open("pool/waits.jsonl", "a") as log:
+    log.writelines(json.dumps({"id": str(n), **wait}) + "\n" for n in range(200_000))
+worst = seats("report").stdout.splitlines()[1]
+assert worst.split() == "mesh all in use 100:00:00 100:00:00 200000 0:00:02".split(), worst
