@@ -21,8 +21,8 @@ pub NotStarted is Shown {
   }
 }
 
-// A child can be given this many files, and a job may have a slot for each of its needs.
-pub const max_needs = 64
+// A process tree can be given this many files, and a job may have a slot for each of its needs.
+pub const max_needs = 63
 
 const caught_signals: List<SignalKind> = [
   :term,

@@ -41,7 +41,7 @@ data RunOptions {
   study: Label?,        // what the job is part of, for licenses that are shared within a study
   interactive: Bool,    // a person is at work, so the job may use the places set aside
   max_wait: Duration?,  // give up after this long, such as 0s or 2h
-} where needs.size <= jobs.max_needs, "a job can need at most 64 features"
+} where needs.size <= jobs.max_needs, "a job can need at most 63 features"
 
 data ReportOptions {
   since: time.Date?,  // only count waits that began on or after this day (UTC)

@@ -109,7 +109,7 @@ test "a signal reaches the job, and its slots come back" {
 
 test "a job has to name its engineer, and each need once" {
   with_pool(() => {
-    too_many = List.filled_by(65, n => "-n f{n}").join(" ")
+    too_many = List.filled_by(64, n => "-n f{n}").join(" ")
     for arguments in ["-n mesh", "-e ann", "-e ann -n mesh -n mesh", "-e ann {too_many}"] {
       expect run_command("run {arguments} quick").exit_code == 2
     }
