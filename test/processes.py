@@ -79,3 +79,10 @@ solver = started("orphan")
 job.kill()
 eventually(lambda: not is_taken("heat.1"))
 assert state_of(solver) is None
+
+# So it is if the wrapper's whole group is killed, as by `kill -9 %1`.
+job = start(ANN, *launcher("grouped", then=".wait()"), start_new_session=True)
+solver = started("grouped")
+os.killpg(job.pid, signal.SIGKILL)
+eventually(lambda: not is_taken("heat.1"))
+assert state_of(solver) is None

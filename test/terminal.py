@@ -61,6 +61,16 @@ os.kill(session.pid, signal.SIGTERM)
 assert session.ending() == 0
 assert not is_taken("heat.1") and not state_of(solver)
 
+# If its wrapper is killed, a process that survives keeps the slot by the lock that it inherited.
+session = Session(INTERACTIVE, "sh", "-c", 'setsid sh -c "$0" & wait', until("survivor"))
+solver = started("survivor")
+os.kill(session.pid, signal.SIGKILL)
+assert session.ending() == -signal.SIGKILL
+time.sleep(0.3)
+assert is_taken("heat.1") and state_of(solver)
+finish("survivor")
+eventually(lambda: not is_taken("heat.1"))
+
 # A batch job isn't stopped by reading its input, and Ctrl-C ends it and the wrapper alike.
 session = Session(BATCH, "sh", "-c", "cat; echo ready; exec sleep 50")
 session.expect(b"ready")
