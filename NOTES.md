@@ -13,3 +13,18 @@
 5. A slot is shared only by one engineer's runs, and only where its terms allow.
 6. A job gets the least wasteful cover, and doesn't wait when there is one.
 7. The report blames a wait only on the features that were short at the time.
+
+## Other rules
+- The engineer's name and `--interactive` are taken on trust, and names are compared exactly.
+- An allowance's lowest-numbered slots are the ones set aside. An interactive job fills those first, and may then take any other.
+- A run lasts until all of its processes have ended, even ones that it left in the background.
+- licenses.json may be edited at any time. No running job is stopped, and slots above a lowered count still count until they end, and can't be joined.
+- While an allowance that's in use is missing from licenses.json, the pool is treated as bad, so that a rename can't double it. Set its count to 0 first.
+- A bad pool refuses new jobs, but those that are already waiting go on waiting. A job whose request becomes impossible fails.
+- A waiting job looks again every 0.1 to 0.2 s, and down to every 10 s when the pool is crowded.
+- If a process is stopped while it has the pool's lock, a look takes about 15 s to fail, even under a shorter `--max-wait`.
+- The report includes waits that are still going on, or were given up or killed. It leaves out time when the pool couldn't be looked at, and suspensions of over 30 s.
+- A job still runs if its wait can't be recorded. The report says how many damaged records it left out.
+- TERM, HUP, INT, QUIT, USR1, USR2, TSTP and CONT are passed on to the job. One that has the terminal gets INT, QUIT, TSTP and CONT only from there.
+- A batch job that's started from a terminal reads an empty input.
+- A job inherits its slot files in the lowest free descriptors, all below 66, so it can have at most 63 needs. A descriptor above 2 that's open on a device, as by `3>/dev/null`, counts as free.

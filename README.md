@@ -1,3 +1,71 @@
 # seats
 
-Shares a team's software licenses between its jobs, with lock files.
+`seats` shares a team's software licenses between its jobs on one Linux machine. Start each job through it, naming the engineer and the features that the job needs. It waits until it can cover them all, takes the least wasteful slots and runs the job. There's no daemon: a slot is a locked file, so the kernel frees it when its last run ends, even after a crash.
+
+## Using it
+
+Build it with `stet build`, and put tmp/main on your PATH as `seats`. A *pool* is a folder with a licenses.json:
+
+```sh
+mkdir pool
+cat > pool/licenses.json <<'END'
+{"allowances": [
+  {"name": "heat", "features": ["thermal"], "count": 2, "interactive": 1},
+  {"name": "pack", "features": ["thermal", "aging"], "count": 1, "sharing": "engineer"}
+]}
+END
+export SEATS_POOL=$PWD/pool                       # or pass --pool
+
+seats run -e ann -n thermal -n aging sleep 4 &    # takes the bundle
+sleep 1
+seats run -e ann -n aging echo "shares Ann's slot"
+seats run -e bob -n aging echo "waited for it" &
+sleep 1
+seats status                                      # who holds what, and who is waiting
+wait
+seats report                                      # or: seats report --since 2027-01-01
+```
+
+The report puts the worst shortage first. A job that was short of two features counts toward both. ALONE is the time when nothing else was short, which is the best guide to what to buy.
+
+```
+FEATURE  CAUSE       WAITED   ALONE    JOBS  LONGEST
+aging    all in use  0:00:03  0:00:03  1     0:00:03
+```
+
+| An allowance's key | Meaning |
+|-|-|
+| `name`, `features` | Each of its slots covers one copy of all these features |
+| `count` | How many slots were bought |
+| `interactive` | How many of those are set aside for interactive jobs. The default is 0 |
+| `sharing` | Which runs may share a slot: none (`off`, the default), one engineer's (`engineer`), or one engineer's in the same study (`study`) |
+
+| An option of `run` | Meaning |
+|-|-|
+| `-e`, `--engineer NAME` | Whose job it is |
+| `-n`, `--need FEATURE` | A feature that it needs. Repeat it for each |
+| `-s`, `--study NAME` | The study that it's part of |
+| `-i`, `--interactive` | It may use the places set aside, and read the terminal. Any other job is a batch job |
+| `-w`, `--max-wait TIME` | Give up after this long, such as `0s` or `2h` |
+
+`run` exits with the job's code. Its own are 124 if it gave up waiting, 125 for a bad pool or a request that can never be met, 126 or 127 if the program can't be run or found, and 2 for a wrong command line.
+
+**Least wasteful** means the fewest features in newly taken slots, then the fewest such slots, and then the fewest features in the slots that are reused.
+
+**For several users,** give the pool's folder to the team's group with mode 770 before its first use. What `seats` makes inside gets the same group and access. Keep it on a local disk, and never delete slots/ while jobs run, since their locks would go with it.
+
+## What's proved, and what's tested
+
+Given the allowances and the slots that were found taken, these are proved for every request:
+- No slot is opened beyond the purchased count.
+- A batch job never gets a place that's set aside, even by sharing.
+- A job joins only its own engineer's slots, and only where the terms allow.
+- A grant covers every need, and no other cover within these rules is less wasteful.
+- A request is found short only if some feature has no slot for it, and exactly those features are named.
+- An attempt that comes up short holds no slot, one that succeeds has gone through every slot of its grant, and no job starts before one succeeds.
+
+The rest is only tested: finding which slots are taken, the locks themselves (so that simultaneous jobs don't collide, and a shared slot lasts until its last run ends), signals and the terminal, the reason given for a shortage, and the report's times. That allowances have different names is checked whenever licenses.json is read. File modes are tested, but running as different users isn't.
+
+## Limits
+- If the wrapper of an interactive job on a terminal gets SIGKILL, a process that the job started may run on. It keeps the slot unless it has closed the descriptors that it inherited. Any other job is killed whole before its slots are freed, unless the helper process that tracks it is killed too.
+- The search for a cover is exact, and others wait while it runs. Twenty needs among 100 overlapping bundles take 0.6 s, but forty among 60 took over 20 s and 3 GB.
