@@ -83,7 +83,6 @@ fn search(offers: [Offer], needs: [Name], edit solved: Solved) -> List<Offer> {
 
   var best: List<Offer>? = none
   for at, offer in offers {
-    invariant are_best(solved, offers)
     invariant if best is some(leader) { is_cover(leader, offers, needs) }
     invariant every tried in offers[..at] {
       if tried.features.has(first) {
@@ -123,7 +122,6 @@ proof fn extends_best(offer: Offer, rest: [Offer], offers: [Offer], needs: [Name
   } by {
     if other.find(offer) is some(at) {
       prove is_cover(other.without(at), offers, left_after(offer, needs))
-      prove is_no_worse(rest, other.without(at))
     }
   }
 }
@@ -163,5 +161,4 @@ pub proof fn beats_other_slots(best: [Offer], other: [Offer], offers: [Offer], n
   claim is_no_worse(best, other)
 
   prove is_cover(stand_ins(other, offers), offers, needs)
-  prove is_no_worse(best, stand_ins(other, offers))
 }

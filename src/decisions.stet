@@ -114,7 +114,6 @@ pub fn decide(stocks: [Stock], request: Request) -> Decision {
     if is_permitted_cover(other, stocks, request) { covers.is_no_worse(best, other) }
   } by {
     if is_permitted_cover(other, stocks, request) {
-      prove every slot in other { covers.has_stand_in(offers, slot) }
       covers.beats_other_slots(best, other, offers, request.needs)
     }
   }
