@@ -207,6 +207,40 @@ test "the report ranks shortages, however each wait ended" {
   })
 }
 
+test "--since counts the waits that began on or after its day" {
+  with_pool(() => {
+    // The clock starts just after 09:00 UTC on 2027-03-01.
+    scenarios.move_clock(14h + 59m + 30s)
+    _ = start_job("-e ann -n mesh -n aging minute")
+    expect run_command("run -e bob -n mesh -w 40s quick").exit_code == 124  // It spans midnight.
+    expect run_command("run -e bob -n aging -w 5s quick").exit_code == 124
+
+    headings = "FEATURE  CAUSE       WAITED   ALONE    JOBS  LONGEST\n"
+    first_day = "mesh     all in use  0:00:40  0:00:40  1     0:00:40\n"
+    second_day = "aging    all in use  0:00:05  0:00:05  1     0:00:05\n"
+    for day in ["0001-01-01", "2027-02-28", "2027-03-01"] {
+      expect run_command("report --since {day}").stdout == headings + first_day + second_day
+    }
+
+    expect run_command("report --since 2027-03-02").stdout == headings + second_day
+    expect run_command("report --since 2027-03-03").stdout == "No job has had to wait.\n"
+    expect run_command("report --since 2027-02-29").exit_code == 2
+  })
+}
+
+test "--since begins exactly at midnight UTC" {
+  with_pool(() => {
+    (began, is_counted) = each(("01T23:59:59.999", false), ("02T00:00:00", true))
+    record = `{"id": "1", "began": "2027-03-`
+      + began
+      + `Z", `
+      + `"request": {"owner": {"engineer": "ann"}, "mode": "batch", "needs": ["mesh"]}, `
+      + `"stretches": [{"shortages": [{"feature": "mesh", "cause": "in_use"}], "length": 1000}]}`
+    scenarios.write_file("pool/waits.jsonl", "{record}\n")
+    expect run_command("report --since 2027-03-02").stdout.contains("mesh") == is_counted
+  })
+}
+
 test "the report counts a wait in progress, but not the time that it was suspended" {
   with_pool(() => {
     _ = start_job("-e ann -n mesh minute")

@@ -16,7 +16,25 @@ pub type Report { since: Moment?, counted_ids: Set<Text>, blames: Map<Shortage, 
 
 pub fn Report.new(since: Moment?) -> Report { Report { since, counted_ids: Set(), blames: Map() } }
 
+spec fn Report.should_count(self, wait: Wait) -> Bool {
+  not @counted_ids.has(wait.id) and (if @since is some(earliest) { earliest <= wait.began })
+}
+
+spec fn Report.jobs_short_of(self, shortage: Shortage) -> Int { @blames.get(shortage)?.jobs else 0 }
+
 pub fn Report.add(edit self, wait: Wait) {
+  // A wait counts if it's new and didn't begin before `since`, and then only against what it was
+  // short of.
+  claim every shortage: Shortage {
+    if (old self).should_count(wait) and wait.was_short_of(shortage) {
+      @jobs_short_of(shortage) == (old self).jobs_short_of(shortage) + 1
+    } else {
+      @blames.get(shortage) == (old @blames).get(shortage)
+    }
+  }
+
+  claim @since == old @since
+
   if @since is some(earliest) and wait.began < earliest { return }
   if not @counted_ids.add(wait.id) { return }
 

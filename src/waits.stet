@@ -22,6 +22,10 @@ pub fn Wait.time_when(self, matches: fn([Shortage]) -> Bool) -> Duration {
   total
 }
 
+pub spec fn Wait.was_short_of(self, shortage: Shortage) -> Bool {
+  any stretch in @stretches { stretch.shortages.has(shortage) }
+}
+
 pub fn Wait.length(self) -> Duration { @time_when(_ => true) }
 
 // Blames the time since the last look on what was short then, and notes what's short now.
