@@ -92,8 +92,8 @@ pub fn decide(stocks: [Stock], request: Request) -> Decision {
           (every other in cover { other.allowance != offer.allowance or other == offer })
             and (stock.taken.has(offer.number) or stock.taken.size < stock.allowance.count)
             and (request.mode == :interactive or offer.number > stock.allowance.interactive)
-            and (if stock.taken.get(offer.number) is some(holder) {
-              holder.engineer == request.owner.engineer
+            and (if stock.taken.get(offer.number) is some(slot) {
+              slot.owner.engineer == request.owner.engineer
             })
         }
       }

@@ -9,7 +9,9 @@ fn stock_of(
 ) -> Stock {
   Stock {
     allowance: licenses.Allowance { name: features.join("-"), features, count, interactive },
-    taken: Map.of_pairs(List.filled_by(in_use, at => (count - at, bob))),
+    taken: Map.of_pairs(
+      List.filled_by(in_use, at => (count - at, slots.Slot { owner: bob, features }))
+    ),
   }
 }
 

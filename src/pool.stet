@@ -1,15 +1,16 @@
 // The pool's folder, and the slot files that count its licenses.
 //
 // Slot 2 of the allowance "heat" is slots/heat.2. Each run that uses it holds a shared flock on it,
-// so the kernel frees it when the last of them ends, however that happens. The file names the
-// slot's owner, which only means something while it's locked.
+// so the kernel frees it when the last of them ends, however that happens. What the file says
+// only means something while it's locked.
 import backoff
 import io
 import json
 import system
 import ./decisions { Shortage }
-import ./licenses { Allowance }
-import ./slots { Offer, Owner, Request, Stock }
+import ./licenses { Allowance, Features }
+import ./slot_records
+import ./slots { Entry, Offer, Request, Slot, Stock }
 import ./team_files
 
 const licenses_name = "licenses.json"
@@ -54,15 +55,15 @@ fn Turn.allowances(self) -> List<Allowance> {
 }
 
 // Returns none if the slot is free.
-fn Turn.owner_of(self, slot_name: Str) -> Owner? {
+fn Turn.open_if_taken(self, slot_name: Str) -> io.File? {
   file = @slot_files.open_to_write(slot_name, create: false)
-  file.lock(0s) catch io.Error { reason: :busy, .. } {
-    return json.decode_saved<Owner>(file.read_all()) catch json.Error(_) {
-      fail Invalid { file: file.name, reason: "it's locked, but doesn't name an engineer" }
-    }
-  }
-
+  file.lock(0s) catch io.Error { reason: :busy, .. } { return file }
   none
+}
+
+fn read_slot(file: io.File, features_now: Features) -> Slot {
+  slot_records.parse(file.read_all(), features_now)
+    else fail Invalid { file: file.name, reason: "it's locked, but doesn't say who has it" }
 }
 
 // Every allowance, with the slots that are taken right now.
@@ -71,7 +72,7 @@ pub fn Turn.stocks(self) -> List<Stock> {
   for slot_name in @slot_files.list_names() {
     (name, some(suffix)) = slot_name.cut_last('.') else continue
     number = suffix.to_int() else continue
-    owner = @owner_of(slot_name) else continue
+    file = @open_if_taken(slot_name) else continue
 
     // Ignoring this slot would count a renamed allowance from zero again.
     edit stock = stocks.first_where(each => each.allowance.name == name) else fail Invalid {
@@ -79,7 +80,7 @@ pub fn Turn.stocks(self) -> List<Stock> {
       reason: "{name} is still in use, so list it (its count can be 0) until its runs end",
     }
 
-    stock.taken[number] = owner
+    stock.taken[number] = read_slot(file, stock.allowance.features)
   }
 
   stocks
@@ -92,10 +93,10 @@ pub type Attempt = held(Hold) | short(List<Shortage>)
 
 pub fn Turn.attempt(self, request: Request) -> Attempt {
   // Only granted slots are held, all of them or, for a job that has to wait, none.
-  claim before Turn.hold_slot(_, offer, owner) {
+  claim before Turn.hold_slot(_, offer, entrant) {
     last decisions.decide(_, request) returned :granted(cover)
       and cover.has(offer)
-      and owner == request.owner
+      and entrant == request
   }
 
   claim if succeeds and result is :held(hold) {
@@ -110,22 +111,27 @@ pub fn Turn.attempt(self, request: Request) -> Attempt {
     :short(shortages) => :short(shortages)
     :granted(cover) => {
       var files = List<io.File>()
-      for offer in cover { files.push(@hold_slot(offer, request.owner)) }
+      for offer in cover { files.push(@hold_slot(offer, request)) }
       :held(Hold { files })
     }
   }
 }
 
-fn Turn.hold_slot(self, offer: Offer, owner: Owner) -> io.File {
+// The run is on record before it has the lock, so a failure can only make it count for too much.
+// The file is written in place, because a lock belongs to the file and not to its name.
+fn Turn.hold_slot(self, offer: Offer, request: Request) -> io.File {
   name = "{offer.allowance}.{offer.number}"
-  if not offer.is_reused {
-    // Written in place, because a lock belongs to the file and not to its name.
-    label = team_files.open_file(@slot_files, name)
-    label.resize(0)
-    label.write_at(0, "{json.encode(owner)}\n")
+  record = team_files.open_file(@slot_files, name)
+  if offer.is_reused {
+    owner = read_slot(record, offer.features).owner
+    record.add([slot_records.letter_of(Entry(request, owner))])
+  } else {
+    letter = slot_records.letter_of(Entry(request, request.owner))
+    record.resize(0)
+    record.write_at(0, concat([slot_records.first_line(request.owner, offer.features), [letter]]))
   }
 
-  // The job inherits this, so it's read-only: a stray write mustn't change the slot's owner.
+  // The job inherits this, so it's read-only: a stray write mustn't change the slot's record.
   file = @slot_files.open(name)
   file.lock(0s, shared: true)
   file

@@ -1,4 +1,5 @@
 import system { FakeDisk }
+import ./slots { Label, Mode, Owner }
 
 with Fs, Disk, FileInfo, FileControl = FakeDisk.new()
 
@@ -10,8 +11,8 @@ fn purchase(items: [Str]) {
 const shared_a = `{"name": "a", "features": ["a"], "count": 1, "sharing": "engineer"}`
 const single_b = `{"name": "b", "features": ["b"], "count": 1}`
 
-fn try_hold(engineer: slots.Label, needs: licenses.Features) -> Hold? {
-  request = Request { owner: Owner { engineer }, mode: :batch, needs }
+fn try_hold(engineer: Label, needs: Features, study: Label? = none, mode: Mode = :batch) -> Hold? {
+  request = Request { owner: Owner { engineer, study }, mode, needs }
   :held(hold) = take_turn("pool").attempt(request) else return none
   hold
 }
@@ -49,4 +50,44 @@ test "renaming an allowance that's in use doesn't double it" {
   renamed = try_hold("ann", ["b"])
   expect try_hold("bob", ["b"]) is none
   expect renamed is not none
+}
+
+const a_by_study = `{"name": "a", "features": ["a"], "count": 1, "sharing": "study"}`
+
+test "once sharing is by study, nobody joins a slot that has another study's run" {
+  purchase([shared_a])
+  var holds: List<Hold?> = [
+    try_hold("ann", ["a"], "cold"),
+    try_hold("ann", ["a"], each("hot", none)),
+  ]
+  expect holds.all(hold => hold is not none)
+  purchase([a_by_study])
+  expect try_hold("ann", ["a"], "cold") is none
+  _ = holds.remove(0)  // The run that opened the slot has ended.
+  expect try_hold("ann", ["a"], "cold") is none
+  holds.clear()
+  _hold = try_hold("ann", ["a"], "cold")
+  expect try_hold("ann", ["a"], "cold") is not none
+}
+
+test "a slot can be joined as soon as new terms allow it" {
+  purchase([each(shared_a, `{"name": "a", "features": ["a"], "count": 1}`)])
+  _hold = try_hold("ann", ["a"], "cold")
+  purchase([a_by_study])
+  expect try_hold("ann", ["a"], "cold") is not none
+}
+
+test "a slot can't be joined for a feature that was added after it was opened" {
+  purchase([shared_a])
+  _hold = try_hold("ann", ["a"])
+  purchase([shared_a.replace(`["a"]`, `["b", "a"]`)])
+  expect try_hold("ann", ["b"]) is none
+  expect try_hold("ann", ["a"]) is not none
+}
+
+test "a taken slot whose record is damaged stops all grants" {
+  purchase([shared_a, single_b])
+  _hold = try_hold("ann", ["a"])
+  io.open_to_write("pool/slots/a.1").resize(3)
+  expect try_hold("bob", ["b"]) fails Invalid { .. }
 }

@@ -1,28 +1,52 @@
 // The rules for one allowance: which of its slots, if any, a job may use right now.
-import json { Json }
 import ./licenses { Allowance, Features, Name, Sharing }
 
 pub type Label = Text where not it.is_blank(), "can't be blank"
 
 // Whose work a run is. A slot belongs to the owner of the run that opened it.
 pub data Owner { engineer: Label, study: Label? = none }
-pub Owner is Json { is_saved = true }
 
 pub type Mode = batch | interactive
 pub data Request { owner: Owner, mode: Mode, needs: Features }
 
-// An allowance, and the owners of its taken slots by number. A number is above the allowance's
-// count if that was lowered during a run.
-pub data Stock { allowance: Allowance, taken: Map<Int, Owner> }
+// What's known of a taken slot. A run can end without a trace, so this covers every run since the
+// slot was opened. `features` are the ones that it was opened with, whatever its allowance has now.
+pub data Slot {
+  owner: Owner,
+  features: Features,
+  runs: Int = 0,
+  has_batch_run: Bool = false,
+  has_other_study: Bool = false,
+}
+
+// What a slot has to remember of a run that enters it.
+pub data Entry { mode: Mode, has_other_study: Bool }
+
+pub fn Entry.new(request: Request, slot_owner: Owner) -> Entry {
+  Entry { mode: request.mode, has_other_study: request.owner.study != slot_owner.study }
+}
+
+pub fn Slot.after(take self, entry: Entry) -> Slot {
+  Slot {
+    ..self,
+    runs: @runs + 1,
+    has_batch_run: @has_batch_run or entry.mode == :batch,
+    has_other_study: @has_other_study or entry.has_other_study,
+  }
+}
+
+// An allowance, and its taken slots by number. A number is above the allowance's count if that was
+// lowered during a run.
+pub data Stock { allowance: Allowance, taken: Map<Int, Slot> }
 
 // A slot that a job may use, by opening it or by joining the runs that already have it.
 pub data Offer { allowance: Name, number: Int, features: Features, is_reused: Bool }
 
-fn may_share(terms: Sharing, holder: Owner, newcomer: Owner) -> Bool {
+fn may_share(terms: Sharing, slot: Slot, newcomer: Owner) -> Bool {
   match terms {
     :off => false
-    :engineer => holder.engineer == newcomer.engineer
-    :study => holder == newcomer and holder.study is not none
+    :engineer => slot.owner.engineer == newcomer.engineer
+    :study => slot.owner == newcomer and newcomer.study is not none and not slot.has_other_study
   }
 }
 
@@ -37,8 +61,11 @@ fn first_slot(allowance: Allowance, mode: Mode) -> Int {
 // How many slots are taken, among those numbered `first` or higher.
 pub fn Stock.taken_from(self, first: Int) -> Int { @taken.count((number, _) => number >= first) }
 
-fn Stock.may_join(self, number: Int, owner: Owner) -> Bool {
-  @taken.get(number) is some(holder) and may_share(@allowance.sharing, holder, owner)
+// A feature that was added to the allowance after the slot was opened isn't counted in that slot.
+fn Stock.may_join(self, number: Int, request: Request) -> Bool {
+  @taken.get(number) is some(slot)
+    and may_share(@allowance.sharing, slot, request.owner)
+    and request.needs.all(need => slot.features.has(need) or not @allowance.features.has(need))
 }
 
 // A free number isn't enough, since slots above a lowered count still use up the purchase.
@@ -56,11 +83,16 @@ pub spec fn Stock.permits(self, offer: Offer, request: Request) -> Bool {
     and 1 <= offer.number <= terms.count
   is_set_aside = offer.number <= terms.interactive
   is_within_terms = match @taken.get(offer.number) {
-    some(holder) => offer.is_reused
-      and holder.engineer == request.owner.engineer
+    some(slot) => offer.is_reused
+      and slot.owner.engineer == request.owner.engineer
       and terms.sharing != :off
       and (terms.sharing != :study
-        or (holder.study is not none and holder.study == request.owner.study))
+        or (slot.owner.study is not none
+          and slot.owner.study == request.owner.study
+          and not slot.has_other_study))
+      and (every need in request.needs {
+        if terms.features.has(need) { slot.features.has(need) }
+      })
     none => not offer.is_reused
       and @taken.size + 1 <= terms.count
       and (is_set_aside
@@ -84,7 +116,7 @@ pub fn Stock.offer(self, request: Request) -> Offer? {
 
   first = first_slot(@allowance, request.mode)
   joinable = @taken.keys()
-    .filter(number => first <= number <= @allowance.count and @may_join(number, request.owner))
+    .filter(number => first <= number <= @allowance.count and @may_join(number, request))
   if joinable.min() is some(number) { return @offer_of(number, is_reused: true) }
 
   for number in first..@allowance.count + 1 {

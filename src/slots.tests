@@ -11,7 +11,8 @@ fn offered(
 ) -> Int? {
   allowance = Allowance { name: "heat", features: ["thermal"], count, interactive: 1, sharing }
   request = Request { owner: Owner { engineer: "ann", study }, mode, needs: ["thermal"] }
-  Stock { allowance, taken: Map.of_pairs(taken) }.offer(request)?.number
+  slots = Map.of(taken, ((number, owner)) => (number, Slot { owner, features: ["thermal"] }))
+  Stock { allowance, taken: slots }.offer(request)?.number
 }
 
 test "a batch job leaves the place that's set aside" {

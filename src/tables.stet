@@ -28,7 +28,7 @@ fn allowance_row(stock: Stock) -> List<Text> {
 fn slot_rows(stock: Stock) -> List<List<Text>> {
   var rows = List<List<Text>>()
   for slot in stock.taken.entry_list().sorted_by(slot => slot.key) {
-    rows.push(["{stock.allowance.name}.{slot.key}", describe(slot.value)])
+    rows.push(["{stock.allowance.name}.{slot.key}", describe(slot.value.owner)])
   }
 
   rows
