@@ -19,6 +19,8 @@
 - An allowance's lowest-numbered slots are the ones set aside. An interactive job fills those first, and may then take any other.
 - A run lasts until all of its processes have ended, even ones that it left in the background.
 - licenses.json may be edited at any time. No running job is stopped, and slots above a lowered count still count until they end, and can't be joined.
+- A slot counts as a copy of each feature that it was opened with, against all the allowances that have that feature now. If the terms no longer let its runs share, it counts once for every run that it has had. Nobody gets a slot, even by sharing, while one of its features is over the purchase.
+- Batch jobs together get no more copies of a feature than those that aren't set aside. A slot that has had a batch run counts toward that until it's free, whatever its number.
 - A slot can't be joined for a feature that its allowance gained after it was opened. If sharing is by study, it can't be joined once it has had a run of another study, even one that has ended.
 - While an allowance that's in use is missing from licenses.json, the pool is treated as bad, so that a rename can't double it. Set its count to 0 first.
 - A bad pool refuses new jobs, but those that are already waiting go on waiting. A job whose request becomes impossible fails.

@@ -1,4 +1,5 @@
 // Decides a whole request: the job gets slots for all of its needs, or for none.
+import ./copies { Ledger }
 import ./covers
 import ./licenses { Name }
 import ./slots { Offer, Request, Stock }
@@ -19,12 +20,12 @@ pub fn describe(shortages: [Shortage]) -> Text {
 
 pub type Decision = granted(List<Offer>) | short(List<Shortage>)
 
-fn offers_for(stocks: [Stock], request: Request) -> List<Offer> {
-  stocks.filter_map(stock => stock.offer(request))
+fn offers_for(stocks: [Stock], request: Request, ledger: Ledger) -> List<Offer> {
+  stocks.filter_map(stock => stock.offer(request, ledger))
 }
 
 // Explains a need that no slot is offered for.
-fn cause_of(need: Name, stocks: [Stock], request: Request) -> Cause {
+fn cause_of(need: Name, stocks: [Stock], request: Request, ledger: Ledger) -> Cause {
   purchased =
     stocks.filter(stock => stock.allowance.features.has(need) and stock.allowance.count > 0)
   if purchased.is_empty() { return :not_purchased }
@@ -34,7 +35,7 @@ fn cause_of(need: Name, stocks: [Stock], request: Request) -> Cause {
   }
 
   as_interactive = Request { ..request, mode: :interactive }
-  if offers_for(purchased, as_interactive).is_empty() { :in_use } else { :set_aside }
+  if offers_for(purchased, as_interactive, ledger).is_empty() { :in_use } else { :set_aside }
 }
 
 spec fn is_permitted(offer: Offer, stocks: [Stock], request: Request) -> Bool {
@@ -100,12 +101,13 @@ pub fn decide(stocks: [Stock], request: Request) -> Decision {
     }
   }
 
-  offers = offers_for(stocks, request)
+  ledger = Ledger(stocks)
+  offers = offers_for(stocks, request, ledger)
   missing = request.needs.filter(need => not covers.is_offered(offers, need))
   if not missing.is_empty() {
     return :short(missing.map(need => Shortage {
       feature: need,
-      cause: cause_of(need, stocks, request),
+      cause: cause_of(need, stocks, request, ledger),
     }))
   }
 

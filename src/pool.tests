@@ -91,3 +91,64 @@ test "a taken slot whose record is damaged stops all grants" {
   io.open_to_write("pool/slots/a.1").resize(3)
   expect try_hold("bob", ["b"]) fails Invalid { .. }
 }
+
+test "a copy still counts after its feature moves to another allowance" {
+  purchase([`{"name": "a", "features": ["a", "b"], "count": 1}`])
+  hold = try_hold("ann", ["b"])
+  purchase([each(shared_a, `{"name": "a", "features": ["a", "b"], "count": 0}`), single_b])
+  expect try_hold("bob", ["b"]) is none
+  _ = take hold
+  expect try_hold("bob", ["b"]) is not none
+}
+
+test "a copy that has moved takes just one of those bought" {
+  purchase([single_b])
+  _hold = try_hold("ann", ["b"])
+  purchase([
+    `{"name": "b", "features": ["b"], "count": 0}`,
+    `{"name": "c", "features": ["b"], "count": 1}`,
+    `{"name": "d", "features": ["b"], "count": 1}`,
+  ])
+
+  holds = List.filled_by(2, _ => try_hold("bob", ["b"]))
+  expect holds.map(hold => hold is not none) == [true, false]
+}
+
+test "runs that may no longer share count as a copy each" {
+  purchase([shared_a])
+  runs = each(1, 2, 3)
+  _holds = List.filled_by(runs, _ => try_hold("ann", ["a"]))
+  purchase([`{"name": "a", "features": ["a"], "count": 3}`])
+  others = List.filled_by(3, _ => try_hold("bob", ["a"]))
+  expect others.count(hold => hold is not none) == 3 - runs
+}
+
+test "a bundle can't be joined for a feature that's over its purchase" {
+  bundle = `{"name": "ab", "features": ["a", "b"], "count": 1, "sharing": "engineer"}`
+  purchase([bundle, single_b])
+  _bundle_hold = try_hold("ann", ["a"])
+  hold = try_hold("bob", ["b"])
+  purchase([bundle, single_b.replace("1", "0")])
+  expect try_hold("ann", ["b"]) is none
+  _ = take hold
+  expect try_hold("ann", ["b"]) is not none
+}
+
+test "a batch job in a place that's since been set aside leaves another for interactive work" {
+  two = `{"name": "a", "features": ["a"], "count": 2, "interactive": 0, "sharing": "engineer"}`
+  purchase([two])
+  _batch_hold = try_hold("ann", ["a"])
+  purchase([two.replace("0", "1")])
+  expect try_hold("bob", ["a"]) is none
+  hold = try_hold("bob", ["a"], mode: :interactive)
+  expect try_hold("bob", ["a"]) is none
+  expect hold is not none
+}
+
+test "counts that add up to more than an Int are no trouble" {
+  huge = `{"name": "NAME", "features": ["a"], "count": 72057594037927936}`
+  items = List.filled_by(130, n => huge.replace("NAME", "a{n}"))
+  purchase([items.join(",")])
+  _hold = try_hold("ann", ["a"])
+  expect try_hold("bob", ["a"]) is not none
+}

@@ -1,4 +1,5 @@
 // The rules for one allowance: which of its slots, if any, a job may use right now.
+import ./copies { Ledger }
 import ./licenses { Allowance, Features, Name, Sharing }
 
 pub type Label = Text where not it.is_blank(), "can't be blank"
@@ -50,6 +51,11 @@ fn may_share(terms: Sharing, slot: Slot, newcomer: Owner) -> Bool {
   }
 }
 
+// Runs that share a slot are one copy of its features, unless the terms no longer let them share.
+pub fn Slot.copies(self, terms: Sharing) -> Int {
+  if may_share(terms, self, @owner) { 1 } else { max(@runs, 1) }
+}
+
 // The lowest slot that a job of this kind may use.
 fn first_slot(allowance: Allowance, mode: Mode) -> Int {
   match mode {
@@ -62,10 +68,11 @@ fn first_slot(allowance: Allowance, mode: Mode) -> Int {
 pub fn Stock.taken_from(self, first: Int) -> Int { @taken.count((number, _) => number >= first) }
 
 // A feature that was added to the allowance after the slot was opened isn't counted in that slot.
-fn Stock.may_join(self, number: Int, request: Request) -> Bool {
+fn Stock.may_join(self, number: Int, request: Request, ledger: Ledger) -> Bool {
   @taken.get(number) is some(slot)
     and may_share(@allowance.sharing, slot, request.owner)
     and request.needs.all(need => slot.features.has(need) or not @allowance.features.has(need))
+    and ledger.allows_joining(slot, request.mode)
 }
 
 // A free number isn't enough, since slots above a lowered count still use up the purchase.
@@ -103,12 +110,19 @@ pub spec fn Stock.permits(self, offer: Offer, request: Request) -> Bool {
   is_purchased and is_within_terms and not (is_set_aside and request.mode == :batch)
 }
 
+spec fn Stock.fits(self, offer: Offer, request: Request, ledger: Ledger) -> Bool {
+  match @taken.get(offer.number) {
+    some(slot) => ledger.allows_joining(slot, request.mode)
+    none => ledger.allows_opening(offer.features, request.mode)
+  }
+}
+
 // The best slot here for a job. One that its engineer holds comes first, as it costs nothing. Then
 // comes the lowest, so that interactive jobs fill their own places before those open to all.
-pub fn Stock.offer(self, request: Request) -> Offer? {
-  claim if result is some(offer) { @permits(offer, request) }
+pub fn Stock.offer(self, request: Request, ledger: Ledger) -> Offer? {
+  claim if result is some(offer) { @permits(offer, request) and @fits(offer, request, ledger) }
   claim every other: Offer {
-    if @permits(other, request) {
+    if @permits(other, request) and @fits(other, request, ledger) {
       result is some(offer)
         and (not offer.is_reused, offer.number) <= (not other.is_reused, other.number)
     }
@@ -116,9 +130,10 @@ pub fn Stock.offer(self, request: Request) -> Offer? {
 
   first = first_slot(@allowance, request.mode)
   joinable = @taken.keys()
-    .filter(number => first <= number <= @allowance.count and @may_join(number, request))
+    .filter(number => first <= number <= @allowance.count and @may_join(number, request, ledger))
   if joinable.min() is some(number) { return @offer_of(number, is_reused: true) }
 
+  if not ledger.allows_opening(@allowance.features, request.mode) { return none }
   for number in first..@allowance.count + 1 {
     if @may_open(number) { return @offer_of(number, is_reused: false) }
   }

@@ -12,7 +12,8 @@ fn offered(
   allowance = Allowance { name: "heat", features: ["thermal"], count, interactive: 1, sharing }
   request = Request { owner: Owner { engineer: "ann", study }, mode, needs: ["thermal"] }
   slots = Map.of(taken, ((number, owner)) => (number, Slot { owner, features: ["thermal"] }))
-  Stock { allowance, taken: slots }.offer(request)?.number
+  stock = Stock { allowance, taken: slots }
+  stock.offer(request, Ledger([stock]))?.number
 }
 
 test "a batch job leaves the place that's set aside" {
