@@ -3,8 +3,59 @@
 // Slot numbers keep an allowance within its count, which is enough until licenses.json is edited.
 // After that, a running job's slot may have features that now belong to another allowance, or runs
 // that may no longer share one copy.
-import ./licenses { Name }
-import ./slots { Mode, Slot, Stock }
+import ./licenses { Name, Sharing }
+import ./slots { Mode, Offer, Request, Slot, Stock }
+
+// A feature has two limits: one on all jobs, and a lower one on batch jobs.
+pub type Limit = all_jobs | batch_jobs
+
+pub spec fn bought(stocks: [Stock], feature: Name, limit: Limit) -> Int {
+  stocks.sum(stock => bought_in(stock, feature, limit))
+}
+
+spec fn bought_in(stock: Stock, feature: Name, limit: Limit) -> Int {
+  terms = stock.allowance
+  set_aside = if limit == :batch_jobs { terms.interactive } else { 0 }
+  if terms.features.has(feature) { terms.count - set_aside } else { 0 }
+}
+
+pub spec fn in_use(stocks: [Stock], feature: Name, limit: Limit) -> Int {
+  stocks.sum(stock => in_use_in(stock, feature, limit))
+}
+
+spec fn in_use_in(stock: Stock, feature: Name, limit: Limit) -> Int {
+  stock.taken.values().sum(slot => counted(slot, stock.allowance.sharing, feature, limit))
+}
+
+pub spec fn counted(slot: Slot, terms: Sharing, feature: Name, limit: Limit) -> Int {
+  if not slot.features.has(feature) or (limit == :batch_jobs and not slot.has_batch_run) {
+    0
+  } else if slot.runs <= 1 or slot.is_within(terms) {
+    1
+  } else {
+    slot.runs
+  }
+}
+
+// Whether `more` copies can be added to those in use.
+pub spec fn has_room(stocks: [Stock], feature: Name, limit: Limit, more: Int) -> Bool {
+  in_use(stocks, feature, limit) + more <= bought(stocks, feature, limit)
+}
+
+// Whether every feature of the slot is within its limits once a job has it.
+pub spec fn can_afford(stocks: [Stock], stock: Stock, offer: Offer, mode: Mode) -> Bool {
+  match stock.taken.get(offer.number) {
+    some(slot) => every feature in slot.features {
+      has_room(stocks, feature, :all_jobs, 0)
+        and (mode == :interactive
+          or has_room(stocks, feature, :batch_jobs, if slot.has_batch_run { 0 } else { 1 }))
+    }
+    none => every feature in offer.features {
+      has_room(stocks, feature, :all_jobs, 1)
+        and (mode == :interactive or has_room(stocks, feature, :batch_jobs, 1))
+    }
+  }
+}
 
 // What's bought and not in use, of all copies and of those that aren't set aside. An edit can make
 // either negative.
@@ -13,29 +64,74 @@ data Spare { in_all: i128, for_batch: i128 }
 // The spare copies of each feature that's in use.
 pub type Ledger { spare: Map<Name, Spare> }
 
+pub spec fn Ledger.is_of(self, stocks: [Stock]) -> Bool {
+  every feature: Name {
+    match @spare.get(feature) {
+      some(spare) => is_spare(spare, feature, stocks)
+      none => every stock in stocks {
+        every _, slot in stock.taken { not slot.features.has(feature) }
+      }
+    }
+  }
+}
+
+spec fn is_spare(spare: Spare, feature: Name, stocks: [Stock]) -> Bool {
+  spare.in_all == bought(stocks, feature, :all_jobs) - in_use(stocks, feature, :all_jobs)
+    and spare.for_batch
+      == bought(stocks, feature, :batch_jobs) - in_use(stocks, feature, :batch_jobs)
+}
+
 pub fn Ledger.new(stocks: [Stock]) -> Ledger {
-  in_use = Set.of(stocks.flat_map(stock => stock.taken.values().flat_map(slot => slot.features)))
-  Ledger { spare: Map.of(in_use.keys(), feature => (feature, spare_of(feature, stocks))) }
+  claim result.is_of(stocks)
+
+  var spare = Map<Name, Spare>()
+  for feature in stocks.flat_map(stock => stock.taken.values().flat_map(slot => slot.features)) {
+    invariant every known, amounts in spare { is_spare(amounts, known, stocks) }
+
+    if not spare.has(feature) { spare[feature] = spare_of(feature, stocks) }
+  }
+
+  Ledger { spare }
 }
 
 fn spare_of(feature: Name, stocks: [Stock]) -> Spare {
-  var in_all: i128 = 0, for_batch: i128 = 0
-  for stock in stocks {
-    terms = stock.allowance
-    if terms.features.has(feature) {
-      in_all += terms.count
-      for_batch += terms.count - terms.interactive
-    }
+  claim is_spare(result, feature, stocks)
 
-    for _, slot in stock.taken {
-      if not slot.features.has(feature) { continue }
-      copies = slot.copies(terms.sharing)
-      in_all -= copies
-      if slot.has_batch_run { for_batch -= copies }
+  Spare {
+    in_all: spare_within(:all_jobs, feature, stocks),
+    for_batch: spare_within(:batch_jobs, feature, stocks),
+  }
+}
+
+fn spare_within(limit: Limit, feature: Name, stocks: [Stock]) -> i128 {
+  claim result == bought(stocks, feature, limit) - in_use(stocks, feature, limit)
+
+  var spare: i128 = 0
+  for at, stock in stocks {
+    invariant spare == bought(stocks[..at], feature, limit) - in_use(stocks[..at], feature, limit)
+
+    spare += spare_in(stock, feature, limit)
+  }
+
+  spare
+}
+
+fn spare_in(stock: Stock, feature: Name, limit: Limit) -> Int {
+  claim result == bought_in(stock, feature, limit) - in_use_in(stock, feature, limit)
+
+  terms = stock.allowance
+  var spare = 0
+  if terms.features.has(feature) {
+    spare = if limit == :all_jobs { terms.count } else { terms.count - terms.interactive }
+  }
+
+  for _, slot in stock.taken {
+    if slot.features.has(feature) and (limit == :all_jobs or slot.has_batch_run) {
+      spare -= slot.copies(terms.sharing)
     }
   }
 
-  Spare { in_all, for_batch }
+  spare
 }
 
 pub fn Ledger.allows_opening(self, features: [Name], mode: Mode) -> Bool {
@@ -52,4 +148,42 @@ pub fn Ledger.allows_joining(self, slot: Slot, mode: Mode) -> Bool {
     wanted_for_batch = if slot.has_batch_run { 0 } else { 1 }
     spare.in_all >= 0 and (mode == :interactive or spare.for_batch >= wanted_for_batch)
   })
+}
+
+// The ledger allows just the slots that can be afforded.
+pub proof fn ledger_is_exact(
+  ledger: Ledger,
+  stocks: [Stock],
+  stock: Stock,
+  offer: Offer,
+  request: Request,
+) {
+  require ledger.is_of(stocks) and stocks.has(stock) and stock.permits(offer, request)
+  claim stock.fits(offer, request, ledger) == can_afford(stocks, stock, offer, request.mode)
+
+  prove every feature in stock.allowance.features {
+    ledger.spare.has(feature)
+      or (has_room(stocks, feature, :all_jobs, 1)
+        and (request.mode == :interactive or has_room(stocks, feature, :batch_jobs, 1)))
+  } by {
+    if not ledger.spare.has(feature) {
+      none_in_use(stocks, feature, :all_jobs)
+      none_in_use(stocks, feature, :batch_jobs)
+      has_each_purchase(stocks, stock, feature, :all_jobs)
+      has_each_purchase(stocks, stock, feature, :batch_jobs)
+    }
+  }
+}
+
+proof fn none_in_use(stocks: [Stock], feature: Name, limit: Limit) {
+  require every stock in stocks {
+    every _, slot in stock.taken { not slot.features.has(feature) }
+  }
+
+  claim in_use(stocks, feature, limit) == 0
+}
+
+proof fn has_each_purchase(stocks: [Stock], stock: Stock, feature: Name, limit: Limit) {
+  require stocks.has(stock)
+  claim bought(stocks, feature, limit) >= bought_in(stock, feature, limit)
 }

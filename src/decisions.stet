@@ -21,11 +21,37 @@ pub fn describe(shortages: [Shortage]) -> Text {
 pub type Decision = granted(List<Offer>) | short(List<Shortage>)
 
 fn offers_for(stocks: [Stock], request: Request, ledger: Ledger) -> List<Offer> {
+  proved require ledger.is_of(stocks)
+  claim every offer in result { is_permitted(offer, stocks, request) }
+  claim every slot: Offer {
+    if is_permitted(slot, stocks, request) { covers.has_stand_in(result, slot) }
+  }
+
+  claim if have_different_names(stocks) {
+    every a in result {
+      every b in result { a.allowance != b.allowance or a == b }
+    }
+  }
+
+  prove every stock in stocks {
+    every offer: Offer {
+      if stock.permits(offer, request) {
+        stock.fits(offer, request, ledger) == copies.can_afford(stocks, stock, offer, request.mode)
+      }
+    }
+  } by {
+    if stock.permits(offer, request) {
+      copies.ledger_is_exact(ledger, stocks, stock, offer, request)
+    }
+  }
+
   stocks.filter_map(stock => stock.offer(request, ledger))
 }
 
 // Explains a need that no slot is offered for.
 fn cause_of(need: Name, stocks: [Stock], request: Request, ledger: Ledger) -> Cause {
+  proved require ledger.is_of(stocks)
+
   purchased =
     stocks.filter(stock => stock.allowance.features.has(need) and stock.allowance.count > 0)
   if purchased.is_empty() { return :not_purchased }
@@ -35,11 +61,17 @@ fn cause_of(need: Name, stocks: [Stock], request: Request, ledger: Ledger) -> Ca
   }
 
   as_interactive = Request { ..request, mode: :interactive }
-  if offers_for(purchased, as_interactive, ledger).is_empty() { :in_use } else { :set_aside }
+  if covers.is_offered(offers_for(stocks, as_interactive, ledger), need) {
+    :set_aside
+  } else {
+    :in_use
+  }
 }
 
 spec fn is_permitted(offer: Offer, stocks: [Stock], request: Request) -> Bool {
-  any stock in stocks { stock.permits(offer, request) }
+  any stock in stocks {
+    stock.permits(offer, request) and copies.can_afford(stocks, stock, offer, request.mode)
+  }
 }
 
 spec fn is_available(need: Name, stocks: [Stock], request: Request) -> Bool {
@@ -84,7 +116,21 @@ pub fn decide(stocks: [Stock], request: Request) -> Decision {
       })
   }
 
-  // The harms. No allowance gives two slots at once, or goes over its count, or loses an
+  // The harms to a feature. No job starts if that takes one of its needs over what was bought, or
+  // leaves too few copies of it for interactive work.
+  claim if result is :granted(cover) {
+    every offer in cover {
+      more = if offer.is_reused { 0 } else { 1 }
+      every need in request.needs {
+        if offer.features.has(need) {
+          copies.has_room(stocks, need, :all_jobs, more)
+            and (request.mode == :interactive or copies.has_room(stocks, need, :batch_jobs, more))
+        }
+      }
+    }
+  }
+
+  // The harms to an allowance. None gives two slots at once, or goes over its count, or loses an
   // interactive place to a batch job, and nobody is put in another engineer's slot.
   claim if result is :granted(cover) and have_different_names(stocks) {
     every stock in stocks {

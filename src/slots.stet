@@ -51,6 +51,11 @@ fn may_share(terms: Sharing, slot: Slot, newcomer: Owner) -> Bool {
   }
 }
 
+// Whether the terms let all the runs that a slot has had share it.
+pub spec fn Slot.is_within(self, terms: Sharing) -> Bool {
+  terms == :engineer or (terms == :study and @owner.study is not none and not @has_other_study)
+}
+
 // Runs that share a slot are one copy of its features, unless the terms no longer let them share.
 pub fn Slot.copies(self, terms: Sharing) -> Int {
   if may_share(terms, self, @owner) { 1 } else { max(@runs, 1) }
@@ -110,7 +115,7 @@ pub spec fn Stock.permits(self, offer: Offer, request: Request) -> Bool {
   is_purchased and is_within_terms and not (is_set_aside and request.mode == :batch)
 }
 
-spec fn Stock.fits(self, offer: Offer, request: Request, ledger: Ledger) -> Bool {
+pub spec fn Stock.fits(self, offer: Offer, request: Request, ledger: Ledger) -> Bool {
   match @taken.get(offer.number) {
     some(slot) => ledger.allows_joining(slot, request.mode)
     none => ledger.allows_opening(offer.features, request.mode)
