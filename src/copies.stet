@@ -187,3 +187,88 @@ proof fn has_each_purchase(stocks: [Stock], stock: Stock, feature: Name, limit: 
   require stocks.has(stock)
   claim bought(stocks, feature, limit) >= bought_in(stock, feature, limit)
 }
+
+// Whether all of an allowance's taken slots could have been given out under its present terms.
+spec fn is_up_to_date(stock: Stock) -> Bool {
+  terms = stock.allowance
+  stock.taken.size <= terms.count
+    and stock.taken.count((number, _) => number > terms.interactive)
+      <= terms.count - terms.interactive
+    and every number, slot in stock.taken {
+      slot.features == terms.features
+        and (slot.runs <= 1 or slot.is_within(terms.sharing))
+        and (number > terms.interactive or not slot.has_batch_run)
+    }
+}
+
+// Counting features keeps no job from a slot, unless one is left over from before an edit.
+pub proof fn only_edits_cause_waits(stocks: [Stock], at: Int, offer: Offer, request: Request) {
+  require every stock in stocks { is_up_to_date(stock) }
+  require 0 <= at < stocks.size and stocks[at].permits(offer, request)
+  claim can_afford(stocks, stocks[at], offer, request.mode)
+
+  stock = stocks[at]
+  prove every feature in offer.features {
+    has_spare_of(stocks, stock, feature, :all_jobs)
+      and has_spare_of(stocks, stock, feature, :batch_jobs)
+      and is_counted_by_slots(stock, feature)
+  } by {
+    spare_adds_up(stocks, at, feature, :all_jobs)
+    spare_adds_up(stocks, at, feature, :batch_jobs)
+    counts_slots(stock, feature)
+  }
+}
+
+spec fn is_counted_by_slots(stock: Stock, feature: Name) -> Bool {
+  terms = stock.allowance
+  if terms.features.has(feature) {
+    in_use_in(stock, feature, :all_jobs) == stock.taken.size
+      and in_use_in(stock, feature, :batch_jobs)
+        == stock.taken.count((_, slot) => slot.has_batch_run)
+      and in_use_in(stock, feature, :batch_jobs)
+        <= stock.taken.count((number, _) => number > terms.interactive)
+      and every number, slot in stock.taken {
+        if number > terms.interactive and not slot.has_batch_run {
+          in_use_in(stock, feature, :batch_jobs)
+            < stock.taken.count((other, _) => other > terms.interactive)
+        }
+      }
+  } else {
+    in_use_in(stock, feature, :all_jobs) == 0 and in_use_in(stock, feature, :batch_jobs) == 0
+  }
+}
+
+proof fn counts_slots(stock: Stock, feature: Name) {
+  require is_up_to_date(stock)
+  claim is_counted_by_slots(stock, feature)
+}
+
+// Whether all the allowances together have as many copies to spare as this one.
+spec fn has_spare_of(stocks: [Stock], stock: Stock, feature: Name, limit: Limit) -> Bool {
+  has_room(
+    stocks,
+    feature,
+    limit,
+    bought_in(stock, feature, limit) - in_use_in(stock, feature, limit),
+  )
+}
+
+proof fn spare_adds_up(stocks: [Stock], at: Int, feature: Name, limit: Limit) {
+  require 0 <= at < stocks.size and every stock in stocks { is_up_to_date(stock) }
+  claim has_spare_of(stocks, stocks[at], feature, limit)
+
+  others = stocks.without(at)
+  prove every stock in others {
+    in_use_in(stock, feature, limit) <= bought_in(stock, feature, limit)
+  } by {
+    counts_slots(stock, feature)
+  }
+
+  sum_le(
+    others,
+    stock => in_use_in(stock, feature, limit),
+    stock => bought_in(stock, feature, limit),
+  )
+  sum_without(stocks, at, stock => in_use_in(stock, feature, limit))
+  sum_without(stocks, at, stock => bought_in(stock, feature, limit))
+}
