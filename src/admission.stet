@@ -87,6 +87,13 @@ fn Waiter.look(edit self, folder: Path, is_waiting: Bool) -> Look {
 }
 
 pub fn acquire(folder: Path, request: Request, max_wait: Duration) -> Hold {
+  // A job is told that it can never start just when that was decided, and then it doesn't wait.
+  claim (fails Refusal.hopeless(_))
+    == any decisions.decide(_, _) returned decision { decisions.is_hopeless(decision) }
+  claim before pause_after(_) {
+    every decisions.decide(_, _) returned decision { not decisions.is_hopeless(decision) }
+  }
+
   deadline = Clock.monotonic() + max_wait
   var waiter = Waiter { request, recorder: Recorder(request), announced: Set() }, is_waiting = false
   loop {

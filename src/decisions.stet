@@ -2,7 +2,7 @@
 import ./copies { Ledger }
 import ./covers
 import ./licenses { Name }
-import ./slots { Offer, Request, Stock }
+import ./slots { Mode, Offer, Request, Stock }
 
 // Why a job can't have a feature.
 pub table Cause    | description: Str                 | can_pass: Bool {
@@ -51,6 +51,7 @@ fn offers_for(stocks: [Stock], request: Request, ledger: Ledger) -> List<Offer> 
 // Explains a need that no slot is offered for.
 fn cause_of(need: Name, stocks: [Stock], request: Request, ledger: Ledger) -> Cause {
   proved require ledger.is_of(stocks)
+  claim is_cause(result, need, stocks, request)
 
   purchased =
     stocks.filter(stock => stock.allowance.features.has(need) and stock.allowance.count > 0)
@@ -77,6 +78,28 @@ spec fn is_permitted(offer: Offer, stocks: [Stock], request: Request) -> Bool {
 spec fn is_available(need: Name, stocks: [Stock], request: Request) -> Bool {
   any offer: Offer {
     is_permitted(offer, stocks, request) and offer.features.has(need)
+  }
+}
+
+// Whether a slot with this feature was bought that a job of this kind may use.
+spec fn is_purchased_for(mode: Mode, need: Name, stocks: [Stock]) -> Bool {
+  any stock in stocks {
+    terms = stock.allowance
+    terms.features.has(need) and terms.count > (if mode == :batch { terms.interactive } else { 0 })
+  }
+}
+
+// What each cause tells the user about a feature that's short. Just one is ever true.
+spec fn is_cause(cause: Cause, need: Name, stocks: [Stock], request: Request) -> Bool {
+  is_purchased = is_purchased_for(:interactive, need, stocks)
+  is_for_this_job = is_purchased_for(request.mode, need, stocks)
+  is_kept_back =
+    request.mode == :batch and is_available(need, stocks, Request { ..request, mode: :interactive })
+  match cause {
+    :in_use => is_for_this_job and not is_kept_back
+    :set_aside => is_for_this_job and is_kept_back
+    :interactive_only => is_purchased and not is_for_this_job
+    :not_purchased => not is_purchased
   }
 }
 
@@ -114,6 +137,10 @@ pub fn decide(stocks: [Stock], request: Request) -> Decision {
         is_available(need, stocks, request)
           or any shortage in shortages { shortage.feature == need }
       })
+  }
+
+  claim if result is :short(shortages) {
+    every shortage in shortages { is_cause(shortage.cause, shortage.feature, stocks, request) }
   }
 
   // The harms to a feature. No job starts if that takes one of its needs over what was bought, or
@@ -167,4 +194,61 @@ pub fn decide(stocks: [Stock], request: Request) -> Decision {
   }
 
   :granted(best)
+}
+
+pub spec fn is_hopeless(decision: Decision) -> Bool {
+  decision is :short(shortages) and any shortage in shortages { not shortage.cause.can_pass }
+}
+
+// Whether `idle` has the same allowances as `stocks`, and no slot taken.
+spec fn is_emptied(idle: [Stock], stocks: [Stock]) -> Bool {
+  idle.size == stocks.size and every at in 0..stocks.size {
+    idle[at].allowance == stocks[at].allowance and idle[at].taken.is_empty()
+  }
+}
+
+// A job is refused for good if an empty pool couldn't serve it either, and only then.
+pub proof fn is_hopeless_just_if_an_empty_pool_is_short(
+  stocks: [Stock],
+  idle: [Stock],
+  request: Request,
+) {
+  require is_emptied(idle, stocks)
+  claim is_hopeless(decide(stocks, request)) == (decide(idle, request) is :short(_))
+
+  prove every need in request.needs {
+    is_available(need, idle, request) == is_purchased_for(request.mode, need, stocks)
+      and (if is_available(need, stocks, request) { is_purchased_for(request.mode, need, stocks) })
+  } by {
+    empty_pool_has_each_purchase(idle, stocks, need, request)
+  }
+
+  can_ever_start = every need in request.needs { is_purchased_for(request.mode, need, stocks) }
+  prove is_hopeless(decide(stocks, request)) == not can_ever_start
+  prove (decide(idle, request) is :short(_)) == not can_ever_start
+}
+
+proof fn empty_pool_has_each_purchase(
+  idle: [Stock],
+  stocks: [Stock],
+  need: Name,
+  request: Request,
+) {
+  require is_emptied(idle, stocks)
+  claim is_available(need, idle, request) == is_purchased_for(request.mode, need, stocks)
+
+  prove every at in 0..idle.size {
+    terms = idle[at].allowance
+    if terms.count > (if request.mode == :batch { terms.interactive } else { 0 }) {
+      is_permitted(last_slot(terms), idle, request)
+    }
+  } by {
+    if idle[at].permits(last_slot(idle[at].allowance), request) {
+      copies.only_edits_cause_waits(idle, at, last_slot(idle[at].allowance), request)
+    }
+  }
+}
+
+spec fn last_slot(terms: licenses.Allowance) -> Offer {
+  Offer { allowance: terms.name, number: terms.count, features: terms.features, is_reused: false }
 }

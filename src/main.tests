@@ -147,6 +147,27 @@ test "a job that could never start is refused at once" {
   })
 }
 
+test "a waiting job is refused once an edit leaves it no slot, and not before" {
+  with_pool(() => {
+    grid = `["mesh"], "count": 1`
+    (last_edit, cause) = each(
+      (`["mesh"], "count": 0`, "not purchased"),
+      (`["other"], "count": 1`, "not purchased"),
+      (grid + `, "interactive": 1`, "only for interactive work"),
+    )
+    _ = start_job("-e ann -n mesh minute")
+    waiter = start_job("-e bob -n mesh quick")
+    scenarios.write_file(
+      "pool/licenses.json",
+      team_licenses.replace(grid, `["mesh"], "count": 2, "interactive": 1`),
+    )
+    expect waiter.wait_for_exit(1s) is none
+    scenarios.write_file("pool/licenses.json", team_licenses.replace(grid, last_edit))
+    expect waiter.wait_for_exit(1s) == 125
+    expect waiter.stderr().lines().last() == "seats: this job can never get mesh ({cause})"
+  })
+}
+
 test "a waiting job outlasts a bad edit, and uses a new purchase" {
   with_pool(() => {
     _ = start_job("-e ann -n mesh minute")
