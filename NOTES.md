@@ -23,7 +23,7 @@
 - Batch jobs together get no more copies of a feature than those that aren't set aside. A slot that has had a batch run counts toward that until it's free, whatever its number.
 - A slot can't be joined for a feature that its allowance gained after it was opened. If sharing is by study, it can't be joined once it has had a run of another study, even one that has ended.
 - While an allowance that's in use is missing from licenses.json, the pool is treated as bad, so that a rename can't double it. Set its count to 0 first.
-- A bad pool refuses new jobs, but those that are already waiting go on waiting. A job whose request becomes impossible fails.
+- A bad pool refuses new jobs, as does one that can't be read or written, but those that are already waiting go on waiting. A job whose request becomes impossible fails.
 - A waiting job looks again every 0.1 to 0.2 s, and down to every 10 s when the pool is crowded.
 - If a process is stopped while it has the pool's lock, a look takes about 15 s to fail, even under a shorter `--max-wait`.
 - The report includes waits that are still going on, or were given up or killed. It leaves out time when the pool couldn't be looked at, and suspensions of over 30 s.

@@ -63,16 +63,12 @@ fn lasting(shortages: [Shortage]) -> List<Shortage> {
   shortages.filter(shortage => not shortage.cause.can_pass)
 }
 
-// A job that's already waiting outlasts a bad edit of the pool, so that one typo in licenses.json
-// doesn't cost a night's jobs.
+// A job that's already waiting outlasts a bad pool, so that one typo in licenses.json or a disk
+// that's full for a while doesn't cost a night's jobs.
 fn Waiter.look(edit self, folder: Path, is_waiting: Bool) -> Look {
   attempt = with_turn(folder, turn => @attempt(turn)) catch e {
-    may_pass = match e {
-      io.Error(failure) => failure.reason is :busy or (is_waiting and failure.reason is :missing)
-      pool.Invalid(_) => is_waiting
-    }
-
-    if not may_pass { fail e }
+    is_busy = e is io.Error(failure) and failure.reason is :busy
+    if not is_waiting and not is_busy { fail e }
     @recorder.miss_look()
     return :blocked("the pool: {e}")
   }
@@ -93,6 +89,9 @@ pub fn acquire(folder: Path, request: Request, max_wait: Duration) -> Hold {
   claim before pause_after(_) {
     every decisions.decide(_, _) returned decision { not decisions.is_hopeless(decision) }
   }
+
+  // Once it has begun to wait, only that or its own time limit can turn it away.
+  claim if fails and not (fails Refusal) { pause_after never called }
 
   deadline = Clock.monotonic() + max_wait
   var waiter = Waiter { request, recorder: Recorder(request), announced: Set() }, is_waiting = false

@@ -182,6 +182,31 @@ test "a waiting job outlasts a bad edit, and uses a new purchase" {
   })
 }
 
+test "a waiting job outlasts a licenses.json that it may not read" {
+  with_pool(() => {
+    _ = start_job("-e ann -n mesh minute")
+    waiter = start_job("-e bob -n mesh quick")
+    scenarios.main_host().edit_disk(disk => disk.denied.push("pool/licenses.json"))
+    expect run_command("run -e cat -n aging quick").exit_code == 125
+    expect waiter.wait_for_exit(2m) is none
+    scenarios.main_host().edit_disk(disk => disk.denied.clear())
+    expect waiter.wait_for_exit(1s) == 0
+  })
+}
+
+test "a waiting job outlasts a full disk, and holds nothing meanwhile" {
+  with_pool(() => {
+    expect run_command("run -e ann -n aging quick") == CommandResult {}
+    _ = start_job("-e ann -n mesh minute")
+    waiter = start_job("-e bob -n aging -n mesh quick")
+    scenarios.set_disk_fault(:full)
+    expect waiter.wait_for_exit(2m) is none
+    expect run_command("status").stdout.starts_with(idle_status + "\nWAITING")
+    scenarios.set_disk_fault(:ok)
+    expect waiter.wait_for_exit(1s) == 0
+  })
+}
+
 test "status shows a waiting job until it's killed" {
   with_pool(() => {
     _ = start_job("-e ann -n mesh minute")
