@@ -1,13 +1,13 @@
 // Runs a job so that none of its processes outlives its slots.
 import error
 import exec
+import io
 import net
 import sockets
 import system
 import tasks
 import unix { SignalKind }
 import ./pool { Hold }
-import ./slots { Mode }
 
 pub data Job { program: Text, arguments: List<Text> }
 pub type Ending = exited(Int) | killed(Int)
@@ -36,12 +36,27 @@ const caught_signals: List<SignalKind> = [
   :chld,
 ]
 
+// Whether one of `descriptors` is a copy of `file`, and so has its lock.
+spec fn has_copy(descriptors: [net.Conn], file: io.File) -> Bool {
+  any Exec.from_file(handle, _) returned :ok(lock) {
+    identical(handle, file.handle) and any each in descriptors { each.id() == lock.id() }
+  }
+}
+
 // The job's descriptors from 3 up. Copies of the slot files fill the gaps between those that this
 // program inherited, so that `3> log` and make's jobserver still reach the job.
 fn descriptors_for(hold: Hold) -> List<net.Conn> {
+  claim if succeeds {
+    every file in hold.files { has_copy(result, file) }
+  }
+
   var descriptors = List<net.Conn>()
-  for file in hold.files {
+  for at, file in hold.files {
+    invariant every earlier in hold.files[..at] { has_copy(descriptors, earlier) }
+
     while Exec.inherited(system.any_setting("{3 + descriptors.size}")) is :ok(inherited) {
+      invariant every earlier in hold.files[..at] { has_copy(descriptors, earlier) }
+
       descriptors.push(inherited)
     }
 
@@ -136,8 +151,28 @@ fn outlast_orphans(signals: sockets.SignalQueue) {
 }
 
 // Returns how the job's first process ended, once all of its processes have.
-pub fn run(job: Job, mode: Mode, hold: Hold) -> Ending {
-  placement: Placement = if mode == :interactive and Terminal.is_terminal(:input) {
+pub fn run(job: Job, hold: Hold) -> Ending {
+  // The job inherits every slot file.
+  claim before exec.start(_, options) {
+    every file in hold.files {
+      any Exec.from_file(handle, _) returned :ok(lock) {
+        identical(handle, file.handle) and options.extra_fds.has(lock.id())
+      }
+    }
+  }
+
+  // `hold` is borrowed, so its files stay open until this returns, which is once the job has ended.
+  claim never uses files except [exec.start]
+  claim exec.start.calls.size <= 1
+  claim exec.start never returned :started(_)
+    or any exec.wait_for_end(_) returned ending { ending is :exited(_) | :killed(_) }
+
+  claim if succeeds {
+    Exec.adopt_orphans never called
+      or (last Exec.adopted returned :ok(orphans) and orphans.is_empty())
+  }
+
+  placement: Placement = if hold.request.mode == :interactive and Terminal.is_terminal(:input) {
     :foreground
   } else {
     :tree

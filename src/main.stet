@@ -24,6 +24,25 @@ claim before exec.start(_, _) {
 
 claim never uses pool.Turn.hold_slot except [pool.Turn.attempt]
 
+// A job runs under the very hold that was granted to the request on its command line.
+claim before jobs.run(_, hold) {
+  (any pool.Turn.attempt(_, _) returned :held(granted) { identical(hold, granted) })
+    and any cli.read<Options>(_, _, _, _, _) returned options {
+      options.action is :run(_, _, asked) and is_request_of(hold.request, asked)
+    }
+}
+
+// There's no other way to start a job, and a lock is only ever released by closing its file.
+claim never uses exec.start except [jobs.run]
+claim never uses io.File.unlock
+
+spec fn is_request_of(request: Request, asked: RunOptions) -> Bool {
+  request.owner.engineer == asked.engineer
+    and request.owner.study == asked.study
+    and request.needs == asked.needs
+    and (request.mode == :interactive) == asked.interactive
+}
+
 // Shares a team's software licenses between its jobs.
 data Options {
   pool: cli.File?,  // the folder that has licenses.json, if SEATS_POOL doesn't name it
@@ -82,7 +101,7 @@ fn run_job(folder: Path, job: Job, options: RunOptions) -> u8 {
   }
 
   hold = admission.acquire(folder, request, options.max_wait else forever)
-  exit_code_of(jobs.run(job, request.mode, hold))
+  exit_code_of(jobs.run(job, hold))
 }
 
 fn show_status(folder: Path) {

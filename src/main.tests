@@ -97,6 +97,22 @@ test "running jobs hold the least wasteful slots" {
   })
 }
 
+test "a job that has waited keeps each of its slots until it ends" {
+  with_pool(() => {
+    _ = start_job("-e ann -n mesh minute")
+    job = start_job("-e bob -s cold -i -n thermal -n mesh minute")  // It runs from 60 s to 120 s.
+    wait(59s)
+    for _ in 0..2 {
+      expect run_command("status").stdout.lines().last_items(3)
+        == ["SLOT    HELD BY", "heat.1  bob (cold)", "grid.1  bob (cold)"]
+      expect job.exit_code() is none
+      wait(58s)
+    }
+
+    expect job.exit_code() == 0 and run_command("status").stdout == idle_status
+  })
+}
+
 test "a signal reaches the job, and its slots come back" {
   with_pool(() => {
     signal: SignalKind = each(:term, :int, :kill)

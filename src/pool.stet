@@ -87,7 +87,7 @@ pub fn Turn.stocks(self) -> List<Stock> {
 }
 
 // A run's locks on its slots. They last until this and every copy of its files are closed.
-pub type Hold { pub readonly files: List<io.File> }
+pub type Hold { pub readonly request: Request, pub readonly files: List<io.File> }
 
 pub type Attempt = held(Hold) | short(List<Shortage>)
 
@@ -102,7 +102,12 @@ pub fn Turn.attempt(self, request: Request) -> Attempt {
   claim if succeeds and result is :held(hold) {
     last decisions.decide(_, request) returned :granted(cover)
       and hold.files.size == cover.size
-      and every offer in cover { Turn.hold_slot(_, offer, _) returned _ }
+      and hold.request == request
+      and every at in 0..cover.size {
+        any Turn.hold_slot(_, offer, _) returned file {
+          offer == cover[at] and identical(file, hold.files[at])
+        }
+      }
   }
 
   claim if succeeds and result is :short(_) { Turn.hold_slot never called }
@@ -112,7 +117,7 @@ pub fn Turn.attempt(self, request: Request) -> Attempt {
     :granted(cover) => {
       var files = List<io.File>()
       for offer in cover { files.push(@hold_slot(offer, request)) }
-      :held(Hold { files })
+      :held(Hold { request, files })
     }
   }
 }
@@ -120,6 +125,15 @@ pub fn Turn.attempt(self, request: Request) -> Attempt {
 // The run is on record before it has the lock, so a failure can only make it count for too much.
 // The file is written in place, because a lock belongs to the file and not to its name.
 fn Turn.hold_slot(self, offer: Offer, request: Request) -> io.File {
+  // The result is this slot's own file, and it has been locked.
+  claim if succeeds {
+    result.name == @slot_files.name_of("{offer.allowance}.{offer.number}")
+  }
+
+  claim if succeeds {
+    any io.File.lock(locked, _, _) returned _ { identical(locked, result) }
+  }
+
   name = "{offer.allowance}.{offer.number}"
   record = team_files.open_file(@slot_files, name)
   if offer.is_reused {
