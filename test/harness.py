@@ -11,8 +11,9 @@ os.environ["SEATS_POOL"] = os.path.abspath("pool")
 
 def purchase(*allowances):
     os.makedirs("pool", exist_ok=True)
-    with open("pool/licenses.json", "w") as file:
+    with open("pool/licenses.new", "w") as file:
         json.dump({"allowances": allowances}, file)
+    os.replace("pool/licenses.new", "pool/licenses.json")
 
 
 def seats(*arguments, input="", **options):

@@ -23,6 +23,19 @@ purchase({"name": "heat", "features": ["thermal"], "count": 100})
 jobs = [start("-e ann -n thermal", "sleep", "0.5", stderr=subprocess.DEVNULL) for _ in range(600)]
 assert {job.wait(120) for job in jobs} == {0}
 
+# A slot that a million runs have shared can still be joined, and then each of them is counted.
+purchase({"name": "chem", "features": ["aging"], "count": 1_000_002, "sharing": "engineer"})
+opener = start("-e ann -n aging", "sh", "-c", until("opener"))
+started("opener")
+with open("pool/slots/chem.1", "a") as record:
+    record.write("b" * 1_000_000)
+assert seats("run", "-e", "ann", "-n", "aging", "true").returncode == 0
+for count, code in [(1_000_003, 0), (1_000_002, 124)]:
+    purchase({"name": "chem", "features": ["aging"], "count": count})
+    assert seats("run", "-e", "bob", "-n", "aging", "-w", "0s", "true").returncode == code
+finish("opener")
+assert opener.wait(30) == 0
+
 # The log has 200,000 waits, of 1.8 s each.
 request = {"owner": {"engineer": "ann"}, "mode": "batch", "needs": ["mesh"]}
 stretch = {"shortages": [{"feature": "mesh", "cause": "in_use"}], "length": 1800}
