@@ -223,6 +223,17 @@ test "a waiting job outlasts a full disk, and holds nothing meanwhile" {
   })
 }
 
+test "status says what a slot from before an edit counts for" {
+  with_pool(() => {
+    for _ in 0..2 { _ = start_job("-e ann -n aging minute") }
+    _ = start_job("-e bob -n mesh minute")
+    edited = team_licenses.replace("engineer", "off").replace("mesh", "flow")
+    scenarios.write_file("pool/licenses.json", edited)
+    expect run_command("status").stdout.lines().last_items(2)
+      == ["pack.1  ann, as 2 copies of thermal aging", "grid.1  bob, as 1 copy of mesh"]
+  })
+}
+
 test "status shows a waiting job until it's killed" {
   with_pool(() => {
     _ = start_job("-e ann -n mesh minute")

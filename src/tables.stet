@@ -1,8 +1,9 @@
 // The tables that the commands print.
 import unicode
 import ./decisions
+import ./licenses { Allowance }
 import ./reports { Blame }
-import ./slots { Owner, Stock }
+import ./slots { Owner, Slot, Stock }
 import ./waits { Wait }
 
 // A table with no rows is left out.
@@ -25,10 +26,17 @@ fn allowance_row(stock: Stock) -> List<Text> {
   ]
 }
 
+// After an edit, a slot may count for more than its allowance's row shows.
+fn describe_holder(slot: Slot, terms: Allowance) -> Text {
+  copies = slot.copies(terms.sharing)
+  if copies == 1 and slot.features == terms.features { return describe(slot.owner) }
+  "{describe(slot.owner)}, as {copies.with_noun("copy", "copies")} of {slot.features.join(" ")}"
+}
+
 fn slot_rows(stock: Stock) -> List<List<Text>> {
   var rows = List<List<Text>>()
   for slot in stock.taken.entry_list().sorted_by(slot => slot.key) {
-    rows.push(["{stock.allowance.name}.{slot.key}", describe(slot.value.owner)])
+    rows.push(["{stock.allowance.name}.{slot.key}", describe_holder(slot.value, stock.allowance)])
   }
 
   rows
