@@ -1,5 +1,6 @@
 // These tests run the real main on a simulated machine.
 import exec { Script }
+import io
 import server/scenarios { CommandResult, HostProcess, run_command, start_command, wait }
 
 with scenarios
@@ -64,6 +65,14 @@ test "the pool has to be named" {
       exit_code: 125,
       stderr: "seats: name the pool's folder with --pool or SEATS_POOL\n",
     }
+  })
+}
+
+test "--pool comes before SEATS_POOL" {
+  with_pool(() => {
+    scenarios.write_file("other/licenses.json", team_licenses)
+    _ = start_job("-e ann -n mesh minute")
+    expect run_command("--pool other status") == CommandResult { stdout: idle_status }
   })
 }
 
@@ -210,6 +219,19 @@ test "a waiting job outlasts a licenses.json that it may not read" {
   })
 }
 
+test "a new job waits out a pool that stays locked" {
+  with_pool(() => {
+    job = scenarios.main_host().run_function(() => {
+      _lock = io.lock("pool/")
+      started = start_job("-e ann -n mesh quick")
+      expect started.wait_for_exit(1m) is none
+      started
+    })
+
+    expect job.wait_for_exit(5s) == 0
+  })
+}
+
 test "a waiting job outlasts a full disk, and holds nothing meanwhile" {
   with_pool(() => {
     expect run_command("run -e ann -n aging quick") == CommandResult {}
@@ -323,6 +345,31 @@ test "the report counts a wait in progress, but not the time that it was suspend
     waiter.signal(:cont)
     wait(2s)
     expect run_command("report").stdout.contains("mesh     all in use  0:00:03")
+  })
+}
+
+test "the report blames nothing for a refusal, or for the time when the pool was bad" {
+  with_pool(() => {
+    expect run_command("run -e cat -n termal quick").exit_code == 125
+    _ = start_job("-e ann -n mesh minute")
+    waiter = start_job("-e bob -n mesh quick")  // It waits from 1 s to 60 s.
+    scenarios.write_file("pool/licenses.json", "oops")
+    wait(19.9s)
+    scenarios.write_file("pool/licenses.json", team_licenses)
+    expect waiter.wait_for_exit(1m) == 0
+    expect run_command("report").stdout.lines()[1..]
+      == ["mesh     all in use  0:00:39  0:00:39  1     0:00:39"]
+  })
+}
+
+test "finished waits move to the log, and status lists the rest oldest first" {
+  with_pool(() => {
+    _ = start_job("-e ann -n mesh minute")
+    expect run_command("run -e bob -n mesh -w 1s quick").exit_code == 124
+    names = ["fay", "cat", "gus", "eve", "dan"]
+    for name in names { _ = start_job("-e {name} -n mesh quick") }
+    expect scenarios.read_file("pool/waits.jsonl")?.lines().size == 1
+    expect run_command("status").stdout.lines().last_items(5).map(row => row.cut(' ').0) == names
   })
 }
 

@@ -33,7 +33,7 @@ test "the report agrees with counting each second, and counts a wait once" (jobs
   }
 
   ranking = report.ranking()
-  expect ranking.map(blame => blame.waited).reversed().is_sorted()
+  expect ranking.map(blame => (blame.waited, blame.alone)).reversed().is_sorted()
   for feature in Feature.all {
     by_job = jobs.map(seconds => seconds.count(short => short.has(feature))).filter(n => n > 0)
     alone = jobs.sum(seconds => seconds.count(short => short.keys() == [feature]))

@@ -1,5 +1,6 @@
 #!/usr/bin/env python3
 """Tests what only a real kernel shows: inherited locks, signals, descriptors and file modes."""
+import fcntl
 import os
 import signal
 import subprocess
@@ -19,6 +20,15 @@ def launcher(name, then):
     """Starts a solver in a session of its own, with none of the slot files open."""
     solver = f"subprocess.Popen(['sh', '-c', {until(name)!r}], start_new_session=True)"
     return [sys.executable, "-c", f"import subprocess; {solver}{then}"]
+
+
+def is_in_turn(pid):
+    """Whether a wrapper listens for signals and has the pool open, as it does to take a turn."""
+    try:
+        targets = {os.readlink(f"/proc/{pid}/fd/{fd}") for fd in os.listdir(f"/proc/{pid}/fd")}
+    except FileNotFoundError:  # One was closed meanwhile.
+        return False
+    return targets >= {"anon_inode:[signalfd]", os.path.realpath("pool")}
 
 
 # The pool's files follow its folder's mode, whatever the umask.
@@ -63,6 +73,18 @@ job.send_signal(signal.SIGCONT)
 eventually(lambda: state_of(solver) == "S")
 job.send_signal(signal.SIGUSR1)
 assert job.wait(30) == 128 + signal.SIGUSR1
+
+# A wrapper that's suspended as it looks at the pool finishes its turn first.
+pool = os.open("pool", os.O_RDONLY)
+fcntl.flock(pool, fcntl.LOCK_EX)
+job = start(ANN, "true")
+eventually(lambda: is_in_turn(job.pid))
+job.send_signal(signal.SIGTSTP)
+os.close(pool)
+eventually(lambda: state_of(job.pid) == "T")
+assert is_taken("heat.1")
+job.send_signal(signal.SIGCONT)
+assert job.wait(30) == 0
 
 # A solver that its launcher leaves behind keeps the slot.
 job = start(ANN, *launcher("daemon", then=""))
