@@ -49,6 +49,12 @@ fn Waiter.announce(edit self, message: Str) {
 
 // The job matters more than the report, so it goes on if its wait can't be recorded.
 fn Waiter.attempt(edit self, turn: pool.Turn) -> pool.Attempt {
+  // What's recorded is what this look found short.
+  claim before Recorder.record(_, _, recorded) {
+    recorded.is_empty()
+      or (last decisions.decide(_, _) returned :short(shortages) and shortages == recorded)
+  }
+
   attempt = turn.attempt(@request)
   waits_for: List<Shortage> = match attempt {
     :short(shortages) if lasting(shortages).is_empty() => shortages

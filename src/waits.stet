@@ -30,6 +30,10 @@ pub fn Wait.length(self) -> Duration { @time_when(_ => true) }
 
 // Blames the time since the last look on what was short then, and notes what's short now.
 pub fn Wait.advance(edit self, elapsed: Duration, shortages: [Shortage]) {
+  claim every shortage: Shortage {
+    @was_short_of(shortage) == ((old self).was_short_of(shortage) or shortages.has(shortage))
+  }
+
   if edit @stretches.last() is some(current) { current.length += elapsed }
   if shortages.is_empty() { return }
 
