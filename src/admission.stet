@@ -89,6 +89,8 @@ fn Waiter.look(edit self, folder: Path, is_waiting: Bool) -> Look {
 }
 
 pub fn acquire(folder: Path, request: Request, max_wait: Duration) -> Hold {
+  claim before decisions.decide(_, asked) { asked == request }
+
   // A job is told that it can never start just when that was decided, and then it doesn't wait.
   claim (fails Refusal.hopeless(_))
     == any decisions.decide(_, _) returned decision { decisions.is_hopeless(decision) }

@@ -92,6 +92,11 @@ pub type Hold { pub readonly request: Request, pub readonly files: List<io.File>
 pub type Attempt = held(Hold) | short(List<Shortage>)
 
 pub fn Turn.attempt(self, request: Request) -> Attempt {
+  // The decision is made on the slots that were found taken in this turn.
+  claim before decisions.decide(stocks, _) {
+    last Turn.stocks(_) returned found and identical(found, stocks)
+  }
+
   // Only granted slots are held, all of them or, for a job that has to wait, none.
   claim before Turn.hold_slot(_, offer, entrant) {
     last decisions.decide(_, request) returned :granted(cover)
