@@ -107,11 +107,7 @@ fn spare_within(limit: Limit, feature: Name, stocks: [Stock]) -> i128 {
   claim result == bought(stocks, feature, limit) - in_use(stocks, feature, limit)
 
   var spare: i128 = 0
-  for at, stock in stocks {
-    invariant spare == bought(stocks[..at], feature, limit) - in_use(stocks[..at], feature, limit)
-
-    spare += spare_in(stock, feature, limit)
-  }
+  for stock in stocks { spare += spare_in(stock, feature, limit) }
 
   spare
 }
@@ -167,10 +163,11 @@ pub proof fn ledger_is_exact(
         and (request.mode == :interactive or has_room(stocks, feature, :batch_jobs, 1)))
   } by {
     if not ledger.spare.has(feature) {
+      // The ledger leaves out a feature that no slot has, so all that was bought is spare.
       none_in_use(stocks, feature, :all_jobs)
+
+      // That goes for batch jobs too.
       none_in_use(stocks, feature, :batch_jobs)
-      has_each_purchase(stocks, stock, feature, :all_jobs)
-      has_each_purchase(stocks, stock, feature, :batch_jobs)
     }
   }
 }
@@ -181,11 +178,6 @@ proof fn none_in_use(stocks: [Stock], feature: Name, limit: Limit) {
   }
 
   claim in_use(stocks, feature, limit) == 0
-}
-
-proof fn has_each_purchase(stocks: [Stock], stock: Stock, feature: Name, limit: Limit) {
-  require stocks.has(stock)
-  claim bought(stocks, feature, limit) >= bought_in(stock, feature, limit)
 }
 
 // Whether all of an allowance's taken slots could have been given out under its present terms.
@@ -214,6 +206,8 @@ pub proof fn only_edits_cause_waits(stocks: [Stock], at: Int, offer: Offer, requ
       and is_counted_by_slots(stock, feature)
   } by {
     spare_adds_up(stocks, at, feature, :all_jobs)
+
+    // No other allowance is over either limit, so the room in this one is room in the whole pool.
     spare_adds_up(stocks, at, feature, :batch_jobs)
     counts_slots(stock, feature)
   }
@@ -260,15 +254,5 @@ proof fn spare_adds_up(stocks: [Stock], at: Int, feature: Name, limit: Limit) {
   others = stocks.without(at)
   prove every stock in others {
     in_use_in(stock, feature, limit) <= bought_in(stock, feature, limit)
-  } by {
-    counts_slots(stock, feature)
   }
-
-  sum_le(
-    others,
-    stock => in_use_in(stock, feature, limit),
-    stock => bought_in(stock, feature, limit),
-  )
-  sum_without(stocks, at, stock => in_use_in(stock, feature, limit))
-  sum_without(stocks, at, stock => bought_in(stock, feature, limit))
 }

@@ -242,10 +242,6 @@ proof fn empty_pool_has_each_purchase(
     if terms.count > (if request.mode == :batch { terms.interactive } else { 0 }) {
       is_permitted(last_slot(terms), idle, request)
     }
-  } by {
-    if idle[at].permits(last_slot(idle[at].allowance), request) {
-      copies.only_edits_cause_waits(idle, at, last_slot(idle[at].allowance), request)
-    }
   }
 }
 

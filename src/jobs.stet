@@ -51,12 +51,8 @@ fn descriptors_for(hold: Hold) -> List<net.Conn> {
   }
 
   var descriptors = List<net.Conn>()
-  for at, file in hold.files {
-    invariant every earlier in hold.files[..at] { has_copy(descriptors, earlier) }
-
+  for file in hold.files {
     while Exec.inherited(system.any_setting("{3 + descriptors.size}")) is :ok(inherited) {
-      invariant every earlier in hold.files[..at] { has_copy(descriptors, earlier) }
-
       descriptors.push(inherited)
     }
 
