@@ -23,6 +23,7 @@ claim before exec.start(_, _) {
 }
 
 claim never uses pool.Turn.hold_slot except [pool.Turn.attempt]
+claim never uses pool.Turn.lock_slot except [pool.Turn.attempt]
 
 // A job runs under the very hold that was granted to the request on its command line.
 claim before jobs.run(_, hold) {

@@ -87,7 +87,13 @@ pub fn Turn.stocks(self) -> List<Stock> {
 }
 
 // A run's locks on its slots. They last until this and every copy of its files are closed.
-pub type Hold { pub readonly request: Request, pub readonly files: List<io.File> }
+// The job inherits `files`, and so could unlock them. `own_files` lock the same slots out of its
+// reach.
+pub type Hold {
+  pub readonly request: Request,
+  pub readonly files: List<io.File>,
+  own_files: List<io.File>,
+}
 
 pub type Attempt = held(Hold) | short(List<Shortage>)
 
@@ -104,6 +110,10 @@ pub fn Turn.attempt(self, request: Request) -> Attempt {
       and entrant == request
   }
 
+  claim before Turn.lock_slot(_, offer) {
+    last decisions.decide(_, request) returned :granted(cover) and cover.has(offer)
+  }
+
   claim if succeeds and result is :held(hold) {
     last decisions.decide(_, request) returned :granted(cover)
       and hold.files.size == cover.size
@@ -115,14 +125,16 @@ pub fn Turn.attempt(self, request: Request) -> Attempt {
       }
   }
 
-  claim if succeeds and result is :short(_) { Turn.hold_slot never called }
+  claim if succeeds and result is :short(_) {
+    Turn.hold_slot never called and Turn.lock_slot never called
+  }
 
   match decisions.decide(@stocks(), request) {
     :short(shortages) => :short(shortages)
     :granted(cover) => {
       var files = List<io.File>()
       for offer in cover { files.push(@hold_slot(offer, request)) }
-      :held(Hold { request, files })
+      :held(Hold { request, files, own_files: cover.map(offer => @lock_slot(offer)) })
     }
   }
 }
@@ -139,8 +151,7 @@ fn Turn.hold_slot(self, offer: Offer, request: Request) -> io.File {
     any io.File.lock(locked, _, _) returned _ { identical(locked, result) }
   }
 
-  name = "{offer.allowance}.{offer.number}"
-  record = team_files.open_file(@slot_files, name)
+  record = team_files.open_file(@slot_files, file_name(offer))
   if offer.is_reused {
     owner = read_slot(record, offer.features).owner
     record.add([slot_records.letter_of(Entry(request, owner))])
@@ -150,8 +161,14 @@ fn Turn.hold_slot(self, offer: Offer, request: Request) -> io.File {
     record.write_at(0, concat([slot_records.first_line(request.owner, offer.features), [letter]]))
   }
 
-  // The job inherits this, so it's read-only: a stray write mustn't change the slot's record.
-  file = @slot_files.open(name)
+  @lock_slot(offer)
+}
+
+fn file_name(offer: Offer) -> Text { "{offer.allowance}.{offer.number}" }
+
+// A job may inherit the file, so it's read-only: a stray write mustn't change the slot's record.
+fn Turn.lock_slot(self, offer: Offer) -> io.File {
+  file = @slot_files.open(file_name(offer))
   file.lock(0s, shared: true)
   file
 }

@@ -51,6 +51,14 @@ assert not is_taken("heat.1")
 assert run("sh", "-c", "readlink /proc/self/fd/3").stdout.endswith("heat.1\n")
 assert run("sh", "-c", "echo stray >&3").returncode != 0
 
+# Nor can it free the slot by unlocking that file.
+unlock = f"{sys.executable} -c 'import fcntl; fcntl.flock(3, fcntl.LOCK_UN)'"
+job = start(ANN, "sh", "-ec", f"{unlock}; {until('unlocker')}")
+started("unlocker")
+assert is_taken("heat.1")
+finish("unlocker")
+assert job.wait(30) == 0
+
 # A shared slot outlasts the run that opened it.
 first = start(ANN, "sh", "-c", until("first"))
 started("first")
