@@ -2,6 +2,7 @@
 
 ## Open questions
 - **Which runs are "related"?** Each allowance's terms decide: none, all of one engineer's runs, or only those that also name the same study. The default is none, since sharing by mistake would break a license.
+- **What if sharing is narrowed while runs share a slot?** They go on, but each counts as a copy, since the new terms may be the true ones. A run can end without a trace, so that's every run since the slot was opened. Until such a slot is free, rule 1 comes before rule 6, and a job may wait for a copy that isn't really in use.
 - **Should waiting jobs be served in order?** They aren't. Keeping a free slot for an older job would have it hold part of its request, so a job with many needs can be overtaken for as long as one of them is short.
 - **Can a job need several copies of one feature?** No. A run is one copy of each feature that it names, and naming one twice is refused.
 

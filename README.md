@@ -52,20 +52,31 @@ aging    all in use  0:00:03  0:00:03  1     0:00:03
 
 **Least wasteful** means the fewest features in newly taken slots, then the fewest such slots, and then the fewest features in the slots that are reused.
 
+**You can edit licenses.json while jobs run.** None is stopped, and each goes on counting for the features that it was given, even if another allowance has them now. `status` shows when a slot counts for something other than its allowance's row.
+
 **For several users,** give the pool's folder to the team's group with mode 770 before its first use. What `seats` makes inside gets the same group and access. Keep it on a local disk, and never delete slots/ while jobs run, since their locks would go with it.
 
 ## What's proved, and what's tested
 
-Given the allowances and the slots that were found taken, these are proved for every request:
-- No slot is opened beyond the purchased count.
-- A batch job never gets a place that's set aside, even by sharing.
-- A job joins only its own engineer's slots, and only where the terms allow.
+**Deciding.** Given the allowances, and the records of the slots that were found taken, these are proved for every request, however licenses.json was edited before:
+- No slot is opened beyond its allowance's count, and no job starts if that takes a feature that it needs over the copies bought in all allowances.
+- A batch job never gets a place that's set aside, even by sharing. Nor does it start if batch jobs would then have more copies of a feature that it needs than those that aren't set aside.
+- A job joins a slot only if today's terms let it share with every run that's in it.
+- A slot is counted for at least the copies that its runs use. This line and the one above hold if each run was put on record as it entered. Writing and reading that file is only tested.
 - A grant covers every need, and no other cover within these rules is less wasteful.
-- A request is found short only if some feature has no slot for it, and exactly those features are named.
-- An attempt that comes up short holds no slot, one that succeeds has gone through every slot of its grant, and no job starts before one succeeds.
+- A request is found short only if some feature has no slot for it. Exactly those features are named, each with its true cause. In this line and the one above, a slot doesn't count if any of its features would be over a limit, which only happens while a slot from before an edit is taken.
+- A job is told that it "can never get" a feature if an empty pool couldn't serve it either, and only then. Once it has begun to wait, only that or `--max-wait` turns it away. A new job also gets 125 from a bad pool.
 
-The rest is only tested: finding which slots are taken, the locks themselves (so that simultaneous jobs don't collide, and a shared slot lasts until its last run ends), signals and the terminal, the reason given for a shortage, and the report's times. That allowances have different names is checked whenever licenses.json is read. File modes are tested, but running as different users isn't.
+**Holding.** These are proved too:
+- An attempt that comes up short takes no slot. One that succeeds has the file of each slot that it was granted, and has locked it.
+- A job starts only under the hold that was granted to the engineer, study, needs and kind on its command line, and it's passed each of those files.
+- The wrapper keeps those files open, and unlocks none, until it has seen the job end. On a terminal, it also waits for the processes that the job left behind, unless it fails to list them.
+
+**Reporting.** It's proved that a wait records only the shortages that its looks found. A wait that's read back counts once, as one job for each of those and for no other, unless it began before the `--since` moment, and then it doesn't count. The times, the saved log and turning the date into that moment are only tested.
+
+The proofs stop at the operating system, and they don't rule out a crash. These are only tested: finding which slots are taken, the locks themselves (so that simultaneous jobs don't collide, and a shared slot lasts until its last run ends), following a job's processes, signals and the terminal. src/pool_model.tests checks random jobs and edits against the runs that are really there, and test/edits.py rearranges the purchase under real jobs. That allowances have different names is checked whenever licenses.json is read. File modes are tested, but running as different users isn't.
 
 ## Limits
-- If the wrapper of an interactive job on a terminal gets SIGKILL, a process that the job started may run on. It keeps the slot unless it has closed the descriptors that it inherited. Any other job is killed whole before its slots are freed, unless the helper process that tracks it is killed too.
+- If the wrapper of an interactive job on a terminal gets SIGKILL, a process that the job started may run on. It keeps the slot unless it has closed or unlocked the descriptors that it inherited. Any other job is killed whole before its slots are freed, unless the helper process that tracks it is killed too.
+- The first version of `seats` didn't record a slot's features and runs, so let its jobs end before you edit licenses.json. It treats the pool as bad while a newer version's job holds a slot.
 - The search for a cover is exact, and others wait while it runs. Twenty needs among 100 overlapping bundles take 0.6 s, but forty among 60 took over 20 s and 3 GB.
