@@ -2,6 +2,9 @@
 import atexit
 import json
 import os
+import pty
+import select
+import signal
 import subprocess
 import time
 
@@ -30,10 +33,10 @@ def start(flags, *command, **options):
     return job
 
 
-def eventually(condition):
+def eventually(condition, case=""):
     deadline = time.monotonic() + 30
     while not condition():
-        assert time.monotonic() < deadline, "it never happened"
+        assert time.monotonic() < deadline, f"it never happened {case}"
         time.sleep(0.01)
 
 
@@ -69,3 +72,44 @@ def state_of(pid):
     except (FileNotFoundError, ProcessLookupError):
         return None
     return None if state in "ZX" else state
+
+
+def children_of(pid):
+    with open(f"/proc/{pid}/task/{pid}/children") as file:
+        return [int(child) for child in file.read().split()]
+
+
+def kill_with_descendants(pid):
+    if state_of(pid):
+        for child in children_of(pid):
+            kill_with_descendants(child)
+        os.kill(pid, signal.SIGKILL)
+
+
+class Session:
+    """A command that has a pseudo-terminal to itself, as after `ssh -t`."""
+
+    def __init__(self, *command):
+        self.pid, self.terminal = pty.fork()
+        if self.pid == 0:
+            for name in ["INT", "QUIT", "PIPE", "TSTP", "TTIN", "TTOU"]:
+                signal.signal(signal.Signals[f"SIG{name}"], signal.SIG_DFL)
+            os.execvp(command[0], command)
+        atexit.register(self.close)
+
+    def expect(self, text, case=""):
+        seen = b""
+        while text not in seen:
+            assert select.select([self.terminal], [], [], 30)[0], (text, seen, case)
+            seen += os.read(self.terminal, 1)
+
+    def type(self, keys):
+        os.write(self.terminal, keys)
+
+    def ending(self, case=""):
+        eventually(lambda: not state_of(self.pid), case)
+        atexit.unregister(self.close)
+        return os.waitstatus_to_exitcode(os.waitpid(self.pid, 0)[1])
+
+    def close(self):
+        kill_with_descendants(self.pid)

@@ -1,33 +1,16 @@
 #!/usr/bin/env python3
 """Runs jobs on a real pseudo-terminal."""
 import os
-import pty
 import signal
 import sys
 import time
 from harness import *
 
-signal.alarm(60)
 purchase({"name": "heat", "features": ["thermal"], "count": 2, "interactive": 1})
 
 
-class Session:
-    def __init__(self, flags, *command):
-        self.pid, self.terminal = pty.fork()
-        if self.pid == 0:
-            signal.signal(signal.SIGINT, signal.SIG_DFL)
-            os.execv(PROGRAM, [PROGRAM, "run", *flags.split(), *command])
-
-    def expect(self, text):
-        seen = b""
-        while text not in seen:
-            seen += os.read(self.terminal, 1)
-
-    def type(self, keys):
-        os.write(self.terminal, keys)
-
-    def ending(self):
-        return os.waitstatus_to_exitcode(os.waitpid(self.pid, 0)[1])
+def run_on_terminal(flags, *command):
+    return Session(PROGRAM, "run", *flags.split(), *command)
 
 
 BATCH = "-e ann -n thermal"
@@ -40,7 +23,7 @@ presses = []
 signal.signal(signal.SIGINT, lambda *_: presses.append(os.write(1, b"caught")))
 print("got", input("ready"), len(presses))
 """
-session = Session(INTERACTIVE, sys.executable, "-c", console)
+session = run_on_terminal(INTERACTIVE, sys.executable, "-c", console)
 session.expect(b"ready")
 time.sleep(0.3)
 session.type(b"\x03")
@@ -52,7 +35,7 @@ assert session.ending() == 0
 
 # What it leaves behind keeps the slot, even with no slot file open, and can still be stopped.
 launch = f"import subprocess; subprocess.Popen(['sh', '-c', {until('gui')!r}], start_new_session=True)"
-session = Session(INTERACTIVE, sys.executable, "-c", launch)
+session = run_on_terminal(INTERACTIVE, sys.executable, "-c", launch)
 solver = started("gui")
 eventually(lambda: open(f"/proc/{solver}/stat").read().split()[3] == str(session.pid))
 time.sleep(0.5)
@@ -62,7 +45,7 @@ assert session.ending() == 0
 assert not is_taken("heat.1") and not state_of(solver)
 
 # If its wrapper is killed, a process that survives keeps the slot by the lock that it inherited.
-session = Session(INTERACTIVE, "sh", "-c", 'setsid sh -c "$0" & wait', until("survivor"))
+session = run_on_terminal(INTERACTIVE, "sh", "-c", 'setsid sh -c "$0" & wait', until("survivor"))
 solver = started("survivor")
 os.kill(session.pid, signal.SIGKILL)
 assert session.ending() == -signal.SIGKILL
@@ -72,7 +55,7 @@ finish("survivor")
 eventually(lambda: not is_taken("heat.1"))
 
 # A batch job isn't stopped by reading its input, and Ctrl-C ends it and the wrapper alike.
-session = Session(BATCH, "sh", "-c", "cat; echo ready; exec sleep 50")
+session = run_on_terminal(BATCH, "sh", "-c", "cat; echo ready; exec sleep 50")
 session.expect(b"ready")
 time.sleep(0.3)
 session.type(b"\x03")
