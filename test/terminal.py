@@ -61,3 +61,9 @@ time.sleep(0.3)
 session.type(b"\x03")
 assert session.ending() == -signal.SIGINT
 assert not is_taken("heat.2")
+
+# A job whose output goes to `tee` ends, though the shell made that a child of the wrapper.
+session = Session("bash", "-c", f'exec "$PROGRAM" run {INTERACTIVE} echo hello > >(tee log)')
+session.expect(b"hello")
+assert session.ending() == 0
+assert not is_taken("heat.1")
