@@ -1,5 +1,4 @@
 // Runs a job so that none of its processes outlives its slots.
-import error
 import exec
 import io
 import net
@@ -7,6 +6,7 @@ import sockets
 import system
 import tasks
 import unix { SignalKind }
+import ./orphans { Orphans }
 import ./pool { Hold }
 
 pub data Job { program: Text, arguments: List<Text> }
@@ -73,10 +73,6 @@ fn descriptors_for(hold: Hold) -> List<net.Conn> {
 type Placement = tree | foreground
 
 fn start(job: Job, hold: Hold, placement: Placement) -> exec.Child {
-  if placement == :foreground and Exec.adopt_orphans() is :failed(reason) {
-    fail NotStarted { program: job.program, reason }
-  }
-
   descriptors = descriptors_for(hold)
   options = exec.Start {
     // Reading the terminal from the background would stop the job, with its slots held.
@@ -103,10 +99,6 @@ fn should_relay(signal: SignalKind, placement: Placement) -> Bool {
   placement == :tree or signal is not :int | :quit | :tstp | :cont
 }
 
-fn reap_orphans() {
-  while Exec.reap() is :exited(_, _) | :killed(_, _) {}
-}
-
 fn supervise(child: exec.Child, placement: Placement, signals: sockets.SignalQueue) -> Ending {
   loop {
     (ending, received) = tasks.race(() => exec.wait_for_end(child), () => signals.next())
@@ -119,7 +111,7 @@ fn supervise(child: exec.Child, placement: Placement, signals: sockets.SignalQue
 
     signal = received else continue
     if signal == :chld {
-      reap_orphans()
+      orphans.reap()
     } else if should_relay(signal, placement) {
       _ = Exec.signal(child, signal, group: placement == :tree)  // The job may have just ended.
     }
@@ -129,20 +121,22 @@ fn supervise(child: exec.Child, placement: Placement, signals: sockets.SignalQue
 }
 
 // Waits for the processes that a job in the foreground has left behind.
-fn outlast_orphans(signals: sockets.SignalQueue) {
+fn outlast(left: Orphans, signals: sockets.SignalQueue) {
   loop {
-    reap_orphans()
-    orphans = match Exec.adopted() {
-      :ok(pids) => pids
-      :failed(reason) => fail error.other("can't list the job's processes: {reason}")
-    }
-
-    if orphans.is_empty() { return }
+    orphans.reap()
+    running = left.running()
+    if running.is_empty() { return }
 
     signal = signals.next(wait: 1s) else continue
     if signal == :chld { continue }
-    for pid in orphans { _ = Exec.signal_adopted(pid, signal) }  // It may have just ended.
+    for pid in running { _ = Exec.signal_adopted(pid, signal) }  // It may have just ended.
     if signal == :tstp { suspend_self() }
+  }
+}
+
+spec fn has_no_orphans() -> Bool {
+  last orphans.running_children() returned children and any orphans.adopt() returned at_first {
+    every child in children { at_first.bystanders.has(child) }
   }
 }
 
@@ -163,9 +157,10 @@ pub fn run(job: Job, hold: Hold) -> Ending {
   claim exec.start never returned :started(_)
     or any exec.wait_for_end(_) returned ending { ending is :exited(_) | :killed(_) }
 
+  // In the foreground, no child is left by then but those from before the job.
+  claim before orphans.adopt() { exec.start never called }
   claim if succeeds {
-    Exec.adopt_orphans never called
-      or (last Exec.adopted returned :ok(orphans) and orphans.is_empty())
+    (any exec.start(_, options) returned _ { options.group is :tree(_) }) or has_no_orphans()
   }
 
   placement: Placement = if hold.request.mode == :interactive and Terminal.is_terminal(:input) {
@@ -175,8 +170,9 @@ pub fn run(job: Job, hold: Hold) -> Ending {
   }
 
   sockets.receive_signals(caught_signals, signals => {
+    left = orphans.adopt()
     ending = supervise(start(job, hold, placement), placement, signals)
-    if placement == :foreground { outlast_orphans(signals) }
+    if placement == :foreground { outlast(left, signals) }
     ending
   })
 }

@@ -1,0 +1,46 @@
+// Follows the processes that a job leaves behind, by making them this program's children.
+import error
+import exec
+import unix
+
+// A job can outlast a process and then be given its id, so that alone doesn't name one.
+pub data Child { pid: Int, start_time: Int? }
+
+// `bystanders` are the children that this program had before its job, such as the tee in
+// `> >(tee log)`. They may well be waiting for this program to end.
+pub type Orphans { pub readonly bystanders: List<Child> }
+
+// Call this before the job starts.
+pub fn adopt() -> Orphans {
+  if Exec.adopt_orphans() is :failed(reason) {
+    fail error.other("can't follow the job's processes: {reason}")
+  }
+
+  Orphans { bystanders: running_children() }
+}
+
+fn running_children() -> List<Child> {
+  claim if succeeds {
+    last Exec.adopted returned :ok(pids)
+      and result.size == pids.size
+      and every at in 0..pids.size { result[at].pid == pids[at] }
+  }
+
+  match Exec.adopted() {
+    :ok(pids) => pids.map(pid => Child { pid, start_time: start_time_of(pid) })
+    :failed(reason) => fail error.other("can't list the job's processes: {reason}")
+  }
+}
+
+// Returns none if the process has just ended, or is hidden from this user.
+fn start_time_of(pid: Int) -> Int? {
+  if Machine.process(pid) is :ok(process) { process.start_time } else { none }
+}
+
+pub fn Orphans.running(self) -> List<Int> {
+  running_children().filter(child => not @bystanders.has(child)).map(child => child.pid)
+}
+
+pub fn reap() {
+  while Exec.reap() is :exited(_, _) | :killed(_, _) {}
+}
