@@ -116,3 +116,15 @@ solver = started("grouped")
 os.killpg(job.pid, signal.SIGKILL)
 eventually(lambda: not is_taken("heat.1"))
 assert state_of(solver) is None
+
+# If the process that tracks the job is killed instead, a solver that survives keeps its slot.
+job = start(ANN, *launcher("untracked", then=".wait()"))
+solver = started("untracked")
+[tracker] = children_of(job.pid)
+os.kill(tracker, signal.SIGKILL)
+time.sleep(0.5)
+is_counted = is_taken("heat.1") or not state_of(solver)
+finish("untracked")
+assert is_counted
+assert job.wait(30) == 128 + signal.SIGKILL
+assert not is_taken("heat.1")
