@@ -157,10 +157,13 @@ pub fn run(job: Job, hold: Hold) -> Ending {
   claim exec.start never returned :started(_)
     or any exec.wait_for_end(_) returned ending { ending is :exited(_) | :killed(_) }
 
-  // In the foreground, no child is left by then but those from before the job.
+  // Then it looks for what's left of the job, until it finds only the children from before that.
+  // Only a tree that exits needs no look, since its tracker has seen every process end.
   claim before orphans.adopt() { exec.start never called }
+  claim if succeeds { has_no_orphans() }
   claim if succeeds {
-    (any exec.start(_, options) returned _ { options.group is :tree(_) }) or has_no_orphans()
+    (result is :exited(_) and any exec.start(_, options) returned _ { options.group is :tree(_) })
+      or after exec.wait_for_end(_) returned _ { orphans.running_children returned _ }
   }
 
   placement: Placement = if hold.request.mode == :interactive and Terminal.is_terminal(:input) {
