@@ -120,7 +120,7 @@ fn supervise(child: exec.Child, placement: Placement, signals: sockets.SignalQue
   }
 }
 
-// Waits for the processes that a job in the foreground has left behind.
+// Waits for the processes that a job has left behind.
 fn outlast(left: Orphans, signals: sockets.SignalQueue) {
   loop {
     orphans.reap()
@@ -175,7 +175,9 @@ pub fn run(job: Job, hold: Hold) -> Ending {
   sockets.receive_signals(caught_signals, signals => {
     left = orphans.adopt()
     ending = supervise(start(job, hold, placement), placement, signals)
-    if placement == :foreground { outlast(left, signals) }
+
+    // A tree that was killed may only have lost its tracker.
+    if placement == :foreground or ending is :killed(_) { outlast(left, signals) }
     ending
   })
 }
