@@ -67,3 +67,11 @@ session = Session("bash", "-c", f'exec "$PROGRAM" run {INTERACTIVE} echo hello >
 session.expect(b"hello")
 assert session.ending() == 0
 assert not is_taken("heat.1")
+
+# An interactive job can ask a question at the terminal when its input is a pipe.
+ask = "echo ready > /dev/tty; read answer < /dev/tty; echo got $answer $(cat) > /dev/tty"
+session = Session("sh", "-c", f'echo data | "$PROGRAM" run {INTERACTIVE} sh -c "$0"', ask)
+session.expect(b"ready")
+session.type(b"cells\n")
+session.expect(b"got cells data")
+assert session.ending() == 0
