@@ -1,5 +1,6 @@
 #!/usr/bin/env python3
 """Runs jobs on a real pseudo-terminal."""
+import itertools
 import os
 import signal
 import sys
@@ -75,3 +76,14 @@ session.expect(b"ready")
 session.type(b"cells\n")
 session.expect(b"got cells data")
 assert session.ending() == 0
+
+# So it can wherever its streams go, and it can change the terminal's modes too.
+ask = "exec <> /dev/tty >&0; stty -echo; echo ready; read answer; echo got $answer"
+inputs = ["", ": |", "< pool/licenses.json", "< /dev/null", "<&-"]
+for case in itertools.product(inputs, ["", "> log", "> log 2>&1", "2>&1 | cat"]):
+    line = f'{case[0]} "$PROGRAM" run {INTERACTIVE} sh -c "$0" {case[1]}'
+    session = Session("sh", "-c", line, ask)
+    session.expect(b"ready", case)
+    session.type(b"cells\n")
+    session.expect(b"got cells", case)
+    assert session.ending(case) == 0
