@@ -72,6 +72,11 @@ fn descriptors_for(hold: Hold) -> List<net.Conn> {
 //   program adopts what it leaves behind.
 type Placement = tree | foreground
 
+// A program can open its terminal even if none of its streams is that.
+pub fn has_terminal() -> Bool {
+  Terminal.is_terminal(:input) or Exec.open_stream("/dev/tty", :reads) is :ok(_)
+}
+
 fn start(job: Job, hold: Hold, placement: Placement) -> exec.Child {
   descriptors = descriptors_for(hold)
   options = exec.Start {
@@ -141,7 +146,7 @@ spec fn has_no_orphans() -> Bool {
 }
 
 // Returns how the job's first process ended, once all of its processes have.
-pub fn run(job: Job, hold: Hold) -> Ending {
+pub fn run(job: Job, hold: Hold, is_on_terminal: Bool) -> Ending {
   // The job inherits every slot file.
   claim before exec.start(_, options) {
     every file in hold.files {
@@ -166,7 +171,7 @@ pub fn run(job: Job, hold: Hold) -> Ending {
       or after exec.wait_for_end(_) returned _ { orphans.running_children returned _ }
   }
 
-  placement: Placement = if hold.request.mode == :interactive and Terminal.is_terminal(:input) {
+  placement: Placement = if hold.request.mode == :interactive and is_on_terminal {
     :foreground
   } else {
     :tree

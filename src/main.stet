@@ -26,7 +26,7 @@ claim never uses pool.Turn.hold_slot except [pool.Turn.attempt]
 claim never uses pool.Turn.lock_slot except [pool.Turn.attempt]
 
 // A job runs under the very hold that was granted to the request on its command line.
-claim before jobs.run(_, hold) {
+claim before jobs.run(_, hold, _) {
   (any pool.Turn.attempt(_, _) returned :held(granted) { identical(hold, granted) })
     and any cli.read<Options>(_, _, _, _, _) returned options {
       options.action is :run(_, _, asked) and is_request_of(hold.request, asked)
@@ -102,7 +102,7 @@ fn run_job(folder: Path, job: Job, options: RunOptions) -> u8 {
   }
 
   hold = admission.acquire(folder, request, options.max_wait else forever)
-  exit_code_of(jobs.run(job, hold))
+  exit_code_of(jobs.run(job, hold, jobs.has_terminal()))
 }
 
 fn show_status(folder: Path) {
