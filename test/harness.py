@@ -46,12 +46,14 @@ def is_taken(slot):
     return slot in status.stdout.split()
 
 
+def announce(name):
+    """A shell line that saves its process id in NAME.pid, for `started(name)`."""
+    return f"echo $$ > {name}.new; mv {name}.new {name}.pid"
+
+
 def until(name):
-    """A shell line that saves its process id in NAME.pid, and runs until `finish(name)`."""
-    return (
-        f"echo $$ > {name}.new; mv {name}.new {name}.pid; "
-        f"while [ -e {name}.pid ]; do sleep 0.02; done"
-    )
+    """A shell line that announces itself, and runs until `finish(name)`."""
+    return f"{announce(name)}; while [ -e {name}.pid ]; do sleep 0.02; done"
 
 
 def started(name):
