@@ -99,9 +99,22 @@ fn start(job: Job, hold: Hold, placement: Placement) -> exec.Child {
 // Stops this process until it's sent SIGCONT, as the Ctrl-Z that it caught would have.
 pub fn suspend_self() { _ = ProcessControl.signal(Process.pid(), :stop) }
 
-// A job in the foreground gets the terminal's signals directly, and mustn't get them twice.
-fn should_relay(signal: SignalKind, placement: Placement) -> Bool {
-  placement == :tree or signal is not :int | :quit | :tstp | :cont
+// A job in the foreground gets these from the terminal, and mustn't get them twice.
+const terminal_signals: List<SignalKind> = [:int, :quit, :tstp, :cont]
+
+// A failure is ignored, since the job may have just ended.
+fn relay(signal: SignalKind, child: exec.Child, placement: Placement) {
+  match placement {
+    :foreground => if not terminal_signals.has(signal) {
+      _ = Exec.signal(child, signal, group: false)
+    }
+    :tree => {
+      _ = Exec.signal(child, signal, group: true)
+
+      // A job that's stopped, as for opening the terminal, can't end until it's continued.
+      if signal is :term | :hup | :int | :quit { _ = Exec.signal(child, :cont, group: true) }
+    }
+  }
 }
 
 fn supervise(child: exec.Child, placement: Placement, signals: sockets.SignalQueue) -> Ending {
@@ -115,11 +128,7 @@ fn supervise(child: exec.Child, placement: Placement, signals: sockets.SignalQue
     }
 
     signal = received else continue
-    if signal == :chld {
-      orphans.reap()
-    } else if should_relay(signal, placement) {
-      _ = Exec.signal(child, signal, group: placement == :tree)  // The job may have just ended.
-    }
+    if signal == :chld { orphans.reap() } else { relay(signal, child, placement) }
 
     if signal == :tstp { suspend_self() }
   }
