@@ -95,3 +95,12 @@ for case in itertools.product(inputs, ["", "> log", "> log 2>&1", "2>&1 | cat"])
     session.type(b"cells\n")
     session.expect(b"got cells", case)
     assert session.ending(case) == 0
+
+# With no shell to resume it, Ctrl-Z does nothing, as for any other program.
+session = run_on_terminal(INTERACTIVE, "sh", "-c", "echo ready; read answer")
+session.expect(b"ready")
+session.type(b"\x1a")
+time.sleep(0.3)
+session.type(b"cells\n")
+assert session.ending() == 0
+assert not is_taken("heat.1")
