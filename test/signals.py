@@ -3,7 +3,9 @@
 import itertools
 import os
 import resource
+import shlex
 import signal
+import time
 from harness import *
 
 resource.setrlimit(resource.RLIMIT_CORE, (0, 0))
@@ -21,3 +23,73 @@ for case in itertools.product(stops, [signal.SIGINT, signal.SIGTERM, signal.SIGH
     assert session.ending(case) == (-request if request == signal.SIGINT else 128 + request), case
     assert not is_taken("heat.1"), case
     finish("job")
+
+
+def begin(stage, mode, launch):
+    """Gets a job to a stage, and returns its session and the processes that Ctrl-Z should stop."""
+    rival = None
+    if stage == "waiting":
+        rival = start("-e bob -n thermal", "sh", "-c", until("rival"))
+        started("rival")
+
+    script = f"sh -c '{until('job')}' &" if stage == "left behind" else until("job")
+    line = f"{announce('wrapper')}; exec {shlex.join([*RUN, *mode, 'sh', '-c', script])}"
+    session = launch(shlex.join(["sh", "-c", line]))
+    if rival:
+        session.expect(b"waiting for thermal")
+        return session, [started("wrapper")]
+    return session, [started("wrapper"), started("job")]
+
+
+def complete(stage, case):
+    if stage == "waiting":
+        finish("rival")
+    started("job")
+    finish("job")
+    wrapper = started("wrapper")
+    eventually(lambda: not state_of(wrapper), case)
+    finish("wrapper")
+    assert not is_taken("heat.1"), case
+
+
+def is_suspended(pid):
+    """A shell that's starting a command waits in that call if the command is stopped first."""
+    return state_of(pid) == "T" or any(state_of(child) == "T" for child in children_of(pid))
+
+
+def at_prompt(line):
+    session = Session("sh", "-c", "HISTFILE= bash --norc -i; exit")
+    session.type(f"{line}\n".encode())
+    return session
+
+
+stages = ["waiting", "running", "left behind"]
+modes = [[], ["-i"]]
+
+# At a shell's prompt, Ctrl-Z suspends all of a job each time, and `fg` resumes it.
+for case in itertools.product(stages, modes):
+    session, processes = begin(*case, at_prompt)
+    for _ in range(2):
+        time.sleep(0.1)
+        session.type(b"\x1a")
+        session.expect(b"Stopped", case)
+        eventually(lambda: all(map(is_suspended, processes)), case)
+        session.type(b"fg\n")
+        eventually(lambda: not any(map(is_suspended, processes)), case)
+    complete(case[0], case)
+    session.close()
+
+# Where nobody could resume the job, Ctrl-Z leaves it to finish.
+launches = {
+    "alone": lambda line: Session("sh", "-c", f"exec {line}"),
+    "in a script": lambda line: Session("sh", "-c", f"{line}; exit"),
+    "in $(...)": lambda line: at_prompt(f"output=$({line})"),
+    "in a script that ignores it": lambda line: at_prompt(f"(trap '' TSTP; {line}; exit)"),
+}
+for case in itertools.product(stages, modes, launches):
+    stage, mode, place = case
+    session, _ = begin(stage, mode, launches[place])
+    session.type(b"\x1a")
+    time.sleep(0.2)
+    complete(stage, case)
+    session.close()
