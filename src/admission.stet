@@ -4,8 +4,8 @@ import sockets
 import system
 import tasks
 import ./decisions { Shortage }
-import ./jobs
 import ./pool { Hold }
+import ./processes
 import ./slots { Request }
 import ./wait_log { Recorder }
 
@@ -27,7 +27,10 @@ pub fn with_turn<R: Owned>(
 ) -> R {
   sockets.receive_signals([:tstp], signals => {
     outcome = work(pool.take_turn(folder))
-    if signals.next(wait: 0s) is not none { jobs.suspend_self() }
+    if signals.next(wait: 0s) is not none and processes.can_suspend_self() {
+      processes.suspend_self()
+    }
+
     outcome
   })
 }

@@ -8,6 +8,7 @@ import tasks
 import unix { SignalKind }
 import ./orphans { Orphans }
 import ./pool { Hold }
+import ./processes
 
 pub data Job { program: Text, arguments: List<Text> }
 pub type Ending = exited(Int) | killed(Int)
@@ -96,8 +97,9 @@ fn start(job: Job, hold: Hold, placement: Placement) -> exec.Child {
   }
 }
 
-// Stops this process until it's sent SIGCONT, as the Ctrl-Z that it caught would have.
-pub fn suspend_self() { _ = ProcessControl.signal(Process.pid(), :stop) }
+fn has_no_effect(signal: SignalKind) -> Bool {
+  signal == :tstp and not processes.can_suspend_self()
+}
 
 // A job in the foreground gets these from the terminal, and mustn't get them twice.
 const terminal_signals: List<SignalKind> = [:int, :quit, :tstp, :cont]
@@ -128,9 +130,10 @@ fn supervise(child: exec.Child, placement: Placement, signals: sockets.SignalQue
     }
 
     signal = received else continue
+    if has_no_effect(signal) { continue }
     if signal == :chld { orphans.reap() } else { relay(signal, child, placement) }
 
-    if signal == :tstp { suspend_self() }
+    if signal == :tstp { processes.suspend_self() }
   }
 }
 
@@ -142,9 +145,9 @@ fn outlast(left: Orphans, signals: sockets.SignalQueue) {
     if running.is_empty() { return }
 
     signal = signals.next(wait: 1s) else continue
-    if signal == :chld { continue }
+    if signal == :chld or has_no_effect(signal) { continue }
     for pid in running { _ = Exec.signal_adopted(pid, signal) }  // It may have just ended.
-    if signal == :tstp { suspend_self() }
+    if signal == :tstp { processes.suspend_self() }
   }
 }
 
@@ -166,7 +169,7 @@ pub fn run(job: Job, hold: Hold, is_on_terminal: Bool) -> Ending {
   }
 
   // `hold` is borrowed, so its files stay open until this returns, which is once the job has ended.
-  claim never uses files except [exec.start]
+  claim never uses files except [exec.start, processes.status_of]
   claim exec.start.calls.size <= 1
   claim exec.start never returned :started(_)
     or any exec.wait_for_end(_) returned ending { ending is :exited(_) | :killed(_) }

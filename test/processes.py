@@ -72,7 +72,7 @@ assert second.wait(30) == 0
 assert not is_taken("heat.1")
 
 # Suspending the wrapper suspends the job, which keeps its slot.
-job = start(ANN, "sh", "-c", "echo $$; exec sleep 60", stdout=subprocess.PIPE)
+job = start(ANN, "sh", "-c", "echo $$; exec sleep 60", stdout=subprocess.PIPE, process_group=0)
 solver = int(job.stdout.readline())
 job.send_signal(signal.SIGTSTP)
 eventually(lambda: state_of(job.pid) == state_of(solver) == "T")
@@ -85,7 +85,7 @@ assert job.wait(30) == 128 + signal.SIGUSR1
 # A wrapper that's suspended as it looks at the pool finishes its turn first.
 pool = os.open("pool", os.O_RDONLY)
 fcntl.flock(pool, fcntl.LOCK_EX)
-job = start(ANN, "true")
+job = start(ANN, "true", process_group=0)
 eventually(lambda: is_in_turn(job.pid))
 job.send_signal(signal.SIGTSTP)
 os.close(pool)

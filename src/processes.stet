@@ -1,0 +1,47 @@
+// What Linux says about a process in /proc/PID/stat.
+import io
+import unix { SignalKind }
+
+// `ignored_signals` has a bit for each signal, from the lowest up.
+pub data Status { group: Int, session: Int, has_terminal: Bool, ignored_signals: Int }
+
+// Returns none if the process has ended, or is hidden from this user.
+pub fn status_of(pid: Int) -> Status? {
+  parse(io.read("/proc/{pid}/stat") catch io.Error(_) { return none })
+}
+
+// The second field is the program's name in parentheses, which may contain anything.
+fn parse(stat: [u8]) -> Status? {
+  fields = (try stat.cut_last(')').1).words().list()
+  Status {
+    group: try field(fields, 5),
+    session: try field(fields, 6),
+    has_terminal: (try field(fields, 7)) != 0,
+    ignored_signals: try field(fields, 33),
+  }
+}
+
+// `fields` are those after the name, and `number` is as in proc(5).
+fn field(fields: [[u8]], number: Int) -> Int? { (try fields.get(number - 3)).to_int() }
+
+// Whether Ctrl-Z would suspend this process if it weren't caught. Where it wouldn't, nobody is
+// ready to resume the process either: a session's first group has no shell above it.
+pub fn can_suspend_self() -> Bool {
+  pid = Process.pid()
+  if pid == 1 { return false }  // That's a container's first process.
+  status = status_of(pid) else return true
+  is_ignored = ((status.ignored_signals >> (SignalKind.tstp.number - 1)) & 1) == 1
+  not is_ignored and not (status.has_terminal and status.group == status.session)
+}
+
+// Stops this process until it's sent SIGCONT, as the Ctrl-Z that it caught would have.
+pub fn suspend_self() { _ = ProcessControl.signal(Process.pid(), :stop) }
+
+test "a real line is read, whatever the program's name" {
+  name = each("solver", "a) S 1 2 (b", "")
+  line = "15503 ({name}) R 15484 15485 1436 34816 -1 4194304 143 0 0 0 0 0 0 0 20 0 2 0 84437 "
+    + "452796416 446 18446744073709551615 140384123445248 140384125124608 140726681793312 0 0 0 "
+    + "25251847 524288 0 0 0 0 17 2 0 0 0 0 0\n"
+  expect parse(line)
+    == Status { group: 15485, session: 1436, has_terminal: true, ignored_signals: 524288 }
+}
