@@ -25,6 +25,9 @@ pub fn with_turn<R: Owned>(
   folder: Path,
   work: fn(pool.Turn) -> R fails io.Error | pool.Invalid,
 ) -> R {
+  // However the turn ends, a Ctrl-Z that was put off is looked for.
+  claim sockets.SignalQueue.next called
+
   sockets.receive_signals([:tstp], signals => {
     outcome = work(pool.take_turn(folder))
     if signals.next(wait: 0s) is not none and processes.can_suspend_self() {
