@@ -28,14 +28,19 @@ pub fn with_turn<R: Owned>(
   // However the turn ends, a Ctrl-Z that was put off is looked for.
   claim sockets.SignalQueue.next called
 
-  sockets.receive_signals([:tstp], signals => {
-    outcome = work(pool.take_turn(folder))
-    if signals.next(wait: 0s) is not none and processes.can_suspend_self() {
-      processes.suspend_self()
+  sockets.receive_signals([:tstp], ctrl_z => {
+    outcome = work(pool.take_turn(folder)) catch e {
+      suspend_if_asked(ctrl_z)
+      fail e
     }
 
+    suspend_if_asked(ctrl_z)
     outcome
   })
+}
+
+fn suspend_if_asked(ctrl_z: sockets.SignalQueue) {
+  if ctrl_z.next(wait: 0s) is not none and processes.can_suspend_self() { processes.suspend_self() }
 }
 
 // A lock can only be waited for alone, so a job that several slots would suit has to poll. Looks

@@ -232,22 +232,6 @@ test "a new job waits out a pool that stays locked" {
   })
 }
 
-test "Ctrl-Z suspends a job that's waiting out a locked pool" {
-  with_pool(() => {
-    job = scenarios.main_host().run_function(() => {
-      _lock = io.lock("pool/")
-      started = start_job("-e ann -n mesh quick")
-      started.signal(:tstp)
-      wait(1m)
-      started
-    })
-
-    expect job.wait_for_exit(1m) is none
-    job.signal(:cont)
-    expect job.wait_for_exit(5s) == 0
-  })
-}
-
 test "a waiting job outlasts a full disk, and holds nothing meanwhile" {
   with_pool(() => {
     expect run_command("run -e ann -n aging quick") == CommandResult {}

@@ -76,6 +76,15 @@ def state_of(pid):
     return None if state in "ZX" else state
 
 
+def is_in_turn(pid):
+    """Whether a wrapper listens for signals and has the pool open, as it does to take a turn."""
+    try:
+        targets = {os.readlink(f"/proc/{pid}/fd/{fd}") for fd in os.listdir(f"/proc/{pid}/fd")}
+    except FileNotFoundError:  # One was closed meanwhile.
+        return False
+    return targets >= {"anon_inode:[signalfd]", os.path.realpath("pool")}
+
+
 def children_of(pid):
     with open(f"/proc/{pid}/task/{pid}/children") as file:
         return [int(child) for child in file.read().split()]

@@ -22,15 +22,6 @@ def launcher(name, then):
     return [sys.executable, "-c", f"import subprocess; {solver}{then}"]
 
 
-def is_in_turn(pid):
-    """Whether a wrapper listens for signals and has the pool open, as it does to take a turn."""
-    try:
-        targets = {os.readlink(f"/proc/{pid}/fd/{fd}") for fd in os.listdir(f"/proc/{pid}/fd")}
-    except FileNotFoundError:  # One was closed meanwhile.
-        return False
-    return targets >= {"anon_inode:[signalfd]", os.path.realpath("pool")}
-
-
 # The pool's files follow its folder's mode, whatever the umask.
 os.chmod("pool", 0o770)
 assert run("sh", "-c", "umask", umask=0o077).stdout == "0077\n"
