@@ -119,3 +119,19 @@ finish("untracked")
 assert is_counted
 assert job.wait(30) == 128 + signal.SIGKILL
 assert not is_taken("heat.1")
+
+# A job that can't print, as when its pager is full, holds up nobody else.
+purchase({"name": "heat", "features": ["thermal"], "count": 1})
+holder = start(ANN, "sh", "-c", until("holder"))
+started("holder")
+os.rename("pool/waiting", "pool/waited")
+open("pool/waiting", "w").close()  # Now a job has to say that it can't record its wait.
+pager, messages = os.pipe()
+os.write(messages, bytes(fcntl.fcntl(messages, fcntl.F_GETPIPE_SZ)))
+blocked = start(ANN, "true", stderr=messages)
+time.sleep(0.5)
+finish("holder")
+assert holder.wait(30) == 0
+assert run("-w", "0s", "true").returncode == 0
+os.read(pager, 1 << 20)
+assert blocked.wait(30) == 0
