@@ -3,6 +3,7 @@ import io
 import sockets
 import system
 import tasks
+import unix { Stderr }
 import ./decisions { Shortage }
 import ./pool { Hold }
 import ./processes
@@ -27,6 +28,10 @@ pub fn with_turn<R: Owned>(
 ) -> R {
   // However the turn ends, a Ctrl-Z that was put off is looked for.
   claim sockets.SignalQueue.next called
+
+  // Nothing is printed during it, since a full pipe or Ctrl-S would hold up the team too.
+  claim never uses Stdout
+  claim never uses Stderr
 
   sockets.receive_signals([:tstp], ctrl_z => {
     outcome = work(pool.take_turn(folder)) catch e {

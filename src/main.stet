@@ -25,6 +25,9 @@ claim before exec.start(_, _) {
 claim never uses pool.Turn.hold_slot except [pool.Turn.attempt]
 claim never uses pool.Turn.lock_slot except [pool.Turn.attempt]
 
+// The pool's lock is only taken where it's sure to be given back soon.
+claim never uses pool.take_turn except [admission.with_turn]
+
 // A job runs under the very hold that was granted to the request on its command line.
 claim before jobs.run(_, hold, _) {
   (any pool.Turn.attempt(_, _) returned :held(granted) { identical(hold, granted) })
