@@ -63,8 +63,9 @@ fn Waiter.announce(edit self, message: Str) {
   if @announced.add(message) { io.print_error("seats: {message}") }
 }
 
-// The job matters more than the report, so it goes on if its wait can't be recorded.
-fn Waiter.attempt(edit self, turn: pool.Turn) -> pool.Attempt {
+// The job matters more than the report, so it goes on if its wait can't be recorded. The second
+// result then says why.
+fn Waiter.attempt(edit self, turn: pool.Turn) -> (pool.Attempt, Text?) {
   // What's recorded is what this look found short.
   claim before Recorder.record(_, _, recorded) {
     recorded.is_empty()
@@ -77,8 +78,8 @@ fn Waiter.attempt(edit self, turn: pool.Turn) -> pool.Attempt {
     else => []
   }
 
-  @recorder.record(turn, waits_for) catch e { @announce("can't record this wait: {e}") }
-  attempt
+  @recorder.record(turn, waits_for) catch e { return (attempt, "can't record this wait: {e}") }
+  (attempt, none)
 }
 
 fn lasting(shortages: [Shortage]) -> List<Shortage> {
@@ -88,13 +89,14 @@ fn lasting(shortages: [Shortage]) -> List<Shortage> {
 // A job that's already waiting outlasts a bad pool, so that one typo in licenses.json or a disk
 // that's full for a while doesn't cost a night's jobs.
 fn Waiter.look(edit self, folder: Path, is_waiting: Bool) -> Look {
-  attempt = with_turn(folder, turn => @attempt(turn)) catch e {
+  (attempt, complaint) = with_turn(folder, turn => @attempt(turn)) catch e {
     is_busy = e is io.Error(failure) and failure.reason is :busy
     if not is_waiting and not is_busy { fail e }
     @recorder.miss_look()
     return :blocked("the pool: {e}")
   }
 
+  if complaint is some(message) { @announce(message) }
   match take attempt {
     :held(hold) => :held(hold)
     :short(shortages) => {
