@@ -1,3 +1,4 @@
+import random
 import system { FakeDisk }
 import ./slots { Owner }
 
@@ -36,4 +37,37 @@ test "the hundredth job of a sweep opens no more files to wait than the twentiet
   }
 
   expect costs[99] <= costs[19]
+}
+
+fn ticket_count() -> Int { io.list_names("pool/waiting").size }
+
+test "as waits come and go, each look is short, tickets don't pile up and none is lost" (
+  seed: u64,
+) {
+  var rng = random.new(seed)
+  turn = new_turn()
+  crowd = 1 + rng.below(50)
+  var waiting: List<Recorder> = [begin_wait(turn)], begun = 1
+  for _ in 0..200 {
+    if waiting.size > crowd { _ = waiting.remove(rng.below(waiting.size)) }
+
+    // A look may only take longer for the finished waits that it moves, which happens once to each.
+    tickets_before = ticket_count()
+    opened = files_opened_by(() => {
+      if rng.below(4) == 0 {
+        waiting[rng.below(waiting.size)].record(turn, short_of_mesh)
+      } else {
+        waiting.push(begin_wait(turn))
+        begun += 1
+      }
+    })
+
+    expect opened <= 25 + 2 * (tickets_before + 1 - ticket_count())
+    expect ticket_count() <= 2 * crowd + 10
+  }
+
+  var ids = List<Text>()
+  expect history(turn).each_wait(wait => ids.push(wait.id)) == 0
+  expect ids.size == begun and Set.of(ids).size == begun
+  expect current(turn).size == waiting.size
 }
