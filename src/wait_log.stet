@@ -1,7 +1,7 @@
 // Where waits are kept.
 //
 // A waiting job has a ticket in waiting/, which it keeps locked and rewrites at each look. So its
-// wait is on record even if it's killed. The next job that has to wait moves the tickets that
+// wait is on record even if it's killed. Later jobs that have to wait move the tickets that
 // nobody holds to waits.jsonl.
 import codec
 import io
@@ -18,23 +18,43 @@ const log_name = "waits.jsonl"
 // A job looks more often than this, so after a longer gap it has been suspended and not waiting.
 const longest_gap = 30s
 
+// A search for finished tickets ends after this many that are held. If each job of a sweep read all
+// the others', they would keep the pool locked for minutes.
+const max_tickets_passed = 8
+
 data Ticket { name: Text, record: List<u8>, is_held: Bool }
+
+fn read_ticket(folder: io.Folder, name: Str) -> Ticket {
+  file = folder.open(name)
+  var is_held = false
+  file.lock(0s, shared: true) catch io.Error { reason: :busy, .. } { is_held = true }
+
+  // What follows the first line is left over from a longer version.
+  Ticket { name, record: file.read_all().cut('\n').0, is_held }
+}
 
 fn read_tickets(turn: Turn) -> List<Ticket> {
   folder = team_files.open_folder(turn.folder, tickets_name)
-  folder.list_names().map(name => {
-    file = folder.open(name)
-    var is_held = false
-    file.lock(0s, shared: true) catch io.Error { reason: :busy, .. } { is_held = true }
+  folder.list_names().map(name => read_ticket(folder, name))
+}
 
-    // What follows the first line is left over from a longer version.
-    Ticket { name, record: file.read_all().cut('\n').0, is_held }
-  })
+// The finished tickets that come next after `id`. Ids are random, so each is found before long.
+fn finished_after(turn: Turn, id: Str) -> List<Ticket> {
+  folder = team_files.open_folder(turn.folder, tickets_name)
+  names = folder.list_names()
+  first = names.partition_point(name => name <= id)
+  var finished = List<Ticket>(), passed = 0
+  for name in names[first..] + names[..first] {
+    if passed == max_tickets_passed { break }
+    ticket = read_ticket(folder, name)
+    if ticket.is_held { passed += 1 } else { finished.push(ticket) }
+  }
+
+  finished
 }
 
 // A crash between the two steps leaves a wait in both places, so readers go by its id.
-fn archive_finished(turn: Turn) {
-  finished = read_tickets(turn).filter(ticket => not ticket.is_held)
+fn archive(turn: Turn, finished: [Ticket]) {
   if finished.is_empty() { return }
 
   _ = team_files.open_file(turn.folder, log_name)
@@ -63,7 +83,7 @@ pub fn Recorder.record(edit self, turn: Turn, shortages: [Shortage]) {
   is_new = @ticket is none
   if is_new { @ticket = open_ticket(turn, @wait.id) }
   if @ticket is some(file) { file.write_at(0, "{json.encode(@wait)}\n") }
-  if is_new { archive_finished(turn) }
+  if is_new { archive(turn, finished_after(turn, @wait.id)) }
 }
 
 // Notes that the pool couldn't be looked at, so that no shortage is blamed for this time.
