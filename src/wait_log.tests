@@ -71,3 +71,12 @@ test "as waits come and go, each look is short, tickets don't pile up and none i
   expect ids.size == begun and Set.of(ids).size == begun
   expect current(turn).size == waiting.size
 }
+
+test "a ticket that was left half made is passed over" {
+  turn = new_turn()
+  _wait = begin_wait(turn)
+  Fs.files["pool/waiting/.draft"] = []
+  Fs.denied = ["pool/waiting/.draft"]  // Its maker hadn't yet opened it to the team.
+  expect current(turn).size == 1
+  expect history(turn).each_wait(_ => {}) == 0
+}
