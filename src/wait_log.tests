@@ -1,3 +1,4 @@
+import file_details
 import random
 import system { FakeDisk }
 import ./slots { Owner }
@@ -79,4 +80,28 @@ test "a ticket that was left half made is passed over" {
   Fs.denied = ["pool/waiting/.draft"]  // Its maker hadn't yet opened it to the team.
   expect current(turn).size == 1
   expect history(turn).each_wait(_ => {}) == 0
+}
+
+test "wherever a job's first wait breaks off, the rest of the team can use the pool" {
+  io.make_folders("pool")
+  io.save("pool/licenses.json", `{"allowances": [{"name": "a", "features": ["mesh"], "count": 1}]}`)
+  file_details.chmod("pool", 0o770)
+  Fs.default_umask = 0o077
+  first_failure = Fs.changes_tried + each(0..30)
+  Fs.failing_changes = List.filled_by(100, later => first_failure + later)
+  _ = begin_wait(new_turn()) catch io.Error(_) {}
+
+  // The fake only enforces an owner's rights, so take away those that the group lacks.
+  Fs.failing_changes = []
+  folder = io.Folder.open_to_edit("pool")
+  for entry in folder.walk(enter: _ => true) {
+    details = file_details.metadata_in(folder, entry.name) else panic("it was just listed")
+    if (details.mode & 0o040) == 0 { file_details.set_metadata(folder, entry.name, mode: 0) }
+  }
+
+  turn = new_turn()
+  expect current(turn).is_empty()
+  var records = 0
+  damaged = history(turn).each_wait(_ => { records += 1 })
+  expect records + damaged == io.list_names("pool/waiting").count(name => not name.starts_with("."))
 }
