@@ -69,7 +69,7 @@ fn read_slot(file: io.File, features_now: Features) -> Slot {
 // Every allowance, with the slots that are taken right now.
 pub fn Turn.stocks(self) -> List<Stock> {
   var stocks = @allowances().map(allowance => Stock { allowance, taken: Map() })
-  for slot_name in @slot_files.list_names() {
+  for slot_name in team_files.list_names(@slot_files) {
     (name, some(suffix)) = slot_name.cut_last('.') else continue
     number = suffix.to_int() else continue
     file = @open_if_taken(slot_name) else continue

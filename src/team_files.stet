@@ -4,7 +4,12 @@
 import file_details
 import io
 
-pub const draft_name = ".draft"
+const draft_name = ".draft"
+
+// The sorted names in a folder, but for a draft that was left there.
+pub fn list_names(folder: io.Folder) -> List<Text> {
+  folder.list_names().filter(name => name != draft_name)
+}
 
 // Opens a file for reading and writing, and makes it if it's missing.
 pub fn open_file(parent: io.Folder, name: Str) -> io.File {

@@ -35,13 +35,13 @@ fn read_ticket(folder: io.Folder, name: Str) -> Ticket {
 
 fn read_tickets(turn: Turn) -> List<Ticket> {
   folder = team_files.open_folder(turn.folder, tickets_name)
-  folder.list_names().map(name => read_ticket(folder, name))
+  team_files.list_names(folder).map(name => read_ticket(folder, name))
 }
 
 // The finished tickets that come next after `id`. Ids are random, so each is found before long.
 fn finished_after(turn: Turn, id: Str) -> List<Ticket> {
   folder = team_files.open_folder(turn.folder, tickets_name)
-  names = folder.list_names()
+  names = team_files.list_names(folder)
   first = names.partition_point(name => name <= id)
   var finished = List<Ticket>(), passed = 0
   for name in names[first..] + names[..first] {
