@@ -124,3 +124,24 @@ class Session:
 
     def close(self):
         kill_with_descendants(self.pid)
+
+
+# A Python program that saves in "presses" how often it got SIGINT or SIGQUIT, shortly after the
+# first. Its argument says whether it's "running" as the job, "left behind" by it or "detached".
+COUNTER = """
+import os, signal, sys, time
+presses, counted = os.pipe()
+os.set_blocking(counted, False)
+signal.set_wakeup_fd(counted)
+for each in [signal.SIGINT, signal.SIGQUIT]:
+    signal.signal(each, lambda *_: None)
+if sys.argv[1] != "running" and os.fork():
+    os._exit(0)
+if sys.argv[1] == "detached":
+    os.setsid()
+print("ready", flush=True)
+os.read(presses, 1)
+time.sleep(0.3)
+os.write(counted, b".")
+open("presses", "w").write(str(len(os.read(presses, 99))))
+"""

@@ -45,6 +45,13 @@ os.kill(session.pid, signal.SIGTERM)
 assert session.ending() == 0
 assert not is_taken("heat.1") and not state_of(solver)
 
+# What it leaves behind on the terminal gets each Ctrl-C exactly once too.
+session = run_on_terminal(INTERACTIVE, sys.executable, "-c", COUNTER, "left behind")
+session.expect(b"ready")
+time.sleep(0.3)
+session.type(b"\x03")
+assert session.ending() == 0 and open("presses").read() == "1"
+
 # If its wrapper is killed, a process that survives keeps the slot by the lock that it inherited.
 session = run_on_terminal(INTERACTIVE, "sh", "-c", 'setsid sh -c "$0" & wait', until("survivor"))
 solver = started("survivor")
