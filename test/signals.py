@@ -5,6 +5,7 @@ import os
 import resource
 import shlex
 import signal
+import sys
 import time
 from harness import *
 
@@ -93,3 +94,13 @@ for case in itertools.product(stages, modes, launches):
     time.sleep(0.2)
     complete(stage, case)
     session.close()
+
+# Each key reaches each part of a job once. A solver may save at the first and abort at the second.
+for case in itertools.product(["running", "left behind", "detached"], modes, [b"\x03", b"\x1c"]):
+    part, mode, key = case
+    session = Session(*RUN, *mode, sys.executable, "-c", COUNTER, part)
+    session.expect(b"ready", case)
+    time.sleep(0.3)
+    session.type(key)
+    assert session.ending(case) == 0, case
+    assert open("presses").read() == "1", case
