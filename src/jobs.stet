@@ -101,7 +101,7 @@ fn has_no_effect(signal: SignalKind) -> Bool {
   signal == :tstp and not processes.can_suspend_self()
 }
 
-// A job in the foreground gets these from the terminal, and mustn't get them twice.
+// A process in this program's group gets these from the terminal, and mustn't get them twice.
 const terminal_signals: List<SignalKind> = [:int, :quit, :tstp, :cont]
 
 // A failure is ignored, since the job may have just ended.
@@ -146,7 +146,11 @@ fn outlast(left: Orphans, signals: sockets.SignalQueue) {
 
     signal = signals.next(wait: 1s) else continue
     if signal == :chld or has_no_effect(signal) { continue }
-    for pid in running { _ = Exec.signal_adopted(pid, signal) }  // It may have just ended.
+    for pid in running {
+      if terminal_signals.has(signal) and processes.is_in_own_group(pid) { continue }
+      _ = Exec.signal_adopted(pid, signal)  // It may have just ended.
+    }
+
     if signal == :tstp { processes.suspend_self() }
   }
 }

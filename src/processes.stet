@@ -3,10 +3,10 @@ import io
 import unix { SignalKind }
 
 // `ignored_signals` has a bit for each signal, from the lowest up.
-pub data Status { group: Int, session: Int, has_terminal: Bool, ignored_signals: Int }
+data Status { group: Int, session: Int, has_terminal: Bool, ignored_signals: Int }
 
 // Returns none if the process has ended, or is hidden from this user.
-pub fn status_of(pid: Int) -> Status? {
+fn status_of(pid: Int) -> Status? {
   parse(io.read("/proc/{pid}/stat") catch io.Error(_) { return none })
 }
 
@@ -23,6 +23,10 @@ fn parse(stat: [u8]) -> Status? {
 
 // `fields` are those after the name, and `number` is as in proc(5).
 fn field(fields: [[u8]], number: Int) -> Int? { (try fields.get(number - 3)).to_int() }
+
+pub fn is_in_own_group(pid: Int) -> Bool {
+  status_of(pid)?.group == Process.identity().process_group
+}
 
 // Whether Ctrl-Z would suspend this process if it weren't caught. Where it wouldn't, nobody is
 // ready to resume the process either: a session's first group has no shell above it.
