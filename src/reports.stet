@@ -33,6 +33,12 @@ pub fn Report.add(edit self, wait: Wait) {
     }
   }
 
+  // It's then no longer new, and no other wait's standing changes.
+  claim every id: Text {
+    @counted_ids.has(id)
+      == ((old @counted_ids).has(id) or (id == wait.id and (old self).should_count(wait)))
+  }
+
   claim @since == old @since
 
   if @since is some(earliest) and wait.began < earliest { return }

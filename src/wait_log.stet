@@ -74,6 +74,8 @@ pub fn Recorder.new(request: Request) -> Recorder {
 
 // Records a look at the pool. A job that's never short of anything leaves no record.
 pub fn Recorder.record(edit self, turn: Turn, shortages: [Shortage]) {
+  claim before Wait.advance(_, _, noted) { noted == shortages }
+
   now = Clock.monotonic()
   gap = now - (@last_look else now)
   @last_look = now
