@@ -5,6 +5,11 @@
 - **What if sharing is narrowed while runs share a slot?** They go on, but each counts as a copy, since the new terms may be the true ones. A run can end without a trace, so that's every run since the slot was opened. Until such a slot is free, rule 1 comes before rule 6, and a job may wait for a copy that isn't really in use.
 - **Should waiting jobs be served in order?** They aren't. Keeping a free slot for an older job would have it hold part of its request, so a job with many needs can be overtaken for as long as one of them is short.
 - **Can a job need several copies of one feature?** No. A run is one copy of each feature that it names, and naming one twice is refused.
+- **Is it acceptable that SIGKILL can break rule 1?** If an interactive job's wrapper on a terminal is killed that way, or any other job's wrapper and its helper both are, a solver that closed its inherited descriptors runs on uncounted. Closing that gap would take a cgroup for each job, and so some setup by an administrator.
+- **Should a suspended job keep its slots?** It does, even if its processes are killed while the wrapper is stopped, which bends rule 3. The alternative is a second process that stays awake for each job.
+- **May one job hold up the whole pool?** It does while it searches for a cover, which takes seconds and gigabytes from about 35 needs, and for as long as SIGSTOP catches it during a look. The first could be bounded by allowing fewer needs, or by settling for a cover that isn't the best. The second would take a daemon.
+- **Should a batch job that opens the terminal be failed?** One that asks for a password is stopped without a message, and keeps its slots until it's interrupted.
+- **May licenses.json be a symbolic link?** It's refused, as is any link inside the pool, since the whole team can write there. The pool's folder may be one.
 
 ## Rules that must always hold
 1. We never use more copies than we bought.
@@ -18,17 +23,20 @@
 ## Other rules
 - The engineer's name and `--interactive` are taken on trust, and names are compared exactly.
 - An allowance's lowest-numbered slots are the ones set aside. An interactive job fills those first, and may then take any other.
-- A run lasts until all of its processes have ended, even ones that it left in the background.
+- A run lasts until all of its processes have ended, even ones that it left in the background. A process that the wrapper already had, such as the tee in `> >(tee log)`, isn't one of them.
 - licenses.json may be edited at any time. No running job is stopped, and slots above a lowered count still count until they end, and can't be joined.
 - A slot counts as a copy of each feature that it was opened with, against all the allowances that have that feature now. If the terms no longer let its runs share, it counts once for every run that it has had. Nobody gets a slot, even by sharing, while one of its features is over the purchase.
 - Batch jobs together get no more copies of a feature than those that aren't set aside. A slot that has had a batch run counts toward that until it's free, whatever its number.
-- A slot can't be joined for a feature that its allowance gained after it was opened. If sharing is by study, it can't be joined once it has had a run of another study, even one that has ended.
+- A job can't join a slot if it needs a feature that the allowance gained after the slot was opened, even if it could get that one elsewhere. If sharing is by study, it can't be joined once it has had a run of another study, even one that has ended.
 - While an allowance that's in use is missing from licenses.json, the pool is treated as bad, so that a rename can't double it. Set its count to 0 first.
 - A bad pool refuses new jobs, as does one that can't be read or written, but those that are already waiting go on waiting. A job whose request becomes impossible fails.
 - A waiting job looks again every 0.1 to 0.2 s, and down to every 10 s when the pool is crowded.
 - If a process is stopped while it has the pool's lock, a look takes about 15 s to fail, even under a shorter `--max-wait`.
 - The report includes waits that are still going on, or were given up or killed. It leaves out time when the pool couldn't be looked at, and suspensions of over 30 s.
 - A job still runs if its wait can't be recorded. The report says how many damaged records it left out.
-- TERM, HUP, INT, QUIT, USR1, USR2, TSTP and CONT are passed on to the job. One that has the terminal gets INT, QUIT, TSTP and CONT only from there.
+- An interactive job has the terminal if the wrapper has one, wherever its streams go.
+- TERM, HUP, INT, QUIT, USR1, USR2, TSTP and CONT are passed on to the job. A process that has the terminal gets INT, QUIT, TSTP and CONT only from there. In such a job, the others go to its first process, and once that has ended, to those that it left behind.
+- A job that doesn't have the terminal is continued after TERM, HUP, INT or QUIT, so that it can end even if it was stopped.
+- Ctrl-Z does nothing where no shell could resume the job, as under `ssh -t` or in `$(...)`.
 - A batch job that's started from a terminal reads an empty input.
-- A job inherits its slot files in the lowest free descriptors, all below 66, so it can have at most 63 needs. A descriptor above 2 that's open on a device, as by `3>/dev/null`, counts as free.
+- A job inherits its slot files in the lowest free descriptors, all below 66, so it can have at most 63 needs, and fewer if it inherits other descriptors there. A descriptor above 2 that's open on a folder or a device, as by `3>/dev/null`, counts as free, so a write to it fails. Stet can't pass one on beside the slot files.

@@ -45,7 +45,7 @@ aging    all in use  0:00:03  0:00:03  1     0:00:03
 | `-e`, `--engineer NAME` | Whose job it is |
 | `-n`, `--need FEATURE` | A feature that it needs. Repeat it for each |
 | `-s`, `--study NAME` | The study that it's part of |
-| `-i`, `--interactive` | It may use the places set aside, and read the terminal. Any other job is a batch job |
+| `-i`, `--interactive` | It may use the places set aside, and the terminal. Any other job is a batch job |
 | `-w`, `--max-wait TIME` | Give up after this long, such as `0s` or `2h` |
 
 `run` exits with the job's code. Its own are 124 if it gave up waiting, 125 for a bad pool or a request that can never be met, 126 or 127 if the program can't be run or found, and 2 for a wrong command line.
@@ -64,19 +64,22 @@ aging    all in use  0:00:03  0:00:03  1     0:00:03
 - A job joins a slot only if today's terms let it share with every run that's in it.
 - A slot is counted for at least the copies that its runs use. This line and the one above hold if each run was put on record as it entered. Writing and reading that file is only tested.
 - A grant covers every need, and no other cover within these rules is less wasteful.
-- A request is found short only if some feature has no slot for it. Exactly those features are named, each with its true cause. In this line and the one above, a slot doesn't count if any of its features would be over a limit, which only happens while a slot from before an edit is taken.
-- A job is told that it "can never get" a feature if an empty pool couldn't serve it either, and only then. Once it has begun to wait, only that or `--max-wait` turns it away. A new job also gets 125 from a bad pool.
+- A request is found short only if some feature has no slot for it. Exactly those features are named, each with its true cause. In this line and the one above, a slot doesn't count if any of its features would be over a limit, or if the job needs one that its allowance has gained since it was opened. Both only happen while a slot from before an edit is taken.
+- A job is told that it "can never get" a feature if an empty pool couldn't serve it either, and only then. Once it has begun to wait, a bad pool doesn't turn it away, as it does a new job. That it gives up only at `--max-wait` is only tested.
 
 **Holding.** These are proved too:
 - An attempt that comes up short takes no slot. One that succeeds has the file of each slot that it was granted, and has locked it.
 - A job starts only under the hold that was granted to the engineer, study, needs and kind on its command line, and it's passed each of those files.
-- The wrapper keeps those files open, and unlocks none, until it has seen the job end. On a terminal, it also waits for the processes that the job left behind, unless it fails to list them.
+- The wrapper keeps those files open, and unlocks none, until it has seen the job end. If the job had the terminal or was killed, the wrapper also waits for the processes that it left behind, unless it fails to list them. For any other job, a helper process of Stet's does that waiting, which is only tested.
+- None of the wrapper's own messages is printed while it has the pool locked.
 
 **Reporting.** It's proved that a wait records only the shortages that its looks found. A wait that's read back counts once, as one job for each of those and for no other, unless it began before the `--since` moment, and then it doesn't count. The times, the saved log and turning the date into that moment are only tested.
 
 The proofs stop at the operating system, and they don't rule out a crash. These are only tested: finding which slots are taken, the locks themselves (so that simultaneous jobs don't collide, and a shared slot lasts until its last run ends), following a job's processes, signals and the terminal. src/pool_model.tests checks random jobs and edits against the runs that are really there, and test/edits.py rearranges the purchase under real jobs. That allowances have different names is checked whenever licenses.json is read. File modes are tested, but running as different users isn't.
 
 ## Limits
-- If the wrapper of an interactive job on a terminal gets SIGKILL, a process that the job started may run on. It keeps the slot unless it has closed or unlocked the descriptors that it inherited. Any other job is killed whole before its slots are freed, unless the helper process that tracks it is killed too.
+- If the wrapper of an interactive job on a terminal gets SIGKILL, a process that the job started may run on. It keeps the slot unless it has closed or unlocked the descriptors that it inherited, as Python's `subprocess` does by default. Any other job is killed whole before its slots are freed, unless the helper process that tracks it is killed too.
+- A suspended wrapper keeps its slots until it's resumed or killed, even if its job has been killed meanwhile.
+- It needs /proc.
 - The first version of `seats` didn't record a slot's features and runs, so let its jobs end before you edit licenses.json. It treats the pool as bad while a newer version's job holds a slot.
-- The search for a cover is exact, and others wait while it runs. Twenty needs among 100 overlapping bundles take 0.6 s, but forty among 60 took over 20 s and 3 GB.
+- The search for a cover is exact, and others wait while it runs. Twenty needs among 100 overlapping bundles take 0.6 s, but 38 needs with 19 bundles of two took 6 s and 2 GB, and forty among 60 took over 20 s and 3 GB.
