@@ -387,6 +387,15 @@ test "a torn record is reported, and spoils no other" {
   })
 }
 
+test "the pool still works if a power cut gave a folder its draft's name back" {
+  with_pool(() => {
+    if each(false, true) { expect run_command("status").exit_code == 0 }  // That makes the folders.
+    scenarios.write_file("pool/.draft/pack.1", "")
+    expect run_command("run -e ann -n aging quick") == CommandResult {}
+    expect run_command("report") == CommandResult { stdout: "No job has had to wait.\n" }
+  })
+}
+
 test "whatever the order and the disk's faults, the last slot goes to at most one job" {
   with_pool(() => {
     Exec.register("day", Script { steps: [:sleep(24h)] })
