@@ -14,7 +14,7 @@ pub fn list_names(folder: io.Folder) -> List<Text> {
 // Opens a file for reading and writing, and makes it if it's missing.
 pub fn open_file(parent: io.Folder, name: Str) -> io.File {
   parent.open_to_write(name, create: false) catch io.Error { reason: :missing, .. } {
-    parent.remove(draft_name, durable: false)
+    parent.remove_tree(draft_name, durable: false)
     _ = file_details.copy_permissions(parent, parent.create_new(draft_name, none), mask: 0o666)
     parent.rename_new(draft_name, name, durable: false)
     parent.open_to_write(name, create: false)
@@ -24,7 +24,7 @@ pub fn open_file(parent: io.Folder, name: Str) -> io.File {
 // Opens a folder, and makes it if it's missing.
 pub fn open_folder(parent: io.Folder, name: Str) -> io.Folder {
   if not parent.exists(name) {
-    parent.remove(draft_name, durable: false)
+    parent.remove_tree(draft_name, durable: false)
     parent.make_folders(draft_name, durable: false)
     _ = file_details.copy_permissions(parent, parent.subfolder(draft_name))
     parent.rename_new(draft_name, name)
