@@ -141,6 +141,19 @@ test "a job has to name its engineer, and each need once" {
   })
 }
 
+test "a job may have 16 needs, and no more" {
+  with_pool(() => {
+    features = List.filled_by(17, n => "f{n}")
+    allowance = `{"name": "all", "count": 1, "features": ["` + features.join(`", "`) + `"]}`
+    scenarios.write_file("pool/licenses.json", `{"allowances": [` + allowance + "]}")
+    expect run_command("run -e ann -n {features[..16].join(" -n ")} quick") == CommandResult {}
+
+    refused = run_command("run -e ann -n {features.join(" -n ")} quick")
+    expect refused.exit_code == 2 and refused.stdout == ""
+    expect refused.stderr.contains("a job can need at most 16 features")
+  })
+}
+
 test "a waiting job holds nothing, and starts once it can have everything" {
   with_pool(() => {
     _ = start_job("-e ann -n mesh minute")
