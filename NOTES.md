@@ -7,7 +7,7 @@
 - **Can a job need several copies of one feature?** No. A run is one copy of each feature that it names, and naming one twice is refused.
 - **Is it acceptable that SIGKILL can break rule 1?** If an interactive job's wrapper on a terminal is killed that way, or any other job's wrapper and its helper both are, a solver that closed its inherited descriptors runs on uncounted. Closing that gap would take a cgroup for each job, and so some setup by an administrator.
 - **Should a suspended job keep its slots?** It does, even if its processes are killed while the wrapper is stopped, which bends rule 3. The alternative is a second process that stays awake for each job.
-- **May one job hold up the whole pool?** It does while it searches for a cover, which takes seconds and gigabytes from about 35 needs, and for as long as SIGSTOP catches it during a look. The first could be bounded by allowing fewer needs, or by settling for a cover that isn't the best. The second would take a daemon.
+- **May one job hold up the whole pool?** It does for as long as SIGSTOP catches it during a look. To prevent that would take a daemon.
 - **Should a batch job that opens the terminal be failed?** One that asks for a password is stopped without a message, and keeps its slots until it's interrupted.
 - **May licenses.json be a symbolic link?** It's refused, as is any link inside the pool, since the whole team can write there. The pool's folder may be one.
 
@@ -39,4 +39,4 @@
 - A job that doesn't have the terminal is continued after TERM, HUP, INT or QUIT, so that it can end even if it was stopped.
 - Ctrl-Z does nothing where no shell could resume the job, as under `ssh -t` or in `$(...)`.
 - A batch job that's started from a terminal reads an empty input.
-- A job inherits its slot files in the lowest free descriptors, all below 66, so it can have at most 63 needs, and fewer if it inherits other descriptors there. A descriptor above 2 that's open on a folder or a device, as by `3>/dev/null`, counts as free, so a write to it fails. Stet can't pass one on beside the slot files.
+- A job inherits its slot files in the lowest free descriptors, which all have to be below 66. A descriptor above 2 that's open on a folder or a device, as by `3>/dev/null`, counts as free, so a write to it fails. Stet can't pass one on beside the slot files.

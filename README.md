@@ -43,7 +43,7 @@ aging    all in use  0:00:03  0:00:03  1     0:00:03
 | An option of `run` | Meaning |
 |-|-|
 | `-e`, `--engineer NAME` | Whose job it is |
-| `-n`, `--need FEATURE` | A feature that it needs. Repeat it for each |
+| `-n`, `--need FEATURE` | A feature that it needs. Repeat it for each, up to 16 |
 | `-s`, `--study NAME` | The study that it's part of |
 | `-i`, `--interactive` | It may use the places set aside, and the terminal. Any other job is a batch job |
 | `-w`, `--max-wait TIME` | Give up after this long, such as `0s` or `2h` |
@@ -82,4 +82,4 @@ The proofs stop at the operating system, and they don't rule out a crash. These 
 - A suspended wrapper keeps its slots until it's resumed or killed, even if its job has been killed meanwhile.
 - It needs /proc.
 - The first version of `seats` didn't record a slot's features and runs, so let its jobs end before you edit licenses.json. It treats the pool as bad while a newer version's job holds a slot.
-- The search for a cover is exact, and others wait while it runs. Twenty needs among 100 overlapping bundles take 0.6 s, but 38 needs with 19 bundles of two took 6 s and 2 GB, and forty among 60 took over 20 s and 3 GB.
+- The search for a cover is exact, and others wait while it runs. Sixteen needs take 0.02 s among all 120 of their pairs, 0.2 s among 200 overlapping bundles and up to 2.5 s among 1,000, each in under 20 MB.

@@ -2,6 +2,9 @@
 import ./licenses { Name }
 import ./slots { Offer }
 
+// The pool is locked during a search, and each further need can double its time and memory.
+pub const max_needs = 16
+
 pub fn is_offered(offers: [Offer], need: Name) -> Bool {
   offers.any(offer => offer.features.has(need))
 }

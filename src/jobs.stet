@@ -22,9 +22,6 @@ pub NotStarted is Shown {
   }
 }
 
-// A process tree can be given this many files, and a job may have a slot for each of its needs.
-pub const max_needs = 63
-
 const caught_signals: List<SignalKind> = [
   :term,
   :hup,

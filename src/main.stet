@@ -9,6 +9,7 @@ import system
 import time
 import unix { SignalKind }
 import ./admission
+import ./covers
 import ./jobs { Job }
 import ./licenses { Features }
 import ./pool
@@ -64,7 +65,7 @@ data RunOptions {
   study: Label?,        // what the job is part of, for licenses that are shared within a study
   interactive: Bool,    // a person is at work, so the job may use the places set aside
   max_wait: Duration?,  // give up after this long, such as 0s or 2h
-} where needs.size <= jobs.max_needs, "a job can need at most 63 features"
+} where needs.size <= covers.max_needs, "a job can need at most 16 features"
 
 data ReportOptions {
   since: time.Date?,  // only count waits that began on or after this day (UTC)

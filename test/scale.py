@@ -6,17 +6,16 @@ import subprocess
 from harness import *
 
 # A job has as many needs as it may, and a slot for each.
-features = [f"f{n}" for n in range(63)]
+features = [f"f{n}" for n in range(16)]
 singles = [{"name": name, "features": [name], "count": 2**56} for name in features]
 purchase(*singles)
 assert seats("run", "-e", "ann", *(f"-n{name}" for name in features), "true").returncode == 0
 
 # Sixteen needs can be covered by 200 bundles that overlap.
 random.seed(1)
-needs = features[:16]
-bundles = [{"name": f"b{n}", "features": random.sample(needs, 4), "count": 1} for n in range(200)]
+bundles = [{"name": f"b{n}", "features": random.sample(features, 4), "count": 1} for n in range(200)]
 purchase(*singles, *bundles)
-assert seats("run", "-e", "ann", *(f"-n{name}" for name in needs), "true").returncode == 0
+assert seats("run", "-e", "ann", *(f"-n{name}" for name in features), "true").returncode == 0
 
 # A sweep of 600 jobs arrives at once for 100 slots.
 purchase({"name": "heat", "features": ["thermal"], "count": 100})
