@@ -70,12 +70,10 @@ session.type(b"\x03")
 assert session.ending() == -signal.SIGINT
 assert not is_taken("heat.2")
 
-# One that asks for a password is stopped, but Ctrl-C still ends it.
-session = run_on_terminal(BATCH, "sh", "-c", f"{announce('asker')}; read word < /dev/tty")
-asker = started("asker")
-eventually(lambda: state_of(asker) == "T")
-session.type(b"\x03")
-assert session.ending() == -signal.SIGINT
+# One that asks for a password is told why it can't, and ends.
+session = run_on_terminal(BATCH, sys.executable, "-c", "import getpass; getpass.getpass()")
+session.expect(b"seats: this job wants the terminal, so run it with --interactive")
+assert session.ending() == 126
 assert not is_taken("heat.2")
 
 # A job whose output goes to `tee` ends, though the shell made that a child of the wrapper.
