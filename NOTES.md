@@ -8,7 +8,6 @@
 - **Is it acceptable that SIGKILL can break rule 1?** If an interactive job's wrapper on a terminal is killed that way, or any other job's wrapper and its helper both are, a solver that closed its inherited descriptors runs on uncounted. Closing that gap would take a cgroup for each job, and so some setup by an administrator.
 - **Should a suspended job keep its slots?** It does, even if its processes are killed while the wrapper is stopped, which bends rule 3. The alternative is a second process that stays awake for each job.
 - **May one job hold up the whole pool?** It does for as long as SIGSTOP catches it during a look. To prevent that would take a daemon.
-- **Should a batch job that opens the terminal be failed?** One that asks for a password is stopped without a message, and keeps its slots until it's interrupted.
 - **May licenses.json be a symbolic link?** It's refused, as is any link inside the pool, since the whole team can write there. The pool's folder may be one.
 
 ## Rules that must always hold
@@ -19,6 +18,7 @@
 5. A slot is shared only by one engineer's runs, and only where its terms allow.
 6. A job gets the least wasteful cover, and doesn't wait when there is one.
 7. The report blames a wait only on the features that were short at the time.
+8. A job that was only suspended is never ended for it.
 
 ## Other rules
 - The engineer's name and `--interactive` are taken on trust, and names are compared exactly.
@@ -38,5 +38,6 @@
 - TERM, HUP, INT, QUIT, USR1, USR2, TSTP and CONT are passed on to the job. A process that has the terminal gets INT, QUIT, TSTP and CONT only from there. In such a job, the others go to its first process, and once that has ended, to those that it left behind.
 - A job that doesn't have the terminal is continued after TERM, HUP, INT or QUIT, so that it can end even if it was stopped.
 - Ctrl-Z does nothing where no shell could resume the job, as under `ssh -t` or in `$(...)`.
+- While a batch job is being ended for wanting the terminal, it's continued each time that the terminal stops it again, and Ctrl-Z does nothing. An interactive job is never ended for that, even if it has no terminal.
 - A batch job that's started from a terminal reads an empty input.
 - A job inherits its slot files in the lowest free descriptors, which all have to be below 66. A descriptor above 2 that's open on a folder or a device, as by `3>/dev/null`, counts as free, so a write to it fails. Stet can't pass one on beside the slot files.

@@ -50,6 +50,8 @@ aging    all in use  0:00:03  0:00:03  1     0:00:03
 
 `run` exits with the job's code. Its own are 124 if it gave up waiting, 125 for a bad pool or a request that can never be met, 126 or 127 if the program can't be run or found, and 2 for a wrong command line.
 
+**A batch job that wants the terminal,** as for a password or a pager, could never go on. When its first process is stopped for that, by SIGTTIN or SIGTTOU, `seats` says so and sends it TERM. Whatever is left 3 s later is killed, and `run` exits with 126. A job that's stopped by Ctrl-Z or SIGSTOP is left alone.
+
 **Least wasteful** means the fewest features in newly taken slots, then the fewest such slots, and then the fewest features in the slots that are reused.
 
 **You can edit licenses.json while jobs run.** None is stopped, and each goes on counting for the features that it was given, even if another allowance has them now. `status` shows when a slot counts for something other than its allowance's row.
@@ -71,6 +73,7 @@ aging    all in use  0:00:03  0:00:03  1     0:00:03
 - An attempt that comes up short takes no slot. One that succeeds has the file of each slot that it was granted, and has locked it.
 - A job starts only under the hold that was granted to the engineer, study, needs and kind on its command line, and it's passed each of those files.
 - The wrapper keeps those files open, and unlocks none, until it has seen the job end. If the job had the terminal or was killed, the wrapper also waits for the processes that it left behind, unless it fails to list them. For any other job, a helper process of Stet's does that waiting, which is only tested.
+- A job is ended for wanting the terminal just when it's a batch job whose first process was seen stopped by SIGTTIN or SIGTTOU. The message, the signals that end it, the 3 s and the exit code are only tested.
 - None of the wrapper's own messages is printed while it has the pool locked.
 
 **Reporting.** It's proved that a wait records only the shortages that its looks found. A wait that's read back counts once, as one job for each of those and for no other, unless it began before the `--since` moment, and then it doesn't count. The times, the saved log and turning the date into that moment are only tested.
@@ -80,6 +83,7 @@ The proofs stop at the operating system, and they don't rule out a crash. These 
 ## Limits
 - If the wrapper of an interactive job on a terminal gets SIGKILL, a process that the job started may run on. It keeps the slot unless it has closed or unlocked the descriptors that it inherited, as Python's `subprocess` does by default. Any other job is killed whole before its slots are freed, unless the helper process that tracks it is killed too.
 - A suspended wrapper keeps its slots until it's resumed or killed, even if its job has been killed meanwhile.
+- If the terminal stops some other process of a batch job, but not its first, nothing notices. The job keeps its slots until it's interrupted.
 - It needs /proc.
 - The first version of `seats` didn't record a slot's features and runs, so let its jobs end before you edit licenses.json. It treats the pool as bad while a newer version's job holds a slot.
 - The search for a cover is exact, and others wait while it runs. Sixteen needs take 0.02 s among all 120 of their pairs, 0.2 s among 200 overlapping bundles and up to 2.5 s among 1,000, each in under 20 MB.

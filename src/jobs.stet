@@ -9,9 +9,10 @@ import unix { SignalKind }
 import ./orphans { Orphans }
 import ./pool { Hold }
 import ./processes
+import ./slots { Mode }
 
 pub data Job { program: Text, arguments: List<Text> }
-pub type Ending = exited(Int) | killed(Int)
+pub type Ending = exited(Int) | killed(Int) | wanted_terminal
 
 pub data NotStarted { program: Text, reason: system.FsError? }
 
@@ -110,20 +111,58 @@ fn relay(signal: SignalKind, child: exec.Child, placement: Placement) {
     :tree => {
       _ = Exec.signal(child, signal, group: true)
 
-      // A job that's stopped, as for opening the terminal, can't end until it's continued.
+      // A job that's stopped can't end until it's continued.
       if signal is :term | :hup | :int | :quit { _ = Exec.signal(child, :cont, group: true) }
     }
   }
 }
 
-fn supervise(child: exec.Child, placement: Placement, signals: sockets.SignalQueue) -> Ending {
+fn wants_terminal(event: Exec.wait) -> Bool {
+  event is :stopped(number)
+    and (number == SignalKind.ttin.number or number == SignalKind.ttou.number)
+}
+
+const cleanup_time = 3s
+
+// Ends a batch job that's stopped for the terminal, which it will never get.
+fn evict(child: exec.Child, signals: sockets.SignalQueue) {
+  io.print_error("seats: this job wants the terminal, so run it with --interactive")
+  relay(:term, child, :tree)
+  deadline = Clock.monotonic() + cleanup_time
+  while Clock.monotonic() < deadline {
+    (event, received) =
+      tasks.race(() => Exec.wait(child), () => signals.next(wait: deadline - Clock.monotonic()))
+    if event is :exited(_) | :killed(_) { return }
+
+    // A process that restores the terminal's modes stops its whole group again.
+    if wants_terminal(event) { relay(:cont, child, :tree) }
+
+    // Ctrl-Z would put off the deadline for as long as this program was suspended.
+    if received is some(signal) and signal is not :tstp | :chld { relay(signal, child, :tree) }
+  }
+
+  relay(:kill, child, :tree)
+  while Exec.wait(child) is not :exited(_) | :killed(_) {}
+}
+
+fn supervise(
+  child: exec.Child,
+  placement: Placement,
+  mode: Mode,
+  signals: sockets.SignalQueue,
+) -> Ending {
   loop {
-    (ending, received) = tasks.race(() => exec.wait_for_end(child), () => signals.next())
-    match ending {
+    (event, received) = tasks.race(() => Exec.wait(child), () => signals.next())
+    match event {
       :exited(code) => return :exited(code)
       :killed(number) => return :killed(number)
-      :gone => panic("nothing else waits for the job")
-      :timed_out => {}
+      :closed => panic("nothing else waits for the job")
+      else => {}
+    }
+
+    if mode == :batch and wants_terminal(event) {
+      evict(child, signals)
+      return :wanted_terminal
     }
 
     signal = received else continue
@@ -158,6 +197,10 @@ spec fn has_no_orphans() -> Bool {
   }
 }
 
+spec fn was_stopped_for_terminal() -> Bool {
+  Exec.wait returned :stopped(21) or Exec.wait returned :stopped(22)
+}
+
 // Returns how the job's first process ended, once all of its processes have.
 pub fn run(job: Job, hold: Hold, is_on_terminal: Bool) -> Ending {
   // The job inherits every slot file.
@@ -173,7 +216,13 @@ pub fn run(job: Job, hold: Hold, is_on_terminal: Bool) -> Ending {
   claim never uses files except [exec.start, processes.status_of]
   claim exec.start.calls.size <= 1
   claim exec.start never returned :started(_)
-    or any exec.wait_for_end(_) returned ending { ending is :exited(_) | :killed(_) }
+    or any Exec.wait(_) returned event { event is :exited(_) | :killed(_) }
+
+  // Only a batch job is evicted, and just when it was seen stopped by SIGTTIN or SIGTTOU.
+  claim before evict(_, _) { hold.request.mode == :batch and was_stopped_for_terminal() }
+  claim if succeeds {
+    (result is :wanted_terminal) == (hold.request.mode == :batch and was_stopped_for_terminal())
+  }
 
   // Then it looks for what's left of the job, until it finds only the children from before that.
   // Only a tree that exits needs no look, since its tracker has seen every process end.
@@ -181,7 +230,7 @@ pub fn run(job: Job, hold: Hold, is_on_terminal: Bool) -> Ending {
   claim if succeeds { has_no_orphans() }
   claim if succeeds {
     (result is :exited(_) and any exec.start(_, options) returned _ { options.group is :tree(_) })
-      or after exec.wait_for_end(_) returned _ { orphans.running_children returned _ }
+      or after Exec.wait(_) returned _ { orphans.running_children returned _ }
   }
 
   placement: Placement = if hold.request.mode == :interactive and is_on_terminal {
@@ -192,10 +241,10 @@ pub fn run(job: Job, hold: Hold, is_on_terminal: Bool) -> Ending {
 
   sockets.receive_signals(caught_signals, signals => {
     left = orphans.adopt()
-    ending = supervise(start(job, hold, placement), placement, signals)
+    ending = supervise(start(job, hold, placement), placement, hold.request.mode, signals)
 
-    // A tree that was killed may only have lost its tracker.
-    if placement == :foreground or ending is :killed(_) { outlast(left, signals) }
+    // A tree that didn't exit by itself may only have lost its tracker.
+    if placement == :foreground or ending is not :exited(_) { outlast(left, signals) }
     ending
   })
 }

@@ -95,6 +95,7 @@ fn exit_code_of(ending: jobs.Ending) -> u8 {
       if number == SignalKind.int.number { Signals.exit_with_signal(:int) }
       u8(128 + number)
     }
+    :wanted_terminal => not_runnable_code
   }
 }
 

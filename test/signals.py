@@ -17,7 +17,10 @@ RUN = [PROGRAM, "run", "-e", "ann", "-n", "thermal"]
 stops = ["read word < /dev/tty", "stty -echo < /dev/tty", "kill -STOP $$", "kill -TSTP 0"]
 for case in itertools.product(stops, [signal.SIGINT, signal.SIGTERM, signal.SIGHUP, signal.SIGQUIT]):
     stop, request = case
-    session = Session(*RUN, "sh", "-c", f"{announce('job')}; {stop}; sleep 50")
+    script = f"{announce('job')}; {stop}; sleep 50"
+    if "/dev/tty" in stop:  # Only a child is stopped, or the job would be ended for it.
+        script = f"trap : TTIN TTOU; sh -c {shlex.quote(script)}; sleep 50"
+    session = Session(*RUN, "sh", "-c", script)
     job = started("job")
     eventually(lambda: state_of(job) == "T", case)
     os.kill(session.pid, request)
