@@ -62,6 +62,20 @@ assert is_taken("heat.1") and state_of(solver)
 finish("survivor")
 eventually(lambda: not is_taken("heat.1"))
 
+# So does one that has no slot file open. The shell above keeps the terminal from hanging up.
+launch = f"import subprocess; subprocess.Popen(['sh', '-c', {until('solver')!r}]).wait()"
+line = f'"$PROGRAM" run {INTERACTIVE} "$@"; sleep 50'
+session = Session("sh", "-c", line, "sh", sys.executable, "-c", launch)
+solver = started("solver")
+[wrapper] = children_of(session.pid)
+os.kill(wrapper, signal.SIGKILL)
+time.sleep(0.3)
+is_counted = is_taken("heat.1") or not state_of(solver)
+finish("solver")
+assert is_counted
+eventually(lambda: not is_taken("heat.1"))
+session.close()
+
 # A batch job isn't stopped by reading its input, and Ctrl-C ends it and the wrapper alike.
 session = run_on_terminal(BATCH, "sh", "-c", "cat; echo ready; exec sleep 50")
 session.expect(b"ready")
