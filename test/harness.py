@@ -126,6 +126,12 @@ class Session:
         kill_with_descendants(self.pid)
 
 
+def at_prompt(line):
+    session = Session("sh", "-c", "HISTFILE= bash --norc -i; exit")
+    session.type(f"{line}\n".encode())
+    return session
+
+
 # A Python program that saves in "presses" how often it got SIGINT or SIGQUIT, shortly after the
 # first. Its argument says whether it's "running" as the job, "left behind" by it or "detached".
 COUNTER = """

@@ -61,12 +61,6 @@ def is_suspended(pid):
     return state_of(pid) == "T" or any(state_of(child) == "T" for child in children_of(pid))
 
 
-def at_prompt(line):
-    session = Session("sh", "-c", "HISTFILE= bash --norc -i; exit")
-    session.type(f"{line}\n".encode())
-    return session
-
-
 stages = ["waiting", "running", "left behind"]
 modes = [[], ["-i"]]
 
