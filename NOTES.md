@@ -5,7 +5,6 @@
 - **What if sharing is narrowed while runs share a slot?** They go on, but each counts as a copy, since the new terms may be the true ones. A run can end without a trace, so that's every run since the slot was opened. Until such a slot is free, rule 1 comes before rule 6, and a job may wait for a copy that isn't really in use.
 - **Should waiting jobs be served in order?** They aren't. Keeping a free slot for an older job would have it hold part of its request, so a job with many needs can be overtaken for as long as one of them is short.
 - **Can a job need several copies of one feature?** No. A run is one copy of each feature that it names, and naming one twice is refused.
-- **Is it acceptable that SIGKILL can break rule 1?** If an interactive job's wrapper on a terminal is killed that way, or any other job's wrapper and its helper both are, a solver that closed its inherited descriptors runs on uncounted. Closing that gap would take a cgroup for each job, and so some setup by an administrator.
 - **Should a suspended job keep its slots?** It does, even if its processes are killed while the wrapper is stopped, which bends rule 3. The alternative is a second process that stays awake for each job.
 - **May one job hold up the whole pool?** It does for as long as SIGSTOP catches it during a look. To prevent that would take a daemon.
 - **May licenses.json be a symbolic link?** It's refused, as is any link inside the pool, since the whole team can write there. The pool's folder may be one.
@@ -19,6 +18,8 @@
 6. A job gets the least wasteful cover, and doesn't wait when there is one.
 7. The report blames a wait only on the features that were short at the time.
 8. A job that was only suspended is never ended for it.
+9. Killing the one `seats` process that a person started never leaves a solver running uncounted.
+10. A slot is never freed while a process of its job lives, and is free soon after the last has gone.
 
 ## Other rules
 - The engineer's name and `--interactive` are taken on trust, and names are compared exactly.
@@ -36,6 +37,7 @@
 - A job still runs if its wait can't be recorded. The report says how many damaged records it left out.
 - An interactive job has the terminal if the wrapper has one, wherever its streams go.
 - TERM, HUP, INT, QUIT, USR1, USR2, TSTP and CONT are passed on to the job. A process that has the terminal gets INT, QUIT, TSTP and CONT only from there. In such a job, the others go to its first process, and once that has ended, to those that it left behind.
+- A keeper ignores those signals if they're sent to it and not to the wrapper. `seats keep` is how the wrapper starts one, and isn't for people.
 - A job that doesn't have the terminal is continued after TERM, HUP, INT or QUIT, so that it can end even if it was stopped.
 - Ctrl-Z does nothing where no shell could resume the job, as under `ssh -t` or in `$(...)`.
 - While a batch job is being ended for wanting the terminal, it's continued each time that the terminal stops it again, and Ctrl-Z does nothing. An interactive job is never ended for that, even if it has no terminal.

@@ -56,6 +56,8 @@ aging    all in use  0:00:03  0:00:03  1     0:00:03
 
 **You can edit licenses.json while jobs run.** None is stopped, and each goes on counting for the features that it was given, even if another allowance has them now. `status` shows when a slot counts for something other than its allowance's row.
 
+**`kill -9` of `seats` leaves no solver uncounted,** because each job has a second process of `seats` that holds its slots too. An interactive job on a terminal has a *keeper*, which `ps` shows as `seats-keeper`. It kills the job's first process, and keeps the slots until the others have ended. Any other job has a helper process of Stet's, which kills all of it.
+
 **For several users,** give the pool's folder to the team's group with mode 770 before its first use. What `seats` makes inside gets the same group and access. Keep it on a local disk, and never delete slots/ while jobs run, since their locks would go with it.
 
 ## What's proved, and what's tested
@@ -71,8 +73,9 @@ aging    all in use  0:00:03  0:00:03  1     0:00:03
 
 **Holding.** These are proved too:
 - An attempt that comes up short takes no slot. One that succeeds has the file of each slot that it was granted, and has locked it.
-- A job starts only under the hold that was granted to the engineer, study, needs and kind on its command line, and it's passed each of those files.
-- The wrapper keeps those files open, and unlocks none, until it has seen the job end. If the job had the terminal or was killed, the wrapper also waits for the processes that it left behind, unless it fails to list them. For any other job, a helper process of Stet's does that waiting, which is only tested.
+- A job starts only under the hold that was granted to the engineer, study, needs and kind on its command line, and it's passed each of those files. For a job with a keeper, what's proved is that the keeper's orders name just those slots, and that it locks and passes on each slot in its orders. Handing over the orders is only tested.
+- The wrapper keeps those files open, and unlocks none, until it has seen the job or its keeper end. Unless a job with no keeper exited by itself, the wrapper also waits for the processes that were left behind, unless it fails to list them. For that job, Stet's helper does the waiting, which is only tested.
+- A keeper doesn't return until it has seen the job's first process end and has then found no other, unless it fails to list them. That it outlives its wrapper, with its locks, is only tested.
 - A job is ended for wanting the terminal just when it's a batch job whose first process was seen stopped by SIGTTIN or SIGTTOU. The message, the signals that end it, the 3 s and the exit code are only tested.
 - None of the wrapper's own messages is printed while it has the pool locked.
 
@@ -81,7 +84,7 @@ aging    all in use  0:00:03  0:00:03  1     0:00:03
 The proofs stop at the operating system, and they don't rule out a crash. These are only tested: finding which slots are taken, the locks themselves (so that simultaneous jobs don't collide, and a shared slot lasts until its last run ends), following a job's processes, signals and the terminal. src/pool_model.tests checks random jobs and edits against the runs that are really there, and test/edits.py rearranges the purchase under real jobs. That allowances have different names is checked whenever licenses.json is read. File modes are tested, but running as different users isn't.
 
 ## Limits
-- If the wrapper of an interactive job on a terminal gets SIGKILL, a process that the job started may run on. It keeps the slot unless it has closed or unlocked the descriptors that it inherited, as Python's `subprocess` does by default. Any other job is killed whole before its slots are freed, unless the helper process that tracks it is killed too.
+- If both of a job's `seats` processes are killed, a process that the job started may run on. It then keeps the slot only if it has the descriptors that it inherited, which Python's `subprocess` closes by default. `kill -9 %1` reaches a wrapper and its keeper together, along with all of the job but what has left their process group.
 - A suspended wrapper keeps its slots until it's resumed or killed, even if its job has been killed meanwhile.
 - If the terminal stops some other process of a batch job, but not its first, nothing notices. The job keeps its slots until it's interrupted.
 - It needs /proc.

@@ -1,11 +1,13 @@
 // Runs a job so that none of its processes outlives its slots.
+import error
 import exec
 import io
 import net
-import sockets
+import sockets { Sockets }
 import system
 import tasks
 import unix { SignalKind }
+import ./keeper
 import ./orphans { Orphans }
 import ./pool { Hold }
 import ./processes
@@ -23,7 +25,7 @@ pub NotStarted is Shown {
   }
 }
 
-const caught_signals: List<SignalKind> = [
+pub const caught_signals: List<SignalKind> = [
   :term,
   :hup,
   :int,
@@ -42,19 +44,27 @@ spec fn has_copy(descriptors: [net.Conn], file: io.File) -> Bool {
   }
 }
 
+// Adds the descriptors that this program inherited, from the next number up to the first gap. The
+// keeper's `line` counts as a gap, since it's no business of the job's.
+fn add_inherited(edit descriptors: List<net.Conn>, line: Int? = none) {
+  loop {
+    number = 3 + descriptors.size
+    if number == line { return }
+    :ok(inherited) = Exec.inherited(system.any_setting("{number}")) else return
+    descriptors.push(inherited)
+  }
+}
+
 // The job's descriptors from 3 up. Copies of the slot files fill the gaps between those that this
 // program inherited, so that `3> log` and make's jobserver still reach the job.
-fn descriptors_for(hold: Hold) -> List<net.Conn> {
+fn descriptors_for(files: [io.File], line: Int? = none) -> List<net.Conn> {
   claim if succeeds {
-    every file in hold.files { has_copy(result, file) }
+    every file in files { has_copy(result, file) }
   }
 
   var descriptors = List<net.Conn>()
-  for file in hold.files {
-    while Exec.inherited(system.any_setting("{3 + descriptors.size}")) is :ok(inherited) {
-      descriptors.push(inherited)
-    }
-
+  for file in files {
+    add_inherited(edit descriptors, line)
     match Exec.from_file(file.handle, 0) {
       :ok(lock) => descriptors.push(lock)
       :failed(reason) => fail file.error(reason)
@@ -64,30 +74,24 @@ fn descriptors_for(hold: Hold) -> List<net.Conn> {
   descriptors
 }
 
-// How the job's processes are followed.
-// - `tree`: the runtime tracks them all, even one that starts its own session. If this program is
-//   killed, the tracker kills them, and only then closes its copies of the slot files.
-// - `foreground`: a tree can't use the terminal, so the job stays in this program's group, and this
-//   program adopts what it leaves behind.
-type Placement = tree | foreground
-
 // A program can open its terminal even if none of its streams is that.
 pub fn has_terminal() -> Bool {
   Terminal.is_terminal(:input) or Exec.open_stream("/dev/tty", :reads) is :ok(_)
 }
 
-fn start(job: Job, hold: Hold, placement: Placement) -> exec.Child {
-  descriptors = descriptors_for(hold)
-  options = exec.Start {
-    // Reading the terminal from the background would stop the job, with its slots held.
-    input: if placement == :tree and Terminal.is_terminal(:input) { :discard } else { :inherit },
+// A child with these options has this program's streams and process group.
+fn options_with(descriptors: [net.Conn]) -> exec.Start {
+  exec.Start {
+    input: :inherit,
     output: :inherit,
     error: :inherit,
-    group: if placement == :tree { :tree(forever) } else { :inherit },
+    group: :inherit,
     passes_inherited_fds: true,
     extra_fds: descriptors.map(each => each.id()),
   }
+}
 
+fn start(job: Job, options: exec.Start) -> exec.Child {
   match exec.start(exec.any_program(job.program, job.arguments), options) {
     :started(child) => child
     :not_runnable => fail NotStarted { program: job.program, reason: none }
@@ -95,25 +99,70 @@ fn start(job: Job, hold: Hold, placement: Placement) -> exec.Child {
   }
 }
 
-fn has_no_effect(signal: SignalKind) -> Bool {
+// The runtime tracks all of a tree's processes, even one that starts its own session. If this
+// program is killed, the tracker kills them, and only then closes its copies of the slot files.
+fn start_tree(job: Job, files: [io.File]) -> exec.Child {
+  descriptors = descriptors_for(files)
+
+  // Reading the terminal from the background would stop the job.
+  input: exec.Stdio = if Terminal.is_terminal(:input) { :discard } else { :inherit }
+  start(job, exec.Start { ..options_with(descriptors), input, group: :tree(forever) })
+}
+
+// A tree can't use the terminal, so a job that needs it is started by a keeper. Returns that and
+// this end of its line. The other end is where the job will have its first slot file.
+fn start_keeper(job: Job, folder: Path, slots: [Text]) -> (exec.Child, net.Conn) {
+  :ok(line, far_end) = Sockets.pair() else fail error.other("can't make a line to the keeper")
+  var descriptors = List<net.Conn>()
+  add_inherited(edit descriptors)
+  command = keeper.command_for(folder, job, keeper.Orders { slots, line: 3 + descriptors.size })
+  descriptors.push(far_end)
+
+  // It ignores that signal, which takes the place of SIGKILL.
+  options = exec.Start {
+    ..options_with(descriptors),
+    argv0: "seats-keeper",
+    parent_death_signal: :hup,
+  }
+
+  (start(command, options), line)
+}
+
+pub fn start_in_foreground(job: Job, files: [io.File], line: Int) -> exec.Child {
+  descriptors = descriptors_for(files, line)
+  start(job, options_with(descriptors))
+}
+
+pub fn ending_of(child: exec.Child) -> Ending {
+  loop {
+    match Exec.wait(child) {
+      :exited(code) => return :exited(code)
+      :killed(number) => return :killed(number)
+      :closed => panic("nothing else waits for the job")
+      else => {}
+    }
+  }
+}
+
+pub fn has_no_effect(signal: SignalKind) -> Bool {
   signal == :tstp and not processes.can_suspend_self()
 }
 
 // A process in this program's group gets these from the terminal, and mustn't get them twice.
-const terminal_signals: List<SignalKind> = [:int, :quit, :tstp, :cont]
+pub const terminal_signals: List<SignalKind> = [:int, :quit, :tstp, :cont]
 
 // A failure is ignored, since the job may have just ended.
-fn relay(signal: SignalKind, child: exec.Child, placement: Placement) {
-  match placement {
-    :foreground => if not terminal_signals.has(signal) {
-      _ = Exec.signal(child, signal, group: false)
-    }
-    :tree => {
-      _ = Exec.signal(child, signal, group: true)
+fn relay(signal: SignalKind, tree: exec.Child) {
+  _ = Exec.signal(tree, signal, group: true)
 
-      // A job that's stopped can't end until it's continued.
-      if signal is :term | :hup | :int | :quit { _ = Exec.signal(child, :cont, group: true) }
-    }
+  // A job that's stopped can't end until it's continued.
+  if signal is :term | :hup | :int | :quit { _ = Exec.signal(tree, :cont, group: true) }
+}
+
+pub fn relay_to_orphans(signal: SignalKind, left: Orphans) {
+  for pid in left.running() {
+    if terminal_signals.has(signal) and processes.is_in_own_group(pid) { continue }
+    _ = Exec.signal_adopted(pid, signal)  // It may have just ended.
   }
 }
 
@@ -127,7 +176,7 @@ const cleanup_time = 3s
 // Ends a batch job that's stopped for the terminal, which it will never get.
 fn evict(child: exec.Child, signals: sockets.SignalQueue) {
   io.print_error("seats: this job wants the terminal, so run it with --interactive")
-  relay(:term, child, :tree)
+  relay(:term, child)
   deadline = Clock.monotonic() + cleanup_time
   while Clock.monotonic() < deadline {
     (event, received) =
@@ -135,22 +184,17 @@ fn evict(child: exec.Child, signals: sockets.SignalQueue) {
     if event is :exited(_) | :killed(_) { return }
 
     // A process that restores the terminal's modes stops its whole group again.
-    if wants_terminal(event) { relay(:cont, child, :tree) }
+    if wants_terminal(event) { relay(:cont, child) }
 
     // Ctrl-Z would put off the deadline for as long as this program was suspended.
-    if received is some(signal) and signal is not :tstp | :chld { relay(signal, child, :tree) }
+    if received is some(signal) and signal is not :tstp | :chld { relay(signal, child) }
   }
 
-  relay(:kill, child, :tree)
-  while Exec.wait(child) is not :exited(_) | :killed(_) {}
+  relay(:kill, child)
+  _ = ending_of(child)
 }
 
-fn supervise(
-  child: exec.Child,
-  placement: Placement,
-  mode: Mode,
-  signals: sockets.SignalQueue,
-) -> Ending {
+fn supervise(child: exec.Child, mode: Mode, signals: sockets.SignalQueue) -> Ending {
   loop {
     (event, received) = tasks.race(() => Exec.wait(child), () => signals.next())
     match event {
@@ -167,7 +211,7 @@ fn supervise(
 
     signal = received else continue
     if has_no_effect(signal) { continue }
-    if signal == :chld { orphans.reap() } else { relay(signal, child, placement) }
+    if signal == :chld { orphans.reap() } else { relay(signal, child) }
 
     if signal == :tstp { processes.suspend_self() }
   }
@@ -175,23 +219,23 @@ fn supervise(
 
 // Waits for the processes that a job has left behind.
 fn outlast(left: Orphans, signals: sockets.SignalQueue) {
-  loop {
-    orphans.reap()
-    running = left.running()
-    if running.is_empty() { return }
-
+  while left.are_running() {
     signal = signals.next(wait: 1s) else continue
     if signal == :chld or has_no_effect(signal) { continue }
-    for pid in running {
-      if terminal_signals.has(signal) and processes.is_in_own_group(pid) { continue }
-      _ = Exec.signal_adopted(pid, signal)  // It may have just ended.
-    }
-
+    relay_to_orphans(signal, left)
     if signal == :tstp { processes.suspend_self() }
   }
 }
 
-spec fn has_no_orphans() -> Bool {
+pub spec fn passes_all(options: exec.Start, files: [io.File]) -> Bool {
+  every file in files {
+    any Exec.from_file(handle, _) returned :ok(lock) {
+      identical(handle, file.handle) and options.extra_fds.has(lock.id())
+    }
+  }
+}
+
+pub spec fn has_no_orphans() -> Bool {
   last orphans.running_children() returned children and any orphans.adopt() returned at_first {
     every child in children { at_first.bystanders.has(child) }
   }
@@ -202,13 +246,15 @@ spec fn was_stopped_for_terminal() -> Bool {
 }
 
 // Returns how the job's first process ended, once all of its processes have.
-pub fn run(job: Job, hold: Hold, is_on_terminal: Bool) -> Ending {
-  // The job inherits every slot file.
+pub fn run(job: Job, hold: Hold, is_on_terminal: Bool, folder: Path) -> Ending {
+  // A tree inherits every slot file. Any other job is left to a keeper, which is told of every slot
+  // and isn't killed with this program.
   claim before exec.start(_, options) {
-    every file in hold.files {
-      any Exec.from_file(handle, _) returned :ok(lock) {
-        identical(handle, file.handle) and options.extra_fds.has(lock.id())
-      }
+    if options.group is :tree(_) {
+      passes_all(options, hold.files)
+    } else {
+      options.parent_death_signal == :hup
+        and any keeper.command_for(_, _, orders) returned _ { orders.slots == hold.slots }
     }
   }
 
@@ -233,18 +279,20 @@ pub fn run(job: Job, hold: Hold, is_on_terminal: Bool) -> Ending {
       or after Exec.wait(_) returned _ { orphans.running_children returned _ }
   }
 
-  placement: Placement = if hold.request.mode == :interactive and is_on_terminal {
-    :foreground
-  } else {
-    :tree
-  }
-
   sockets.receive_signals(caught_signals, signals => {
     left = orphans.adopt()
-    ending = supervise(start(job, hold, placement), placement, hold.request.mode, signals)
+    if hold.request.mode == :interactive and is_on_terminal {
+      (child, line) = start_keeper(job, folder, hold.slots)
+      keeper.attend(child, line, signals)
+      ending = ending_of(child)
+      outlast(left, signals)  // There's something left if the keeper was killed.
+      return ending
+    }
+
+    ending = supervise(start_tree(job, hold.files), hold.request.mode, signals)
 
     // A tree that didn't exit by itself may only have lost its tracker.
-    if placement == :foreground or ending is not :exited(_) { outlast(left, signals) }
+    if ending is not :exited(_) { outlast(left, signals) }
     ending
   })
 }

@@ -11,6 +11,7 @@ import unix { SignalKind }
 import ./admission
 import ./covers
 import ./jobs { Job }
+import ./keeper
 import ./licenses { Features }
 import ./pool
 import ./reports
@@ -18,11 +19,14 @@ import ./slots { Label, Owner, Request }
 import ./tables
 import ./wait_log
 
-// Nothing is started until an attempt has got its slots, and they're only taken there.
+// Nothing is started until an attempt has got its slots, and they're only taken there. A keeper
+// shares its wrapper's.
 claim before exec.start(_, _) {
-  any pool.Turn.attempt(_, _) returned attempt { attempt is :held(_) }
+  (any pool.Turn.attempt(_, _) returned attempt { attempt is :held(_) })
+    or pool.hold_again returned _
 }
 
+claim never uses pool.hold_again except [keeper.keep]
 claim never uses pool.Turn.hold_slot except [pool.Turn.attempt]
 claim never uses pool.Turn.lock_slot except [pool.Turn.attempt]
 
@@ -30,7 +34,7 @@ claim never uses pool.Turn.lock_slot except [pool.Turn.attempt]
 claim never uses pool.take_turn except [admission.with_turn]
 
 // A job runs under the very hold that was granted to the request on its command line.
-claim before jobs.run(_, hold, _) {
+claim before jobs.run(_, hold, _, _) {
   (any pool.Turn.attempt(_, _) returned :held(granted) { identical(hold, granted) })
     and any cli.read<Options>(_, _, _, _, _) returned options {
       options.action is :run(_, _, asked) and is_request_of(hold.request, asked)
@@ -38,7 +42,7 @@ claim before jobs.run(_, hold, _) {
 }
 
 // There's no other way to start a job, and a lock is only ever released by closing its file.
-claim never uses exec.start except [jobs.run]
+claim never uses exec.start except [jobs.run, keeper.keep]
 claim never uses io.File.unlock
 
 spec fn is_request_of(request: Request, asked: RunOptions) -> Bool {
@@ -58,6 +62,7 @@ type Action =
   | run(program: Text, arguments: cli.Rest, RunOptions)  // run a job once it has its licenses
   | status  // show what's in use, and who is waiting
   | report(ReportOptions)  // show which shortages caused the most waiting
+  | keep(program: Text, arguments: cli.Rest, keeper.Orders)  // only for seats itself to start
 
 data RunOptions {
   engineer: Label,      // whose job this is
@@ -107,7 +112,7 @@ fn run_job(folder: Path, job: Job, options: RunOptions) -> u8 {
   }
 
   hold = admission.acquire(folder, request, options.max_wait else forever)
-  exit_code_of(jobs.run(job, hold, jobs.has_terminal()))
+  exit_code_of(jobs.run(job, hold, jobs.has_terminal(), folder))
 }
 
 fn show_status(folder: Path) {
@@ -134,6 +139,8 @@ fn perform(options: Options) -> u8 {
       return run_job(folder, Job { program, arguments: rest.texts() }, run)
     :status => show_status(folder)
     :report(report) => show_report(folder, report)
+    :keep(program, rest, orders) =>
+      return exit_code_of(keeper.keep(folder, Job { program, arguments: rest.texts() }, orders))
   }
 
   0

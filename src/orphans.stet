@@ -41,6 +41,11 @@ pub fn Orphans.running(self) -> List<Int> {
   running_children().filter(child => not @bystanders.has(child)).map(child => child.pid)
 }
 
+pub fn Orphans.are_running(self) -> Bool {
+  reap()
+  not @running().is_empty()
+}
+
 pub fn reap() {
   while Exec.reap() is :exited(_, _) | :killed(_, _) {}
 }

@@ -91,6 +91,7 @@ pub fn Turn.stocks(self) -> List<Stock> {
 // reach.
 pub type Hold {
   pub readonly request: Request,
+  pub readonly slots: List<Text>,
   pub readonly files: List<io.File>,
   own_files: List<io.File>,
 }
@@ -118,6 +119,7 @@ pub fn Turn.attempt(self, request: Request) -> Attempt {
     last decisions.decide(_, request) returned :granted(cover)
       and hold.files.size == cover.size
       and hold.request == request
+      and hold.slots == cover.map(offer => "{offer.allowance}.{offer.number}")
       and every at in 0..cover.size {
         any Turn.hold_slot(_, offer, _) returned file {
           offer == cover[at] and identical(file, hold.files[at])
@@ -134,7 +136,8 @@ pub fn Turn.attempt(self, request: Request) -> Attempt {
     :granted(cover) => {
       var files = List<io.File>()
       for offer in cover { files.push(@hold_slot(offer, request)) }
-      :held(Hold { request, files, own_files: cover.map(offer => @lock_slot(offer)) })
+      own_files = cover.map(offer => @lock_slot(offer))
+      :held(Hold { request, slots: cover.map(file_name), files, own_files })
     }
   }
 }
@@ -166,9 +169,38 @@ fn Turn.hold_slot(self, offer: Offer, request: Request) -> io.File {
 
 fn file_name(offer: Offer) -> Text { "{offer.allowance}.{offer.number}" }
 
+fn Turn.lock_slot(self, offer: Offer) -> io.File { lock_file(@slot_files, file_name(offer)) }
+
 // A job may inherit the file, so it's read-only: a stray write mustn't change the slot's record.
-fn Turn.lock_slot(self, offer: Offer) -> io.File {
-  file = @slot_files.open(file_name(offer))
+fn lock_file(slot_files: io.Folder, name: Str) -> io.File {
+  claim if succeeds {
+    result.name == slot_files.name_of(name)
+      and any io.File.lock(locked, _, _) returned _ { identical(locked, result) }
+  }
+
+  file = slot_files.open(name)
   file.lock(0s, shared: true)
   file
+}
+
+// A second process's locks on the slots of a Hold, whose fields these are like.
+pub type SecondHold { pub readonly files: List<io.File>, own_files: List<io.File> }
+
+spec fn are_locked(files: [io.File], slots: [Text]) -> Bool {
+  files.size == slots.size and every at in 0..slots.size {
+    any lock_file(_, name) returned file { name == slots[at] and identical(file, files[at]) }
+  }
+}
+
+// This needs no turn, as the slots can't be found free for as long as their Hold lasts.
+pub fn hold_again(pool: Path, slots: [Text]) -> SecondHold {
+  claim if succeeds {
+    are_locked(result.files, slots) and are_locked(result.own_files, slots)
+  }
+
+  slot_files = io.Folder.open_to_read(pool).subfolder(slots_name)
+  SecondHold {
+    files: slots.map(name => lock_file(slot_files, name)),
+    own_files: slots.map(name => lock_file(slot_files, name)),
+  }
 }

@@ -106,6 +106,7 @@ class Session:
             for name in ["INT", "QUIT", "PIPE", "TSTP", "TTIN", "TTOU"]:
                 signal.signal(signal.Signals[f"SIG{name}"], signal.SIG_DFL)
             os.execvp(command[0], command)
+        os.set_inheritable(self.terminal, False)
         atexit.register(self.close)
 
     def expect(self, text, case=""):

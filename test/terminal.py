@@ -38,7 +38,8 @@ assert session.ending() == 0
 launch = f"import subprocess; subprocess.Popen(['sh', '-c', {until('gui')!r}], start_new_session=True)"
 session = run_on_terminal(INTERACTIVE, sys.executable, "-c", launch)
 solver = started("gui")
-eventually(lambda: open(f"/proc/{solver}/stat").read().split()[3] == str(session.pid))
+[keeper] = children_of(session.pid)
+eventually(lambda: open(f"/proc/{solver}/stat").read().split()[3] == str(keeper))
 time.sleep(0.5)
 assert is_taken("heat.1") and state_of(solver)
 os.kill(session.pid, signal.SIGTERM)
