@@ -1,13 +1,7 @@
 # Notes
 
 ## Open questions
-- **Which runs are "related"?** Each allowance's terms decide: none, all of one engineer's runs, or only those that also name the same study. The default is none, since sharing by mistake would break a license.
-- **What if sharing is narrowed while runs share a slot?** They go on, but each counts as a copy, since the new terms may be the true ones. A run can end without a trace, so that's every run since the slot was opened. Until such a slot is free, rule 1 comes before rule 6, and a job may wait for a copy that isn't really in use.
 - **Should waiting jobs be served in order?** They aren't. Keeping a free slot for an older job would have it hold part of its request, so a job with many needs can be overtaken for as long as one of them is short.
-- **Can a job need several copies of one feature?** No. A run is one copy of each feature that it names, and naming one twice is refused.
-- **Should a suspended job keep its slots?** It does, even if its processes are killed while the wrapper is stopped, which bends rule 3. The alternative is a second process that stays awake for each job.
-- **May one job hold up the whole pool?** It does for as long as SIGSTOP catches it during a look. To prevent that would take a daemon.
-- **May licenses.json be a symbolic link?** It's refused, as is any link inside the pool, since the whole team can write there. The pool's folder may be one.
 
 ## Rules that must always hold
 1. We never use more copies than we bought.
@@ -19,20 +13,22 @@
 7. The report blames a wait only on the features that were short at the time.
 8. A job that was only suspended is never ended for it.
 9. Killing the one `seats` process that a person started never leaves a solver running uncounted.
-10. A slot is never freed while a process of its job lives, and is free soon after the last has gone.
+10. A slot is never freed while a process of its job lives, and is free soon after the last has gone, except that a suspended job keeps its slots.
 
 ## Other rules
+- Each allowance's terms say which runs are related. The default is none, since sharing by mistake would break a license.
+- A run is one copy of each feature that it names, and naming one twice is refused.
 - The engineer's name and `--interactive` are taken on trust, and names are compared exactly.
 - An allowance's lowest-numbered slots are the ones set aside. An interactive job fills those first, and may then take any other.
 - A run lasts until all of its processes have ended, even ones that it left in the background. A process that the wrapper already had, such as the tee in `> >(tee log)`, isn't one of them.
 - licenses.json may be edited at any time. No running job is stopped, and slots above a lowered count still count until they end, and can't be joined.
-- A slot counts as a copy of each feature that it was opened with, against all the allowances that have that feature now. If the terms no longer let its runs share, it counts once for every run that it has had. Nobody gets a slot, even by sharing, while one of its features is over the purchase.
+- A slot counts as a copy of each feature that it was opened with, against all the allowances that have that feature now. If the terms no longer let its runs share, it counts once for every run that it has had, even those that have ended, so there rule 1 comes before rule 6. Nobody gets a slot, even by sharing, while one of its features is over the purchase.
 - Batch jobs together get no more copies of a feature than those that aren't set aside. A slot that has had a batch run counts toward that until it's free, whatever its number.
 - A job can't join a slot if it needs a feature that the allowance gained after the slot was opened, even if it could get that one elsewhere. If sharing is by study, it can't be joined once it has had a run of another study, even one that has ended.
 - While an allowance that's in use is missing from licenses.json, the pool is treated as bad, so that a rename can't double it. Set its count to 0 first.
+- A licenses.json that's a symbolic link is refused, as is any link inside the pool, since the whole team can write there. The pool's folder may be one.
 - A bad pool refuses new jobs, as does one that can't be read or written, but those that are already waiting go on waiting. A job whose request becomes impossible fails.
 - A waiting job looks again every 0.1 to 0.2 s, and down to every 10 s when the pool is crowded.
-- If a process is stopped while it has the pool's lock, a look takes about 15 s to fail, even under a shorter `--max-wait`.
 - The report includes waits that are still going on, or were given up or killed. It leaves out time when the pool couldn't be looked at, and suspensions of over 30 s.
 - A job still runs if its wait can't be recorded. The report says how many damaged records it left out.
 - An interactive job has the terminal if the wrapper has one, wherever its streams go.
@@ -42,4 +38,4 @@
 - Ctrl-Z does nothing where no shell could resume the job, as under `ssh -t` or in `$(...)`.
 - While a batch job is being ended for wanting the terminal, it's continued each time that the terminal stops it again, and Ctrl-Z does nothing. An interactive job is never ended for that, even if it has no terminal.
 - A batch job that's started from a terminal reads an empty input.
-- A job inherits its slot files in the lowest free descriptors, which all have to be below 66. A descriptor above 2 that's open on a folder or a device, as by `3>/dev/null`, counts as free, so a write to it fails. Stet can't pass one on beside the slot files.
+- A job inherits its slot files in the lowest free descriptors, which all have to be below 66.

@@ -85,7 +85,9 @@ The proofs stop at the operating system, and they don't rule out a crash. These 
 
 ## Limits
 - If both of a job's `seats` processes are killed, a process that the job started may run on. It then keeps the slot only if it has the descriptors that it inherited, which Python's `subprocess` closes by default. `kill -9 %1` reaches a wrapper and its keeper together, along with all of the job but what has left their process group.
-- A suspended wrapper keeps its slots until it's resumed or killed, even if its job has been killed meanwhile.
+- A suspended wrapper or keeper keeps its slots until it's resumed or killed, even if its job has been killed meanwhile.
+- There's no daemon, so a process that SIGSTOP catches during a look at the pool holds up everyone until it's continued or killed. Their looks then take about 15 s to fail, even under a shorter `--max-wait`.
+- `3>/dev/null` doesn't reach the job, and a write to it fails. A descriptor above 2 that's open on a folder or on a device other than a terminal counts as free, so a slot file may take its place. Redirect inside the job instead: `seats run -e ann -n thermal sh -c 'exec "$@" 3>/dev/null' sh solver input`.
 - If the terminal stops some other process of a batch job, but not its first, nothing notices. The job keeps its slots until it's interrupted.
 - It needs /proc.
 - The first version of `seats` didn't record a slot's features and runs, so let its jobs end before you edit licenses.json. It treats the pool as bad while a newer version's job holds a slot.

@@ -34,6 +34,7 @@ assert (result.returncode, result.stdout, result.stderr) == (3, "cells\n", "oops
 line = f"\"$PROGRAM\" run {ANN} -- sh -c 'echo third >&3' 3>&1"
 assert subprocess.check_output(line, shell=True) == b"third\n"
 assert run("sh", "-c", 'printf %s "$0" | od -An -tx1', b"\xff").stdout == " ff\n"
+assert run("sh", "-c", 'exec "$@" 3>/dev/null', "sh", "sh", "-c", "echo lost >&3").returncode == 0
 assert run("./missing").returncode == 127
 assert run("/etc/passwd").returncode == 126
 assert not is_taken("heat.1")
