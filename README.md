@@ -74,7 +74,7 @@ aging    all in use  0:00:03  0:00:03  1     0:00:03
 **Holding.** These are proved too:
 - An attempt that comes up short takes no slot. One that succeeds has the file of each slot that it was granted, and has locked it.
 - A job starts only under the hold that was granted to the engineer, study, needs and kind on its command line, and it's passed each of those files. For a job with a keeper, what's proved is that the keeper's orders name just those slots, and that it locks and passes on each slot in its orders. Handing over the orders is only tested.
-- The wrapper keeps those files open, and unlocks none, until it has seen the job or its keeper end. Unless a job with no keeper exited by itself, the wrapper also waits for the processes that were left behind, unless it fails to list them. For that job, Stet's helper does the waiting, which is only tested.
+- The wrapper keeps those files open, and unlocks none, until it has seen the job or its keeper end. If the job had a keeper, was killed or wanted the terminal, the wrapper also waits for the processes that were left behind, unless it fails to list them. For any other job, Stet's helper does that waiting, which is only tested.
 - A keeper doesn't return until it has seen the job's first process end and has then found no other, unless it fails to list them. That it outlives its wrapper, with its locks, is only tested.
 - A job is ended for wanting the terminal just when it's a batch job whose first process was seen stopped by SIGTTIN or SIGTTOU. The message, the signals that end it, the 3 s and the exit code are only tested.
 - None of the wrapper's own messages is printed while it has the pool locked.
@@ -89,6 +89,8 @@ The proofs stop at the operating system, and they don't rule out a crash. These 
 - There's no daemon, so a process that SIGSTOP catches during a look at the pool holds up everyone until it's continued or killed. Their looks then take about 15 s to fail, even under a shorter `--max-wait`.
 - `3>/dev/null` doesn't reach the job, and a write to it fails. A descriptor above 2 that's open on a folder or on a device other than a terminal counts as free, so a slot file may take its place. Redirect inside the job instead: `seats run -e ann -n thermal sh -c 'exec "$@" 3>/dev/null' sh solver input`.
 - If the terminal stops some other process of a batch job, but not its first, nothing notices. The job keeps its slots until it's interrupted.
+- A job that wants the terminal is ended only once the message has been written, so a standard error that's blocked, as by Ctrl-S or a full pipe, puts that off.
+- If a batch job's helper is killed while the job is suspended, `fg` doesn't resume what's left of the job. It stays counted until it's killed, or is sent SIGCONT and ends.
 - It needs /proc.
 - The first version of `seats` didn't record a slot's features and runs, so let its jobs end before you edit licenses.json. It treats the pool as bad while a newer version's job holds a slot.
 - The search for a cover is exact, and others wait while it runs. Sixteen needs take 0.02 s among all 120 of their pairs, 0.2 s among 200 overlapping bundles and up to 2.5 s among 1,000, each in under 20 MB.

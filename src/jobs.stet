@@ -118,7 +118,7 @@ fn start_keeper(job: Job, folder: Path, slots: [Text]) -> (exec.Child, net.Conn)
   command = keeper.command_for(folder, job, keeper.Orders { slots, line: 3 + descriptors.size })
   descriptors.push(far_end)
 
-  // It ignores that signal, which takes the place of SIGKILL.
+  // By default a child is killed along with this program. The keeper ignores SIGHUP.
   options = exec.Start {
     ..options_with(descriptors),
     argv0: "seats-keeper",

@@ -93,6 +93,8 @@ fn catch_up(line: net.Conn) -> List<SignalKind>? {
 // Returns none at a signal of the keeper's own, such as SIGCHLD, or after a second.
 fn next_message(line: net.Conn, own_signals: sockets.SignalQueue) -> Message? {
   (message, own) = tasks.race(() => receive(line), () => own_signals.next(wait: 1s))
+
+  // A closed line will show again, and the caller mustn't sleep through what the signal means.
   if own is not none and message is some(:wrapper_gone) { none } else { message }
 }
 
