@@ -1,7 +1,7 @@
 # Notes
 
 ## Open questions
-- **Should waiting jobs be served in order?** They aren't. Keeping a free slot for an older job would have it hold part of its request, so a job with many needs can be overtaken for as long as one of them is short.
+None.
 
 ## Rules that must always hold
 1. We never use more copies than we bought.
@@ -9,11 +9,14 @@
 3. A shared slot stays taken until its last run ends, and is free after that, however the run ended.
 4. A batch job never gets a place that's set aside for interactive work, not even by sharing it.
 5. A slot is shared only by one engineer's runs, and only where its terms allow.
-6. A job gets the least wasteful cover, and doesn't wait when there is one.
+6. A job gets the least wasteful cover within the limits. When it has one, it waits only for jobs ahead of it that have one too.
 7. The report blames a wait only on the features that were short at the time.
 8. A job that was only suspended is never ended for it.
 9. Killing the one `seats` process that a person started never leaves a solver running uncounted.
 10. A slot is never freed while a process of its job lives, and is free soon after the last has gone, except that a suspended job keeps its slots.
+11. No job takes a slot that one ahead of it was ready to start on.
+12. A job that has no cover never keeps another from starting.
+13. No start takes an engineer over a limit.
 
 ## Other rules
 - Each allowance's terms say which runs are related. The default is none, since sharing by mistake would break a license.
@@ -28,6 +31,11 @@
 - While an allowance that's in use is missing from licenses.json, the pool is treated as bad, so that a rename can't double it. Set its count to 0 first.
 - A licenses.json that's a symbolic link is refused, as is any link inside the pool, since the whole team can write there. The pool's folder may be one.
 - A bad pool refuses new jobs, as does one that can't be read or written, but those that are already waiting go on waiting. A job whose request becomes impossible fails.
+- Waiting jobs are in this order: interactive before batch, then the fewest slots that the engineer has with a feature that the job needs, then the longest on the clock, then the first to arrive. A job's clock starts when it arrives, and again whenever its engineer starts another job with a need in common.
+- Of the jobs that have a cover, the first starts, and then the order is worked out again. A new job takes its place in that order. If a cover is left after those ahead have had theirs, it starts even with `-w 0s`, and otherwise their slots count as taken when its shortages are named.
+- A waiter that's killed, gives up or is suspended is passed over within 2 s, and has its place again once it's resumed. Waiters of an earlier version don't take turns, and block nobody.
+- `per_engineer` is the most slots of an allowance that one engineer may have. A shared slot counts once, and can always be joined. Places set aside don't count, and are never refused for it. Lowering it stops no job.
+- A feature that a job would have a slot for but for a limit is short `at the engineer's limit`, ahead of any other cause.
 - A waiting job looks again every 0.1 to 0.2 s, and down to every 10 s when the pool is crowded.
 - The report includes waits that are still going on, or were given up or killed. It leaves out time when the pool couldn't be looked at, and suspensions of over 30 s.
 - A job still runs if its wait can't be recorded. The report says how many damaged records it left out.
