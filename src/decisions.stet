@@ -8,6 +8,7 @@ import ./slots { Mode, Offer, Request, Stock }
 pub table Cause    | description: Str                 | can_pass: Bool {
   in_use           | "all in use"                     | true
   set_aside        | "set aside for interactive work" | true
+  at_limit         | "at the engineer's limit"        | true
   interactive_only | "only for interactive work"      | false
   not_purchased    | "not purchased"                  | false
 }
@@ -33,7 +34,13 @@ fn offers_for(stocks: [Stock], request: Request, ledger: Ledger) -> List<Offer> 
     }
   }
 
-  prove every stock in stocks {
+  proof ledger_fits(stocks, request, ledger)
+  stocks.filter_map(stock => stock.offer_within_limit(request, ledger))
+}
+
+proof fn ledger_fits(stocks: [Stock], request: Request, ledger: Ledger) {
+  require ledger.is_of(stocks)
+  claim every stock in stocks {
     every offer: Offer {
       if stock.permits(offer, request) {
         stock.fits(offer, request, ledger) == copies.can_afford(stocks, stock, offer, request.mode)
@@ -44,14 +51,27 @@ fn offers_for(stocks: [Stock], request: Request, ledger: Ledger) -> List<Offer> 
       copies.ledger_is_exact(ledger, stocks, stock, offer, request)
     }
   }
+}
 
-  stocks.filter_map(stock => stock.offer(request, ledger))
+fn is_offered_but_for_limits(
+  need: Name,
+  stocks: [Stock],
+  request: Request,
+  ledger: Ledger,
+) -> Bool {
+  proved require ledger.is_of(stocks)
+  claim result == is_available_but_for_limits(need, stocks, request)
+
+  proof ledger_fits(stocks, request, ledger)
+  covers.is_offered(stocks.filter_map(stock => stock.offer(request, ledger)), need)
 }
 
 // Explains a need that no slot is offered for.
 fn cause_of(need: Name, stocks: [Stock], request: Request, ledger: Ledger) -> Cause {
   proved require ledger.is_of(stocks)
   claim is_cause(result, need, stocks, request)
+
+  if is_offered_but_for_limits(need, stocks, request, ledger) { return :at_limit }
 
   purchased =
     stocks.filter(stock => stock.allowance.features.has(need) and stock.allowance.count > 0)
@@ -71,13 +91,25 @@ fn cause_of(need: Name, stocks: [Stock], request: Request, ledger: Ledger) -> Ca
 
 spec fn is_permitted(offer: Offer, stocks: [Stock], request: Request) -> Bool {
   any stock in stocks {
-    stock.permits(offer, request) and copies.can_afford(stocks, stock, offer, request.mode)
+    stock.permits(offer, request)
+      and copies.can_afford(stocks, stock, offer, request.mode)
+      and stock.is_within_limit(offer, request.owner.engineer)
   }
 }
 
 spec fn is_available(need: Name, stocks: [Stock], request: Request) -> Bool {
   any offer: Offer {
     is_permitted(offer, stocks, request) and offer.features.has(need)
+  }
+}
+
+spec fn is_available_but_for_limits(need: Name, stocks: [Stock], request: Request) -> Bool {
+  any stock in stocks {
+    any offer: Offer {
+      stock.permits(offer, request)
+        and copies.can_afford(stocks, stock, offer, request.mode)
+        and offer.features.has(need)
+    }
   }
 }
 
@@ -95,9 +127,11 @@ spec fn is_cause(cause: Cause, need: Name, stocks: [Stock], request: Request) ->
   is_for_this_job = is_purchased_for(request.mode, need, stocks)
   is_kept_back =
     request.mode == :batch and is_available(need, stocks, Request { ..request, mode: :interactive })
+  is_limited = is_available_but_for_limits(need, stocks, request)
   match cause {
-    :in_use => is_for_this_job and not is_kept_back
-    :set_aside => is_for_this_job and is_kept_back
+    :at_limit => is_for_this_job and is_limited
+    :in_use => is_for_this_job and not is_limited and not is_kept_back
+    :set_aside => is_for_this_job and not is_limited and is_kept_back
     :interactive_only => is_purchased and not is_for_this_job
     :not_purchased => not is_purchased
   }
@@ -169,6 +203,21 @@ pub fn decide(stocks: [Stock], request: Request) -> Decision {
             and (if stock.taken.get(offer.number) is some(slot) {
               slot.owner.engineer == request.owner.engineer
             })
+        }
+      }
+    }
+  }
+
+  // The harm to colleagues. Whoever is given another slot that's open to all is then within the
+  // limit on those.
+  claim if result is :granted(cover) and have_different_names(stocks) {
+    every stock in stocks {
+      terms = stock.allowance
+      every offer in cover {
+        if offer.allowance == terms.name and terms.per_engineer is some(limit) {
+          stock.taken.has(offer.number)
+            or offer.number <= terms.interactive
+            or stock.counted_for(request.owner.engineer) < limit
         }
       }
     }

@@ -45,3 +45,51 @@ test "some shortages can never pass" {
     == "a (only for interactive work)"
   expect outcome([stock_of(["a"], 1, interactive: 1)], :interactive, ["a"]) == "a.1"
 }
+
+// An allowance with a limit of 1, and these slots taken.
+fn limited(
+  features: licenses.Features,
+  count: Size,
+  taken: List<(Int, slots.Label)>,
+  interactive: Size = 0,
+  sharing: licenses.Sharing = :off,
+) -> Stock {
+  name = features.join("-")
+  Stock {
+    allowance: licenses.Allowance { name, features, count, interactive, sharing, per_engineer: 1 },
+    taken: Map.of(
+      taken,
+      ((number, engineer)) => (number, slots.Slot { owner: slots.Owner { engineer }, features }),
+    ),
+  }
+}
+
+const at_limit = "a (at the engineer's limit)"
+
+test "a limit binds each kind of job, and only counts the engineer's own slots" {
+  mode = each(slots.Mode.all)
+  expect outcome([limited(["a"], 3, [(1, "bob")])], mode, ["a"]) == "a.2"
+  expect outcome([limited(["a"], 3, [(1, "ann")])], mode, ["a"]) == at_limit
+}
+
+test "a place that's set aside doesn't count toward a limit, and isn't refused for it" {
+  expect outcome([limited(["a"], 3, [(1, "ann")], interactive: 1)], :batch, ["a"]) == "a.2"
+  expect outcome([limited(["a"], 3, [(2, "ann")], interactive: 1)], :interactive, ["a"]) == "a.1"
+}
+
+test "a slot can be joined even over a limit" {
+  stock = limited(["a"], 3, [(1, "ann"), (2, "ann")], sharing: :engineer)
+  expect outcome([stock], :batch, ["a"]) == "a.1"
+}
+
+test "a bundle stands in for a single feature that's at its limit" {
+  stocks = [limited(["a"], 2, [(1, "ann")]), stock_of(["a", "b"], 1)]
+  expect outcome(stocks, :batch, ["a"]) == "a-b.1"
+}
+
+test "a limit is blamed first, but only if there would be a slot without it" {
+  expect outcome([limited(["a"], 3, [(2, "ann")], interactive: 1)], :batch, ["a"]) == at_limit
+  expect outcome([limited(["a"], 2, [(2, "ann")], interactive: 1)], :batch, ["a"])
+    == "a (set aside for interactive work)"
+  expect outcome([limited(["a"], 2, [(1, "ann"), (2, "bob")])], :batch, ["a"]) == "a (all in use)"
+}

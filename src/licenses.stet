@@ -18,15 +18,21 @@ fn has_repeats(names: [Name]) -> Bool { Set.of(names).size < names.size }
 // study.
 pub type Sharing = off | engineer | study
 
+pub type SlotLimit = Int where it >= 1
+
 // A purchase of `count` slots, each of which covers all of `features`. It's a bundle if it has
-// several. The slots are numbered from 1, and the first `interactive` of them are set aside.
+// several. The slots are numbered from 1, and the first `interactive` of them are set aside. One
+// engineer may have at most `per_engineer` of the others.
 pub data Allowance {
   name: Name,
   features: Features,
   count: Size,
   interactive: Size = 0,
   sharing: Sharing = :off,
+  per_engineer: SlotLimit? = none,
 } where interactive <= count, "can't set aside more slots than its count"
+
+Allowance is Json { null_is_none = false }
 
 data Licenses { allowances: List<Allowance> }
   where not has_repeats(allowances.map(each => each.name)), "can't list an allowance twice"

@@ -29,6 +29,17 @@ test "a mistake is refused with its reason" {
   expect complaint(`{` + fields + `}`).contains(reason)
 }
 
+test "a limit is a whole number of at least 1, and may exceed the count" {
+  item = `{"name": "a", "features": ["a"], "count": 2, "per_engineer": LIMIT}`
+  for limit in [1, 2, 3, Int.max_value()] {
+    expect parse_list(item.replace("LIMIT", "{limit}"))[0].per_engineer == limit
+  }
+
+  for limit in ["0", "-1", "1.5", `"1"`, "true", "null", "[1]"] {
+    expect complaint(item.replace("LIMIT", limit)).contains("per_engineer")
+  }
+}
+
 test "two allowances can't have one name" {
   item = `{"name": "a", "features": ["a"], "count": 1}`
   expect complaint("{item}, {item}").contains("an allowance twice")

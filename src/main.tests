@@ -409,6 +409,57 @@ test "the pool still works if a power cut gave a folder its draft's name back" {
   })
 }
 
+fn purchase(allowances: [Str]) {
+  scenarios.write_file("pool/licenses.json", `{"allowances": [` + allowances.join(",") + "]}")
+}
+
+fn try_now(arguments: Str) -> CommandResult { run_command("run {arguments} -w 0s quick") }
+
+fn gave_up(obstacle: Str) -> CommandResult {
+  CommandResult { exit_code: 124, stderr: "seats: gave up waiting for {obstacle}\n" }
+}
+
+test "an engineer waits at a limit, and the report says so" {
+  with_pool(() => {
+    purchase([
+      `{"name": "heat", "features": ["thermal"], "count": 3, "interactive": 1, "per_engineer": 1}`,
+    ])
+    _ = start_job("-e ann -n thermal minute")
+    obstacle = "waiting for thermal (at the engineer's limit)"
+    expect run_command("run -e ann -n thermal -w 1s quick")
+      == CommandResult { exit_code: 124, stderr: "seats: {obstacle}\nseats: gave up {obstacle}\n" }
+    expect run_command("report").stdout.lines()[1..]
+      == ["thermal  at the engineer's limit  0:00:01  0:00:01  1     0:00:01"]
+
+    expect try_now("-e bob -n thermal") == CommandResult {}
+    expect try_now("-e ann -i -n thermal") == CommandResult {}
+    _ = start_job("-e ann -i -n thermal minute")
+    expect try_now("-e ann -i -n thermal") == gave_up("thermal (at the engineer's limit)")
+    expect run_command("run -e ann -n thermal quick").exit_code == 0
+  })
+}
+
+test "a new limit stops no job, and its engineer can still join their slots" {
+  with_pool(() => {
+    heat = `{"name": "heat", "features": ["thermal"], "count": 4, "sharing": "study"`
+    purchase([heat + "}"])
+    running = ["a", "b"].map(study => start_job("-e ann -s {study} -n thermal minute"))
+    purchase([heat + `, "per_engineer": 1}`])
+    expect try_now("-e ann -s b -n thermal") == CommandResult {}
+    expect try_now("-e ann -s c -n thermal") == gave_up("thermal (at the engineer's limit)")
+    expect try_now("-e bob -n thermal") == CommandResult {}
+    expect running.all(job => job.exit_code() is none)
+  })
+}
+
+test "a limit of 0 makes the pool bad" {
+  with_pool(() => {
+    purchase([`{"name": "heat", "features": ["thermal"], "count": 2, "per_engineer": 0}`])
+    refused = try_now("-e ann -n thermal")
+    expect refused.exit_code == 125 and refused.stderr.contains("per_engineer")
+  })
+}
+
 test "whatever the order and the disk's faults, the last slot goes to at most one job" {
   with_pool(() => {
     Exec.register("day", Script { steps: [:sleep(24h)] })

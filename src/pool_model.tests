@@ -31,15 +31,17 @@ fn any_allowance(edit rng: random.Rng, name: Name) -> Allowance {
     count,
     interactive: if rng.below(2) == 0 { 0 } else { rng.below(count + 1) },
     sharing: one_of(edit rng, Sharing.all),
+    per_engineer: licenses.SlotLimit.of(rng.below(3)),
   }
 }
 
 // Changes one thing about an allowance.
 fn edited(edit rng: random.Rng, terms: Allowance) -> Allowance {
   other = any_allowance(edit rng, terms.name)
-  match rng.below(3) {
+  match rng.below(4) {
     0 => Allowance { ..terms, features: other.features }
     1 => Allowance { ..terms, sharing: other.sharing }
+    2 => Allowance { ..terms, per_engineer: other.per_engineer }
     else => Allowance { ..terms, count: other.count, interactive: other.interactive }
   }
 }
@@ -55,8 +57,9 @@ fn any_request(edit rng: random.Rng) -> Request {
 fn purchase(folder: Path, allowances: [Allowance]) {
   items = allowances.map(terms => {
     features = terms.features.map(feature => "\"{feature}\"").join(",")
+    limit = terms.per_engineer.map(limit => ", \"per_engineer\": {limit}") else ""
     "\{\"name\": \"{terms.name}\", \"features\": [{features}], \"count\": {terms.count}, "
-      + "\"interactive\": {terms.interactive}, \"sharing\": \"{terms.sharing.name}\"}"
+      + "\"interactive\": {terms.interactive}, \"sharing\": \"{terms.sharing.name}\"{limit}}"
   })
 
   io.make_folders(folder)
@@ -107,10 +110,19 @@ fn Team.copies_running(self, feature: Name, counts: fn(Request) -> Bool) -> Int 
   copies
 }
 
-fn Team.has_slot_for(self, need: Name, request: Request) -> Bool {
+fn Team.breaks_limit(self, terms: Allowance, number: Int, engineer: Label) -> Bool {
+  if number <= terms.interactive or not @seats_in(terms.name, number).is_empty() { return false }
+  own = @seats()
+    .filter(seat => seat.allowance == terms.name and seat.request.owner.engineer == engineer)
+  counted = Set.of(own.map(seat => seat.number).filter(other => other > terms.interactive))
+  terms.per_engineer is some(limit) and counted.size + 1 > limit
+}
+
+fn Team.has_slot_for(self, need: Name, request: Request, heeds_limits: Bool = true) -> Bool {
   for terms in @allowances.filter(terms => terms.features.has(need)) {
     for number in 1..=terms.count {
       if request.mode == :batch and number <= terms.interactive { continue }
+      if heeds_limits and @breaks_limit(terms, number, request.owner.engineer) { continue }
       seats = @seats_in(terms.name, number)
       if seats.all(seat => are_related(terms, seat.request.owner, request.owner)) { return true }
     }
@@ -140,6 +152,7 @@ fn Team.admit(edit self, take hold: Hold, request: Request) {
   for seat in seats {
     terms = @terms(seat.allowance)
     expect seat.number <= terms.count
+    expect not @breaks_limit(terms, seat.number, request.owner.engineer)
     expect request.mode == :interactive or seat.number > terms.interactive
     expect @seats_in(seat.allowance, seat.number)
       .all(other => are_related(terms, other.request.owner, request.owner))
@@ -163,7 +176,13 @@ fn Team.start(edit self, request: Request) {
     :short(shortages) => {
       // Only a slot from before an edit can keep a job from one that looks free.
       blamed = shortages.map(shortage => shortage.feature)
-      if @edited_slots.is_empty() { expect blamed == unavailable }
+      if @edited_slots.is_empty() {
+        expect blamed == unavailable
+        for shortage in shortages {
+          expect (shortage.cause == :at_limit)
+            == @has_slot_for(shortage.feature, request, heeds_limits: false)
+        }
+      }
 
       purchase("idle", @allowances)
       expect shortages.all(shortage => shortage.cause.can_pass)

@@ -115,6 +115,21 @@ pub spec fn Stock.permits(self, offer: Offer, request: Request) -> Bool {
   is_purchased and is_within_terms and not (is_set_aside and request.mode == :batch)
 }
 
+// The slots here that count toward an engineer's limit.
+pub spec fn Stock.counted_for(self, engineer: Label) -> Int {
+  @taken.count(
+    (number, slot) => number > @allowance.interactive and slot.owner.engineer == engineer
+  )
+}
+
+// Whether the engineer's limit lets a job have a slot. It only ever forbids opening one that isn't
+// set aside.
+pub spec fn Stock.is_within_limit(self, offer: Offer, engineer: Label) -> Bool {
+  if @allowance.per_engineer is some(limit) and not offer.is_reused {
+    offer.number <= @allowance.interactive or @counted_for(engineer) + 1 <= limit
+  }
+}
+
 pub spec fn Stock.fits(self, offer: Offer, request: Request, ledger: Ledger) -> Bool {
   match @taken.get(offer.number) {
     some(slot) => ledger.allows_joining(slot, request.mode)
@@ -122,8 +137,9 @@ pub spec fn Stock.fits(self, offer: Offer, request: Request, ledger: Ledger) -> 
   }
 }
 
-// The best slot here for a job. One that its engineer holds comes first, as it costs nothing. Then
-// comes the lowest, so that interactive jobs fill their own places before those open to all.
+// The best slot here for a job, but for its engineer's limit. One that the engineer holds comes
+// first, as it costs nothing. Then comes the lowest, so that interactive jobs fill their own places
+// before those open to all.
 pub fn Stock.offer(self, request: Request, ledger: Ledger) -> Offer? {
   claim if result is some(offer) { @permits(offer, request) and @fits(offer, request, ledger) }
   claim every other: Offer {
@@ -144,6 +160,34 @@ pub fn Stock.offer(self, request: Request, ledger: Ledger) -> Offer? {
   }
 
   none
+}
+
+// The slots that a limit doesn't apply to are offered first, so if it forbids the best slot, it
+// forbids them all.
+pub fn Stock.offer_within_limit(self, request: Request, ledger: Ledger) -> Offer? {
+  claim if result is some(offer) {
+    @permits(offer, request)
+      and @fits(offer, request, ledger)
+      and @is_within_limit(offer, request.owner.engineer)
+  }
+
+  claim every other: Offer {
+    if @permits(other, request)
+        and @fits(other, request, ledger)
+        and @is_within_limit(other, request.owner.engineer) {
+      result is some(offer) and (offer.is_reused or not other.is_reused)
+    }
+  }
+
+  offer = try @offer(request, ledger)
+  is_exempt = offer.is_reused or offer.number <= @allowance.interactive
+  if is_exempt or not @is_at_limit(request.owner.engineer) { offer } else { none }
+}
+
+fn Stock.is_at_limit(self, engineer: Label) -> Bool {
+  limit = @allowance.per_engineer else return false
+  set_aside = @allowance.interactive
+  @taken.count((number, slot) => number > set_aside and slot.owner.engineer == engineer) >= limit
 }
 
 fn Stock.offer_of(self, number: Int, is_reused: Bool) -> Offer {
