@@ -452,6 +452,35 @@ test "a new limit stops no job, and its engineer can still join their slots" {
   })
 }
 
+test "status shows the limits once there are any" {
+  with_pool(() => {
+    purchase([
+      `{"name": "heat", "features": ["thermal"], "count": 2, "per_engineer": 1}`,
+      `{"name": "pack", "features": ["thermal", "aging"], "count": 2, "sharing": "study", `
+        + `"per_engineer": 1}`,
+      `{"name": "grid", "features": ["mesh"], "count": 1}`,
+    ])
+
+    for flags in ["-n thermal", "-s hot -n thermal", "-s hot -n aging"] {
+      _ = start_job("-e ann {flags} minute")
+    }
+
+    expect run_command("status").stdout == """
+      ALLOWANCE  FEATURES       IN USE  SET ASIDE  SHARING  PER ENGINEER
+      heat       thermal        1 of 2  0          off      1
+      pack       thermal aging  1 of 2  0          study    1
+      grid       mesh           0 of 1  0          off      -
+
+      SLOT    HELD BY
+      heat.1  ann
+      pack.1  ann (hot)
+
+      """
+    expect try_now("-e ann -s cold -n aging") == gave_up("aging (at the engineer's limit)")
+    expect try_now("-e bob -n aging") == CommandResult {}
+  })
+}
+
 test "a limit of 0 makes the pool bad" {
   with_pool(() => {
     purchase([`{"name": "heat", "features": ["thermal"], "count": 2, "per_engineer": 0}`])

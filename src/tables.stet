@@ -15,15 +15,28 @@ fn describe(owner: Owner) -> Text {
   if owner.study is some(study) { "{owner.engineer} ({study})" } else { owner.engineer }
 }
 
-fn allowance_row(stock: Stock) -> List<Text> {
+fn allowance_row(stock: Stock, shows_limit: Bool) -> List<Text> {
   terms = stock.allowance
-  [
+  var row: List<Text> = [
     terms.name,
     terms.features.join(" "),
     "{stock.taken.size} of {terms.count}",
     "{terms.interactive}",
     terms.sharing.name,
   ]
+
+  if shows_limit {
+    row.push(terms.per_engineer.map(limit => "{limit}") else "-")
+  }
+
+  row
+}
+
+fn allowance_table(stocks: [Stock]) -> Text? {
+  shows_limits = stocks.any(stock => stock.allowance.per_engineer is not none)
+  var headings: List<Text> = ["ALLOWANCE", "FEATURES", "IN USE", "SET ASIDE", "SHARING"]
+  if shows_limits { headings.push("PER ENGINEER") }
+  layout(headings, stocks.map(stock => allowance_row(stock, shows_limits)))
 }
 
 // After an edit, a slot may count for more than its allowance's row shows.
@@ -61,7 +74,7 @@ fn waiter_row(wait: Wait) -> List<Text> {
 
 pub fn status(stocks: [Stock], waiting: [Wait]) -> Text {
   [
-    layout(["ALLOWANCE", "FEATURES", "IN USE", "SET ASIDE", "SHARING"], stocks.map(allowance_row)),
+    allowance_table(stocks),
     layout(["SLOT", "HELD BY"], stocks.flat_map(slot_rows)),
     layout(["WAITING", "KIND", "SO FAR", "SHORT OF"], waiting.map(waiter_row)),
   ]
