@@ -152,6 +152,21 @@ spec fn have_different_names(stocks: [Stock]) -> Bool {
   }
 }
 
+pub spec fn can_start(stocks: [Stock], request: Request) -> Bool {
+  every need in request.needs { is_available(need, stocks, request) }
+}
+
+// Whether `decide` would grant the request. This is quick, as it doesn't search for the best cover.
+pub fn has_cover(stocks: [Stock], request: Request, ledger: Ledger) -> Bool {
+  proved require ledger.is_of(stocks)
+  claim result == can_start(stocks, request)
+
+  proof ledger_fits(stocks, request, ledger)
+  request.needs.all(need => stocks.any(stock => {
+    stock.allowance.features.has(need) and stock.offer_within_limit(request, ledger) is not none
+  }))
+}
+
 pub fn decide(stocks: [Stock], request: Request) -> Decision {
   // A job gets all that it needs, within the rules, and nothing else within them wastes less.
   claim if result is :granted(cover) { is_permitted_cover(cover, stocks, request) }

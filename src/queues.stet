@@ -1,0 +1,91 @@
+// The order of the waiting jobs, and whose turn it is.
+import ./copies { Ledger }
+import ./decisions
+import ./licenses { Name }
+import ./slots { Label, Request, Stock }
+
+// Microseconds on the machine's monotonic clock, which all of its processes share.
+pub type Time = Int
+
+// A waiting job. One that's passed over, as when it's suspended, keeps its place but gets no turn.
+pub data Place { id: Text, request: Request, arrived: Time, is_passed_over: Bool = false }
+
+// `last_starts` has when each engineer last started a job that needs each feature. The order
+// depends on the slots that are taken, so `places` is unsorted.
+pub data Queue { places: List<Place> = [], last_starts: Map<Label, Map<Name, Time>> = Map() }
+
+// A job with a lower rank is ahead. These are: whether it's a batch job, its engineer's slots, when
+// its clock started and when it arrived. The id makes sure that no two jobs are level.
+pub type Rank = (Bool, Int, Time, Time, Text)
+
+pub fn Queue.rank(self, stocks: [Stock], place: Place) -> Rank {
+  request = place.request
+  (
+    request.mode == :batch,
+    slots_held(stocks, request),
+    @clock_start(place),
+    place.arrived,
+    place.id,
+  )
+}
+
+// How many slots the job's engineer has with a feature that it needs.
+fn slots_held(stocks: [Stock], request: Request) -> Int {
+  stocks.sum(stock => stock.taken.count((_, slot) => {
+    slot.owner.engineer == request.owner.engineer
+      and request.needs.any(need => slot.features.has(need))
+  }))
+}
+
+fn Queue.clock_start(self, place: Place) -> Time {
+  starts = @last_starts.get(place.request.owner.engineer) else return place.arrived
+  var latest = place.arrived
+  for need in place.request.needs {
+    if starts.get(need) is some(start) { latest = max(latest, start) }
+  }
+
+  latest
+}
+
+// Restarts the clocks of the engineer's jobs that have a need in common with this one.
+pub fn Queue.note_start(edit self, request: Request, now: Time) {
+  edit starts = @last_starts.get_or_insert(request.owner.engineer, Map())
+  for need in request.needs { starts[need] = now }
+}
+
+// The first of the jobs that have a cover now.
+pub fn Queue.next(self, stocks: [Stock]) -> Place? {
+  ledger = Ledger(stocks)
+  @places
+    .filter(
+      place => not place.is_passed_over and decisions.has_cover(stocks, place.request, ledger)
+    )
+    .min_by(place => @rank(stocks, place))
+}
+
+// Whether a job has to let one that's ahead of it start first. That's only so for a *rival*, since
+// it makes no difference to other jobs which of them starts first.
+pub fn Queue.has_rival_ahead(self, stocks: [Stock], place: Place) -> Bool {
+  ledger = Ledger(stocks)
+  rank = @rank(stocks, place)
+
+  // After an edit, two allowances may have one copy left between them of a feature that neither job
+  // needs. That's why this takes a second step.
+  contested = bundled_with(stocks, bundled_with(stocks, Set.of(place.request.needs)))
+  @places.any(other => {
+    not other.is_passed_over
+      and other.request.needs.any(need => contested.has(need))
+      and decisions.has_cover(stocks, other.request, ledger)
+      and @rank(stocks, other) < rank
+  })
+}
+
+// All the features of each allowance that has one of `features`, or had when a slot was opened.
+fn bundled_with(stocks: [Stock], features: Set<Name>) -> Set<Name> {
+  Set.of(
+    stocks
+      .map(stock => stock.allowance.features + stock.taken.values().flat_map(slot => slot.features))
+      .filter(bundle => bundle.any(feature => features.has(feature)))
+      .flat_map(bundle => bundle)
+  )
+}
