@@ -190,6 +190,14 @@ fn Stock.is_at_limit(self, engineer: Label) -> Bool {
   @taken.count((number, slot) => number > set_aside and slot.owner.engineer == engineer) >= limit
 }
 
+// Does here what the pool does to a slot's record when a job takes it.
+pub fn Stock.admit(edit self, request: Request, offer: Offer) {
+  opened = Slot { owner: request.owner, features: offer.features }
+  edit slot = @taken.get_or_insert(offer.number, opened)
+  entry = Entry(request, slot.owner)
+  slot = slot.after(entry)
+}
+
 fn Stock.offer_of(self, number: Int, is_reused: Bool) -> Offer {
   Offer { allowance: @allowance.name, number, features: @allowance.features, is_reused }
 }
