@@ -2,10 +2,10 @@
 import io
 import sockets
 import system
-import tasks
 import unix { Stderr }
 import ./decisions { Shortage }
-import ./pool { Hold }
+import ./pacing { Pacer }
+import ./pool { Hold, Patience }
 import ./processes
 import ./slots { Request }
 import ./wait_log { Recorder }
@@ -24,6 +24,7 @@ pub Refusal is Shown {
 // Puts off Ctrl-Z until `work` is done, since a turn that's suspended holds up the whole team.
 pub fn with_turn<R: Owned>(
   folder: Path,
+  patience: Patience,
   work: fn(pool.Turn) -> R fails io.Error | pool.Invalid,
 ) -> R {
   // However the turn ends, a Ctrl-Z that was put off is looked for.
@@ -34,7 +35,7 @@ pub fn with_turn<R: Owned>(
   claim never uses Stderr
 
   sockets.receive_signals([:tstp], ctrl_z => {
-    outcome = work(pool.take_turn(folder)) catch e {
+    outcome = work(pool.take_turn(folder, patience)) catch e {
       suspend_if_asked(ctrl_z)
       fail e
     }
@@ -48,16 +49,10 @@ fn suspend_if_asked(ctrl_z: sockets.SignalQueue) {
   if ctrl_z.next(wait: 0s) is not none and processes.can_suspend_self() { processes.suspend_self() }
 }
 
-// A lock can only be waited for alone, so a job that several slots would suit has to poll. Looks
-// take longer when many jobs are waiting, and the pauses grow too, which leaves turns for others.
-fn pause_after(look_time: Duration) -> Duration {
-  100ms + Duration.from_ms(Random.below(100)) + min(look_time * 10, 10s)
-}
-
 // One job's wait. `announced` has the messages that it has printed, so that none is repeated.
-type Waiter { request: Request, recorder: Recorder, announced: Set<Text> }
+type Waiter { request: Request, recorder: Recorder, pacer: Pacer, announced: Set<Text> }
 
-type Look = held(Hold) | blocked(obstacle: Text)
+type Look = held(Hold) | blocked(obstacle: Text) | locked_out
 
 fn Waiter.announce(edit self, message: Str) {
   if @announced.add(message) { io.print_error("seats: {message}") }
@@ -72,13 +67,20 @@ fn Waiter.attempt(edit self, turn: pool.Turn) -> (pool.Attempt, Text?) {
       or (last decisions.decide(_, _) returned :short(shortages) and shortages == recorded)
   }
 
+  began = Clock.monotonic()
   attempt = turn.attempt(@request)
   waits_for: List<Shortage> = match attempt {
     :short(shortages) if lasting(shortages).is_empty() => shortages
     else => []
   }
 
-  @recorder.record(turn, waits_for) catch e { return (attempt, "can't record this wait: {e}") }
+  {
+    @recorder.record(turn, waits_for)
+    if not waits_for.is_empty() { @pacer.begin_rest(turn, began) }
+  } catch e {
+    return (attempt, "can't record this wait: {e}")
+  }
+
   (attempt, none)
 }
 
@@ -89,13 +91,18 @@ fn lasting(shortages: [Shortage]) -> List<Shortage> {
 // A job that's already waiting outlasts a bad pool, so that one typo in licenses.json or a disk
 // that's full for a while doesn't cost a night's jobs.
 fn Waiter.look(edit self, folder: Path, is_waiting: Bool) -> Look {
-  (attempt, complaint) = with_turn(folder, turn => @attempt(turn)) catch e {
+  began = Clock.monotonic()
+  patience: Patience = if is_waiting { :once } else { :patient }
+  (attempt, complaint) = with_turn(folder, patience, turn => @attempt(turn)) catch e {
     is_busy = e is io.Error(failure) and failure.reason is :busy
     if not is_waiting and not is_busy { fail e }
+    if is_waiting and is_busy and not @pacer.note_lockout() { return :locked_out }
+    @pacer.note_look(began)
     @recorder.miss_look()
     return :blocked("the pool: {e}")
   }
 
+  @pacer.note_look(began)
   if complaint is some(message) { @announce(message) }
   match take attempt {
     :held(hold) => :held(hold)
@@ -106,32 +113,39 @@ fn Waiter.look(edit self, folder: Path, is_waiting: Bool) -> Look {
   }
 }
 
+// Returns when it's time for another look.
+fn Waiter.pause(self, was_locked_out: Bool) {
+  var is_crowded = was_locked_out
+  while not @pacer.nap(is_crowded) { is_crowded = true }
+}
+
 pub fn acquire(folder: Path, request: Request, max_wait: Duration) -> Hold {
   claim before decisions.decide(_, asked) { asked == request }
 
   // A job is told that it can never start just when that was decided, and then it doesn't wait.
   claim (fails Refusal.hopeless(_))
     == any decisions.decide(_, _) returned decision { decisions.is_hopeless(decision) }
-  claim before pause_after(_) {
+  claim before Waiter.pause(_, _) {
     every decisions.decide(_, _) returned decision { not decisions.is_hopeless(decision) }
   }
 
   // Once it has begun to wait, only that or its own time limit can turn it away.
-  claim if fails and not (fails Refusal) { pause_after never called }
+  claim if fails and not (fails Refusal) { Waiter.pause never called }
 
-  deadline = Clock.monotonic() + max_wait
-  var waiter = Waiter { request, recorder: Recorder(request), announced: Set() }, is_waiting = false
+  pacer = Pacer(max_wait)
+  var waiter = Waiter { request, recorder: Recorder(request), pacer, announced: Set() }
+  var is_waiting = false
   loop {
-    look_began = Clock.monotonic()
-    obstacle = match waiter.look(folder, is_waiting) {
+    match waiter.look(folder, is_waiting) {
       :held(hold) => return hold
-      :blocked(obstacle) => obstacle
+      :blocked(obstacle) => {
+        if Clock.monotonic() >= waiter.pacer.deadline { fail Refusal.gave_up(obstacle) }
+        waiter.announce("waiting for {obstacle}")
+        waiter.pause(was_locked_out: false)
+      }
+      :locked_out => waiter.pause(was_locked_out: true)
     }
 
-    now = Clock.monotonic()
-    if now >= deadline { fail Refusal.gave_up(obstacle) }
-    waiter.announce("waiting for {obstacle}")
     is_waiting = true
-    _ = tasks.sleep(min(pause_after(now - look_began), deadline - now))
   }
 }

@@ -116,12 +116,13 @@ fn run_job(folder: Path, job: Job, options: RunOptions) -> u8 {
 }
 
 fn show_status(folder: Path) {
-  (stocks, waiting) = admission.with_turn(folder, turn => (turn.stocks(), wait_log.current(turn)))
+  (stocks, waiting) =
+    admission.with_turn(folder, :patient, turn => (turn.stocks(), wait_log.current(turn)))
   io.write_stdout(tables.status(stocks, waiting))
 }
 
 fn show_report(folder: Path, options: ReportOptions) {
-  history = admission.with_turn(folder, wait_log.history)
+  history = admission.with_turn(folder, :patient, wait_log.history)
   var report = reports.Report(options.since?.start_of_day())
   damaged = history.each_wait(wait => report.add(wait))
   if damaged > 0 {

@@ -245,6 +245,22 @@ test "a new job waits out a pool that stays locked" {
   })
 }
 
+test "a waiting job says so once the pool has been locked for 15 s, and goes on waiting" {
+  with_pool(() => {
+    _ = start_job("-e ann -n mesh minute")
+    waiter = start_job("-e bob -n mesh quick")
+    scenarios.main_host().run_function(() => {
+      _lock = io.lock("pool/")
+      wait(14s)
+      expect not waiter.stderr().contains("the pool")
+      wait(1m)
+      expect waiter.stderr().count("waiting for the pool") == 1
+    })
+
+    expect waiter.wait_for_exit(1s) == 0
+  })
+}
+
 test "a waiting job outlasts a full disk, and holds nothing meanwhile" {
   with_pool(() => {
     expect run_command("run -e ann -n aging quick") == CommandResult {}

@@ -27,11 +27,17 @@ pub Invalid is Shown {
 // one that was seen to be free stays free, and nobody sees half of a grant.
 pub type Turn { pub readonly folder: io.Folder, slot_files: io.Folder, lock: io.Lock }
 
-// A turn takes milliseconds, so these tries, which last about 15 s, should only run out if a
-// process was stopped during one. A plain wait would try every millisecond, and a thousand jobs
-// that do so starve the one whose turn it is.
-fn lock_pool(folder: io.Folder) -> io.Lock {
-  var retries = backoff.Backoff(max_attempts: 28, first_delay: 4ms, max_delay: 1s)
+// How often to try a pool that's locked. A turn takes milliseconds, so a patient caller's tries,
+// which last about 15 s, should only run out if a process was stopped during one.
+pub table Patience | tries: Int {
+  once             | 1
+  patient          | 28
+}
+
+// A plain wait would try every millisecond, and a thousand jobs that do so starve the one whose
+// turn it is.
+fn lock_pool(folder: io.Folder, patience: Patience) -> io.Lock {
+  var retries = backoff.Backoff(max_attempts: patience.tries, first_delay: 4ms, max_delay: 1s)
   loop {
     return folder.lock(0s) catch e {
       if e.reason is :busy and retries.wait() { continue }
@@ -40,10 +46,10 @@ fn lock_pool(folder: io.Folder) -> io.Lock {
   }
 }
 
-pub fn take_turn(pool: Path) -> Turn {
+pub fn take_turn(pool: Path, patience: Patience = :patient) -> Turn {
   folder = io.Folder.open_to_edit(pool)
   if not folder.exists(licenses_name) { fail folder.error(licenses_name, :missing) }
-  lock = lock_pool(folder)
+  lock = lock_pool(folder, patience)
   slot_files = team_files.open_folder(folder, slots_name)
   Turn { folder, slot_files, lock }
 }
