@@ -1,12 +1,14 @@
-// Keeps a job waiting until all of its request can be granted at once.
+// Keeps a job waiting until it's its turn, and all of its request can be granted at once.
 import io
 import sockets
 import system
 import unix { Stderr }
 import ./decisions { Shortage }
+import ./lineups { Fate, Lineup }
 import ./pacing { Pacer }
 import ./pool { Hold, Patience }
 import ./processes
+import ./queues { Place }
 import ./slots { Request }
 import ./wait_log { Recorder }
 
@@ -50,38 +52,63 @@ fn suspend_if_asked(ctrl_z: sockets.SignalQueue) {
 }
 
 // One job's wait. `announced` has the messages that it has printed, so that none is repeated.
-type Waiter { request: Request, recorder: Recorder, pacer: Pacer, announced: Set<Text> }
+type Waiter { place: Place, recorder: Recorder, pacer: Pacer, announced: Set<Text> }
 
-type Look = held(Hold) | blocked(obstacle: Text) | locked_out
+// A job that's behind a rival has the shortages that it will have once those ahead have started. If
+// there are none, it's *due*, and waits the moment that they take even if its time is up.
+type Outcome = held(Hold) | short(List<Shortage>) | behind(List<Shortage>)
+
+type Look = held(Hold) | blocked(obstacle: Text) | due | locked_out
 
 fn Waiter.announce(edit self, message: Str) {
   if @announced.add(message) { io.print_error("seats: {message}") }
 }
 
-// The job matters more than the report, so it goes on if its wait can't be recorded. The second
-// result then says why.
-fn Waiter.attempt(edit self, turn: pool.Turn) -> (pool.Attempt, Text?) {
-  // What's recorded is what this look found short.
-  claim before Recorder.record(_, _, recorded) {
-    recorded.is_empty()
-      or (last decisions.decide(_, _) returned :short(shortages) and shortages == recorded)
+fn try_to_start(turn: pool.Turn, edit lineup: Lineup) -> Outcome {
+  stocks = turn.stocks()
+  request = lineup.own.request
+  if decisions.can_ever_start(stocks, request)
+      and lineup.forecast_if_behind(turn, stocks) is some(forecast) {
+    return :behind(forecast.shortages)
   }
 
+  match take turn.attempt(stocks, request) {
+    :held(hold) => :held(hold)
+    :short(shortages) => :short(shortages)
+  }
+}
+
+// The job matters more than the report or its place, so it goes on if its wait can't be recorded.
+// The second result then says why.
+fn Waiter.attempt(edit self, turn: pool.Turn) -> (Outcome, io.Error?) {
   began = Clock.monotonic()
-  attempt = turn.attempt(@request)
-  waits_for: List<Shortage> = match attempt {
+  var lineup = Lineup(turn, @place), failure: io.Error? = none
+  outcome = try_to_start(turn, edit lineup)
+  waits_for: List<Shortage> = match outcome {
     :short(shortages) if lasting(shortages).is_empty() => shortages
+    :behind(shortages) => shortages
     else => []
   }
 
-  {
-    @recorder.record(turn, waits_for)
-    if not waits_for.is_empty() { @pacer.begin_rest(turn, began) }
-  } catch e {
-    return (attempt, "can't record this wait: {e}")
+  is_due = outcome is :behind(_) and waits_for.is_empty()
+  goes_on = is_due or (not waits_for.is_empty() and began < @pacer.deadline)
+  @recorder.record(turn, waits_for, is_due) catch e { failure = e }
+
+  // Without a ticket, the others would take the job for gone.
+  fate: Fate = if outcome is :held(_) {
+    :starts
+  } else if goes_on and @recorder.has_ticket() {
+    :stays
+  } else {
+    :leaves
   }
 
-  (attempt, none)
+  lineup.save(turn, fate) catch e { failure = e }
+  if goes_on {
+    @pacer.begin_rest(turn, began) catch e { failure = e }
+  }
+
+  (outcome, failure)
 }
 
 fn lasting(shortages: [Shortage]) -> List<Shortage> {
@@ -93,7 +120,7 @@ fn lasting(shortages: [Shortage]) -> List<Shortage> {
 fn Waiter.look(edit self, folder: Path, is_waiting: Bool) -> Look {
   began = Clock.monotonic()
   patience: Patience = if is_waiting { :once } else { :patient }
-  (attempt, complaint) = with_turn(folder, patience, turn => @attempt(turn)) catch e {
+  (outcome, complaint) = with_turn(folder, patience, turn => @attempt(turn)) catch e {
     is_busy = e is io.Error(failure) and failure.reason is :busy
     if not is_waiting and not is_busy { fail e }
     if is_waiting and is_busy and not @pacer.note_lockout() { return :locked_out }
@@ -103,20 +130,32 @@ fn Waiter.look(edit self, folder: Path, is_waiting: Bool) -> Look {
   }
 
   @pacer.note_look(began)
-  if complaint is some(message) { @announce(message) }
-  match take attempt {
+  if complaint is some(failure) { @announce("can't record this wait: {failure}") }
+  match take outcome {
     :held(hold) => :held(hold)
     :short(shortages) => {
       if not lasting(shortages).is_empty() { fail Refusal.hopeless(lasting(shortages)) }
+      :blocked(decisions.describe(shortages))
+    }
+    :behind(shortages) => if shortages.is_empty() {
+      :due
+    } else {
       :blocked(decisions.describe(shortages))
     }
   }
 }
 
 // Returns when it's time for another look.
-fn Waiter.pause(self, was_locked_out: Bool) {
+fn Waiter.pause(edit self, was_locked_out: Bool) {
   var is_crowded = was_locked_out
-  while not @pacer.nap(is_crowded) { is_crowded = true }
+  loop {
+    should_look = @pacer.nap(is_crowded)
+
+    // A job that has been passed over gets its turn back by looking.
+    if not @recorder.touch() { return @pacer.hurry() }
+    if should_look { return }
+    is_crowded = true
+  }
 }
 
 pub fn acquire(folder: Path, request: Request, max_wait: Duration) -> Hold {
@@ -132,8 +171,9 @@ pub fn acquire(folder: Path, request: Request, max_wait: Duration) -> Hold {
   // Once it has begun to wait, only that or its own time limit can turn it away.
   claim if fails and not (fails Refusal) { Waiter.pause never called }
 
-  pacer = Pacer(max_wait)
-  var waiter = Waiter { request, recorder: Recorder(request), pacer, announced: Set() }
+  recorder = Recorder(request)
+  place = Place { id: recorder.id(), request, arrived: Clock.monotonic_micros() }
+  var waiter = Waiter { place, recorder, pacer: Pacer(max_wait), announced: Set() }
   var is_waiting = false
   loop {
     match waiter.look(folder, is_waiting) {
@@ -143,6 +183,7 @@ pub fn acquire(folder: Path, request: Request, max_wait: Duration) -> Hold {
         waiter.announce("waiting for {obstacle}")
         waiter.pause(was_locked_out: false)
       }
+      :due => waiter.pause(was_locked_out: false)
       :locked_out => waiter.pause(was_locked_out: true)
     }
 

@@ -152,6 +152,16 @@ spec fn have_different_names(stocks: [Stock]) -> Bool {
   }
 }
 
+// Whether an empty pool could serve the request.
+pub fn can_ever_start(stocks: [Stock], request: Request) -> Bool {
+  claim result == every need in request.needs { is_purchased_for(request.mode, need, stocks) }
+
+  request.needs.all(need => stocks.any(stock => {
+    terms = stock.allowance
+    terms.features.has(need) and terms.count >= slots.first_slot(terms, request.mode)
+  }))
+}
+
 pub spec fn can_start(stocks: [Stock], request: Request) -> Bool {
   every need in request.needs { is_available(need, stocks, request) }
 }

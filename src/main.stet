@@ -22,7 +22,7 @@ import ./wait_log
 // Nothing is started until an attempt has got its slots, and they're only taken there. A keeper
 // shares its wrapper's.
 claim before exec.start(_, _) {
-  (any pool.Turn.attempt(_, _) returned attempt { attempt is :held(_) })
+  (any pool.Turn.attempt(_, _, _) returned attempt { attempt is :held(_) })
     or pool.hold_again returned _
 }
 
@@ -30,12 +30,17 @@ claim never uses pool.hold_again except [keeper.keep]
 claim never uses pool.Turn.hold_slot except [pool.Turn.attempt]
 claim never uses pool.Turn.lock_slot except [pool.Turn.attempt]
 
+// A decision is made on the slots that were found taken in the same turn.
+claim before pool.Turn.attempt(_, stocks, _) {
+  last pool.Turn.stocks(_) returned found and identical(found, stocks)
+}
+
 // The pool's lock is only taken where it's sure to be given back soon.
 claim never uses pool.take_turn except [admission.with_turn]
 
 // A job runs under the very hold that was granted to the request on its command line.
 claim before jobs.run(_, hold, _, _) {
-  (any pool.Turn.attempt(_, _) returned :held(granted) { identical(hold, granted) })
+  (any pool.Turn.attempt(_, _, _) returned :held(granted) { identical(hold, granted) })
     and any cli.read<Options>(_, _, _, _, _) returned options {
       options.action is :run(_, _, asked) and is_request_of(hold.request, asked)
     }

@@ -525,3 +525,145 @@ test "whatever the order and the disk's faults, the last slot goes to at most on
     expect run_command("run -e dan -n aging -n mesh -w 0s quick") == CommandResult {}
   })
 }
+
+const one_heat = `{"name": "heat", "features": ["thermal"], "count": 1}`
+
+// Starts a job that takes a second, and that `starts` will show by this name.
+fn queue_job(name: Str, flags: Str) -> HostProcess { start_job("{flags} second {name}") }
+
+// Runs a scene in which `queue_job` works.
+fn with_queue(allowances: [Str], scene: fn()) {
+  with_pool(() => {
+    Exec.register("second", Script { steps: [:sleep(1s)] })
+    purchase(allowances)
+    scene()
+  })
+}
+
+fn starts() -> Text {
+  Exec.calls.filter(call => call[0] == "second").map(call => call[1]).join(" ")
+}
+
+test "engineers take turns, and each one's jobs start as they arrived" {
+  with_queue([one_heat], () => {
+    _ = start_job("-e zed -n thermal minute")
+    for name in ["ann1", "ann2", "ann3", "bob1", "bob2", "cat1"] {
+      _ = queue_job(name, "-e {name[..3]} -n thermal")
+    }
+
+    wait(1m)
+    wait(10s)
+    expect starts() == "ann1 bob1 cat1 ann2 bob2 ann3"
+  })
+}
+
+test "a job with no cover holds up nobody, and a loop of runs can't jump the line" {
+  with_queue([one_heat, `{"name": "chem", "features": ["aging"], "count": 1}`], () => {
+    _ = start_job("-e zed -n aging minute")
+    _ = queue_job("dan", "-e dan -n thermal -n aging")
+    first = start_job("-e ann -n thermal -w 0s minute")
+    for name in ["bob", "cat"] { _ = queue_job(name, "-e {name} -n thermal") }
+    first.signal(:kill)
+    expect run_command("run -e ann -n thermal second ann").exit_code == 0
+    wait(1m)
+    expect starts() == "bob cat ann dan"
+  })
+}
+
+// The lock keeps the stop from landing during a look.
+fn suspend(waiter: HostProcess) {
+  scenarios.main_host().run_function(() => {
+    _lock = io.lock("pool/")
+    waiter.signal(:stop)
+  })
+}
+
+test "a killed or suspended waiter is passed over within 2 s, and has its place once resumed" {
+  with_queue([one_heat], () => {
+    holder = start_job("-e zed -n thermal minute")
+    waiters = ["ann", "bob", "cat", "dan"].map(name => queue_job(name, "-e {name} -n thermal"))
+    suspend(waiters[0])
+    waiters[1].signal(:kill)
+    holder.signal(:kill)
+    wait(2s)
+    expect starts() == "cat"
+    waiters[0].signal(:cont)
+    wait(5s)
+    expect starts() == "cat ann dan"
+  })
+}
+
+// Frees the holder's slots and edits the pool, and runs a new job before the waiter can look.
+fn arrive_first(
+  holder: HostProcess,
+  waiter: HostProcess,
+  allowances: [Str],
+  flags: Str,
+) -> CommandResult {
+  suspend(waiter)
+  purchase(allowances)
+  holder.signal(:kill)
+  newcomer = start_command("run {flags} -w 0s second new")
+  wait(300ms)
+  waiter.signal(:cont)
+  exit_code = newcomer.wait_for_exit(5s) else panic("a job that won't wait has ended")
+  CommandResult { exit_code, stderr: newcomer.stderr() }
+}
+
+test "a new job that won't wait gets what's left after those ahead, or is short of their slots" {
+  with_queue([one_heat], () => {
+    holder = start_job("-e zed -n thermal minute")
+    waiter = queue_job("ann", "-e ann -n thermal")
+    (count, flags, outcome, order) = each(
+      (1, "", gave_up("thermal (all in use)"), "ann"),
+      (2, "", CommandResult {}, "ann new"),
+      (1, "-i", CommandResult {}, "new ann"),
+    )
+
+    heat = one_heat.replace("1", "{count}")
+    expect arrive_first(holder, waiter, [heat], "-e bob -n thermal {flags}") == outcome
+    wait(5s)
+    expect starts() == order
+  })
+}
+
+test "a job that could never start is refused even when it's behind another" {
+  with_queue([one_heat], () => {
+    holder = start_job("-e zed -n thermal minute")
+    waiter = queue_job("ann", "-e ann -n thermal")
+    expect arrive_first(holder, waiter, [one_heat], "-e bob -n thermal -n mesh").stderr
+      == "seats: this job can never get mesh (not purchased)\n"
+  })
+}
+
+test "the order outlasts a bad edit, a locked pool and the loss of the queue's file" {
+  with_queue([one_heat], () => {
+    holder = start_job("-e zed -n thermal minute")
+    for name in ["ann", "bob", "cat", "dan"] { _ = queue_job(name, "-e {name} -n thermal") }
+    match each("bad", "locked", "lost") {
+      "bad" => {
+        scenarios.write_file("pool/licenses.json", "oops")
+        holder.signal(:kill)
+        wait(20s)
+        purchase([one_heat])
+      }
+      "locked" => scenarios.main_host().run_function(() => {
+        _lock = io.lock("pool/")
+        holder.signal(:kill)
+        wait(20s)
+      })
+      else => scenarios.write_file("pool/queue/order.json", "")
+    }
+
+    wait(70s)
+    expect starts() == "ann bob cat dan"
+  })
+}
+
+test "jobs that are killed while they have no cover don't pile up in the queue" {
+  with_queue([one_heat], () => {
+    _ = start_job("-e zed -n thermal minute")
+    for _ in 0..20 { start_job("-e ann -n thermal quick").signal(:kill) }
+    expect scenarios.read_file("pool/queue/order.json")?.count("arrived") == 1
+  })
+}

@@ -59,6 +59,9 @@ pub fn Pacer.note_lockout(edit self) -> Bool {
   now - since >= longest_lockout
 }
 
+// Has the job look as soon as it can, even during a rest.
+pub fn Pacer.hurry(edit self) { @look_by = Clock.monotonic() }
+
 // Sleeps for a moment, and returns whether the job should then look.
 pub fn Pacer.nap(self, is_crowded: Bool) -> Bool {
   length = (100ms + Duration.from_ms(Random.below(100))) * (if is_crowded { 2 } else { 1 })

@@ -104,11 +104,9 @@ pub type Hold {
 
 pub type Attempt = held(Hold) | short(List<Shortage>)
 
-pub fn Turn.attempt(self, request: Request) -> Attempt {
-  // The decision is made on the slots that were found taken in this turn.
-  claim before decisions.decide(stocks, _) {
-    last Turn.stocks(_) returned found and identical(found, stocks)
-  }
+// `stocks` have to be those that were found in this turn.
+pub fn Turn.attempt(self, stocks: [Stock], request: Request) -> Attempt {
+  claim before decisions.decide(decided_on, _) { identical(decided_on, stocks) }
 
   // Only granted slots are held, all of them or, for a job that has to wait, none.
   claim before Turn.hold_slot(_, offer, entrant) {
@@ -137,7 +135,7 @@ pub fn Turn.attempt(self, request: Request) -> Attempt {
     Turn.hold_slot never called and Turn.lock_slot never called
   }
 
-  match decisions.decide(@stocks(), request) {
+  match decisions.decide(stocks, request) {
     :short(shortages) => :short(shortages)
     :granted(cover) => {
       var files = List<io.File>()

@@ -13,7 +13,8 @@ const single_b = `{"name": "b", "features": ["b"], "count": 1}`
 
 fn try_hold(engineer: Label, needs: Features, study: Label? = none, mode: Mode = :batch) -> Hold? {
   request = Request { owner: Owner { engineer, study }, mode, needs }
-  :held(hold) = take_turn("pool").attempt(request) else return none
+  turn = take_turn("pool")
+  :held(hold) = turn.attempt(turn.stocks(), request) else return none
   hold
 }
 

@@ -169,9 +169,14 @@ fn Team.admit(edit self, take hold: Hold, request: Request) {
   }
 }
 
+fn attempt(folder: Path, request: Request) -> pool.Attempt {
+  turn = pool.take_turn(folder)
+  turn.attempt(turn.stocks(), request)
+}
+
 fn Team.start(edit self, request: Request) {
   unavailable = request.needs.filter(need => not @has_slot_for(need, request))
-  match pool.take_turn("pool").attempt(request) {
+  match attempt("pool", request) {
     :held(hold) => @admit(hold, request)
     :short(shortages) => {
       // Only a slot from before an edit can keep a job from one that looks free.
@@ -186,7 +191,7 @@ fn Team.start(edit self, request: Request) {
 
       purchase("idle", @allowances)
       expect shortages.all(shortage => shortage.cause.can_pass)
-        == (pool.take_turn("idle").attempt(request) is :held(_))
+        == (attempt("idle", request) is :held(_))
     }
   }
 }

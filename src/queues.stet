@@ -1,4 +1,5 @@
 // The order of the waiting jobs, and whose turn it is.
+import json { Json }
 import ./copies { Ledger }
 import ./decisions
 import ./licenses { Name }
@@ -13,6 +14,8 @@ pub data Place { id: Text, request: Request, arrived: Time, is_passed_over: Bool
 // `last_starts` has when each engineer last started a job that needs each feature. The order
 // depends on the slots that are taken, so `places` is unsorted.
 pub data Queue { places: List<Place> = [], last_starts: Map<Label, Map<Name, Time>> = Map() }
+
+pub Queue is Json { is_saved = true }
 
 // A job with a lower rank is ahead. These are: whether it's a batch job, its engineer's slots, when
 // its clock started and when it arrived. The id makes sure that no two jobs are level.
@@ -51,6 +54,17 @@ fn Queue.clock_start(self, place: Place) -> Time {
 pub fn Queue.note_start(edit self, request: Request, now: Time) {
   edit starts = @last_starts.get_or_insert(request.owner.engineer, Map())
   for need in request.needs { starts[need] = now }
+}
+
+// The clock starts again with the machine, so a start that seems yet to come was before that.
+pub fn Queue.forget_starts_after(edit self, now: Time) {
+  @last_starts.retain((_, starts) => starts.all((_, start) => start <= now))
+}
+
+// A start makes no difference to a job that arrives after it.
+pub fn Queue.forget_idle_engineers(edit self) {
+  waiting = Set.of(@places.map(place => place.request.owner.engineer))
+  @last_starts.retain((engineer, _) => waiting.has(engineer))
 }
 
 // The first of the jobs that have a cover now.

@@ -62,7 +62,7 @@ pub fn Slot.copies(self, terms: Sharing) -> Int {
 }
 
 // The lowest slot that a job of this kind may use.
-fn first_slot(allowance: Allowance, mode: Mode) -> Int {
+pub fn first_slot(allowance: Allowance, mode: Mode) -> Int {
   match mode {
     :interactive => 1
     :batch => allowance.interactive + 1

@@ -11,13 +11,30 @@ pub fn list_names(folder: io.Folder) -> List<Text> {
   folder.list_names().filter(name => name != draft_name)
 }
 
+fn new_draft(parent: io.Folder) -> io.File {
+  parent.remove_tree(draft_name, durable: false)
+  draft = parent.create_new(draft_name, none)
+  _ = file_details.copy_permissions(parent, draft, mask: 0o666)
+  draft
+}
+
 // Opens a file for reading and writing, and makes it if it's missing.
 pub fn open_file(parent: io.Folder, name: Str) -> io.File {
   parent.open_to_write(name, create: false) catch io.Error { reason: :missing, .. } {
-    parent.remove_tree(draft_name, durable: false)
-    _ = file_details.copy_permissions(parent, parent.create_new(draft_name, none), mask: 0o666)
+    _ = new_draft(parent)
     parent.rename_new(draft_name, name, durable: false)
     parent.open_to_write(name, create: false)
+  }
+}
+
+// Replaces a file in one step, though not durably. A swap takes a tenth of the time of a rename
+// over the old file, which ext4 takes as a reason to write out the new one.
+pub fn save(parent: io.Folder, name: Str, contents: [u8]) {
+  new_draft(parent).add(contents)
+  if parent.exists(name) and parent.swap(draft_name, name, durable: false) {
+    parent.remove(draft_name, durable: false)
+  } else {
+    parent.rename(draft_name, name, durable: false)
   }
 }
 

@@ -2,7 +2,8 @@
 //
 // A waiting job has a ticket in waiting/, which it keeps locked and rewrites at each look. So its
 // wait is on record even if it's killed. Later jobs that have to wait move the tickets that
-// nobody holds to waits.jsonl.
+// nobody holds to waits.jsonl. The job also touches its ticket whenever it wakes, which shows the
+// others that it hasn't been suspended.
 import codec
 import io
 import json
@@ -22,12 +23,38 @@ const longest_gap = 30s
 // the others', they would keep the pool locked for minutes.
 const max_tickets_passed = 8
 
+// A job wakes at least every 0.4 s. One whose ticket is older than this is passed over.
+const longest_silence = 1.25s
+
 data Ticket { name: Text, record: List<u8>, is_held: Bool }
+
+fn is_locked(ticket: io.File) -> Bool {
+  ticket.lock(0s, shared: true) catch io.Error { reason: :busy, .. } { return true }
+  false
+}
+
+// The wall clock, which a file's time comes from, may be set either way.
+fn time_since_touch(ticket: io.File) -> Duration {
+  elapsed = Clock.now() - ticket.stat().modified.moment()
+  max(elapsed, -elapsed)
+}
+
+pub type Presence = present | silent | gone
+
+// A job whose ticket can't be read counts as gone, or it could hold up the team for ever.
+pub fn presence_of(turn: Turn, id: Str) -> Presence {
+  {
+    ticket = turn.folder.open("{tickets_name}/{id}")
+    if not is_locked(ticket) { return :gone }
+    if time_since_touch(ticket) > longest_silence { :silent } else { :present }
+  } catch io.Error(_) {
+    :gone
+  }
+}
 
 fn read_ticket(folder: io.Folder, name: Str) -> Ticket {
   file = folder.open(name)
-  var is_held = false
-  file.lock(0s, shared: true) catch io.Error { reason: :busy, .. } { is_held = true }
+  is_held = is_locked(file)
 
   // What follows the first line is left over from a longer version.
   Ticket { name, record: file.read_all().cut('\n').0, is_held }
@@ -72,15 +99,19 @@ pub fn Recorder.new(request: Request) -> Recorder {
   Recorder { wait, ticket: none, last_look: none }
 }
 
-// Records a look at the pool. A job that's never short of anything leaves no record.
-pub fn Recorder.record(edit self, turn: Turn, shortages: [Shortage]) {
+pub fn Recorder.id(self) -> Text { @wait.id }
+pub fn Recorder.has_ticket(self) -> Bool { @ticket is not none }
+
+// Records a look at the pool. A job leaves no record unless it's short of something, or `is_due`:
+// it has a cover, but has to let another start first.
+pub fn Recorder.record(edit self, turn: Turn, shortages: [Shortage], is_due: Bool = false) {
   claim before Wait.advance(_, _, noted) { noted == shortages }
 
   now = Clock.monotonic()
   gap = now - (@last_look else now)
   @last_look = now
   @wait.advance(if gap <= longest_gap { gap } else { 0s }, shortages)
-  if @wait.stretches.is_empty() { return }
+  if @wait.stretches.is_empty() and not is_due { return }
 
   is_new = @ticket is none
   if is_new { @ticket = open_ticket(turn, @wait.id) }
@@ -90,6 +121,19 @@ pub fn Recorder.record(edit self, turn: Turn, shortages: [Shortage]) {
 
 // Notes that the pool couldn't be looked at, so that no shortage is blamed for this time.
 pub fn Recorder.miss_look(edit self) { @last_look = none }
+
+// Renews the ticket's time, by writing the byte that it already starts with. Returns false if the
+// job may have been passed over since the last touch.
+pub fn Recorder.touch(self) -> Bool {
+  some(file) = @ticket else return true
+  {
+    was_fresh = time_since_touch(file) < longest_silence - 250ms
+    file.write_at(0, "\{")
+    was_fresh
+  } catch io.Error(_) {
+    false
+  }
+}
 
 fn open_ticket(turn: Turn, id: Str) -> io.File {
   file = team_files.open_file(team_files.open_folder(turn.folder, tickets_name), id)

@@ -1,0 +1,90 @@
+// The queue as it's kept in the pool, in queue/order.json, and as one job sees it during a turn.
+//
+// A job can't take itself out when it's killed or suspended. So whenever the queue would have this
+// job wait for another, that one's ticket is checked first.
+import json
+import ./forecasts { Forecast }
+import ./pool { Turn }
+import ./queues { Place, Queue }
+import ./slots { Stock }
+import ./team_files
+import ./wait_log
+
+const folder_name = "queue"
+const file_name = "order.json"
+
+// `queue` always has the job's `own` place. `saved` is what the file has.
+pub type Lineup { pub readonly queue: Queue, pub readonly own: Place, saved: Queue }
+
+// A file that's damaged, as by a power cut, counts as empty, and each job puts itself back in it.
+fn read_queue(turn: Turn) -> Queue {
+  record = turn.folder.read("{folder_name}/{file_name}") catch e {
+    if e.reason is :missing | :not_folder { return Queue {} }
+    fail e
+  }
+
+  json.decode_saved<Queue>(record) catch json.Error(_) { Queue {} }
+}
+
+pub fn Lineup.new(turn: Turn, own: Place) -> Lineup {
+  claim if succeeds { result.own == own }
+
+  saved = read_queue(turn)
+  var lineup = Lineup { queue: saved, own, saved }
+  lineup.queue.forget_starts_after(Clock.monotonic_micros())
+  if edit lineup.queue.places.first_where(place => place.id == own.id) is some(place) {
+    place.is_passed_over = false
+  } else {
+    // Jobs that died without a cover are never waited for, so only this keeps them from piling up.
+    if not saved.places.is_empty() {
+      sample = saved.places[Random.below(saved.places.size)]
+      if wait_log.presence_of(turn, sample.id) == :gone { lineup.call_roll(turn) }
+    }
+
+    lineup.queue.places.push(own)
+  }
+
+  lineup
+}
+
+// Drops the jobs that have gone, and passes over those that are silent.
+fn Lineup.call_roll(edit self, turn: Turn) {
+  var places = List<Place>()
+  for place in @queue.places {
+    presence = if place.id == @own.id { :present } else { wait_log.presence_of(turn, place.id) }
+    if presence != :gone {
+      places.push(Place { ..place, is_passed_over: place.is_passed_over or presence == :silent })
+    }
+  }
+
+  @queue.places = places
+}
+
+// Says what's ahead of the job if it has to let a rival start first.
+pub fn Lineup.forecast_if_behind(edit self, turn: Turn, stocks: [Stock]) -> Forecast? {
+  while @queue.has_rival_ahead(stocks, @own) {
+    forecast = forecasts.for_job(@queue, copy stocks, @own, Clock.monotonic_micros())
+    if forecast.starters.all(place => wait_log.presence_of(turn, place.id) == :present) {
+      return forecast
+    }
+
+    @call_roll(turn)
+  }
+
+  none
+}
+
+// What becomes of the job after its look.
+pub type Fate = starts | stays | leaves
+
+pub fn Lineup.save(edit self, turn: Turn, fate: Fate) {
+  if fate == :starts { @queue.note_start(@own.request, Clock.monotonic_micros()) }
+  if fate != :stays {
+    id = @own.id
+    @queue.places.retain(place => place.id != id)
+  }
+
+  @queue.forget_idle_engineers()
+  if @queue == @saved { return }
+  team_files.save(team_files.open_folder(turn.folder, folder_name), file_name, json.encode(@queue))
+}
