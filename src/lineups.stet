@@ -9,6 +9,7 @@ import ./queues { Place, Queue }
 import ./slots { Stock }
 import ./team_files
 import ./wait_log
+import ./waits { Wait }
 
 const folder_name = "queue"
 const file_name = "order.json"
@@ -24,6 +25,19 @@ fn read_queue(turn: Turn) -> Queue {
   }
 
   json.decode_saved<Queue>(record) catch json.Error(_) { Queue {} }
+}
+
+// A job of an earlier version has no place, so it's shown where it would have had one.
+pub fn in_order(turn: Turn, stocks: [Stock], waiting: [Wait]) -> List<Wait> {
+  queue = read_queue(turn)
+  arrivals = Map.of(queue.places, place => (place.id, place.arrived))
+  (now, wall_now) = (Clock.monotonic_micros(), Clock.now())
+  ranks = Map.of(waiting, wait => {
+    arrived = arrivals.get(wait.id) else (now - (wall_now - wait.began).micros())
+    (wait.id, queue.rank(stocks, Place { id: wait.id, request: wait.request, arrived }))
+  })
+
+  waiting.sorted_by(wait => ranks.get(wait.id) else panic("each wait was just ranked"))
 }
 
 pub fn Lineup.new(turn: Turn, own: Place) -> Lineup {

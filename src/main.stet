@@ -13,6 +13,7 @@ import ./covers
 import ./jobs { Job }
 import ./keeper
 import ./licenses { Features }
+import ./lineups
 import ./pool
 import ./reports
 import ./slots { Label, Owner, Request }
@@ -121,8 +122,11 @@ fn run_job(folder: Path, job: Job, options: RunOptions) -> u8 {
 }
 
 fn show_status(folder: Path) {
-  (stocks, waiting) =
-    admission.with_turn(folder, :patient, turn => (turn.stocks(), wait_log.current(turn)))
+  (stocks, waiting) = admission.with_turn(folder, :patient, turn => {
+    found = turn.stocks()
+    (found, lineups.in_order(turn, found, wait_log.current(turn)))
+  })
+
   io.write_stdout(tables.status(stocks, waiting))
 }
 

@@ -667,3 +667,49 @@ test "jobs that are killed while they have no cover don't pile up in the queue" 
     expect scenarios.read_file("pool/queue/order.json")?.count("arrived") == 1
   })
 }
+
+// The first two columns of the table of waiting jobs.
+fn waiting_jobs() -> List<Text> {
+  rows = run_command("status").stdout.cut_text("SHORT OF\n").1 else ""
+  rows.lines().map(row => row.words().list()[..2].join(" "))
+}
+
+test "status lists the waiting jobs in the order that they then start" {
+  two_aging = `{"name": "chem", "features": ["aging"], "count": 2}`
+  with_queue([one_heat.replace("1", "2"), two_aging], () => {
+    for flags in ["-e ann -n thermal", "-e bob -n aging", "-e bob -n aging"] {
+      _ = start_job("{flags} minute")
+    }
+
+    holder = start_job("-e zed -n thermal minute")
+    _ = queue_job("ann", "-e ann -n thermal")
+    _ = queue_job("ann-i", "-e ann -n thermal -i")
+    _ = queue_job("bob", "-e bob -n thermal")
+    _ = queue_job("cat-i", "-e cat -n thermal -i")
+    expect waiting_jobs() == ["cat interactive", "ann interactive", "bob batch", "ann batch"]
+    holder.signal(:kill)
+    wait(10s)
+    expect starts() == "cat-i ann-i bob ann"
+  })
+}
+
+test "a waiter of an earlier version is listed, and blocks nobody" {
+  with_queue([one_heat], () => {
+    holder = start_job("-e zed -n thermal minute")
+    scenarios.write_file(
+      "pool/waiting/0123",
+      `{"id": "0123", "began": "2027-03-01T08:00:00Z", `
+        + `"request": {"owner": {"engineer": "old"}, "mode": "batch", "needs": ["thermal"]}, `
+        + `"stretches": [{"shortages": [{"feature": "thermal", "cause": "in_use"}], "length": 9}]}`,
+    )
+
+    scenarios.main_host().run_function(() => {
+      _ticket = io.lock("pool/waiting/0123")
+      _ = queue_job("ann", "-e ann -n thermal")
+      expect waiting_jobs() == ["old batch", "ann batch"]
+      holder.signal(:kill)
+      wait(500ms)
+      expect starts() == "ann"
+    })
+  })
+}

@@ -68,7 +68,7 @@ fn waiter_row(wait: Wait) -> List<Text> {
     describe(wait.request.owner),
     wait.request.mode.name,
     clock_time(wait.length()),
-    decisions.describe(wait.stretches.last()?.shortages else []),
+    wait.stretches.last().map(stretch => decisions.describe(stretch.shortages)) else "its turn",
   ]
 }
 

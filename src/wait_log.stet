@@ -141,12 +141,9 @@ fn open_ticket(turn: Turn, id: Str) -> io.File {
   file
 }
 
-// The jobs that are waiting now, oldest first.
+// The jobs that are waiting now.
 pub fn current(turn: Turn) -> List<Wait> {
-  read_tickets(turn)
-    .filter(ticket => ticket.is_held)
-    .filter_map(ticket => decode(ticket.record))
-    .sorted_by(wait => wait.began)
+  read_tickets(turn).filter(ticket => ticket.is_held).filter_map(ticket => decode(ticket.record))
 }
 
 // Returns none for a record that's damaged, as by a power cut or a full disk.
