@@ -3,13 +3,14 @@ import io
 import sockets
 import system
 import unix { Stderr }
+import ./bells
 import ./decisions { Shortage }
 import ./lineups { Fate, Lineup }
 import ./pacing { Pacer }
 import ./pool { Hold, Patience }
 import ./processes
 import ./queues { Place }
-import ./slots { Request }
+import ./slots { Request, Stock }
 import ./wait_log { Recorder }
 
 pub type Refusal = hopeless(List<Shortage>) | gave_up(obstacle: Text)
@@ -64,8 +65,7 @@ fn Waiter.announce(edit self, message: Str) {
   if @announced.add(message) { io.print_error("seats: {message}") }
 }
 
-fn try_to_start(turn: pool.Turn, edit lineup: Lineup) -> Outcome {
-  stocks = turn.stocks()
+fn try_to_start(turn: pool.Turn, stocks: [Stock], edit lineup: Lineup) -> Outcome {
   request = lineup.own.request
   if decisions.can_ever_start(stocks, request)
       and lineup.forecast_if_behind(turn, stocks) is some(forecast) {
@@ -80,10 +80,11 @@ fn try_to_start(turn: pool.Turn, edit lineup: Lineup) -> Outcome {
 
 // The job matters more than the report or its place, so it goes on if its wait can't be recorded.
 // The second result then says why.
-fn Waiter.attempt(edit self, turn: pool.Turn) -> (Outcome, io.Error?) {
+fn Waiter.attempt(edit self, turn: pool.Turn) -> (Outcome, Text?) {
   began = Clock.monotonic()
-  var lineup = Lineup(turn, @place), failure: io.Error? = none
-  outcome = try_to_start(turn, edit lineup)
+  stocks = turn.stocks()
+  var lineup = Lineup(turn, @place), failure: Text? = none
+  outcome = try_to_start(turn, stocks, edit lineup)
   waits_for: List<Shortage> = match outcome {
     :short(shortages) if lasting(shortages).is_empty() => shortages
     :behind(shortages) => shortages
@@ -92,7 +93,7 @@ fn Waiter.attempt(edit self, turn: pool.Turn) -> (Outcome, io.Error?) {
 
   is_due = outcome is :behind(_) and waits_for.is_empty()
   goes_on = is_due or (not waits_for.is_empty() and began < @pacer.deadline)
-  @recorder.record(turn, waits_for, is_due) catch e { failure = e }
+  @recorder.record(turn, waits_for, is_due) catch e { failure = "{e}" }
 
   // Without a ticket, the others would take the job for gone.
   fate: Fate = if outcome is :held(_) {
@@ -103,11 +104,20 @@ fn Waiter.attempt(edit self, turn: pool.Turn) -> (Outcome, io.Error?) {
     :leaves
   }
 
-  lineup.save(turn, fate) catch e { failure = e }
-  if goes_on {
-    @pacer.begin_rest(turn, began) catch e { failure = e }
+  var next: Text? = none
+  {
+    next = lineup.save(turn, stocks, fate)
+    if fate == :stays { @pacer.install_bell(turn, @place.id) }
+  } catch e {
+    failure = "{e}"
   }
 
+  if goes_on {
+    @pacer.begin_rest(turn, began) catch e { failure = "{e}" }
+  }
+
+  // This comes last, so that the pool is unlocked by the time that job wakes.
+  if next is some(id) { bells.ring(turn, id) }
   (outcome, failure)
 }
 
@@ -117,9 +127,9 @@ fn lasting(shortages: [Shortage]) -> List<Shortage> {
 
 // A job that's already waiting outlasts a bad pool, so that one typo in licenses.json or a disk
 // that's full for a while doesn't cost a night's jobs.
-fn Waiter.look(edit self, folder: Path, is_waiting: Bool) -> Look {
+fn Waiter.look(edit self, folder: Path, patience: Patience) -> Look {
   began = Clock.monotonic()
-  patience: Patience = if is_waiting { :once } else { :patient }
+  is_waiting = patience != :patient
   (outcome, complaint) = with_turn(folder, patience, turn => @attempt(turn)) catch e {
     is_busy = e is io.Error(failure) and failure.reason is :busy
     if not is_waiting and not is_busy { fail e }
@@ -145,15 +155,18 @@ fn Waiter.look(edit self, folder: Path, is_waiting: Bool) -> Look {
   }
 }
 
-// Returns when it's time for another look.
-fn Waiter.pause(edit self, was_locked_out: Bool) {
+// Returns when it's time for another look. Only the job whose turn it is waits for the pool's lock,
+// since any other would be in its way.
+fn Waiter.pause(edit self, was_locked_out: Bool) -> Patience {
   var is_crowded = was_locked_out
   loop {
-    should_look = @pacer.nap(is_crowded)
+    waking = @pacer.nap(is_crowded)
 
     // A job that has been passed over gets its turn back by looking.
-    if not @recorder.touch() { return @pacer.hurry() }
-    if should_look { return }
+    is_passed_over = not @recorder.touch()
+    if is_passed_over or waking == :rung { @pacer.hurry() }
+    if waking == :rung { return :brief }
+    if is_passed_over or waking == :may_look { return :once }
     is_crowded = true
   }
 }
@@ -174,19 +187,19 @@ pub fn acquire(folder: Path, request: Request, max_wait: Duration) -> Hold {
   recorder = Recorder(request)
   place = Place { id: recorder.id(), request, arrived: Clock.monotonic_micros() }
   var waiter = Waiter { place, recorder, pacer: Pacer(max_wait), announced: Set() }
-  var is_waiting = false
+  var patience: Patience = :patient
   loop {
-    match waiter.look(folder, is_waiting) {
+    look = waiter.look(folder, patience)
+    was_locked_out = look is :locked_out
+    match take look {
       :held(hold) => return hold
       :blocked(obstacle) => {
         if Clock.monotonic() >= waiter.pacer.deadline { fail Refusal.gave_up(obstacle) }
         waiter.announce("waiting for {obstacle}")
-        waiter.pause(was_locked_out: false)
       }
-      :due => waiter.pause(was_locked_out: false)
-      :locked_out => waiter.pause(was_locked_out: true)
+      :due | :locked_out => {}
     }
 
-    is_waiting = true
+    patience = waiter.pause(was_locked_out)
   }
 }

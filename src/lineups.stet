@@ -3,6 +3,7 @@
 // A job can't take itself out when it's killed or suspended. So whenever the queue would have this
 // job wait for another, that one's ticket is checked first.
 import json
+import ./bells
 import ./forecasts { Forecast }
 import ./pool { Turn }
 import ./queues { Place, Queue }
@@ -91,14 +92,33 @@ pub fn Lineup.forecast_if_behind(edit self, turn: Turn, stocks: [Stock]) -> Fore
 // What becomes of the job after its look.
 pub type Fate = starts | stays | leaves
 
-pub fn Lineup.save(edit self, turn: Turn, fate: Fate) {
+// Saves the queue, and returns the id of the job whose turn it now is.
+pub fn Lineup.save(edit self, turn: Turn, stocks: [Stock], fate: Fate) -> Text? {
   if fate == :starts { @queue.note_start(@own.request, Clock.monotonic_micros()) }
   if fate != :stays {
     id = @own.id
     @queue.places.retain(place => place.id != id)
   }
 
+  next = @find_next(turn, if fate == :starts { turn.stocks() } else { copy stocks })
   @queue.forget_idle_engineers()
-  if @queue == @saved { return }
-  team_files.save(team_files.open_folder(turn.folder, folder_name), file_name, json.encode(@queue))
+  if @queue != @saved {
+    folder = team_files.open_folder(turn.folder, folder_name)
+    team_files.save(folder, file_name, json.encode(@queue))
+    staying = Set.of(@queue.places.map(place => place.id))
+    for place in @saved.places {
+      if not staying.has(place.id) { bells.remove(turn, place.id) }
+    }
+  }
+
+  next
+}
+
+fn Lineup.find_next(edit self, turn: Turn, stocks: [Stock]) -> Text? {
+  loop {
+    next = try @queue.next(stocks)
+    if wait_log.presence_of(turn, next.id) == :present { return next.id }
+    if next.id == @own.id { return none }
+    @call_roll(turn)
+  }
 }

@@ -5,6 +5,7 @@
 // that wake during a rest go back to sleep.
 import io
 import tasks
+import ./bells { Bell }
 import ./pool { Turn }
 import ./team_files
 
@@ -23,11 +24,16 @@ pub type Pacer {
   look_by: MonotonicTime,
   locked_out_since: MonotonicTime? = none,
   rests: io.File? = none,
+  bell: Bell? = none,
 }
 
 pub fn Pacer.new(max_wait: Duration) -> Pacer {
   now = Clock.monotonic()
   Pacer { deadline: now + max_wait, look_by: now }
+}
+
+pub fn Pacer.install_bell(edit self, turn: Turn, id: Str) {
+  if @bell is none { @bell = bells.install(turn, id) }
 }
 
 // Leaves the pool alone for four times as long as this turn has taken, within bounds.
@@ -62,12 +68,18 @@ pub fn Pacer.note_lockout(edit self) -> Bool {
 // Has the job look as soon as it can, even during a rest.
 pub fn Pacer.hurry(edit self) { @look_by = Clock.monotonic() }
 
-// Sleeps for a moment, and returns whether the job should then look.
-pub fn Pacer.nap(self, is_crowded: Bool) -> Bool {
-  length = (100ms + Duration.from_ms(Random.below(100))) * (if is_crowded { 2 } else { 1 })
+pub type Waking = rung | may_look | resting
+
+// Sleeps for a moment, or until the job's bell rings.
+pub fn Pacer.nap(self, is_crowded: Bool) -> Waking {
+  var length = (100ms + Duration.from_ms(Random.below(100))) * (if is_crowded { 2 } else { 1 })
   until_look = @look_by - Clock.monotonic()
-  _ = tasks.sleep(if until_look > 0s { min(length, until_look) } else { length })
+  if until_look > 0s { length = min(length, until_look) }
+  match @bell {
+    some(bell) => if bell.wait(length) { return :rung }
+    none => _ = tasks.sleep(length)
+  }
 
   is_resting = @rest_end() is some(end) and u64(Clock.monotonic_micros()) < end
-  Clock.monotonic() >= @look_by or not is_resting
+  if is_resting and Clock.monotonic() < @look_by { :resting } else { :may_look }
 }

@@ -19,7 +19,7 @@ fn time_to_next_look(max_wait: Duration) -> Duration {
   look(edit pacer, 0s)
   loop {
     look(edit other, 50ms)
-    if pacer.nap(is_crowded: false) { return Clock.monotonic() - began }
+    if pacer.nap(is_crowded: false) == :may_look { return Clock.monotonic() - began }
   }
 }
 
@@ -27,7 +27,7 @@ test "a job that's alone looks again within 0.2 s" {
   var pacer = Pacer(forever)
   look(edit pacer, 1ms)
   began = Clock.monotonic()
-  expect pacer.nap(is_crowded: false)
+  expect pacer.nap(is_crowded: false) == :may_look
   expect 100ms <= Clock.monotonic() - began <= 200ms
 }
 

@@ -25,12 +25,18 @@ pub Invalid is Shown {
 
 // Sole use of the pool, until this is dropped. Slots are only looked at or taken during a turn, so
 // one that was seen to be free stays free, and nobody sees half of a grant.
-pub type Turn { pub readonly folder: io.Folder, slot_files: io.Folder, lock: io.Lock }
+pub type Turn {
+  pub readonly path: Path,
+  pub readonly folder: io.Folder,
+  slot_files: io.Folder,
+  lock: io.Lock,
+}
 
 // How often to try a pool that's locked. A turn takes milliseconds, so a patient caller's tries,
 // which last about 15 s, should only run out if a process was stopped during one.
 pub table Patience | tries: Int {
   once             | 1
+  brief            | 7
   patient          | 28
 }
 
@@ -51,7 +57,7 @@ pub fn take_turn(pool: Path, patience: Patience = :patient) -> Turn {
   if not folder.exists(licenses_name) { fail folder.error(licenses_name, :missing) }
   lock = lock_pool(folder, patience)
   slot_files = team_files.open_folder(folder, slots_name)
-  Turn { folder, slot_files, lock }
+  Turn { path: pool, folder, slot_files, lock }
 }
 
 fn Turn.allowances(self) -> List<Allowance> {
