@@ -7,7 +7,7 @@ import ./bells
 import ./decisions { Shortage }
 import ./lineups { Fate, Lineup }
 import ./pacing { Pacer }
-import ./pool { Hold, Patience }
+import ./pool { Caller, Hold }
 import ./processes
 import ./queues { Place }
 import ./slots { Request, Stock }
@@ -27,7 +27,7 @@ pub Refusal is Shown {
 // Puts off Ctrl-Z until `work` is done, since a turn that's suspended holds up the whole team.
 pub fn with_turn<R: Owned>(
   folder: Path,
-  patience: Patience,
+  caller: Caller,
   work: fn(pool.Turn) -> R fails io.Error | pool.Invalid,
 ) -> R {
   // However the turn ends, a Ctrl-Z that was put off is looked for.
@@ -38,7 +38,7 @@ pub fn with_turn<R: Owned>(
   claim never uses Stderr
 
   sockets.receive_signals([:tstp], ctrl_z => {
-    outcome = work(pool.take_turn(folder, patience)) catch e {
+    outcome = work(pool.take_turn(folder, caller)) catch e {
       suspend_if_asked(ctrl_z)
       fail e
     }
@@ -113,7 +113,7 @@ fn Waiter.attempt(edit self, turn: pool.Turn) -> (Outcome, Text?) {
   }
 
   if goes_on {
-    @pacer.begin_rest(turn, began) catch e { failure = "{e}" }
+    @pacer.begin_rest(turn, began, lineup.queue.places.size) catch e { failure = "{e}" }
   }
 
   // This comes last, so that the pool is unlocked by the time that job wakes.
@@ -127,10 +127,10 @@ fn lasting(shortages: [Shortage]) -> List<Shortage> {
 
 // A job that's already waiting outlasts a bad pool, so that one typo in licenses.json or a disk
 // that's full for a while doesn't cost a night's jobs.
-fn Waiter.look(edit self, folder: Path, patience: Patience) -> Look {
+fn Waiter.look(edit self, folder: Path, caller: Caller) -> Look {
   began = Clock.monotonic()
-  is_waiting = patience != :patient
-  (outcome, complaint) = with_turn(folder, patience, turn => @attempt(turn)) catch e {
+  is_waiting = caller != :new_job
+  (outcome, complaint) = with_turn(folder, caller, turn => @attempt(turn)) catch e {
     is_busy = e is io.Error(failure) and failure.reason is :busy
     if not is_waiting and not is_busy { fail e }
     if is_waiting and is_busy and not @pacer.note_lockout() { return :locked_out }
@@ -157,17 +157,15 @@ fn Waiter.look(edit self, folder: Path, patience: Patience) -> Look {
 
 // Returns when it's time for another look. Only the job whose turn it is waits for the pool's lock,
 // since any other would be in its way.
-fn Waiter.pause(edit self, was_locked_out: Bool) -> Patience {
-  var is_crowded = was_locked_out
+fn Waiter.pause(edit self) -> Caller {
   loop {
-    waking = @pacer.nap(is_crowded)
+    waking = @pacer.nap()
 
     // A job that has been passed over gets its turn back by looking.
     is_passed_over = not @recorder.touch()
     if is_passed_over or waking == :rung { @pacer.hurry() }
-    if waking == :rung { return :brief }
-    if is_passed_over or waking == :may_look { return :once }
-    is_crowded = true
+    if waking == :rung { return :next_job }
+    if is_passed_over or waking == :may_look { return :waiting_job }
   }
 }
 
@@ -177,7 +175,7 @@ pub fn acquire(folder: Path, request: Request, max_wait: Duration) -> Hold {
   // A job is told that it can never start just when that was decided, and then it doesn't wait.
   claim (fails Refusal.hopeless(_))
     == any decisions.decide(_, _) returned decision { decisions.is_hopeless(decision) }
-  claim before Waiter.pause(_, _) {
+  claim before Waiter.pause(_) {
     every decisions.decide(_, _) returned decision { not decisions.is_hopeless(decision) }
   }
 
@@ -187,11 +185,9 @@ pub fn acquire(folder: Path, request: Request, max_wait: Duration) -> Hold {
   recorder = Recorder(request)
   place = Place { id: recorder.id(), request, arrived: Clock.monotonic_micros() }
   var waiter = Waiter { place, recorder, pacer: Pacer(max_wait), announced: Set() }
-  var patience: Patience = :patient
+  var caller: Caller = :new_job
   loop {
-    look = waiter.look(folder, patience)
-    was_locked_out = look is :locked_out
-    match take look {
+    match waiter.look(folder, caller) {
       :held(hold) => return hold
       :blocked(obstacle) => {
         if Clock.monotonic() >= waiter.pacer.deadline { fail Refusal.gave_up(obstacle) }
@@ -200,6 +196,6 @@ pub fn acquire(folder: Path, request: Request, max_wait: Duration) -> Hold {
       :due | :locked_out => {}
     }
 
-    patience = waiter.pause(was_locked_out)
+    caller = waiter.pause()
   }
 }

@@ -25,7 +25,7 @@ fn read_queue(turn: Turn) -> Queue {
     fail e
   }
 
-  json.decode_saved<Queue>(record) catch json.Error(_) { Queue {} }
+  json.decode<Queue>(record) catch json.Error(_) { Queue {} }
 }
 
 // A job of an earlier version has no place, so it's shown where it would have had one.

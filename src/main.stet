@@ -122,7 +122,7 @@ fn run_job(folder: Path, job: Job, options: RunOptions) -> u8 {
 }
 
 fn show_status(folder: Path) {
-  (stocks, waiting) = admission.with_turn(folder, :patient, turn => {
+  (stocks, waiting) = admission.with_turn(folder, :person, turn => {
     found = turn.stocks()
     (found, lineups.in_order(turn, found, wait_log.current(turn)))
   })
@@ -131,7 +131,7 @@ fn show_status(folder: Path) {
 }
 
 fn show_report(folder: Path, options: ReportOptions) {
-  history = admission.with_turn(folder, :patient, wait_log.history)
+  history = admission.with_turn(folder, :person, wait_log.history)
   var report = reports.Report(options.since?.start_of_day())
   damaged = history.each_wait(wait => report.add(wait))
   if damaged > 0 {

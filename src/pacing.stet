@@ -11,17 +11,20 @@ import ./team_files
 
 const file_name = "next_look"
 
-// A job looks this often even in a crowd, to keep its record true.
+// To keep its record true, a job goes without a look for at most 0.2 s for each job that's waiting,
+// up to this.
 const longest_pause = 10s
 
 // A pool that has been locked for this long is reported as busy.
 const longest_lockout = 15s
 
-// The job looks at `look_by`, even during a rest. `locked_out_since` is when it began to find the
-// pool locked.
+// The job looks at `look_by`, even during a rest. `crowd` is how many jobs it last found waiting.
+// `naps` and `locked_out_since` go back to its last look.
 pub type Pacer {
   pub readonly deadline: MonotonicTime,
   look_by: MonotonicTime,
+  crowd: Int = 1,
+  naps: Int = 0,
   locked_out_since: MonotonicTime? = none,
   rests: io.File? = none,
   bell: Bell? = none,
@@ -36,10 +39,11 @@ pub fn Pacer.install_bell(edit self, turn: Turn, id: Str) {
   if @bell is none { @bell = bells.install(turn, id) }
 }
 
-// Leaves the pool alone for four times as long as this turn has taken, within bounds.
-pub fn Pacer.begin_rest(edit self, turn: Turn, turn_began: MonotonicTime) {
+// Leaves the pool alone for ten times as long as this turn has taken, within bounds.
+pub fn Pacer.begin_rest(edit self, turn: Turn, turn_began: MonotonicTime, crowd: Int) {
+  @crowd = max(crowd, 1)
   if @rests is none { @rests = team_files.open_file(turn.folder, file_name) }
-  rest = min(max((Clock.monotonic() - turn_began) * 4, 5ms), 200ms)
+  rest = min(max((Clock.monotonic() - turn_began) * 10, 5ms), 200ms)
   ends = u64(Clock.monotonic_micros() + rest.micros())
   if @rests is some(file) { file.write_at(0, ends.le_bytes()) }
 }
@@ -52,8 +56,9 @@ fn Pacer.rest_end(self) -> u64? {
 
 // Notes that a look has had an answer, even if that's a failure.
 pub fn Pacer.note_look(edit self, began: MonotonicTime) {
+  @naps = 0
   @locked_out_since = none
-  @look_by = began + longest_pause
+  @look_by = began + min(200ms * @crowd, longest_pause)
   if began < @deadline { @look_by = min(@look_by, @deadline) }
 }
 
@@ -70,9 +75,12 @@ pub fn Pacer.hurry(edit self) { @look_by = Clock.monotonic() }
 
 pub type Waking = rung | may_look | resting
 
-// Sleeps for a moment, or until the job's bell rings.
-pub fn Pacer.nap(self, is_crowded: Bool) -> Waking {
-  var length = (100ms + Duration.from_ms(Random.below(100))) * (if is_crowded { 2 } else { 1 })
+// Sleeps for a moment, or until the job's bell rings. A job that keeps missing its look is in a
+// crowd, whose waking adds up, so it sleeps for longer.
+pub fn Pacer.nap(edit self) -> Waking {
+  @naps += 1
+  ms = if @naps <= 3 { 100 + Random.below(100) } else { 300 + Random.below(200) }
+  var length = Duration.from_ms(ms)
   until_look = @look_by - Clock.monotonic()
   if until_look > 0s { length = min(length, until_look) }
   match @bell {

@@ -32,30 +32,33 @@ pub type Turn {
   lock: io.Lock,
 }
 
-// How often to try a pool that's locked. A turn takes milliseconds, so a patient caller's tries,
-// which last about 15 s, should only run out if a process was stopped during one.
-pub table Patience | tries: Int {
-  once             | 1
-  brief            | 7
-  patient          | 28
+// How each caller waits for a pool that's locked. A plain wait tries every millisecond, and a
+// thousand jobs that do so starve the one whose turn it is, so only the few that are in a hurry get
+// one. A turn takes milliseconds, so 28 tries, which last about 15 s, should only run out if a
+// process was stopped during one.
+pub table Caller | plain_wait: Duration | tries: Int {
+  person         | 500ms                | 28
+  new_job        | 0s                   | 28
+  waiting_job    | 0s                   | 1
+  next_job       | 250ms                | 1
 }
 
-// A plain wait would try every millisecond, and a thousand jobs that do so starve the one whose
-// turn it is.
-fn lock_pool(folder: io.Folder, patience: Patience) -> io.Lock {
-  var retries = backoff.Backoff(max_attempts: patience.tries, first_delay: 4ms, max_delay: 1s)
+fn lock_pool(folder: io.Folder, caller: Caller) -> io.Lock {
+  var retries = backoff.Backoff(max_attempts: caller.tries, first_delay: 4ms, max_delay: 1s)
+  var wait = caller.plain_wait
   loop {
-    return folder.lock(0s) catch e {
+    return folder.lock(wait) catch e {
+      wait = 0s
       if e.reason is :busy and retries.wait() { continue }
       fail e
     }
   }
 }
 
-pub fn take_turn(pool: Path, patience: Patience = :patient) -> Turn {
+pub fn take_turn(pool: Path, caller: Caller = :person) -> Turn {
   folder = io.Folder.open_to_edit(pool)
   if not folder.exists(licenses_name) { fail folder.error(licenses_name, :missing) }
-  lock = lock_pool(folder, patience)
+  lock = lock_pool(folder, caller)
   slot_files = team_files.open_folder(folder, slots_name)
   Turn { path: pool, folder, slot_files, lock }
 }

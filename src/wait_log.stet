@@ -23,7 +23,7 @@ const longest_gap = 30s
 // the others', they would keep the pool locked for minutes.
 const max_tickets_passed = 8
 
-// A job wakes at least every 0.4 s. One whose ticket is older than this is passed over.
+// A job wakes at least every 0.5 s. One whose ticket is older than this is passed over.
 const longest_silence = 1.25s
 
 data Ticket { name: Text, record: List<u8>, is_held: Bool }
