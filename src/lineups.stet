@@ -4,6 +4,8 @@
 // job wait for another, that one's ticket is checked first.
 import json
 import ./bells
+import ./copies { Ledger }
+import ./decisions
 import ./forecasts { Forecast }
 import ./pool { Turn }
 import ./queues { Place, Queue }
@@ -48,12 +50,12 @@ pub fn Lineup.new(turn: Turn, own: Place) -> Lineup {
   var lineup = Lineup { queue: saved, own, saved }
   lineup.queue.forget_starts_after(Clock.monotonic_micros())
   if edit lineup.queue.places.first_where(place => place.id == own.id) is some(place) {
-    place.is_passed_over = false
+    place = own
   } else {
     // Jobs that died without a cover are never waited for, so only this keeps them from piling up.
     if not saved.places.is_empty() {
       sample = saved.places[Random.below(saved.places.size)]
-      if wait_log.presence_of(turn, sample.id) == :gone { lineup.call_roll(turn) }
+      if wait_log.presence_of(turn, sample.id) == :gone { lineup.call_roll(turn, _ => true) }
     }
 
     lineup.queue.places.push(own)
@@ -62,28 +64,34 @@ pub fn Lineup.new(turn: Turn, own: Place) -> Lineup {
   lineup
 }
 
-// Drops the jobs that have gone, and passes over those that are silent.
-fn Lineup.call_roll(edit self, turn: Turn) {
-  var places = List<Place>()
-  for place in @queue.places {
-    presence = if place.id == @own.id { :present } else { wait_log.presence_of(turn, place.id) }
-    if presence != :gone {
-      places.push(Place { ..place, is_passed_over: place.is_passed_over or presence == :silent })
-    }
+// Drops the jobs that have gone, and passes over just those that are silent.
+fn Lineup.call_roll(edit self, turn: Turn, is_asked: fn(Place) -> Bool) {
+  var gone = Set<Text>()
+  for edit place in @queue.places {
+    if place.id == @own.id or not is_asked(place) { continue }
+    presence = wait_log.presence_of(turn, place.id)
+    place.is_passed_over = presence == :silent
+    if presence == :gone { gone.add(place.id) }
   }
 
-  @queue.places = places
+  @queue.places.retain(place => not gone.has(place.id))
+}
+
+// A job that has been resumed has its place again, even if it hasn't yet had a look.
+fn Lineup.recall_passed_over(edit self, turn: Turn) {
+  @call_roll(turn, place => place.is_passed_over)
 }
 
 // Says what's ahead of the job if it has to let a rival start first.
 pub fn Lineup.forecast_if_behind(edit self, turn: Turn, stocks: [Stock]) -> Forecast? {
+  if decisions.has_cover(stocks, @own.request, Ledger(stocks)) { @recall_passed_over(turn) }
   while @queue.has_rival_ahead(stocks, @own) {
     forecast = forecasts.for_job(@queue, copy stocks, @own, Clock.monotonic_micros())
     if forecast.starters.all(place => wait_log.presence_of(turn, place.id) == :present) {
       return forecast
     }
 
-    @call_roll(turn)
+    @call_roll(turn, _ => true)
   }
 
   none
@@ -119,6 +127,6 @@ fn Lineup.find_next(edit self, turn: Turn, stocks: [Stock]) -> Text? {
     next = try @queue.next(stocks)
     if wait_log.presence_of(turn, next.id) == :present { return next.id }
     if next.id == @own.id { return none }
-    @call_roll(turn)
+    @call_roll(turn, _ => true)
   }
 }

@@ -713,3 +713,25 @@ test "a waiter of an earlier version is listed, and blocks nobody" {
     })
   })
 }
+
+test "a waiter that's resumed while the pool is locked has its place before it has looked" {
+  with_queue([one_heat], () => {
+    holder = start_job("-e zed -n thermal minute")
+    waiter = queue_job("ann", "-e ann -n thermal")
+    suspend(waiter)
+    holder.signal(:kill)
+    wait(2s)
+    second_holder = start_job("-e zed -n thermal -w 0s minute")
+    expect second_holder.exit_code() is none
+    scenarios.main_host().run_function(() => {
+      _lock = io.lock("pool/")
+      waiter.signal(:cont)
+      second_holder.signal(:kill)
+      wait(2s)
+    })
+
+    expect try_now("-e bob -n thermal") == gave_up("thermal (all in use)")
+    wait(1s)
+    expect starts() == "ann"
+  })
+}
