@@ -53,7 +53,15 @@ fn suspend_if_asked(ctrl_z: sockets.SignalQueue) {
 }
 
 // One job's wait. `announced` has the messages that it has printed, so that none is repeated.
-type Waiter { place: Place, recorder: Recorder, pacer: Pacer, announced: Set<Text> }
+// It `is_stuck` if its last look failed in a way that others' may not, as for lack of a permission.
+// It then stops touching its ticket, or it could hold up everyone behind it for ever.
+type Waiter {
+  place: Place,
+  recorder: Recorder,
+  pacer: Pacer,
+  announced: Set<Text>,
+  is_stuck: Bool = false,
+}
 
 // A job that's behind a rival has the shortages that it will have once those ahead have started. If
 // there are none, it's *due*, and waits the moment that they take even if its time is up.
@@ -134,11 +142,13 @@ fn Waiter.look(edit self, folder: Path, caller: Caller) -> Look {
     is_busy = e is io.Error(failure) and failure.reason is :busy
     if not is_waiting and not is_busy { fail e }
     if is_waiting and is_busy and not @pacer.note_lockout() { return :locked_out }
+    @is_stuck = e is io.Error(failure) and not is_busy and not pool.lacks_licenses(failure)
     @pacer.note_look(began)
     @recorder.miss_look()
     return :blocked("the pool: {e}")
   }
 
+  @is_stuck = false
   @pacer.note_look(began)
   if complaint is some(failure) { @announce("can't record this wait: {failure}") }
   match take outcome {
@@ -162,7 +172,7 @@ fn Waiter.pause(edit self) -> Caller {
     waking = @pacer.nap()
 
     // A job that has been passed over gets its turn back by looking.
-    is_passed_over = not @recorder.touch()
+    is_passed_over = @is_stuck or not @recorder.touch()
     if is_passed_over or waking == :rung { @pacer.hurry() }
     if waking == :rung { return :next_job }
     if is_passed_over or waking == :may_look { return :waiting_job }

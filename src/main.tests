@@ -643,6 +643,7 @@ test "the order outlasts a bad edit, a locked pool and the loss of the queue's f
     match each("bad", "locked", "lost") {
       "bad" => {
         scenarios.write_file("pool/licenses.json", "oops")
+        if each(false, true) { scenarios.remove_file("pool/licenses.json") }
         holder.signal(:kill)
         wait(20s)
         purchase([one_heat])

@@ -63,6 +63,11 @@ pub fn take_turn(pool: Path, caller: Caller = :person) -> Turn {
   Turn { path: pool, folder, slot_files, lock }
 }
 
+// Editors often remove a file for a moment as they save it.
+pub fn lacks_licenses(failure: io.Error) -> Bool {
+  failure.reason is :missing and failure.path.ends_with(licenses_name)
+}
+
 fn Turn.allowances(self) -> List<Allowance> {
   licenses.parse(@folder.read(licenses_name)) catch json.Error(e) {
     fail Invalid { file: @folder.name_of(licenses_name), reason: "{e}" }
