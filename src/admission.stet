@@ -5,6 +5,7 @@ import system
 import unix { Stderr }
 import ./bells
 import ./decisions { Shortage }
+import ./forecasts
 import ./lineups { Fate, Lineup }
 import ./pacing { Pacer }
 import ./pool { Caller, Hold }
@@ -74,6 +75,18 @@ fn Waiter.announce(edit self, message: Str) {
 }
 
 fn try_to_start(turn: pool.Turn, stocks: [Stock], edit lineup: Lineup) -> Outcome {
+  // No job takes a slot that one ahead of it is ready to start on.
+  claim if succeeds and result is :held(_) { lineup.queue.is_turn_of(stocks, lineup.own) }
+
+  // It's kept from starting only by a job that has a cover, or by a shortage of its own.
+  claim if succeeds and result is :behind(_) {
+    lineup.queue.has_ready_job_before(stocks, lineup.own)
+      and decisions.can_ever_start(stocks, lineup.own.request)
+  }
+
+  claim if succeeds and result is :short(_) { not decisions.can_start(stocks, lineup.own.request) }
+  claim lineup.own == old lineup.own
+
   request = lineup.own.request
   if decisions.can_ever_start(stocks, request)
       and lineup.forecast_if_behind(turn, stocks) is some(forecast) {
@@ -89,6 +102,13 @@ fn try_to_start(turn: pool.Turn, stocks: [Stock], edit lineup: Lineup) -> Outcom
 // The job matters more than the report or its place, so it goes on if its wait can't be recorded.
 // The second result then says why.
 fn Waiter.attempt(edit self, turn: pool.Turn) -> (Outcome, Text?) {
+  // What's recorded is what this look found short, or will be once those ahead have started.
+  claim before Recorder.record(_, _, recorded, _) {
+    recorded.is_empty()
+      or (any pool.Turn.attempt(_, _, _) returned :short(shortages) { shortages == recorded })
+      or (last forecasts.for_job(_, _, _, _) returned forecast and forecast.shortages == recorded)
+  }
+
   began = Clock.monotonic()
   stocks = turn.stocks()
   var lineup = Lineup(turn, @place), failure: Text? = none
@@ -180,13 +200,15 @@ fn Waiter.pause(edit self) -> Caller {
 }
 
 pub fn acquire(folder: Path, request: Request, max_wait: Duration) -> Hold {
-  claim before decisions.decide(_, asked) { asked == request }
+  claim before pool.Turn.attempt(_, _, asked) { asked == request }
 
   // A job is told that it can never start just when that was decided, and then it doesn't wait.
   claim (fails Refusal.hopeless(_))
-    == any decisions.decide(_, _) returned decision { decisions.is_hopeless(decision) }
+    == any pool.Turn.attempt(_, _, _) returned :short(shortages) { decisions.will_last(shortages) }
   claim before Waiter.pause(_) {
-    every decisions.decide(_, _) returned decision { not decisions.is_hopeless(decision) }
+    every pool.Turn.attempt(_, _, _) returned attempt {
+      if attempt is :short(shortages) { not decisions.will_last(shortages) }
+    }
   }
 
   // Once it has begun to wait, only that or its own time limit can turn it away.

@@ -155,6 +155,7 @@ spec fn have_different_names(stocks: [Stock]) -> Bool {
 // Whether an empty pool could serve the request.
 pub fn can_ever_start(stocks: [Stock], request: Request) -> Bool {
   claim result == every need in request.needs { is_purchased_for(request.mode, need, stocks) }
+  claim result or not can_start(stocks, request)
 
   request.needs.all(need => stocks.any(stock => {
     terms = stock.allowance
@@ -185,6 +186,8 @@ pub fn decide(stocks: [Stock], request: Request) -> Decision {
       if is_permitted_cover(other, stocks, request) { covers.is_no_worse(cover, other) }
     }
   }
+
+  claim (result is :granted(_)) == can_start(stocks, request)
 
   // It waits only for a shortage, and exactly the features that it can't have are blamed.
   claim if result is :short(shortages) {
@@ -270,8 +273,12 @@ pub fn decide(stocks: [Stock], request: Request) -> Decision {
   :granted(best)
 }
 
-pub spec fn is_hopeless(decision: Decision) -> Bool {
-  decision is :short(shortages) and any shortage in shortages { not shortage.cause.can_pass }
+pub spec fn will_last(shortages: [Shortage]) -> Bool {
+  any shortage in shortages { not shortage.cause.can_pass }
+}
+
+spec fn is_hopeless(decision: Decision) -> Bool {
+  decision is :short(shortages) and will_last(shortages)
 }
 
 // Whether `idle` has the same allowances as `stocks`, and no slot taken.

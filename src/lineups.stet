@@ -84,6 +84,13 @@ fn Lineup.recall_passed_over(edit self, turn: Turn) {
 
 // Says what's ahead of the job if it has to let a rival start first.
 pub fn Lineup.forecast_if_behind(edit self, turn: Turn, stocks: [Stock]) -> Forecast? {
+  claim @own == old @own
+  claim if result is none {
+    @queue.is_turn_of(stocks, @own)
+  } else {
+    @queue.has_ready_job_before(stocks, @own)
+  }
+
   if decisions.has_cover(stocks, @own.request, Ledger(stocks)) { @recall_passed_over(turn) }
   while @queue.has_rival_ahead(stocks, @own) {
     forecast = forecasts.for_job(@queue, copy stocks, @own, Clock.monotonic_micros())

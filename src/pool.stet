@@ -145,8 +145,11 @@ pub fn Turn.attempt(self, stocks: [Stock], request: Request) -> Attempt {
       }
   }
 
-  claim if succeeds and result is :short(_) {
-    Turn.hold_slot never called and Turn.lock_slot never called
+  claim if succeeds and result is :short(shortages) {
+    Turn.hold_slot never called
+      and Turn.lock_slot never called
+      and last decisions.decide(_, request) returned :short(decided)
+      and decided == shortages
   }
 
   match decisions.decide(stocks, request) {

@@ -40,7 +40,18 @@ fn slots_held(stocks: [Stock], request: Request) -> Int {
   }))
 }
 
+// Whether the job's engineer last started one that has one of its needs at this time.
+spec fn Queue.restarts(self, place: Place, time: Time) -> Bool {
+  @last_starts.get(place.request.owner.engineer) is some(starts)
+    and any need in place.request.needs { starts.get(need) == time }
+}
+
 fn Queue.clock_start(self, place: Place) -> Time {
+  claim result >= place.arrived and (result == place.arrived or @restarts(place, result))
+  claim every time: Time {
+    if @restarts(place, time) { time <= result }
+  }
+
   starts = @last_starts.get(place.request.owner.engineer) else return place.arrived
   var latest = place.arrived
   for need in place.request.needs {
@@ -67,19 +78,70 @@ pub fn Queue.forget_idle_engineers(edit self) {
   @last_starts.retain((engineer, _) => waiting.has(engineer))
 }
 
+spec fn is_ready(place: Place, stocks: [Stock]) -> Bool {
+  not place.is_passed_over and decisions.can_start(stocks, place.request)
+}
+
+// The team's four rules, each of which breaks the ties of those before it.
+spec fn Queue.is_ahead(self, stocks: [Stock], a: Place, b: Place) -> Bool {
+  if a.request.mode != b.request.mode { return a.request.mode == :interactive }
+  (held_a, held_b) = (slots_held(stocks, a.request), slots_held(stocks, b.request))
+  if held_a != held_b { return held_a < held_b }
+  if @clock_start(a) != @clock_start(b) { return @clock_start(a) < @clock_start(b) }
+  a.arrived < b.arrived
+}
+
+spec fn has_use_for(request: Request, stock: Stock) -> Bool {
+  any need in request.needs { stock.allowance.features.has(need) }
+}
+
+// Whether no job that's ahead of this one and ready has a use for an allowance that it does.
+pub spec fn Queue.is_turn_of(self, stocks: [Stock], place: Place) -> Bool {
+  every other in @places {
+    if is_ready(other, stocks) and @is_ahead(stocks, other, place) {
+      every stock in stocks {
+        not (has_use_for(other.request, stock) and has_use_for(place.request, stock))
+      }
+    }
+  }
+}
+
+// Whether a job that's ready isn't behind this one.
+pub spec fn Queue.has_ready_job_before(self, stocks: [Stock], place: Place) -> Bool {
+  any other in @places {
+    other != place and is_ready(other, stocks) and not @is_ahead(stocks, place, other)
+  }
+}
+
 // The first of the jobs that have a cover now.
 pub fn Queue.next(self, stocks: [Stock]) -> Place? {
-  ledger = Ledger(stocks)
-  @places
-    .filter(
-      place => not place.is_passed_over and decisions.has_cover(stocks, place.request, ledger)
-    )
-    .min_by(place => @rank(stocks, place))
+  claim if result is some(first) { @places.has(first) and is_ready(first, stocks) }
+  claim every other in @places {
+    if is_ready(other, stocks) {
+      result is some(first) and not @is_ahead(stocks, other, first)
+    }
+  }
+
+  @ready(stocks, Ledger(stocks)).min_by(place => @rank(stocks, place))
+}
+
+fn Queue.ready(self, stocks: [Stock], ledger: Ledger) -> List<Place> {
+  proved require ledger.is_of(stocks)
+  claim every place in result { @places.has(place) and is_ready(place, stocks) }
+  claim every place in @places {
+    if is_ready(place, stocks) { result.has(place) }
+  }
+
+  @places.filter(
+    place => not place.is_passed_over and decisions.has_cover(stocks, place.request, ledger)
+  )
 }
 
 // Whether a job has to let one that's ahead of it start first. That's only so for a *rival*, since
 // it makes no difference to other jobs which of them starts first.
 pub fn Queue.has_rival_ahead(self, stocks: [Stock], place: Place) -> Bool {
+  claim if result { @has_ready_job_before(stocks, place) } else { @is_turn_of(stocks, place) }
+
   ledger = Ledger(stocks)
   rank = @rank(stocks, place)
 
@@ -96,6 +158,13 @@ pub fn Queue.has_rival_ahead(self, stocks: [Stock], place: Place) -> Bool {
 
 // All the features of each allowance that has one of `features`, or had when a slot was opened.
 fn bundled_with(stocks: [Stock], features: Set<Name>) -> Set<Name> {
+  claim every stock in stocks {
+    bundle = stock.allowance.features
+    if any feature in bundle { features.has(feature) } {
+      every feature in bundle { result.has(feature) }
+    }
+  }
+
   Set.of(
     stocks
       .map(stock => stock.allowance.features + stock.taken.values().flat_map(slot => slot.features))
