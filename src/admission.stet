@@ -65,7 +65,7 @@ type Waiter {
 }
 
 // A job that's behind a rival has the shortages that it will have once those ahead have started. If
-// there are none, it's *due*, and waits the moment that they take even if its time is up.
+// it knows of none, it's *due*, and waits the moment that they take even if its time is up.
 type Outcome = held(Hold) | short(List<Shortage>) | behind(List<Shortage>)
 
 type Look = held(Hold) | blocked(obstacle: Text) | due | locked_out
@@ -74,7 +74,12 @@ fn Waiter.announce(edit self, message: Str) {
   if @announced.add(message) { io.print_error("seats: {message}") }
 }
 
-fn try_to_start(turn: pool.Turn, stocks: [Stock], edit lineup: Lineup) -> Outcome {
+fn try_to_start(
+  turn: pool.Turn,
+  stocks: [Stock],
+  edit lineup: Lineup,
+  needs_forecast: Bool,
+) -> Outcome {
   // No job takes a slot that one ahead of it is ready to start on.
   claim if succeeds and result is :held(_) { lineup.queue.is_turn_of(stocks, lineup.own) }
 
@@ -89,8 +94,8 @@ fn try_to_start(turn: pool.Turn, stocks: [Stock], edit lineup: Lineup) -> Outcom
 
   request = lineup.own.request
   if decisions.can_ever_start(stocks, request)
-      and lineup.forecast_if_behind(turn, stocks) is some(forecast) {
-    return :behind(forecast.shortages)
+      and lineup.yield_to_rivals(turn, stocks, needs_forecast) is some(shortages) {
+    return :behind(shortages)
   }
 
   match take turn.attempt(stocks, request) {
@@ -112,7 +117,11 @@ fn Waiter.attempt(edit self, turn: pool.Turn) -> (Outcome, Text?) {
   began = Clock.monotonic()
   stocks = turn.stocks()
   var lineup = Lineup(turn, @place), failure: Text? = none
-  outcome = try_to_start(turn, stocks, edit lineup)
+  is_overdue = began >= @pacer.deadline
+
+  // In the middle of a wait, the shortages that were last named stand until others have started.
+  needs_forecast = is_overdue or not @recorder.has_ticket()
+  outcome = try_to_start(turn, stocks, edit lineup, needs_forecast)
   waits_for: List<Shortage> = match outcome {
     :short(shortages) if lasting(shortages).is_empty() => shortages
     :behind(shortages) => shortages
@@ -120,7 +129,7 @@ fn Waiter.attempt(edit self, turn: pool.Turn) -> (Outcome, Text?) {
   }
 
   is_due = outcome is :behind(_) and waits_for.is_empty()
-  goes_on = is_due or (not waits_for.is_empty() and began < @pacer.deadline)
+  goes_on = is_due or (not waits_for.is_empty() and not is_overdue)
   @recorder.record(turn, waits_for, is_due) catch e { failure = "{e}" }
 
   // Without a ticket, the others would take the job for gone.

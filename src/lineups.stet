@@ -5,8 +5,8 @@
 import json
 import ./bells
 import ./copies { Ledger }
-import ./decisions
-import ./forecasts { Forecast }
+import ./decisions { Shortage }
+import ./forecasts
 import ./pool { Turn }
 import ./queues { Place, Queue }
 import ./slots { Stock }
@@ -64,6 +64,8 @@ pub fn Lineup.new(turn: Turn, own: Place) -> Lineup {
   lineup
 }
 
+fn is_present(turn: Turn, place: Place) -> Bool { wait_log.presence_of(turn, place.id) == :present }
+
 // Drops the jobs that have gone, and passes over just those that are silent.
 fn Lineup.call_roll(edit self, turn: Turn, is_asked: fn(Place) -> Bool) {
   var gone = Set<Text>()
@@ -82,8 +84,15 @@ fn Lineup.recall_passed_over(edit self, turn: Turn) {
   @call_roll(turn, place => place.is_passed_over)
 }
 
-// Says what's ahead of the job if it has to let a rival start first.
-pub fn Lineup.forecast_if_behind(edit self, turn: Turn, stocks: [Stock]) -> Forecast? {
+// Returns none unless the job has to let a rival start first. Then it returns what the job will be
+// short of once those ahead have started, but only if it `needs_forecast`, as that repeats their
+// searches for a cover.
+pub fn Lineup.yield_to_rivals(
+  edit self,
+  turn: Turn,
+  stocks: [Stock],
+  needs_forecast: Bool,
+) -> List<Shortage>? {
   claim @own == old @own
   claim if result is none {
     @queue.is_turn_of(stocks, @own)
@@ -93,9 +102,11 @@ pub fn Lineup.forecast_if_behind(edit self, turn: Turn, stocks: [Stock]) -> Fore
 
   if decisions.has_cover(stocks, @own.request, Ledger(stocks)) { @recall_passed_over(turn) }
   while @queue.has_rival_ahead(stocks, @own) {
-    forecast = forecasts.for_job(@queue, copy stocks, @own, Clock.monotonic_micros())
-    if forecast.starters.all(place => wait_log.presence_of(turn, place.id) == :present) {
-      return forecast
+    if needs_forecast {
+      forecast = forecasts.for_job(@queue, copy stocks, @own, Clock.monotonic_micros())
+      if forecast.starters.all(place => is_present(turn, place)) { return forecast.shortages }
+    } else if @queue.next(stocks) is some(next) and is_present(turn, next) {
+      return List<Shortage>()
     }
 
     @call_roll(turn, _ => true)
@@ -132,7 +143,7 @@ pub fn Lineup.save(edit self, turn: Turn, stocks: [Stock], fate: Fate) -> Text? 
 fn Lineup.find_next(edit self, turn: Turn, stocks: [Stock]) -> Text? {
   loop {
     next = try @queue.next(stocks)
-    if wait_log.presence_of(turn, next.id) == :present { return next.id }
+    if is_present(turn, next) { return next.id }
     if next.id == @own.id { return none }
     @call_roll(turn, _ => true)
   }

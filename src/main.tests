@@ -736,3 +736,20 @@ test "a waiter that's resumed while the pool is locked has its place before it h
     expect starts() == "ann"
   })
 }
+
+test "a waiter whose time runs out behind another gets what's left, or gives up" {
+  with_queue([one_heat], () => {
+    (count, exit_code, order) = each((1, 124, "ann"), (2, 0, "ann bob"))
+    holder = start_job("-e zed -n thermal minute")
+    ann = queue_job("ann", "-e ann -n thermal")
+    bob = queue_job("bob", "-e bob -n thermal -w 1.5s")
+    suspend(ann)
+    purchase([one_heat.replace("1", "{count}")])
+    holder.signal(:kill)
+    wait(800ms)
+    ann.signal(:cont)
+    expect bob.wait_for_exit(5s) == exit_code
+    wait(1s)
+    expect starts() == order
+  })
+}
