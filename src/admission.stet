@@ -149,8 +149,11 @@ fn Waiter.attempt(edit self, turn: pool.Turn) -> (Outcome, Text?) {
     failure = "{e}"
   }
 
-  if goes_on {
-    @pacer.begin_rest(turn, began, lineup.queue.places.size) catch e { failure = "{e}" }
+  {
+    if fate == :starts { @pacer.note_start() }
+    if goes_on { @pacer.begin_rest(turn, began, lineup.queue.places.size) }
+  } catch e {
+    failure = "{e}"
   }
 
   // This comes last, so that the pool is unlocked by the time that job wakes.

@@ -103,7 +103,7 @@ pub fn Lineup.yield_to_rivals(
   if decisions.has_cover(stocks, @own.request, Ledger(stocks)) { @recall_passed_over(turn) }
   while @queue.has_rival_ahead(stocks, @own) {
     if needs_forecast {
-      forecast = forecasts.for_job(@queue, copy stocks, @own, Clock.monotonic_micros())
+      forecast = forecasts.for_job(copy @queue, copy stocks, @own, Clock.monotonic_micros())
       if forecast.starters.all(place => is_present(turn, place)) { return forecast.shortages }
     } else if @queue.next(stocks) is some(next) and is_present(turn, next) {
       return List<Shortage>()

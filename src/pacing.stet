@@ -11,15 +11,18 @@ import ./team_files
 
 const file_name = "next_look"
 
-// To keep its record true, a job goes without a look for at most 0.2 s for each job that's waiting,
-// up to this.
-const longest_pause = 10s
+// The file has two times, in microseconds, at these offsets.
+const rest_end_at = 0
+const last_start_at = 8
+
+// A job's record is only as true as its last look, so even a crowd's jobs each look this often.
+fn longest_pause(crowd: Int) -> Duration { min(max(100ms * crowd, 200ms), 10s) }
 
 // A pool that has been locked for this long is reported as busy.
 const longest_lockout = 15s
 
 // The job looks at `look_by`, even during a rest. `crowd` is how many jobs it last found waiting.
-// `naps` and `locked_out_since` go back to its last look.
+// `naps` go back to its last look that worked, and `locked_out_since` to its last of any kind.
 pub type Pacer {
   pub readonly deadline: MonotonicTime,
   look_by: MonotonicTime,
@@ -39,26 +42,36 @@ pub fn Pacer.install_bell(edit self, turn: Turn, id: Str) {
   if @bell is none { @bell = bells.install(turn, id) }
 }
 
-// Leaves the pool alone for ten times as long as this turn has taken, within bounds.
+// Leaves the pool alone for several times as long as this turn has taken. While short jobs are
+// passing through, a slot that's freed during a rest is idle for much of its time, so rests are
+// shorter then.
 pub fn Pacer.begin_rest(edit self, turn: Turn, turn_began: MonotonicTime, crowd: Int) {
-  @crowd = max(crowd, 1)
+  @naps = 0
+  @crowd = crowd
   if @rests is none { @rests = team_files.open_file(turn.folder, file_name) }
-  rest = min(max((Clock.monotonic() - turn_began) * 10, 5ms), 200ms)
-  ends = u64(Clock.monotonic_micros() + rest.micros())
-  if @rests is some(file) { file.write_at(0, ends.le_bytes()) }
+  now = Clock.monotonic_micros()
+  is_moving = @read_time(last_start_at) is some(start) and now - 1s.micros() <= start <= now
+  rest = (Clock.monotonic() - turn_began) * (if is_moving { 3 } else { 15 })
+  @write_time(rest_end_at, now + min(max(rest, 5ms), 200ms).micros())
 }
 
-// When the latest rest ends, in microseconds. This is read outside a turn, so it's only a hint.
-fn Pacer.rest_end(self) -> u64? {
+pub fn Pacer.note_start(self) { @write_time(last_start_at, Clock.monotonic_micros()) }
+
+fn Pacer.write_time(self, at: Size, micros: Int) {
+  if @rests is some(file) { file.write_at(at, u64(micros).le_bytes()) }
+}
+
+// The file is read outside turns too, so it only gives hints.
+fn Pacer.read_time(self, at: Size) -> Int? {
   some(file) = @rests else return none
-  (try (file.read_exact(0, 8) catch io.Error(_) { none })).le64(0)
+  bytes = try (file.read_exact(at, 8) catch io.Error(_) { none })
+  Int.of(try bytes.le64(0))
 }
 
 // Notes that a look has had an answer, even if that's a failure.
 pub fn Pacer.note_look(edit self, began: MonotonicTime) {
-  @naps = 0
   @locked_out_since = none
-  @look_by = began + min(200ms * @crowd, longest_pause)
+  @look_by = began + longest_pause(@crowd)
   if began < @deadline { @look_by = min(@look_by, @deadline) }
 }
 
@@ -88,6 +101,6 @@ pub fn Pacer.nap(edit self) -> Waking {
     none => _ = tasks.sleep(length)
   }
 
-  is_resting = @rest_end() is some(end) and u64(Clock.monotonic_micros()) < end
+  is_resting = @read_time(rest_end_at) is some(end) and Clock.monotonic_micros() < end
   if is_resting and Clock.monotonic() < @look_by { :resting } else { :may_look }
 }

@@ -41,6 +41,22 @@ test "a job that's alone looks again within 0.2 s" {
 }
 
 test "a job in a crowd still looks in time for its record, and at its deadline" {
-  (max_wait, crowd, expected) = each((forever, 5, 1s), (forever, 1000, 10s), (3s, 1000, 3s))
+  (max_wait, crowd, expected) = each((forever, 10, 1s), (forever, 1000, 10s), (3s, 1000, 3s))
   expect expected <= time_to_next_look(max_wait, crowd) <= expected + 50ms
+}
+
+// How long the pool rests after a look of 10 ms.
+fn rest_after_look(edit pacer: Pacer) -> Duration {
+  look(edit pacer, 10ms)
+  end = pacer.read_time(rest_end_at) else panic("a look begins a rest")
+  Duration.from_ms((end - Clock.monotonic_micros()) / 1000)
+}
+
+test "rests are short just while jobs are starting" {
+  var pacer = Pacer(forever)
+  expect rest_after_look(edit pacer) >= 140ms
+  pacer.note_start()
+  expect rest_after_look(edit pacer) <= 70ms
+  _ = tasks.sleep(1s)
+  expect rest_after_look(edit pacer) >= 140ms
 }
