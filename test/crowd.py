@@ -5,7 +5,7 @@ import subprocess
 from harness import *
 
 allowances = {
-    "heat": {"features": ["thermal"], "count": 3, "interactive": 1},
+    "heat": {"features": ["thermal"], "count": 3, "interactive": 1, "per_engineer": 1},
     "chem": {"features": ["aging"], "count": 2, "sharing": "study"},
     "pack": {"features": ["thermal", "aging", "mesh"], "count": 2, "interactive": 1, "sharing": "engineer"},
     "grid": {"features": ["mesh"], "count": 1},
@@ -58,6 +58,10 @@ for line in open("events"):
             if slot in held:
                 assert may_share(terms, request, requests[other]), line
                 shares += 1
+        if "per_engineer" in terms:
+            own = [held for other, held in running.items() if requests[other]["engineer"] == request["engineer"]]
+            counted = {f"{name}.{n}" for n in range(terms.get("interactive", 0) + 1, terms["count"] + 1)}
+            assert len(counted & {slot}.union(*own)) <= terms["per_engineer"], line
     assert covered >= set(request["needs"]), line
     running[int(number)] = slots
     starts += 1
