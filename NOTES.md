@@ -31,14 +31,16 @@ None.
 - While an allowance that's in use is missing from licenses.json, the pool is treated as bad, so that a rename can't double it. Set its count to 0 first.
 - A licenses.json that's a symbolic link is refused, as is any link inside the pool, since the whole team can write there. The pool's folder may be one.
 - A bad pool refuses new jobs, as does one that can't be read or written, but those that are already waiting go on waiting. A job whose request becomes impossible fails.
-- Waiting jobs are in this order: interactive before batch, then the fewest slots that the engineer has with a feature that the job needs, then the longest on the clock, then the first to arrive. A job's clock starts when it arrives, and again whenever its engineer starts another job with a need in common.
-- Of the jobs that have a cover, the first starts, and then the order is worked out again. A new job takes its place in that order. If a cover is left after those ahead have had theirs, it starts even with `-w 0s`, and otherwise their slots count as taken when its shortages are named.
-- A waiter that's killed, gives up or is suspended is passed over within 2 s, and has its place again once it's resumed. Waiters of an earlier version don't take turns, and block nobody.
-- `per_engineer` is the most slots of an allowance that one engineer may have. A shared slot counts once, and can always be joined. Places set aside don't count, and are never refused for it. Lowering it stops no job.
-- A feature that a job would have a slot for but for a limit is short `at the engineer's limit`, ahead of any other cause.
-- A waiting job looks again every 0.1 to 0.2 s, and down to every 10 s when the pool is crowded.
+- An engineer's slots, for the order, include places set aside, and go by the features that each was opened with. For a limit, a place is set aside if its number is today.
+- A job is `at the engineer's limit` only while a slot that it could otherwise take is free. If none is, the cause is what it would be for anyone. `"per_engineer": null` makes the pool bad.
+- A job lets one that's ahead of it start first only if they could compete: one allowance could serve both, or two that have a feature in common could. Other jobs start in either order.
+- A job that has only to let others start first prints nothing and doesn't give up, and `status` shows it as short of `its turn`. One that was already waiting keeps the shortages that it last had until they've started.
+- `status` lists a suspended waiter in its place, and a waiter of an earlier version where it would have one.
+- Waiters keep their order while licenses.json is bad or missing, or the pool is locked. One whose look fails in any other way, as on a full disk, is passed over until a look works.
+- If the queue's file is damaged, waiting jobs keep their times of arrival, and their clocks go back to those.
+- A waiting job looks again every 0.1 to 0.2 s, and down to every 10 s when the pool is crowded. It's woken sooner when its turn comes.
 - The report includes waits that are still going on, or were given up or killed. It leaves out time when the pool couldn't be looked at, and suspensions of over 30 s.
-- A job still runs if its wait can't be recorded. The report says how many damaged records it left out.
+- A job still runs if its wait can't be recorded, but those behind it don't wait for it. The report says how many damaged records it left out.
 - An interactive job has the terminal if the wrapper has one, wherever its streams go.
 - TERM, HUP, INT, QUIT, USR1, USR2, TSTP and CONT are passed on to the job. A process that has the terminal gets INT, QUIT, TSTP and CONT only from there. In such a job, the others go to its first process, and once that has ended, to those that it left behind.
 - A keeper ignores those signals if they're sent to it and not to the wrapper. `seats keep` is how the wrapper starts one, and isn't for people.

@@ -1,6 +1,6 @@
 # seats
 
-`seats` shares a team's software licenses between its jobs on one Linux machine. Start each job through it, naming the engineer and the features that the job needs. It waits until it can cover them all, takes the least wasteful slots and runs the job. There's no daemon: a slot is a locked file, so the kernel frees it when its last run ends, even after a crash.
+`seats` shares a team's software licenses between its jobs on one Linux machine. Start each job through it, naming the engineer and the features that the job needs. It waits for its turn and until it can cover them all, takes the least wasteful slots and runs the job. There's no daemon: a slot is a locked file, so the kernel frees it when its last run ends, even after a crash.
 
 ## Using it
 
@@ -39,6 +39,7 @@ aging    all in use  0:00:03  0:00:03  1     0:00:03
 | `count` | How many slots were bought |
 | `interactive` | How many of those are set aside for interactive jobs. The default is 0 |
 | `sharing` | Which runs may share a slot: none (`off`, the default), one engineer's (`engineer`), or one engineer's in the same study (`study`) |
+| `per_engineer` | The most slots of it that one engineer may have at once, not counting places set aside. The default is no limit |
 
 | An option of `run` | Meaning |
 |-|-|
@@ -49,6 +50,25 @@ aging    all in use  0:00:03  0:00:03  1     0:00:03
 | `-w`, `--max-wait TIME` | Give up after this long, such as `0s` or `2h` |
 
 `run` exits with the job's code. Its own are 124 if it gave up waiting, 125 for a bad pool or a request that can never be met, 126 or 127 if the program can't be run or found, and 2 for a wrong command line.
+
+**Waiting jobs take turns,** in the order that `status` lists them. Each rule breaks the ties of those before it:
+1. Interactive before batch.
+2. The job whose engineer now has the fewest slots with a feature that it needs. A shared slot counts once.
+3. The job whose clock has run longest. A job's clock starts when it arrives, and again whenever its engineer starts another job with a need in common.
+4. The job that arrived first.
+
+Of the jobs that have a cover now, the first starts, and then the order is worked out again. A new job takes its place in that order. It starts even with `-w 0s` if a cover is left after those ahead have had theirs, and otherwise their slots count as taken. A waiter that's killed or suspended is passed over within 2 s, and has its place again once it's resumed.
+
+**A limit** binds batch and interactive jobs, even when nobody else is waiting. It never prevents joining a slot or taking a place that's set aside, and lowering it stops no job. A job that would have a slot but for a limit waits `at the engineer's limit`. More copies wouldn't shorten that wait.
+
+**A job with several needs can still be overtaken,** for as long as they're never all free at once, since nothing is kept free for a job that can't start. Limits leave room for it. Here two engineers' sweeps can take only four of each five slots, so a third's `-n thermal -n aging` starts at once:
+
+```json
+{"allowances": [
+  {"name": "heat", "features": ["thermal"], "count": 5, "per_engineer": 2},
+  {"name": "chem", "features": ["aging"], "count": 5, "per_engineer": 2}
+]}
+```
 
 **A batch job that wants the terminal,** as for a password or a pager, could never go on. When its first process is stopped for that, by SIGTTIN or SIGTTOU, `seats` says so and sends it TERM. Whatever is left 3 s later is killed, and `run` exits with 126. A job that's stopped by Ctrl-Z or SIGSTOP is left alone.
 
@@ -65,11 +85,18 @@ aging    all in use  0:00:03  0:00:03  1     0:00:03
 **Deciding.** Given the allowances, and the records of the slots that were found taken, these are proved for every request, however licenses.json was edited before:
 - No slot is opened beyond its allowance's count, and no job starts if that takes a feature that it needs over the copies bought in all allowances.
 - A batch job never gets a place that's set aside, even by sharing. Nor does it start if batch jobs would then have more copies of a feature that it needs than those that aren't set aside.
+- No slot is opened that takes its engineer over the allowance's `per_engineer`.
 - A job joins a slot only if today's terms let it share with every run that's in it.
 - A slot is counted for at least the copies that its runs use. This line and the one above hold if each run was put on record as it entered. Writing and reading that file is only tested.
 - A grant covers every need, and no other cover within these rules is less wasteful.
-- A request is found short only if some feature has no slot for it. Exactly those features are named, each with its true cause. In this line and the one above, a slot doesn't count if any of its features would be over a limit, or if the job needs one that its allowance has gained since it was opened. Both only happen while a slot from before an edit is taken.
-- A job is told that it "can never get" a feature if an empty pool couldn't serve it either, and only then. Once it has begun to wait, a bad pool doesn't turn it away, as it does a new job. That it gives up only at `--max-wait` is only tested.
+- A request is found short only if some feature has no slot for it. Exactly those features are named, each with its true cause. In this line and the one above, a slot doesn't count if any of its features would be over the copies allowed, or if the job needs one that its allowance has gained since it was opened. Both only happen while a slot from before an edit is taken.
+- A job is told that it "can never get" a feature if an empty pool couldn't serve it either, and only then, so never for a limit. Once it has begun to wait, a bad pool doesn't turn it away, as it does a new job. That it gives up only at `--max-wait` is only tested.
+
+**Taking turns.** Given the queue that a job has read, these are proved:
+- It doesn't start while a job that's ahead of it by the four rules has a cover, and needs a feature of an allowance that it could use.
+- If it has a cover, it waits only when another job that has one too is ahead of it or level with it. So a job with no cover holds up nobody.
+
+Keeping the queue is only tested: who is in it, who is passed over, restarting clocks, and waking the next job. So are the order in `status` and what's left for a job after those ahead. The claims take the count of an engineer's slots for rule 2 from the code. src/forecasts.tests checks it, the order and what's left against a slow model.
 
 **Holding.** These are proved too:
 - An attempt that comes up short takes no slot. One that succeeds has the file of each slot that it was granted, and has locked it.
@@ -79,18 +106,21 @@ aging    all in use  0:00:03  0:00:03  1     0:00:03
 - A job is ended for wanting the terminal just when it's a batch job whose first process was seen stopped by SIGTTIN or SIGTTOU. The message, the signals that end it, the 3 s and the exit code are only tested.
 - None of the wrapper's own messages is printed while it has the pool locked.
 
-**Reporting.** It's proved that a wait records only the shortages that its looks found. A wait that's read back counts once, as one job for each of those and for no other, unless it began before the `--since` moment, and then it doesn't count. The times, the saved log and turning the date into that moment are only tested.
+**Reporting.** It's proved that a wait records only the shortages that its looks found, or forecast from the starts of those ahead. A wait that's read back counts once, as one job for each of those and for no other, unless it began before the `--since` moment, and then it doesn't count. The times, the saved log and turning the date into that moment are only tested.
 
-The proofs stop at the operating system, and they don't rule out a crash. These are only tested: finding which slots are taken, the locks themselves (so that simultaneous jobs don't collide, and a shared slot lasts until its last run ends), following a job's processes, signals and the terminal. src/pool_model.tests checks random jobs and edits against the runs that are really there, and test/edits.py rearranges the purchase under real jobs. That allowances have different names is checked whenever licenses.json is read. File modes are tested, but running as different users isn't.
+The proofs stop at the operating system, and they don't rule out a crash. These are only tested: finding which slots are taken, the locks themselves (so that simultaneous jobs don't collide, and a shared slot lasts until its last run ends), following a job's processes, signals and the terminal. src/pool_model.tests checks random jobs and edits against the runs that are really there, and test/edits.py rearranges the purchase under real jobs. That allowances have different names is checked whenever licenses.json is read. slow/crowds.py times 1,000 queued jobs, and isn't part of `stet test`. File modes are tested, but running as different users isn't.
 
 ## Limits
 - If both of a job's `seats` processes are killed, a process that the job started may run on. It then keeps the slot only if it has the descriptors that it inherited, which Python's `subprocess` closes by default. `kill -9 %1` reaches a wrapper and its keeper together, along with all of the job but what has left their process group.
 - A suspended wrapper or keeper keeps its slots until it's resumed or killed, even if its job has been killed meanwhile.
-- There's no daemon, so a process that SIGSTOP catches during a look at the pool holds up everyone until it's continued or killed. Their looks then take about 15 s to fail, even under a shorter `--max-wait`.
+- There's no daemon, so a process that SIGSTOP catches during a look at the pool holds up everyone until it's continued or killed. Their looks then take about 15 s to fail, even under a shorter `--max-wait`. A new job has no place in the queue until it has had a look.
+- A waiter that has just been suspended keeps its turn for 1.25 s, and a job that competes with it waits that out, even under `-w 0s`. One that the machine doesn't run for that long is passed over until it does.
 - `3>/dev/null` doesn't reach the job, and a write to it fails. A descriptor above 2 that's open on a folder or on a device other than a terminal counts as free, so a slot file may take its place. Redirect inside the job instead: `seats run -e ann -n thermal sh -c 'exec "$@" 3>/dev/null' sh solver input`.
 - If the terminal stops some other process of a batch job, but not its first, nothing notices. The job keeps its slots until it's interrupted.
 - A job that wants the terminal is ended only once the message has been written, so a standard error that's blocked, as by Ctrl-S or a full pipe, puts that off.
 - If a batch job's helper is killed while the job is suspended, `fg` doesn't resume what's left of the job. It stays counted until it's killed, or is sent SIGCONT and ends.
 - It needs /proc.
 - The first version of `seats` didn't record a slot's features and runs, so let its jobs end before you edit licenses.json. It treats the pool as bad while a newer version's job holds a slot.
-- The search for a cover is exact, and others wait while it runs. Sixteen needs take 0.02 s among all 120 of their pairs, 0.2 s among 200 overlapping bundles and up to 2.5 s among 1,000, each in under 20 MB.
+- Waiters of the version before turns take any slot that they find free. That version treats a pool with `per_engineer` as bad, and a wait `at the engineer's limit` as a damaged record, so let its waiters start before you add a limit.
+- 1,000 queued jobs of 0.2 s pass through four slots in 54 s, with or without limits. While they wait, they use about 0.8 of a core, and `status` takes about 0.02 s. That speed needs a disk that can hold named pipes.
+- The search for a cover is exact, and others wait while it runs. A new job repeats the searches of those that are about to start ahead of it. Sixteen needs take 0.02 s among all 120 of their pairs, 0.2 s among 200 overlapping bundles and up to 2.5 s among 1,000, each in under 20 MB.

@@ -753,3 +753,19 @@ test "a waiter whose time runs out behind another gets what's left, or gives up"
     expect starts() == order
   })
 }
+
+test "README.md's limits leave room for a job with several needs" {
+  limit = each(`, "per_engineer": 2`, "")
+  allowances: List<Text> = [
+    `{"name": "heat", "features": ["thermal"], "count": 5` + limit + "}",
+    `{"name": "chem", "features": ["aging"], "count": 5` + limit + "}",
+  ]
+
+  with_queue(allowances.map(each => each[..]), () => {
+    for flags in ["-e ann -n thermal", "-e bob -n thermal", "-e ann -n aging", "-e bob -n aging"] {
+      for _ in 0..3 { _ = start_job("{flags} minute") }
+    }
+
+    expect try_now("-e cat -n thermal -n aging").exit_code == if limit == "" { 124 } else { 0 }
+  })
+}
