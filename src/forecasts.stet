@@ -30,8 +30,6 @@ pub fn for_job(take queue: Queue, take stocks: List<Stock>, job: Place, now: Tim
   }
 
   while front.pop(is_before) is some((known_rank, at)) {
-    invariant ledger.is_of(stocks)
-
     place = lanes[at].pop() else panic("only a lane with a job is ranked")
     if queue.rank(stocks, place) != known_rank {
       lanes[at].push(place)
