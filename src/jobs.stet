@@ -7,14 +7,16 @@ import sockets { Sockets }
 import system
 import tasks
 import unix { SignalKind }
+import ./families { Family }
 import ./keeper
 import ./orphans { Orphans }
 import ./pool { Hold }
 import ./processes
 import ./slots { Mode }
+import ./timers { Timer }
 
 pub data Job { program: Text, arguments: List<Text> }
-pub type Ending = exited(Int) | killed(Int) | wanted_terminal
+pub type Ending = exited(Int) | killed(Int) | wanted_terminal | out_of_time
 
 pub data NotStarted { program: Text, reason: system.FsError? }
 
@@ -111,11 +113,17 @@ fn start_tree(job: Job, files: [io.File]) -> exec.Child {
 
 // A tree can't use the terminal, so a job that needs it is started by a keeper. Returns that and
 // this end of its line. The other end is where the job will have its first slot file.
-fn start_keeper(job: Job, folder: Path, slots: [Text]) -> (exec.Child, net.Conn) {
+fn start_keeper(
+  job: Job,
+  folder: Path,
+  slots: [Text],
+  max_run: Duration?,
+) -> (exec.Child, net.Conn) {
   :ok(line, far_end) = Sockets.pair() else fail error.other("can't make a line to the keeper")
   var descriptors = List<net.Conn>()
   add_inherited(edit descriptors)
-  command = keeper.command_for(folder, job, keeper.Orders { slots, line: 3 + descriptors.size })
+  orders = keeper.Orders { slots, line: 3 + descriptors.size, max_run }
+  command = keeper.command_for(folder, job, orders)
   descriptors.push(far_end)
 
   // By default a child is killed along with this program. The keeper ignores SIGHUP.
@@ -144,8 +152,13 @@ pub fn ending_of(child: exec.Child) -> Ending {
   }
 }
 
-pub fn has_no_effect(signal: SignalKind) -> Bool {
-  signal == :tstp and not processes.can_suspend_self()
+pub fn ending_under(timer: Timer, ending: Ending) -> Ending {
+  if timer.has_run_out() { :out_of_time } else { ending }
+}
+
+// Ctrl-Z would put off killing a job that has run out of time.
+pub fn has_no_effect(signal: SignalKind, timer: Timer) -> Bool {
+  signal == :tstp and (timer.has_run_out() or not processes.can_suspend_self())
 }
 
 // A process in this program's group gets these from the terminal, and mustn't get them twice.
@@ -171,13 +184,11 @@ fn wants_terminal(event: Exec.wait) -> Bool {
     and (number == SignalKind.ttin.number or number == SignalKind.ttou.number)
 }
 
-const cleanup_time = 3s
-
 // Ends a batch job that's stopped for the terminal, which it will never get.
 fn evict(child: exec.Child, signals: sockets.SignalQueue) {
   io.print_error("seats: this job wants the terminal, so run it with --interactive")
   relay(:term, child)
-  deadline = Clock.monotonic() + cleanup_time
+  deadline = Clock.monotonic() + timers.cleanup_time
   while Clock.monotonic() < deadline {
     (event, received) =
       tasks.race(() => Exec.wait(child), () => signals.next(wait: deadline - Clock.monotonic()))
@@ -194,9 +205,15 @@ fn evict(child: exec.Child, signals: sockets.SignalQueue) {
   _ = ending_of(child)
 }
 
-fn supervise(child: exec.Child, mode: Mode, signals: sockets.SignalQueue) -> Ending {
+fn supervise(
+  child: exec.Child,
+  mode: Mode,
+  signals: sockets.SignalQueue,
+  edit timer: Timer,
+) -> Ending {
   loop {
-    (event, received) = tasks.race(() => Exec.wait(child), () => signals.next())
+    rest = timer.rest()
+    (event, received) = tasks.race(() => Exec.wait(child), () => signals.next(wait: rest))
     match event {
       :exited(code) => return :exited(code)
       :killed(number) => return :killed(number)
@@ -204,13 +221,14 @@ fn supervise(child: exec.Child, mode: Mode, signals: sockets.SignalQueue) -> End
       else => {}
     }
 
-    if mode == :batch and wants_terminal(event) {
+    if mode == :batch and wants_terminal(event) and not timer.has_run_out() {
       evict(child, signals)
       return :wanted_terminal
     }
 
+    timer.enforce()
     signal = received else continue
-    if has_no_effect(signal) { continue }
+    if has_no_effect(signal, timer) { continue }
     if signal == :chld { orphans.reap() } else { relay(signal, child) }
 
     if signal == :tstp { processes.suspend_self() }
@@ -218,10 +236,11 @@ fn supervise(child: exec.Child, mode: Mode, signals: sockets.SignalQueue) -> End
 }
 
 // Waits for the processes that a job has left behind.
-fn outlast(left: Orphans, signals: sockets.SignalQueue) {
+fn outlast(left: Orphans, signals: sockets.SignalQueue, edit timer: Timer) {
   while left.are_running() {
-    signal = signals.next(wait: 1s) else continue
-    if signal == :chld or has_no_effect(signal) { continue }
+    timer.enforce()
+    signal = signals.next(wait: min(timer.rest(), 1s)) else continue
+    if signal == :chld or has_no_effect(signal, timer) { continue }
     relay_to_orphans(signal, left)
     if signal == :tstp { processes.suspend_self() }
   }
@@ -246,7 +265,7 @@ spec fn was_stopped_for_terminal() -> Bool {
 }
 
 // Returns how the job's first process ended, once all of its processes have.
-pub fn run(job: Job, hold: Hold, is_on_terminal: Bool, folder: Path) -> Ending {
+pub fn run(job: Job, hold: Hold, is_on_terminal: Bool, folder: Path, max_run: Duration?) -> Ending {
   // A tree inherits every slot file. Any other job is left to a keeper, which is told of every slot
   // and isn't killed with this program.
   claim before exec.start(_, options) {
@@ -259,7 +278,7 @@ pub fn run(job: Job, hold: Hold, is_on_terminal: Bool, folder: Path) -> Ending {
   }
 
   // `hold` is borrowed, so its files stay open until this returns, which is once the job has ended.
-  claim never uses files except [exec.start, processes.status_of]
+  claim never uses files except [exec.start, processes.status_of, processes.children_of]
   claim exec.start.calls.size <= 1
   claim exec.start never returned :started(_)
     or any Exec.wait(_) returned event { event is :exited(_) | :killed(_) }
@@ -282,17 +301,20 @@ pub fn run(job: Job, hold: Hold, is_on_terminal: Bool, folder: Path) -> Ending {
   sockets.receive_signals(caught_signals, signals => {
     left = orphans.adopt()
     if hold.request.mode == :interactive and is_on_terminal {
-      (child, line) = start_keeper(job, folder, hold.slots)
-      keeper.attend(child, line, signals)
+      (child, line) = start_keeper(job, folder, hold.slots, max_run)
+      var timer = Timer(max_run, Family { child, kind: :keeper, left })
+      keeper.attend(child, line, signals, edit timer)
       ending = ending_of(child)
-      outlast(left, signals)  // There's something left if the keeper was killed.
-      return ending
+      outlast(left, signals, edit timer)  // There's something left if the keeper was killed.
+      return ending_under(timer, ending)
     }
 
-    ending = supervise(start_tree(job, hold.files), hold.request.mode, signals)
+    tree = start_tree(job, hold.files)
+    var timer = Timer(max_run, Family { child: tree, kind: :tree, left })
+    ending = supervise(tree, hold.request.mode, signals, edit timer)
 
     // A tree that didn't exit by itself may only have lost its tracker.
-    if ending is not :exited(_) { outlast(left, signals) }
-    ending
+    if ending is not :exited(_) { outlast(left, signals, edit timer) }
+    ending_under(timer, ending)
   })
 }

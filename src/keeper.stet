@@ -3,6 +3,7 @@
 //
 // The two are joined by a *line*, a pair of sockets. A signal that's sent to their process group
 // reaches both, so the keeper ignores its own, and passes on those that come down the line.
+// Both time the job too, but the wrapper leaves ending it to the keeper for as long as that lives.
 import cli
 import error
 import exec
@@ -11,17 +12,20 @@ import sockets
 import system
 import tasks
 import unix { SignalKind }
+import ./families { Family }
 import ./jobs { Ending, Job }
 import ./orphans { Orphans }
 import ./pool
 import ./processes
+import ./timers { Timer }
 
 pub data Orders {
-  slots: List<Text>,  // a slot that the wrapper holds
-  line: Int,          // the descriptor of the line to the wrapper
+  slots: List<Text>,   // a slot that the wrapper holds
+  line: Int,           // the descriptor of the line to the wrapper
+  max_run: Duration?,  // how long the job may run
 }
 
-pub Orders is cli.Cli { slots as "--slot NAME" }
+pub Orders is cli.Cli { slots as "--slot NAME", max_run as "--max-run TIME" }
 
 // The command line that starts a keeper.
 pub fn command_for(folder: Path, job: Job, orders: Orders) -> Job {
@@ -31,35 +35,48 @@ pub fn command_for(folder: Path, job: Job, orders: Orders) -> Job {
     "--line={orders.line}",
   ]
   for slot in orders.slots { arguments.push("--slot={slot}") }
+  if orders.max_run is some(limit) { arguments.push("--max-run={limit.micros()}us") }
   Job { program: "/proc/self/exe", arguments: arguments + ["--", job.program] + job.arguments }
 }
 
-// The keeper sends this byte, and the wrapper sends it back. Any other is a signal's number.
+// The keeper sends this byte, and the wrapper sends it back. Any other from the wrapper is a
+// signal's number.
 const echo: u8 = 0
 
-// A failure is ignored, since the next read shows that the other side has gone.
-fn send(line: net.Conn, byte: u8) { _ = Net.write(line, [byte]) }
+// The keeper sends this one as it begins to end the job.
+const time_is_up: u8 = 255
+
+// Returns false if the other side has gone, which the next read shows too.
+fn send(line: net.Conn, byte: u8) -> Bool { Net.write(line, [byte]) is :sent }
+
+pub fn tell_time_is_up(line: net.Conn) -> Bool { send(line, time_is_up) }
 
 // The wrapper's side of the line. Returns once the keeper has let go of it.
-pub fn attend(keeper: exec.Child, line: net.Conn, signals: sockets.SignalQueue) {
+pub fn attend(keeper: exec.Child, line: net.Conn, signals: sockets.SignalQueue, edit timer: Timer) {
   loop {
     var asked = List<u8>()
-    (outcome, first) = tasks.race(() => Net.read(line, edit asked, 1), () => signals.next())
+    rest = timer.rest()
+    (outcome, first) =
+      tasks.race(() => Net.read(line, edit asked, 1), () => signals.next(wait: rest))
+    if asked.has(time_is_up) {
+      timer.run_out()
+      timer.announce()
+    }
+
     var received = first else signals.next(wait: 0s)
     while received is some(signal) {
-      forward(signal, keeper, line)
+      if not jobs.has_no_effect(signal, timer) { forward(signal, keeper, line) }
       received = signals.next(wait: 0s)
     }
 
     if outcome is :closed | :malformed { return }
-    if not asked.is_empty() { send(line, echo) }
+    if asked.has(echo) { _ = send(line, echo) }
   }
 }
 
 fn forward(signal: SignalKind, keeper: exec.Child, line: net.Conn) {
   if signal == :chld { return orphans.reap() }
-  if jobs.has_no_effect(signal) { return }
-  send(line, u8(signal.number))
+  _ = send(line, u8(signal.number))
   if signal == :tstp { processes.suspend_self() }
 
   // The keeper may have been stopped with the whole group, by a signal that it can't catch.
@@ -79,7 +96,7 @@ fn receive(line: net.Conn) -> Message? {
 
 // Returns the signals that the wrapper has had until now, or none if it has gone.
 fn catch_up(line: net.Conn) -> List<SignalKind>? {
-  send(line, echo)
+  _ = send(line, echo)
   var signals = List<SignalKind>()
   loop {
     match try receive(line) {
@@ -90,9 +107,9 @@ fn catch_up(line: net.Conn) -> List<SignalKind>? {
   }
 }
 
-// Returns none at a signal of the keeper's own, such as SIGCHLD, or after a second.
-fn next_message(line: net.Conn, own_signals: sockets.SignalQueue) -> Message? {
-  (message, own) = tasks.race(() => receive(line), () => own_signals.next(wait: 1s))
+// Returns none at a signal of the keeper's own, such as SIGCHLD, or after `rest`.
+fn next_message(line: net.Conn, own_signals: sockets.SignalQueue, rest: Duration) -> Message? {
+  (message, own) = tasks.race(() => receive(line), () => own_signals.next(wait: rest))
 
   // A closed line will show again, and the caller mustn't sleep through what the signal means.
   if own is not none and message is some(:wrapper_gone) { none } else { message }
@@ -103,9 +120,15 @@ fn relay(signal: SignalKind, child: exec.Child) {
 }
 
 // The first process dies with the wrapper, since it's the one that a person meant to kill.
-fn supervise(child: exec.Child, line: net.Conn, own_signals: sockets.SignalQueue) -> Ending {
+fn supervise(
+  child: exec.Child,
+  line: net.Conn,
+  own_signals: sockets.SignalQueue,
+  edit timer: Timer,
+) -> Ending {
   while not Exec.has_ended(child) {
-    message = next_message(line, own_signals)
+    timer.enforce(line)
+    message = next_message(line, own_signals, min(timer.rest(), 1s))
     orphans.reap()
     if message is some(:signal(signal)) { relay(signal, child) }
     if message is some(:wrapper_gone) {
@@ -117,11 +140,13 @@ fn supervise(child: exec.Child, line: net.Conn, own_signals: sockets.SignalQueue
   jobs.ending_of(child)
 }
 
-fn outlast(left: Orphans, line: net.Conn, own_signals: sockets.SignalQueue) {
+fn outlast(left: Orphans, line: net.Conn, own_signals: sockets.SignalQueue, edit timer: Timer) {
   while left.are_running() {
-    message = next_message(line, own_signals)
+    timer.enforce(line)
+    rest = min(timer.rest(), 1s)
+    message = next_message(line, own_signals, rest)
     if message is some(:signal(signal)) { jobs.relay_to_orphans(signal, left) }
-    if message is some(:wrapper_gone) { _ = own_signals.next(wait: 1s) }
+    if message is some(:wrapper_gone) { _ = own_signals.next(wait: rest) }
   }
 }
 
@@ -140,7 +165,12 @@ pub fn keep(folder: Path, job: Job, orders: Orders) -> Ending {
 
   // Whatever becomes of the wrapper, the slots are held until the job's first process has ended,
   // and a later look has found nothing that it left behind.
-  claim never uses files except [exec.start, pool.hold_again, processes.status_of]
+  claim never uses files except [
+    exec.start,
+    pool.hold_again,
+    processes.status_of,
+    processes.children_of,
+  ]
   claim exec.start.calls.size <= 1
   claim exec.start never returned :started(_)
     or any Exec.wait(_) returned event { event is :exited(_) | :killed(_) }
@@ -159,16 +189,18 @@ pub fn keep(folder: Path, job: Job, orders: Orders) -> Ending {
   sockets.receive_signals(jobs.caught_signals, own_signals => {
     left = orphans.adopt()
     child = jobs.start_in_foreground(job, hold.files, orders.line)
+    var timer = Timer(orders.max_run, Family { child, kind: :first_process, left })
     for signal in early {
       // These came before there was a job, so it has had none of them from the terminal.
       if signal != :tstp { _ = Exec.signal(child, signal, group: false) }
     }
 
-    ending = supervise(child, line, own_signals)
+    ending = supervise(child, line, own_signals, edit timer)
 
     // The Ctrl-C that ended the first process may still be on its way, and isn't for the others.
-    _ = catch_up(line)
-    outlast(left, line, own_signals)
-    ending
+    // But a wrapper that doesn't answer mustn't put off killing them.
+    if not timer.has_run_out() { _ = catch_up(line) }
+    outlast(left, line, own_signals, edit timer)
+    jobs.ending_under(timer, ending)
   })
 }

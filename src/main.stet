@@ -41,7 +41,7 @@ claim before pool.Turn.attempt(_, stocks, _) {
 claim never uses pool.take_turn except [admission.with_turn]
 
 // A job runs under the very hold that was granted to the request on its command line.
-claim before jobs.run(_, hold, _, _) {
+claim before jobs.run(_, hold, _, _, _) {
   (any pool.Turn.attempt(_, _, _) returned :held(granted) { identical(hold, granted) })
     and any cli.read<Options>(_, _, _, _, _) returned options {
       options.action is :run(_, _, asked) and is_request_of(hold.request, asked)
@@ -71,12 +71,15 @@ type Action =
   | report(ReportOptions)  // show which shortages caused the most waiting
   | keep(program: Text, arguments: cli.Rest, keeper.Orders)  // only for seats itself to start
 
+type RunTime = Duration where it > 0s, "must be more than zero"
+
 data RunOptions {
   engineer: Label,      // whose job this is
   needs: Features,      // a feature that the job needs; repeat it for each
   study: Label?,        // what the job is part of, for licenses that are shared within a study
   interactive: Bool,    // a person is at work, so the job may use the places set aside
   max_wait: Duration?,  // give up after this long, such as 0s or 2h
+  max_run: RunTime?,    // end the job once it has run for this long, such as 90s or 2h
 } where needs.size <= covers.max_needs, "a job can need at most 16 features"
 
 data ReportOptions {
@@ -91,7 +94,10 @@ RunOptions is cli.Cli {
   study as "-s --study NAME"
   interactive as "-i --interactive"
   max_wait as "-w --max-wait TIME"
+  max_run as "-t --max-run TIME"
 }
+
+const out_of_time_code: u8 = 123
 
 // These follow timeout(1), so that they're unlikely to be mistaken for a job's own exit code.
 const gave_up_code: u8 = 124
@@ -108,6 +114,7 @@ fn exit_code_of(ending: jobs.Ending) -> u8 {
       u8(128 + number)
     }
     :wanted_terminal => not_runnable_code
+    :out_of_time => out_of_time_code
   }
 }
 
@@ -119,7 +126,7 @@ fn run_job(folder: Path, job: Job, options: RunOptions) -> u8 {
   }
 
   hold = admission.acquire(folder, request, options.max_wait else forever)
-  exit_code_of(jobs.run(job, hold, jobs.has_terminal(), folder))
+  exit_code_of(jobs.run(job, hold, jobs.has_terminal(), folder, options.max_run))
 }
 
 fn show_status(folder: Path) {

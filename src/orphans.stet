@@ -37,6 +37,10 @@ fn start_time_of(pid: Int) -> Int? {
   if Machine.process(pid) is :ok(process) { process.start_time } else { none }
 }
 
+pub fn Orphans.is_bystander(self, pid: Int) -> Bool {
+  @bystanders.any(child => child.pid == pid and child.start_time == start_time_of(pid))
+}
+
 pub fn Orphans.running(self) -> List<Int> {
   running_children().filter(child => not @bystanders.has(child)).map(child => child.pid)
 }

@@ -1,12 +1,20 @@
-// What Linux says about a process in /proc/PID/stat.
+// What Linux says about a process in /proc.
 import io
 import unix { SignalKind }
 
 // `ignored_signals` has a bit for each signal, from the lowest up.
-data Status { group: Int, session: Int, has_terminal: Bool, ignored_signals: Int }
+pub data Status {
+  pid: Int,
+  start_time: Int,
+  is_stopped: Bool,
+  group: Int,
+  session: Int,
+  has_terminal: Bool,
+  ignored_signals: Int,
+}
 
 // Returns none if the process has ended, or is hidden from this user.
-fn status_of(pid: Int) -> Status? {
+pub fn status_of(pid: Int) -> Status? {
   parse(io.read("/proc/{pid}/stat") catch io.Error(_) { return none })
 }
 
@@ -14,6 +22,9 @@ fn status_of(pid: Int) -> Status? {
 fn parse(stat: [u8]) -> Status? {
   fields = (try stat.cut_last(')').1).words().list()
   Status {
+    pid: try stat.cut(' ').0.to_int(),
+    start_time: try field(fields, 22),
+    is_stopped: (try fields.first()) == "T",
     group: try field(fields, 5),
     session: try field(fields, 6),
     has_terminal: (try field(fields, 7)) != 0,
@@ -23,6 +34,20 @@ fn parse(stat: [u8]) -> Status? {
 
 // `fields` are those after the name, and `number` is as in proc(5).
 fn field(fields: [[u8]], number: Int) -> Int? { (try fields.get(number - 3)).to_int() }
+
+// Each thread has children of its own. A process or a thread that has ended has none.
+pub fn children_of(pid: Int) -> List<Int> {
+  threads = io.list_names("/proc/{pid}/task") catch io.Error(_) { return [] }
+  threads.flat_map(thread => {
+    listed = io.read("/proc/{pid}/task/{thread}/children") catch io.Error(_) { return [] }
+    listed.words().filter_map(word => word.to_int())
+  })
+}
+
+// This can't reach a later process with the same id. A failure is ignored, since it may have ended.
+pub fn Status.signal(self, signal: SignalKind) {
+  _ = ProcessControl.signal_exact(@pid, @start_time, signal)
+}
 
 pub fn is_in_own_group(pid: Int) -> Bool {
   status_of(pid)?.group == Process.identity().process_group
@@ -46,6 +71,13 @@ test "a real line is read, whatever the program's name" {
   line = "15503 ({name}) R 15484 15485 1436 34816 -1 4194304 143 0 0 0 0 0 0 0 20 0 2 0 84437 "
     + "452796416 446 18446744073709551615 140384123445248 140384125124608 140726681793312 0 0 0 "
     + "25251847 524288 0 0 0 0 17 2 0 0 0 0 0\n"
-  expect parse(line)
-    == Status { group: 15485, session: 1436, has_terminal: true, ignored_signals: 524288 }
+  expect parse(line) == Status {
+    pid: 15503,
+    start_time: 84437,
+    is_stopped: false,
+    group: 15485,
+    session: 1436,
+    has_terminal: true,
+    ignored_signals: 524288,
+  }
 }

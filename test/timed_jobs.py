@@ -1,0 +1,76 @@
+"""Helpers for the scripts about --max-run. Their cases take seconds, so they run side by side."""
+import atexit
+import os
+import subprocess
+import time
+from concurrent.futures import ThreadPoolExecutor
+from harness import *
+
+MESSAGE = "seats: this job has reached its --max-run\n"
+KINDS = ["batch", "interactive", "on a terminal"]
+
+names = [f"f{n}" for n in range(200)]
+purchase(*({"name": name, "features": [name], "count": 1} for name in names))
+
+
+def check_all(check, cases):
+    def check_one(case):
+        try:
+            check(*case)
+        except AssertionError as failure:
+            raise AssertionError(case) from failure
+
+    with ThreadPoolExecutor(12) as threads:
+        list(threads.map(check_one, cases))
+
+
+class Job:
+    """A shell script that runs under `seats`, with a feature and a folder of its own."""
+
+    def __init__(self, kind, limit, script):
+        self.name = names.pop()
+        os.mkdir(self.name)
+        flags = ["-eann", "-n", self.name, "-t", limit] + ([] if kind == "batch" else ["-i"])
+        script = f"exec 2> /dev/null; {announce('first')}; {script}"
+        command = [PROGRAM, "run", *flags, "sh", "-c", script]
+        if kind == "on a terminal":
+            self.terminal, far_end = os.openpty()
+            command = ["sh", "-c", f'exec "$@" < {os.ttyname(far_end)}', "sh", *command]
+        self.began = time.monotonic()
+        with open(f"{self.name}/output", "w") as output, open(f"{self.name}/errors", "w") as errors:
+            self.wrapper = subprocess.Popen(
+                command,
+                cwd=self.name,
+                stdin=subprocess.DEVNULL,
+                stdout=output,
+                stderr=errors,
+                start_new_session=True,
+            )
+        atexit.register(self.wrapper.kill)
+        self.first = started(f"{self.name}/first")
+        self.running_by = time.monotonic()
+
+    def output(self):
+        return open(f"{self.name}/output").read()
+
+    def errors(self):
+        return open(f"{self.name}/errors").read()
+
+    def processes(self):
+        """Every process that works in the job's folder, including those of `seats`."""
+        found = []
+        for pid in filter(str.isdigit, os.listdir("/proc")):
+            try:
+                if os.readlink(f"/proc/{pid}/cwd") == os.path.realpath(self.name):
+                    found.append(int(pid))
+            except OSError:  # It has ended, or it's another user's.
+                pass
+        return found
+
+    def check_end(self, code, seconds, wrapper_code=None):
+        """Checks that it ends no sooner than `seconds` after it began, and within 1 s of that."""
+        assert self.wrapper.wait(30) == (wrapper_code or code), (self.wrapper.returncode, self.errors())
+        now = time.monotonic()
+        assert self.began + seconds <= now < self.running_by + seconds + 1, now - self.began
+        assert self.errors() == (MESSAGE if code == 123 else ""), self.errors()
+        assert not self.processes() and not is_taken(f"{self.name}.1")
