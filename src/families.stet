@@ -1,9 +1,11 @@
-// Finds and signals every process of a job. They're all this program's descendants, since it adopts
-// the orphans, but a job that has the terminal shares its process group with other programs.
+// Finds, watches and signals every process of a job. They're all this program's descendants, since
+// it adopts the orphans, but a job that has the terminal shares its process group with other
+// programs.
 import exec
 import unix { SignalKind }
 import ./orphans { Orphans }
 import ./processes { Status }
+import ./stopwatches { State, Work }
 
 // What this program started. A tree's tracker or a keeper is a *helper*, and no part of the job.
 pub type Kind = tree | keeper | first_process
@@ -30,6 +32,33 @@ fn Family.members(self) -> List<Status> {
   pids.filter_map(processes.status_of)
 }
 
+// The job's first process, or once that has ended, all those that it left behind.
+fn Family.leaders(self) -> List<Int> {
+  roots = @roots()
+
+  // A keeper doesn't say which is the first, but Linux lists children from the oldest.
+  if @kind == :keeper and @has_helper() { return roots.first_items(1) }
+
+  // A tracker doesn't reap the first until all have ended.
+  first = Exec.pid(@child)
+  if roots.has(first) and processes.is_alive(first) { return [first] }
+  roots.filter(pid => pid != first)
+}
+
+pub fn Family.state(self) -> State {
+  // Ctrl-Z stops the wrapper, and not its keeper.
+  if @kind == :first_process and processes.is_parent_suspended() { return :suspended }
+
+  // A keeper may have yet to start the job. Otherwise it has just ended, or can't be seen.
+  leaders = @leaders()
+  if leaders.is_empty() {
+    return if @kind == :keeper { :suspended } else { :running }
+  }
+
+  if not leaders.all(processes.is_suspended) { return :running }
+  :stopped(@members().map(member => Work { pid: member.pid, cpu_time: member.cpu_time }))
+}
+
 // A tracker passes these two signals on to every process.
 pub fn Family.signal(self, signal: SignalKind) {
   require signal is :term | :kill
@@ -43,6 +72,6 @@ pub fn Family.signal(self, signal: SignalKind) {
 
 pub fn Family.resume(self) {
   for member in @members() {
-    if member.is_stopped { member.signal(:cont) }
+    if member.is_stopped() { member.signal(:cont) }
   }
 }

@@ -298,11 +298,11 @@ pub fn run(job: Job, hold: Hold, is_on_terminal: Bool, folder: Path, max_run: Du
       or after Exec.wait(_) returned _ { orphans.running_children returned _ }
   }
 
-  sockets.receive_signals(caught_signals, signals => {
+  sockets.receive_signals([:cont], resumes => sockets.receive_signals(caught_signals, signals => {
     left = orphans.adopt()
     if hold.request.mode == :interactive and is_on_terminal {
       (child, line) = start_keeper(job, folder, hold.slots, max_run)
-      var timer = Timer(max_run, Family { child, kind: :keeper, left })
+      var timer = Timer(max_run, Family { child, kind: :keeper, left }, resumes)
       keeper.attend(child, line, signals, edit timer)
       ending = ending_of(child)
       outlast(left, signals, edit timer)  // There's something left if the keeper was killed.
@@ -310,11 +310,11 @@ pub fn run(job: Job, hold: Hold, is_on_terminal: Bool, folder: Path, max_run: Du
     }
 
     tree = start_tree(job, hold.files)
-    var timer = Timer(max_run, Family { child: tree, kind: :tree, left })
+    var timer = Timer(max_run, Family { child: tree, kind: :tree, left }, resumes)
     ending = supervise(tree, hold.request.mode, signals, edit timer)
 
     // A tree that didn't exit by itself may only have lost its tracker.
     if ending is not :exited(_) { outlast(left, signals, edit timer) }
     ending_under(timer, ending)
-  })
+  }))
 }

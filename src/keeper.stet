@@ -58,6 +58,7 @@ pub fn attend(keeper: exec.Child, line: net.Conn, signals: sockets.SignalQueue, 
     rest = timer.rest()
     (outcome, first) =
       tasks.race(() => Net.read(line, edit asked, 1), () => signals.next(wait: rest))
+    timer.watch()
     if asked.has(time_is_up) {
       timer.run_out()
       timer.announce()
@@ -186,21 +187,24 @@ pub fn keep(folder: Path, job: Job, orders: Orders) -> Ending {
   // The wrapper's answer shows that it kept the slots until they were locked here too.
   early = catch_up(line) else fail error.other("the wrapper has ended")
 
-  sockets.receive_signals(jobs.caught_signals, own_signals => {
-    left = orphans.adopt()
-    child = jobs.start_in_foreground(job, hold.files, orders.line)
-    var timer = Timer(orders.max_run, Family { child, kind: :first_process, left })
-    for signal in early {
-      // These came before there was a job, so it has had none of them from the terminal.
-      if signal != :tstp { _ = Exec.signal(child, signal, group: false) }
-    }
+  sockets.receive_signals(
+    [:cont],
+    resumes => sockets.receive_signals(jobs.caught_signals, own_signals => {
+      left = orphans.adopt()
+      child = jobs.start_in_foreground(job, hold.files, orders.line)
+      var timer = Timer(orders.max_run, Family { child, kind: :first_process, left }, resumes)
+      for signal in early {
+        // These came before there was a job, so it has had none of them from the terminal.
+        if signal != :tstp { _ = Exec.signal(child, signal, group: false) }
+      }
 
-    ending = supervise(child, line, own_signals, edit timer)
+      ending = supervise(child, line, own_signals, edit timer)
 
-    // The Ctrl-C that ended the first process may still be on its way, and isn't for the others.
-    // But a wrapper that doesn't answer mustn't put off killing them.
-    if not timer.has_run_out() { _ = catch_up(line) }
-    outlast(left, line, own_signals, edit timer)
-    jobs.ending_under(timer, ending)
-  })
+      // The Ctrl-C that ended the first process may still be on its way, and isn't for the others.
+      // But a wrapper that doesn't answer mustn't put off killing them.
+      if not timer.has_run_out() { _ = catch_up(line) }
+      outlast(left, line, own_signals, edit timer)
+      jobs.ending_under(timer, ending)
+    }),
+  )
 }

@@ -167,6 +167,18 @@ test "a job that ends in time keeps its code, however long it waited" {
   })
 }
 
+test "a job's time stands still while its wrapper is stopped" {
+  with_pool(() => {
+    job = start_job("-e ann -n mesh -t 10s minute")
+    pause = each(500ms, 30s)
+    job.signal(:stop)
+    wait(pause)
+    job.signal(:cont)
+    expect job.wait_for_exit(8.99s) is none
+    expect job.wait_for_exit(1s) == 123
+  })
+}
+
 test "--max-run has to be a time above zero" {
   with_pool(() => {
     refused =

@@ -2,11 +2,14 @@
 import io
 import unix { SignalKind }
 
-// `ignored_signals` has a bit for each signal, from the lowest up.
+// `state` is the letter that ps shows. `ignored_signals` has a bit for each signal, from the lowest
+// up.
 pub data Status {
   pid: Int,
   start_time: Int,
-  is_stopped: Bool,
+  state: u8,
+  cpu_time: Int,
+  parent: Int,
   group: Int,
   session: Int,
   has_terminal: Bool,
@@ -24,7 +27,12 @@ fn parse(stat: [u8]) -> Status? {
   Status {
     pid: try stat.cut(' ').0.to_int(),
     start_time: try field(fields, 22),
-    is_stopped: (try fields.first()) == "T",
+    state: try (try fields.first()).first(),
+    cpu_time: (try field(fields, 14))
+      + (try field(fields, 15))
+      + (try field(fields, 16))
+      + (try field(fields, 17)),
+    parent: try field(fields, 4),
     group: try field(fields, 5),
     session: try field(fields, 6),
     has_terminal: (try field(fields, 7)) != 0,
@@ -49,6 +57,22 @@ pub fn Status.signal(self, signal: SignalKind) {
   _ = ProcessControl.signal_exact(@pid, @start_time, signal)
 }
 
+pub fn Status.is_stopped(self) -> Bool { @state == 'T' }
+
+pub fn is_alive(pid: Int) -> Bool { status_of(pid) is some(status) and status.state != 'Z' }
+
+// A shell that's starting a command waits in that call if the command is stopped first.
+pub fn is_suspended(pid: Int) -> Bool {
+  status = status_of(pid) else return false
+  status.is_stopped()
+    or (status.state == 'D'
+      and children_of(pid).filter_map(status_of).any(child => child.is_stopped()))
+}
+
+pub fn is_parent_suspended() -> Bool {
+  status_of(Process.pid()) is some(own) and is_suspended(own.parent)
+}
+
 pub fn is_in_own_group(pid: Int) -> Bool {
   status_of(pid)?.group == Process.identity().process_group
 }
@@ -68,13 +92,15 @@ pub fn suspend_self() { _ = ProcessControl.signal(Process.pid(), :stop) }
 
 test "a real line is read, whatever the program's name" {
   name = each("solver", "a) S 1 2 (b", "")
-  line = "15503 ({name}) R 15484 15485 1436 34816 -1 4194304 143 0 0 0 0 0 0 0 20 0 2 0 84437 "
+  line = "15503 ({name}) R 15484 15485 1436 34816 -1 4194304 143 0 0 0 1 2 3 4 20 0 2 0 84437 "
     + "452796416 446 18446744073709551615 140384123445248 140384125124608 140726681793312 0 0 0 "
     + "25251847 524288 0 0 0 0 17 2 0 0 0 0 0\n"
   expect parse(line) == Status {
     pid: 15503,
     start_time: 84437,
-    is_stopped: false,
+    state: 'R',
+    cpu_time: 10,
+    parent: 15484,
     group: 15485,
     session: 1436,
     has_terminal: true,

@@ -1,30 +1,59 @@
 // Ends a job that has run for as long as its --max-run allows.
 import io
 import net
+import sockets
 import ./families { Family }
 import ./keeper
+import ./stopwatches { Look, Stopwatch }
 
 // A job that's being ended has this long between TERM and KILL.
 pub const cleanup_time = 3s
 
 const look_interval = 100ms
 
-// `kill_at` is set once the job has been told to end.
+// `resumes` is a queue of SIGCONT that nothing else reads. `kill_at` is set once the job has been
+// told to end.
 pub type Timer {
   family: Family,
+  resumes: read sockets.SignalQueue,
   limit: Duration?,
-  started: MonotonicTime,
+  stopwatch: Stopwatch? = none,
   kill_at: MonotonicTime? = none,
 }
 
 // Call this once the job has started.
-pub fn Timer.new(limit: Duration?, family: Family) -> Timer {
-  Timer { family, limit, started: Clock.monotonic() }
+pub fn Timer.new(limit: Duration?, family: Family, resumes: sockets.SignalQueue) -> Timer {
+  var timer = Timer { family, resumes, limit }
+  timer.watch()
+  timer
+}
+
+// Counts the time since the last look. A job with no limit isn't looked at.
+pub fn Timer.watch(edit self) {
+  if @limit is none { return }
+
+  // The clock is read again, since this program may have been stopped just after it was read.
+  var at = Clock.monotonic(), was_continued = false
+  while @resumes.next(wait: 0s) is not none {
+    at = Clock.monotonic()
+    was_continued = true
+  }
+
+  look = Look { at, state: @family.state(), was_continued }
+  if edit @stopwatch is some(stopwatch) {
+    stopwatch.add(look)
+  } else {
+    @stopwatch = Stopwatch(look)
+  }
+}
+
+fn Timer.is_used_up(self) -> Bool {
+  @limit is some(limit) and @stopwatch is some(stopwatch) and stopwatch.used >= limit
 }
 
 pub fn Timer.has_run_out(self) -> Bool { @kill_at is not none }
 
-// How long its owner may wait before it calls `enforce` again.
+// How long its owner may wait before it calls `watch` or `enforce` again.
 pub fn Timer.rest(self) -> Duration {
   if @limit is none { forever } else { look_interval }
 }
@@ -36,10 +65,11 @@ pub fn Timer.announce(self) { io.print_error("seats: this job has reached its --
 
 // A keeper passes its `line`, so that the wrapper knows too, and prints the message.
 pub fn Timer.enforce(edit self, line: read net.Conn? = none) {
+  @watch()
   if @kill_at is some(deadline) {
     // A process that's stopped can't save its work.
     if Clock.monotonic() < deadline { @family.resume() } else { @family.signal(:kill) }
-  } else if @limit is some(limit) and Clock.monotonic() - @started >= limit {
+  } else if @is_used_up() {
     @run_out()
     if not (line is some(wrapper) and keeper.tell_time_is_up(wrapper)) { @announce() }
     @family.signal(:term)
