@@ -9,6 +9,7 @@ import tasks
 import unix { SignalKind }
 import ./families { Family }
 import ./keeper
+import ./notices { Notice }
 import ./orphans { Orphans }
 import ./pool { Hold }
 import ./processes
@@ -16,7 +17,9 @@ import ./slots { Mode }
 import ./timers { Timer }
 
 pub data Job { program: Text, arguments: List<Text> }
-pub type Ending = exited(Int) | killed(Int) | wanted_terminal | out_of_time
+
+// A job that's `out_of_time` may have a message that couldn't be printed yet.
+pub type Ending = exited(Int) | killed(Int) | wanted_terminal | out_of_time(Notice?)
 
 pub data NotStarted { program: Text, reason: system.FsError? }
 
@@ -153,7 +156,7 @@ pub fn ending_of(child: exec.Child) -> Ending {
 }
 
 pub fn ending_under(timer: Timer, ending: Ending) -> Ending {
-  if timer.has_run_out() { :out_of_time } else { ending }
+  if timer.has_run_out() { :out_of_time(timer.notice) } else { ending }
 }
 
 // Ctrl-Z would put off killing a job that has run out of time.

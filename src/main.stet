@@ -114,7 +114,10 @@ fn exit_code_of(ending: jobs.Ending) -> u8 {
       u8(128 + number)
     }
     :wanted_terminal => not_runnable_code
-    :out_of_time => out_of_time_code
+    :out_of_time(unfinished) => {
+      if unfinished is some(notice) { notice.finish() }
+      out_of_time_code
+    }
   }
 }
 
@@ -126,7 +129,9 @@ fn run_job(folder: Path, job: Job, options: RunOptions) -> u8 {
   }
 
   hold = admission.acquire(folder, request, options.max_wait else forever)
-  exit_code_of(jobs.run(job, hold, jobs.has_terminal(), folder, options.max_run))
+  ending = jobs.run(job, hold, jobs.has_terminal(), folder, options.max_run)
+  drop(hold)  // There may be a message left to print, which could take any time.
+  exit_code_of(ending)
 }
 
 fn show_status(folder: Path) {

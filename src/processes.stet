@@ -13,6 +13,7 @@ pub data Status {
   group: Int,
   session: Int,
   has_terminal: Bool,
+  foreground_group: Int,
   ignored_signals: Int,
 }
 
@@ -36,6 +37,7 @@ fn parse(stat: [u8]) -> Status? {
     group: try field(fields, 5),
     session: try field(fields, 6),
     has_terminal: (try field(fields, 7)) != 0,
+    foreground_group: try field(fields, 8),
     ignored_signals: try field(fields, 33),
   }
 }
@@ -77,6 +79,10 @@ pub fn is_in_own_group(pid: Int) -> Bool {
   status_of(pid)?.group == Process.identity().process_group
 }
 
+pub fn is_in_background() -> Bool {
+  status_of(Process.pid()) is some(own) and own.group != own.foreground_group
+}
+
 // Whether Ctrl-Z would suspend this process if it weren't caught. Where it wouldn't, nobody is
 // ready to resume the process either: a session's first group has no shell above it.
 pub fn can_suspend_self() -> Bool {
@@ -104,6 +110,7 @@ test "a real line is read, whatever the program's name" {
     group: 15485,
     session: 1436,
     has_terminal: true,
+    foreground_group: -1,
     ignored_signals: 524288,
   }
 }

@@ -1,9 +1,9 @@
 // Ends a job that has run for as long as its --max-run allows.
-import io
 import net
 import sockets
 import ./families { Family }
 import ./keeper
+import ./notices { Notice }
 import ./stopwatches { Look, Stopwatch }
 
 // A job that's being ended has this long between TERM and KILL.
@@ -19,6 +19,7 @@ pub type Timer {
   limit: Duration?,
   stopwatch: Stopwatch? = none,
   kill_at: MonotonicTime? = none,
+  pub readonly notice: Notice? = none,
 }
 
 // Call this once the job has started.
@@ -28,9 +29,11 @@ pub fn Timer.new(limit: Duration?, family: Family, resumes: sockets.SignalQueue)
   timer
 }
 
-// Counts the time since the last look. A job with no limit isn't looked at.
+// Counts the time since the last look, and goes on with a message that had to wait. A job with no
+// limit isn't looked at.
 pub fn Timer.watch(edit self) {
   if @limit is none { return }
+  @try_to_print()
 
   // The clock is read again, since this program may have been stopped just after it was read.
   var at = Clock.monotonic(), was_continued = false
@@ -61,7 +64,14 @@ pub fn Timer.rest(self) -> Duration {
 // Starts the job's last seconds.
 pub fn Timer.run_out(edit self) { @kill_at = Clock.monotonic() + cleanup_time }
 
-pub fn Timer.announce(self) { io.print_error("seats: this job has reached its --max-run") }
+pub fn Timer.announce(edit self) {
+  @notice = Notice("seats: this job has reached its --max-run")
+  @try_to_print()
+}
+
+fn Timer.try_to_print(edit self) {
+  if edit @notice is some(notice) { notice.try_to_print() }
+}
 
 // A keeper passes its `line`, so that the wrapper knows too, and prints the message.
 pub fn Timer.enforce(edit self, line: read net.Conn? = none) {

@@ -27,7 +27,7 @@ def check_all(check, cases):
 class Job:
     """A shell script that runs under `seats`, with a feature and a folder of its own."""
 
-    def __init__(self, kind, limit, script):
+    def __init__(self, kind, limit, script, stderr=None):
         self.name = names.pop()
         os.mkdir(self.name)
         flags = ["-eann", "-n", self.name, "-t", limit] + ([] if kind == "batch" else ["-i"])
@@ -43,7 +43,7 @@ class Job:
                 cwd=self.name,
                 stdin=subprocess.DEVNULL,
                 stdout=output,
-                stderr=errors,
+                stderr=stderr or errors,
                 start_new_session=True,
             )
         atexit.register(self.wrapper.kill)
@@ -67,10 +67,10 @@ class Job:
                 pass
         return found
 
-    def check_end(self, code, seconds, wrapper_code=None):
-        """Checks that it ends no sooner than `seconds` after it began, and within 1 s of that."""
+    def check_end(self, code, seconds, wrapper_code=None, lateness=1):
+        """Checks that it ends no sooner than `seconds` after it began, and not much later."""
         assert self.wrapper.wait(30) == (wrapper_code or code), (self.wrapper.returncode, self.errors())
         now = time.monotonic()
-        assert self.began + seconds <= now < self.running_by + seconds + 1, now - self.began
+        assert self.began + seconds <= now < self.running_by + seconds + lateness, now - self.began
         assert self.errors() == (MESSAGE if code == 123 else ""), self.errors()
         assert not self.processes() and not is_taken(f"{self.name}.1")
