@@ -231,6 +231,8 @@ pub fn acquire(folder: Path, request: Request, max_wait: Duration) -> Hold {
   var waiter = Waiter { place, recorder, pacer: Pacer(max_wait), announced: Set() }
   var caller: Caller = :new_job
   loop {
+    invariant if caller == :new_job { Waiter.pause never called }
+
     match waiter.look(folder, caller) {
       :held(hold) => return hold
       :blocked(obstacle) => {

@@ -214,6 +214,14 @@ fn supervise(
   signals: sockets.SignalQueue,
   edit timer: Timer,
 ) -> Ending {
+  claim timer.has_run_out() == ((old timer).has_run_out() or Timer.run_out called)
+  claim result is not :out_of_time(_)
+  claim if not timer.has_run_out() {
+    (result is :wanted_terminal) == (mode == :batch and was_stopped_for_terminal())
+  }
+
+  claim orphans.running_children never called
+
   loop {
     rest = timer.rest()
     (event, received) = tasks.race(() => Exec.wait(child), () => signals.next(wait: rest))
@@ -240,6 +248,13 @@ fn supervise(
 
 // Waits for the processes that a job has left behind.
 fn outlast(left: Orphans, signals: sockets.SignalQueue, edit timer: Timer) {
+  claim if succeeds {
+    last orphans.running_children() returned children
+      and every child in children { left.bystanders.has(child) }
+  }
+
+  claim timer.has_run_out() == ((old timer).has_run_out() or Timer.run_out called)
+
   while left.are_running() {
     timer.enforce()
     signal = signals.next(wait: min(timer.rest(), 1s)) else continue
@@ -270,13 +285,14 @@ spec fn was_stopped_for_terminal() -> Bool {
 // Returns how the job's first process ended, once all of its processes have.
 pub fn run(job: Job, hold: Hold, is_on_terminal: Bool, folder: Path, max_run: Duration?) -> Ending {
   // A tree inherits every slot file. Any other job is left to a keeper, which is told of every slot
-  // and isn't killed with this program.
+  // and the time limit, and isn't killed with this program.
   claim before exec.start(_, options) {
     if options.group is :tree(_) {
       passes_all(options, hold.files)
     } else {
-      options.parent_death_signal == :hup
-        and any keeper.command_for(_, _, orders) returned _ { orders.slots == hold.slots }
+      options.parent_death_signal == :hup and any keeper.command_for(_, _, orders) returned _ {
+        orders.slots == hold.slots and orders.max_run == max_run
+      }
     }
   }
 
@@ -286,18 +302,27 @@ pub fn run(job: Job, hold: Hold, is_on_terminal: Bool, folder: Path, max_run: Du
   claim exec.start never returned :started(_)
     or any Exec.wait(_) returned event { event is :exited(_) | :killed(_) }
 
-  // Only a batch job is evicted, and just when it was seen stopped by SIGTTIN or SIGTTOU.
-  claim before evict(_, _) { hold.request.mode == :batch and was_stopped_for_terminal() }
-  claim if succeeds {
+  // Only a batch job is evicted, and just when it was seen stopped by SIGTTIN or SIGTTOU,
+  // unless it has run out of time.
+  claim before evict(_, _) {
+    hold.request.mode == :batch and was_stopped_for_terminal() and Timer.run_out never called
+  }
+
+  claim if succeeds and result is not :out_of_time(_) {
     (result is :wanted_terminal) == (hold.request.mode == :batch and was_stopped_for_terminal())
   }
+
+  // The timer has the job's own limit, and starts after the job, so waiting doesn't count.
+  claim before Timer.new(limit, _, _) { limit == max_run and exec.start returned :started(_) }
+  claim if succeeds { (result is :out_of_time(_)) == Timer.run_out called }
 
   // Then it looks for what's left of the job, until it finds only the children from before that.
   // Only a tree that exits needs no look, since its tracker has seen every process end.
   claim before orphans.adopt() { exec.start never called }
   claim if succeeds { has_no_orphans() }
   claim if succeeds {
-    (result is :exited(_) and any exec.start(_, options) returned _ { options.group is :tree(_) })
+    (Exec.wait returned :exited(_)
+        and any exec.start(_, options) returned _ { options.group is :tree(_) })
       or after Exec.wait(_) returned _ { orphans.running_children returned _ }
   }
 

@@ -53,6 +53,8 @@ pub fn tell_time_is_up(line: net.Conn) -> Bool { send(line, time_is_up) }
 
 // The wrapper's side of the line. Returns once the keeper has let go of it.
 pub fn attend(keeper: exec.Child, line: net.Conn, signals: sockets.SignalQueue, edit timer: Timer) {
+  claim timer.has_run_out() == ((old timer).has_run_out() or Timer.run_out called)
+
   loop {
     var asked = List<u8>()
     rest = timer.rest()
@@ -163,6 +165,10 @@ pub fn keep(folder: Path, job: Job, orders: Orders) -> Ending {
 
   claim before catch_up(_) { pool.hold_again returned _ }
   claim before exec.start(_, _) { catch_up returned some(_) }
+
+  claim before Timer.new(limit, _, _) {
+    limit == orders.max_run and exec.start returned :started(_)
+  }
 
   // Whatever becomes of the wrapper, the slots are held until the job's first process has ended,
   // and a later look has found nothing that it left behind.

@@ -10,6 +10,7 @@ import time
 import unix { SignalKind }
 import ./admission
 import ./covers
+import ./families
 import ./jobs { Job }
 import ./keeper
 import ./licenses { Features }
@@ -18,6 +19,7 @@ import ./pool
 import ./reports
 import ./slots { Label, Owner, Request }
 import ./tables
+import ./timers
 import ./wait_log
 
 // Nothing is started until an attempt has got its slots, and they're only taken there. A keeper
@@ -40,17 +42,23 @@ claim before pool.Turn.attempt(_, stocks, _) {
 // The pool's lock is only taken where it's sure to be given back soon.
 claim never uses pool.take_turn except [admission.with_turn]
 
-// A job runs under the very hold that was granted to the request on its command line.
-claim before jobs.run(_, hold, _, _, _) {
+// A job runs under the very hold that was granted to the request on its command line, and
+// with the time limit that's there.
+claim before jobs.run(_, hold, _, _, max_run) {
   (any pool.Turn.attempt(_, _, _) returned :held(granted) { identical(hold, granted) })
     and any cli.read<Options>(_, _, _, _, _) returned options {
-      options.action is :run(_, _, asked) and is_request_of(hold.request, asked)
+      options.action is :run(_, _, asked)
+        and is_request_of(hold.request, asked)
+        and max_run == asked.max_run
     }
 }
 
 // There's no other way to start a job, and a lock is only ever released by closing its file.
 claim never uses exec.start except [jobs.run, keeper.keep]
 claim never uses io.File.unlock
+
+// A job is only ended for its time where that's checked.
+claim never uses families.Family.signal except [timers.Timer.enforce]
 
 spec fn is_request_of(request: Request, asked: RunOptions) -> Bool {
   request.owner.engineer == asked.engineer

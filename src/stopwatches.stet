@@ -23,6 +23,8 @@ pub fn Stopwatch.new(take first: Look) -> Stopwatch {
   Stopwatch { used: 0s, started: first.at, last: first }
 }
 
+pub spec fn Stopwatch.elapsed(self) -> Duration { @last.at - @started }
+
 fn ran_between(earlier: Look, later: Look) -> Bool {
   if later.was_continued or later.at - earlier.at > longest_gap { return false }
   match earlier.state {
@@ -34,6 +36,26 @@ fn ran_between(earlier: Look, later: Look) -> Bool {
 
 pub fn Stopwatch.add(edit self, take look: Look) {
   require look.at >= @last.at
+
+  // No time is charged if either look found the job suspended, or stopped with nothing working.
+  spec earlier = old @last
+  claim if look.was_continued
+      or earlier.state is :suspended
+      or look.state is :suspended
+      or (earlier.state is :running) != (look.state is :running)
+      or (earlier.state is :stopped(_) and earlier.state == look.state) {
+    @used == old @used
+  }
+
+  // A job that runs on is charged all of its time, so long as it's looked at every second.
+  claim if earlier.state is :running
+      and look.state is :running
+      and not look.was_continued
+      and look.at - earlier.at <= 1s {
+    @used == old @used + (look.at - earlier.at)
+  }
+
+  claim @started == old @started and @last == look
 
   if ran_between(@last, look) { @used += look.at - @last.at }
   @last = look

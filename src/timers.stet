@@ -51,6 +51,11 @@ pub fn Timer.watch(edit self) {
 }
 
 fn Timer.is_used_up(self) -> Bool {
+  // However the job has behaved, this is false until all of its time has passed.
+  claim if result {
+    @limit is some(limit) and @stopwatch is some(watch) and watch.elapsed() >= limit
+  }
+
   @limit is some(limit) and @stopwatch is some(stopwatch) and stopwatch.used >= limit
 }
 
@@ -62,7 +67,11 @@ pub fn Timer.rest(self) -> Duration {
 }
 
 // Starts the job's last seconds.
-pub fn Timer.run_out(edit self) { @kill_at = Clock.monotonic() + cleanup_time }
+pub fn Timer.run_out(edit self) {
+  claim last Clock.monotonic returned now and @kill_at == now + 3s
+
+  @kill_at = Clock.monotonic() + cleanup_time
+}
 
 pub fn Timer.announce(edit self) {
   @notice = Notice("seats: this job has reached its --max-run")
@@ -75,6 +84,18 @@ fn Timer.try_to_print(edit self) {
 
 // A keeper passes its `line`, so that the wrapper knows too, and prints the message.
 pub fn Timer.enforce(edit self, line: read net.Conn? = none) {
+  // A job is sent TERM once, just when its stopwatch has reached its limit, and never without one.
+  claim @limit == old @limit
+  claim @has_run_out() == ((old self).has_run_out() or Timer.run_out called)
+  claim @has_run_out() == ((old self).has_run_out() or @is_used_up())
+  claim Family.signal(signal: :term).calls.size
+    == if @has_run_out() and not (old self).has_run_out() { 1 } else { 0 }
+
+  // It has 3 s from then, and after those it's killed.
+  claim if (old self).has_run_out() { @kill_at == old @kill_at }
+  claim Family.signal(signal: :kill) called
+    == (old @kill_at is some(deadline) and last Clock.monotonic returned now and now >= deadline)
+
   @watch()
   if @kill_at is some(deadline) {
     // A process that's stopped can't save its work.
