@@ -1,7 +1,7 @@
 # Notes
 
 ## Open questions
-- Does time spent suspended count toward `--max-run`? The ticket doesn't say. It doesn't here, since that would break rule 8, so a job that's suspended on Friday still has its licenses on Monday. "Other rules" says which jobs are suspended.
+- Does time spent suspended count toward `--max-run`? The ticket doesn't say. It doesn't here, since that would break rule 8, so a job that's suspended on Friday still has its licenses on Monday. "Other rules" says which jobs are suspended. One whose wrapper is stopped counts as suspended even if some of it runs on, since nothing is then awake to time it.
 
 ## Rules that must always hold
 1. We never use more copies than we bought.
@@ -50,9 +50,9 @@
 - Ctrl-Z does nothing where no shell could resume the job, as under `ssh -t` or in `$(...)`.
 - While a batch job is being ended for wanting the terminal, it's continued each time that the terminal stops it again, and Ctrl-Z does nothing. An interactive job is never ended for that, even if it has no terminal.
 - For `--max-run`, a job is suspended while its wrapper is stopped, as by Ctrl-Z. It's also suspended while its first process is stopped and its others are idle. Once the first has ended, all those that it left behind have to be stopped. Stopping only a solver that a script is waiting for doesn't suspend the job.
-- At `--max-run`, every process of the job is sent TERM and continued, even if it has the terminal or a session of its own. Ctrl-Z doesn't put off the kill.
+- At `--max-run`, every process of the job is sent TERM, even if it has the terminal or a session of its own. Until the kill, any that's stopped is continued, and Ctrl-Z does nothing.
 - A job that's already being ended, for its time or for wanting the terminal, isn't ended again for the other. The first reason gives the message and the exit code.
 - `--max-run` still holds after one of a job's two `seats` processes is killed.
-- A standard error that's blocked puts off the message about `--max-run`, and so the exit of `run`, but not the end of the job or the freeing of its slots.
+- A standard error that's blocked, or a terminal that would stop `seats` for writing, puts off the message about `--max-run`, and so the exit of `run`, but not the end of the job or the freeing of its slots.
 - A batch job that's started from a terminal reads an empty input.
 - A job inherits its slot files in the lowest free descriptors, which all have to be below 66.

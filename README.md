@@ -48,8 +48,9 @@ aging    all in use  0:00:03  0:00:03  1     0:00:03
 | `-s`, `--study NAME` | The study that it's part of |
 | `-i`, `--interactive` | It may use the places set aside, and the terminal. Any other job is a batch job |
 | `-w`, `--max-wait TIME` | Give up after this long, such as `0s` or `2h` |
+| `-t`, `--max-run TIME` | End the job once it has run for this long, which must be more than zero. The default is no limit |
 
-`run` exits with the job's code. Its own are 124 if it gave up waiting, 125 for a bad pool or a request that can never be met, 126 or 127 if the program can't be run or found, and 2 for a wrong command line.
+`run` exits with the job's code. Its own are 123 if the job reached its `--max-run`, 124 if it gave up waiting, 125 for a bad pool or a request that can never be met, 126 or 127 if the program can't be run or found, and 2 for a wrong command line.
 
 **Waiting jobs take turns,** in the order that `status` lists them. Each rule breaks the ties of those before it:
 1. Interactive before batch.
@@ -71,6 +72,8 @@ Of the jobs that have a cover now, the first starts, and then the order is worke
 ```
 
 **A batch job that wants the terminal,** as for a password or a pager, could never go on. When its first process is stopped for that, by SIGTTIN or SIGTTOU, `seats` says so and sends it TERM. Whatever is left 3 s later is killed, and `run` exits with 126. A job that's stopped by Ctrl-Z or SIGSTOP is left alone.
+
+**A job that runs too long** is ended within 1 s of its `--max-run`, along with whatever it left in the background. `seats` says so and sends all of its processes TERM, so that they can save their work. Whatever is left 3 s later is killed, and `run` exits with 123, however the job answered. Time spent waiting for licenses doesn't count. Nor does time spent suspended, by Ctrl-Z or by a SIGSTOP of the job's first process while its others are idle.
 
 **Least wasteful** means the fewest features in newly taken slots, then the fewest such slots, and then the fewest features in the slots that are reused.
 
@@ -103,8 +106,15 @@ Keeping the queue is only tested: who is in it, who is passed over, restarting c
 - A job starts only under the hold that was granted to the engineer, study, needs and kind on its command line, and it's passed each of those files. For a job with a keeper, what's proved is that the keeper's orders name just those slots, and that it locks and passes on each slot in its orders. Handing over the orders is only tested.
 - The wrapper keeps those files open, and unlocks none, until it has seen the job or its keeper end. If the job had a keeper, was killed or wanted the terminal, the wrapper also waits for the processes that were left behind, unless it fails to list them. For any other job, Stet's helper does that waiting, which is only tested.
 - A keeper doesn't return until it has seen the job's first process end and has then found no other, unless it fails to list them. That it outlives its wrapper, with its locks, is only tested.
-- A job is ended for wanting the terminal just when it's a batch job whose first process was seen stopped by SIGTTIN or SIGTTOU. The message, the signals that end it, the 3 s and the exit code are only tested.
+- A job is ended for wanting the terminal just when it's a batch job whose first process was seen stopped by SIGTTIN or SIGTTOU, unless it has run out of time. The message, the signals that end it, the 3 s and the exit code are only tested.
 - None of the wrapper's own messages is printed while it has the pool locked.
+
+**Ending a job for its time.** Given what each look at the job found, these are proved:
+- A job is timed against the `--max-run` on its command line, and only once it has been started, so never while it waits. Handing the limit to a keeper is only tested.
+- It's never charged more time than has passed, and none next to a look that found it suspended. It's charged all the time between two looks that found it running, unless they were over 1 s apart or `seats` itself was resumed between them.
+- A check of its time sends it TERM just when it has first been charged its limit, and never if it has none. A check sends KILL just when 3 s have passed since that.
+
+That the checks come often enough, and so that nothing is left 5 s after the limit, is only tested. So are telling whether a job is suspended, reaching all of its processes, taking over from a killed `seats`, the message and the exit code.
 
 **Reporting.** It's proved that a wait records only the shortages that its looks found, or forecast from the starts of those ahead. A wait that's read back counts once, as one job for each of those and for no other, unless it began before the `--since` moment, and then it doesn't count. The times, the saved log and turning the date into that moment are only tested.
 
@@ -119,7 +129,9 @@ The proofs stop at the operating system, and they don't rule out a crash. These 
 - If the terminal stops some other process of a batch job, but not its first, nothing notices. The job keeps its slots until it's interrupted.
 - A job that wants the terminal is ended only once the message has been written, so a standard error that's blocked, as by Ctrl-S or a full pipe, puts that off.
 - If a batch job's helper is killed while the job is suspended, `fg` doesn't resume what's left of the job. It stays counted until it's killed, or is sent SIGCONT and ends.
-- It needs /proc.
+- `--max-run` stands still while the wrapper is suspended, even if some of the job runs on, as it does if it ignores Ctrl-Z or has a session of its own, or if only the wrapper was sent SIGSTOP. A SIGSTOP of `seats` in the job's last 3 s can put off the kill. So can the terminal, if an interactive job uses it from the background then, since that stops `seats` too.
+- A job with `--max-run` is looked at every 0.1 s, for about 0.006 of a core. So each suspension may give it up to 0.2 s more, and one that falls between two looks may count. A job of 5,000 processes is gone within 1 s of its TERM, or within 4 s if it ignores that.
+- It needs /proc, and `--max-run` needs /proc/PID/task/TID/children there. A process that `seats` may not signal, as under sudo, isn't ended.
 - The first version of `seats` didn't record a slot's features and runs, so let its jobs end before you edit licenses.json. It treats the pool as bad while a newer version's job holds a slot.
 - Waiters of the version before turns take any slot that they find free. That version treats a pool with `per_engineer` as bad, and a wait `at the engineer's limit` as a damaged record, so let its waiters start before you add a limit.
 - 1,000 queued jobs of 0.2 s pass through four slots in 54 s, with or without limits. While they wait, they use about 0.8 of a core, and `status` takes about 0.02 s. That speed needs a disk that can hold named pipes.
