@@ -24,6 +24,8 @@ pub type Timer {
 
 // Call this once the job has started.
 pub fn Timer.new(limit: Duration?, family: Family, resumes: sockets.SignalQueue) -> Timer {
+  claim result.limit == limit and not result.has_run_out()
+
   var timer = Timer { family, resumes, limit }
   timer.watch()
   timer
@@ -32,6 +34,14 @@ pub fn Timer.new(limit: Duration?, family: Family, resumes: sockets.SignalQueue)
 // Counts the time since the last look, and goes on with a message that had to wait. A job with no
 // limit isn't looked at.
 pub fn Timer.watch(edit self) {
+  claim @limit == old @limit
+  claim if @limit is not none {
+    if (old @stopwatch) is none { Stopwatch.new called } else { Stopwatch.add called }
+  }
+
+  claim before Stopwatch.new(look) { last Clock.monotonic returned now and look.at == now }
+  claim before Stopwatch.add(_, look) { last Clock.monotonic returned now and look.at == now }
+
   if @limit is none { return }
   @try_to_print()
 
@@ -51,6 +61,8 @@ pub fn Timer.watch(edit self) {
 }
 
 fn Timer.is_used_up(self) -> Bool {
+  claim result == (@limit is some(limit) and @stopwatch is some(watch) and watch.used >= limit)
+
   // However the job has behaved, this is false until all of its time has passed.
   claim if result {
     @limit is some(limit) and @stopwatch is some(watch) and watch.elapsed() >= limit
