@@ -15,7 +15,9 @@ def signal_each(pids, number):
 def check_resumed(kind, stopped, pauses):
     """A job that's resumed has the rest of its time, and no more."""
     job = Job(kind, "1.5s", "exec sleep 20")
-    pids = [job.first] if stopped == "the job" else job.processes()
+    pids = [job.first]
+    if stopped == "seats too":
+        pids = [job.wrapper.pid, *children_of(job.wrapper.pid), job.first]
     time.sleep(0.3)
     suspended = 0
     for seconds in pauses:

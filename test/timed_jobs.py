@@ -58,10 +58,10 @@ class Job:
 
     def processes(self):
         """Every process that works in the job's folder, including those of `seats`."""
-        found = []
+        found, folder = [], os.path.realpath(self.name)
         for pid in filter(str.isdigit, os.listdir("/proc")):
             try:
-                if os.readlink(f"/proc/{pid}/cwd") == os.path.realpath(self.name):
+                if os.readlink(f"/proc/{pid}/cwd") == folder:
                     found.append(int(pid))
             except OSError:  # It has ended, or it's another user's.
                 pass
