@@ -45,9 +45,11 @@ pub fn Orphans.running(self) -> List<Int> {
   running_children().filter(child => not @bystanders.has(child)).map(child => child.pid)
 }
 
+// A process that ends during the listing may leave children that it doesn't show. It's then
+// unreaped, and its SIGCHLD makes the caller ask again.
 pub fn Orphans.are_running(self) -> Bool {
   reap()
-  not @running().is_empty()
+  not @running().is_empty() or (Exec.unreaped() is :ok(ended) and not ended.is_empty())
 }
 
 pub fn reap() {
