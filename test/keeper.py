@@ -1,5 +1,6 @@
 #!/usr/bin/env python3
 """A job that has a keeper gets what it would from the wrapper alone, and ends in the same way."""
+import contextlib
 import os
 import random
 import signal
@@ -39,7 +40,10 @@ started("solver")
 [keeper] = children_of(session.pid)
 os.kill(session.pid, signal.SIGKILL)
 assert session.ending() == -signal.SIGKILL
-held = [os.readlink(f"/proc/{keeper}/fd/{fd}") for fd in os.listdir(f"/proc/{keeper}/fd")]
+held = []
+for fd in os.listdir(f"/proc/{keeper}/fd"):
+    with contextlib.suppress(FileNotFoundError):  # It opens others briefly, as it looks at /proc.
+        held.append(os.readlink(f"/proc/{keeper}/fd/{fd}"))
 assert all(os.path.realpath(f"pool/slots/{name}.1") in held for name in features), held
 finish("solver")
 eventually(lambda: not state_of(keeper) and not is_taken("f0.1"))
