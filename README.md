@@ -90,13 +90,17 @@ Of the jobs that have a cover now, the first starts, and then the order is worke
 - A batch job never gets a place that's set aside, even by sharing. Nor does it start if batch jobs would then have more copies of a feature that it needs than those that aren't set aside.
 - No slot is opened that takes its engineer over the allowance's `per_engineer`.
 - A job joins a slot only if today's terms let it share with every run that's in it.
-- A slot is counted for at least the copies that its runs use. This line and the one above hold if each run was put on record as it entered. Writing and reading that file is only tested.
+- A slot is counted for at least the copies that its runs use.
 - A grant covers every need, and no other cover within these rules is less wasteful.
-- A request is found short only if some feature has no slot for it. Exactly those features are named, each with its true cause. In this line and the one above, a slot doesn't count if any of its features would be over the copies allowed, or if the job needs one that its allowance has gained since it was opened. Both only happen while a slot from before an edit is taken.
+- A request is found short only if some feature has no slot for it. Exactly those features are named, each with its true cause.
 - A job is told that it "can never get" a feature if an empty pool couldn't serve it either, and only then, so never for a limit. Once it has begun to wait, a bad pool doesn't turn it away, as it does a new job. That it gives up only at `--max-wait` is only tested.
 
+The rules on joining and counting a slot rely on its record listing every run that entered it. Writing and reading that record is only tested.
+
+The rules on waste and shortages leave out two kinds of slot, which arise only while a job from before an edit is running: one with a feature that would go over the copies allowed, and one that was opened before its allowance gained a feature that the job needs.
+
 **Taking turns.** Given the queue that a job has read, these are proved:
-- It doesn't start while a job that's ahead of it by the four rules has a cover, and needs a feature of an allowance that it could use.
+- It doesn't start while a job that's ahead of it by the four rules has a cover, if one allowance could serve both.
 - If it has a cover, it waits only when another job that has one too is ahead of it or level with it. So a job with no cover holds up nobody.
 
 Keeping the queue is only tested: who is in it, who is passed over, restarting clocks, and waking the next job. So are the order in `status` and what's left for a job after those ahead. The claims take the count of an engineer's slots for rule 2 from the code. src/forecasts.tests checks it, the order and what's left against a slow model.
@@ -104,19 +108,26 @@ Keeping the queue is only tested: who is in it, who is passed over, restarting c
 **Holding.** These are proved too:
 - An attempt that comes up short takes no slot. One that succeeds has the file of each slot that it was granted, and has locked it.
 - A job starts only under the hold that was granted to the engineer, study, needs and kind on its command line, and it's passed each of those files. For a job with a keeper, what's proved is that the keeper's orders name just those slots, and that it locks and passes on each slot in its orders. Handing over the orders is only tested.
-- The wrapper keeps those files open, and unlocks none, until it has seen the job or its keeper end. If the job had a keeper, was killed or wanted the terminal, the wrapper also waits for the processes that were left behind, unless it fails to list them. For any other job, Stet's helper does that waiting, which is only tested.
+- The wrapper keeps those files open, and unlocks none, until it has seen the job or its keeper end. If the job had a keeper or was killed by a signal, the wrapper also waits for the processes that were left behind, unless it fails to list them. For any other job, Stet's helper does that waiting, which is only tested.
 - A keeper doesn't return until it has seen the job's first process end and has then found no other, unless it fails to list them. That it outlives its wrapper, with its locks, is only tested.
 - A job is ended for wanting the terminal just when it's a batch job whose first process was seen stopped by SIGTTIN or SIGTTOU, unless it has run out of time. The message, the signals that end it, the 3 s and the exit code are only tested.
 - None of the wrapper's own messages is printed while it has the pool locked.
 
-**Ending a job for its time.** Given what each look at the job found, these are proved:
+None of these says that a slot is freed promptly, or that `seats` waits for and ends only the job's own processes. Both are only tested.
+
+**Ending a job for its time.** `seats` looks at a job every so often, and adds up the time that it has used. Given what each look found, these are proved:
 - A job is timed against the `--max-run` on its command line, and only once it has been started, so never while it waits. Handing the limit to a keeper is only tested.
-- It's never charged more time than has passed, and none next to a look that found it suspended. It's charged all the time between two looks that found it running, unless they were over 1 s apart or `seats` itself was resumed between them.
-- A check of its time sends it TERM just when it has first been charged its limit, and never if it has none. A check sends KILL just when 3 s have passed since that.
+- The time used is never more than the time that has passed. The time between two looks is left out if either found the job suspended.
+- The time between two looks counts in full if both found the job running, unless they were over 1 s apart or `seats` itself was resumed between them. That it counts while the first process is stopped and others work on is only tested.
+- When `seats` checks the time used, it decides on TERM just if that has newly reached the limit, so never for a job with no limit. It decides on KILL just if 3 s have passed since then.
 
-That the checks come often enough, and so that nothing is left 5 s after the limit, is only tested. So are telling whether a job is suspended, reaching all of its processes, taking over from a killed `seats`, the message and the exit code.
+That a job really is ended, with nothing left 5 s after its limit, is only tested. So are making the looks and checks, telling whether a job is suspended, sending the signals to all of its processes, taking over from a killed `seats`, the message and the exit code.
 
-**Reporting.** It's proved that a wait records only the shortages that its looks found, or forecast from the starts of those ahead. A wait that's read back counts once, as one job for each of those and for no other, unless it began before the `--since` moment, and then it doesn't count. The times, the saved log and turning the date into that moment are only tested.
+**Reporting.** These are proved:
+- A wait is blamed only on shortages that the job found, or that it would have once those ahead had started.
+- Each wait that's read back counts as one job for each of its shortages, and for no other. It doesn't count if it began before `--since`.
+
+That a wait is recorded at all is only tested. So are the times, the order of the report's rows, the saved log and reading the `--since` date.
 
 The proofs stop at the operating system, and they don't rule out a crash. These are only tested: finding which slots are taken, the locks themselves (so that simultaneous jobs don't collide, and a shared slot lasts until its last run ends), following a job's processes, signals and the terminal. src/pool_model.tests checks random jobs and edits against the runs that are really there, and test/edits.py rearranges the purchase under real jobs. That allowances have different names is checked whenever licenses.json is read. slow/crowds.py times 1,000 queued jobs, and isn't part of `stet test`. File modes are tested, but running as different users isn't.
 
