@@ -1,6 +1,9 @@
 #!/usr/bin/env python3
 """Nothing that a job writes to a descriptor that it inherited changes what the pool knows."""
+import itertools
+import pathlib
 import subprocess
+import sys
 from harness import *
 
 purchase(
@@ -23,3 +26,36 @@ for redirection in ["3> /dev/null", ""]:
     finish("job")
     assert codes == [0, 0, 124], codes
     assert job.wait(30) == 0 and try_now("-ebob -nthermal") == 0
+
+# This changes all that it can through each of its descriptors, directly and by name.
+SCRIBBLER = """
+import contextlib, os, sys
+for number in map(int, os.listdir("/proc/self/fd")):
+    for flags in [None, os.O_RDWR, os.O_WRONLY | os.O_APPEND, os.O_WRONLY | os.O_TRUNC]:
+        with contextlib.suppress(OSError):
+            file = os.dup(number) if flags is None else os.open(f"/proc/self/fd/{number}", flags)
+            with open(file, "wb", buffering=0) as stream:
+                stream.write(sys.argv[1].encode())
+os.execlp("sh", "sh", "-c", sys.argv[2])
+"""
+
+
+def knowledge():
+    files = {path: path.read_bytes() for path in pathlib.Path("pool").rglob("*") if path.is_file()}
+    return files, seats("status").stdout
+
+
+redirections = ["", "3> /dev/null", "3>&- 4>&-", "3> log 5> log", "<&- >&- 2>&-"]
+for case in itertools.product(["", "-i"], redirections, ["", "b", "progress\n"]):
+    mode, redirection, text = case
+    line = f'"$PROGRAM" run -eann -nthermal -nmesh {mode} "$@" {redirection}'
+    scribbler = [sys.executable, "-c", SCRIBBLER, text, until("after")]
+    session = Session("sh", "-c", line, "sh", "sh", "-c", f'{until("before")}; "$@"', "sh", *scribbler)
+    started("before")
+    known = knowledge()
+    finish("before")
+    started("after")
+    assert knowledge() == known, case
+    assert [try_now("-eann -nthermal -nmesh"), try_now("-ebob -nmesh")] == [0, 124], case
+    finish("after")
+    assert session.ending(case) == 0, case
