@@ -19,6 +19,7 @@
 13. No start takes an engineer over a limit.
 14. No job is ended for its time before it has used that up. Waiting for licenses and being suspended use none of it.
 15. Nothing of a job is left 5 s after it has used up its time.
+16. Nothing that a job writes to a descriptor that it inherited changes what the pool knows.
 
 ## Other rules
 - Each allowance's terms say which runs are related. The default is none, since sharing by mistake would break a license.
@@ -55,4 +56,4 @@
 - `--max-run` still holds after one of a job's two `seats` processes is killed.
 - A standard error that's blocked, or a terminal that would stop `seats` for writing, puts off the message about `--max-run`, and so the exit of `run`, but not the end of the job or the freeing of its slots.
 - A batch job that's started from a terminal reads an empty input.
-- A job inherits its slot files in the lowest free descriptors, which all have to be below 66.
+- A job inherits a token for each of its slots, in the lowest free descriptors, which all have to be below 66.

@@ -81,7 +81,7 @@ Of the jobs that have a cover now, the first starts, and then the order is worke
 
 **`kill -9` of `seats` leaves no solver uncounted,** because each job has a second process of `seats` that holds its slots too. An interactive job on a terminal has a *keeper*, which `ps` shows as `seats-keeper`. It kills the job's first process, and keeps the slots until the others have ended. Any other job has a helper process of Stet's, which kills all of it.
 
-**For several users,** give the pool's folder to the team's group with mode 770 before its first use. What `seats` makes inside gets the same group and access. Keep it on a local disk, and never delete slots/ while jobs run, since their locks would go with it.
+**For several users,** give the pool's folder to the team's group with mode 770 before its first use. What `seats` makes inside gets the same group and access. Keep it on a local disk, and never delete slots/ or tokens/ while jobs run, since their locks would go too.
 
 ## What's proved, and what's tested
 
@@ -106,8 +106,8 @@ The rules on waste and shortages leave out two kinds of slot, which arise only w
 Keeping the queue is only tested: who is in it, who is passed over, restarting clocks, and waking the next job. So are the order in `status` and what's left for a job after those ahead. The claims take the count of an engineer's slots for rule 2 from the code. src/forecasts.tests checks it, the order and what's left against a slow model.
 
 **Holding.** These are proved too:
-- An attempt that comes up short takes no slot. One that succeeds has the file of each slot that it was granted, and has locked it.
-- A job starts only under the hold that was granted to the engineer, study, needs and kind on its command line, and it's passed each of those files. For a job with a keeper, what's proved is that the keeper's orders name just those slots, and that it locks and passes on each slot in its orders. Handing over the orders is only tested.
+- An attempt that comes up short takes no slot. One that succeeds has locked the file of each slot that it was granted, and that slot's *token*, an empty folder that keeps it taken too.
+- A job starts only under the hold that was granted to the engineer, study, needs and kind on its command line, and it's passed each of those tokens. That it can't change the pool through its descriptors is only tested. For a job with a keeper, what's proved is that the keeper's orders name just those slots, and that it locks and passes on each slot in its orders. Handing over the orders is only tested.
 - The wrapper keeps those files open, and unlocks none, until it has seen the job or its keeper end. If the job had a keeper or was killed by a signal, the wrapper also waits for the processes that were left behind, unless it fails to list them. For any other job, Stet's helper does that waiting, which is only tested.
 - A keeper doesn't return until it has seen the job's first process end and has then found no other, unless it fails to list them. That it outlives its wrapper, with its locks, is only tested.
 - A job is ended for wanting the terminal just when it's a batch job whose first process was seen stopped by SIGTTIN or SIGTTOU, unless it has run out of time. The message, the signals that end it, the 3 s and the exit code are only tested.
@@ -136,7 +136,7 @@ The proofs stop at the operating system, and they don't rule out a crash. These 
 - A suspended wrapper or keeper keeps its slots until it's resumed or killed, even if its job has been killed meanwhile.
 - There's no daemon, so a process that SIGSTOP catches during a look at the pool holds up everyone until it's continued or killed. Their looks then take about 15 s to fail, even under a shorter `--max-wait`. A new job has no place in the queue until it has had a look.
 - A waiter that has just been suspended keeps its turn for 1.25 s, and a job that competes with it waits that out, even under `-w 0s`. One that the machine doesn't run for that long is passed over until it does.
-- `3>/dev/null` doesn't reach the job, and a write to it fails. A descriptor above 2 that's open on a folder or on a device other than a terminal counts as free, so a slot file may take its place. Redirect inside the job instead: `seats run -e ann -n thermal sh -c 'exec "$@" 3>/dev/null' sh solver input`.
+- `3>/dev/null` doesn't reach the job. A descriptor above 2 that's open on a folder or on a device other than a terminal counts as free, so a token may take its place, even that of an outer `seats run`'s token. A write to a token fails and changes nothing, whether by `>&3` or by a name such as `/dev/fd/3`. Redirect inside the job instead: `seats run -e ann -n thermal sh -c 'exec "$@" 3>/dev/null' sh solver input`.
 - If the terminal stops some other process of a batch job, but not its first, nothing notices. The job keeps its slots until it's interrupted.
 - A job that wants the terminal is ended only once the message has been written, so a standard error that's blocked, as by Ctrl-S or a full pipe, puts that off.
 - If a batch job's helper is killed while the job is suspended, `fg` doesn't resume what's left of the job. It stays counted until it's killed, or is sent SIGCONT and ends.
@@ -144,6 +144,7 @@ The proofs stop at the operating system, and they don't rule out a crash. These 
 - A job with `--max-run` is looked at every 0.1 s, for about 0.006 of a core. So each suspension may give it up to 0.2 s more, and one that falls between two looks may count. A job of 5,000 processes is gone within 1 s of its TERM, or within 4 s if it ignores that.
 - It needs /proc, and `--max-run` needs /proc/PID/task/TID/children there. A process that `seats` may not signal, as under sudo, isn't ended.
 - The first version of `seats` didn't record a slot's features and runs, so let its jobs end before you edit licenses.json. It treats the pool as bad while a newer version's job holds a slot.
+- Versions before tokens take a slot for free once the wrapper of a newer version's job, and any keeper, has been killed. Their own jobs can still overwrite a slot's record.
 - Waiters of the version before turns take any slot that they find free. That version treats a pool with `per_engineer` as bad, and a wait `at the engineer's limit` as a damaged record, so let its waiters start before you add a limit.
 - 1,000 queued jobs of 0.2 s pass through four slots in 54 s, with or without limits. While they wait, they use about 0.8 of a core, and `status` takes about 0.02 s. That speed needs a disk that can hold named pipes.
 - The search for a cover is exact, and others wait while it runs. A new job repeats the searches of those that are about to start ahead of it. Sixteen needs take 0.02 s among all 120 of their pairs, 0.2 s among 200 overlapping bundles and up to 2.5 s among 1,000, each in under 20 MB.

@@ -60,19 +60,19 @@ fn add_inherited(edit descriptors: List<net.Conn>, line: Int? = none) {
   }
 }
 
-// The job's descriptors from 3 up. Copies of the slot files fill the gaps between those that this
+// The job's descriptors from 3 up. Copies of the tokens fill the gaps between those that this
 // program inherited, so that `3> log` and make's jobserver still reach the job.
-fn descriptors_for(files: [io.File], line: Int? = none) -> List<net.Conn> {
+fn descriptors_for(tokens: [io.File], line: Int? = none) -> List<net.Conn> {
   claim if succeeds {
-    every file in files { has_copy(result, file) }
+    every token in tokens { has_copy(result, token) }
   }
 
   var descriptors = List<net.Conn>()
-  for file in files {
+  for token in tokens {
     add_inherited(edit descriptors, line)
-    match Exec.from_file(file.handle, 0) {
+    match Exec.from_file(token.handle, 0) {
       :ok(lock) => descriptors.push(lock)
-      :failed(reason) => fail file.error(reason)
+      :failed(reason) => fail token.error(reason)
     }
   }
 
@@ -105,9 +105,9 @@ fn start(job: Job, options: exec.Start) -> exec.Child {
 }
 
 // The runtime tracks all of a tree's processes, even one that starts its own session. If this
-// program is killed, the tracker kills them, and only then closes its copies of the slot files.
-fn start_tree(job: Job, files: [io.File]) -> exec.Child {
-  descriptors = descriptors_for(files)
+// program is killed, the tracker kills them, and only then closes its copies of the tokens.
+fn start_tree(job: Job, tokens: [io.File]) -> exec.Child {
+  descriptors = descriptors_for(tokens)
 
   // Reading the terminal from the background would stop the job.
   input: exec.Stdio = if Terminal.is_terminal(:input) { :discard } else { :inherit }
@@ -115,7 +115,7 @@ fn start_tree(job: Job, files: [io.File]) -> exec.Child {
 }
 
 // A tree can't use the terminal, so a job that needs it is started by a keeper. Returns that and
-// this end of its line. The other end is where the job will have its first slot file.
+// this end of its line. The other end is where the job will have its first token.
 fn start_keeper(
   job: Job,
   folder: Path,
@@ -139,8 +139,8 @@ fn start_keeper(
   (start(command, options), line)
 }
 
-pub fn start_in_foreground(job: Job, files: [io.File], line: Int) -> exec.Child {
-  descriptors = descriptors_for(files, line)
+pub fn start_in_foreground(job: Job, tokens: [io.File], line: Int) -> exec.Child {
+  descriptors = descriptors_for(tokens, line)
   start(job, options_with(descriptors))
 }
 
@@ -264,10 +264,10 @@ fn outlast(left: Orphans, signals: sockets.SignalQueue, edit timer: Timer) {
   }
 }
 
-pub spec fn passes_all(options: exec.Start, files: [io.File]) -> Bool {
-  every file in files {
+pub spec fn passes_all(options: exec.Start, tokens: [io.File]) -> Bool {
+  every token in tokens {
     any Exec.from_file(handle, _) returned :ok(lock) {
-      identical(handle, file.handle) and options.extra_fds.has(lock.id())
+      identical(handle, token.handle) and options.extra_fds.has(lock.id())
     }
   }
 }
@@ -284,11 +284,11 @@ spec fn was_stopped_for_terminal() -> Bool {
 
 // Returns how the job's first process ended, once all of its processes have.
 pub fn run(job: Job, hold: Hold, is_on_terminal: Bool, folder: Path, max_run: Duration?) -> Ending {
-  // A tree inherits every slot file. Any other job is left to a keeper, which is told of every slot
+  // A tree inherits every token. Any other job is left to a keeper, which is told of every slot
   // and the time limit, and isn't killed with this program.
   claim before exec.start(_, options) {
     if options.group is :tree(_) {
-      passes_all(options, hold.files)
+      passes_all(options, hold.tokens)
     } else {
       options.parent_death_signal == :hup and any keeper.command_for(_, _, orders) returned _ {
         orders.slots == hold.slots and orders.max_run == max_run
@@ -337,7 +337,7 @@ pub fn run(job: Job, hold: Hold, is_on_terminal: Bool, folder: Path, max_run: Du
       return ending_under(timer, ending)
     }
 
-    tree = start_tree(job, hold.files)
+    tree = start_tree(job, hold.tokens)
     var timer = Timer(max_run, Family { child: tree, kind: :tree, left }, resumes)
     ending = supervise(tree, hold.request.mode, signals, edit timer)
 

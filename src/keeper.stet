@@ -155,11 +155,10 @@ fn outlast(left: Orphans, line: net.Conn, own_signals: sockets.SignalQueue, edit
 
 // Returns how the job's first process ended, once all of its processes have.
 pub fn keep(folder: Path, job: Job, orders: Orders) -> Ending {
-  // The job inherits every slot file, and starts only if the wrapper answered once they were
-  // locked.
+  // The job inherits every token, and starts only if the wrapper answered once they were locked.
   claim before exec.start(_, options) {
     any pool.hold_again(_, slots) returned hold {
-      slots == orders.slots and jobs.passes_all(options, hold.files)
+      slots == orders.slots and jobs.passes_all(options, hold.tokens)
     }
   }
 
@@ -197,7 +196,7 @@ pub fn keep(folder: Path, job: Job, orders: Orders) -> Ending {
     [:cont],
     resumes => sockets.receive_signals(jobs.caught_signals, own_signals => {
       left = orphans.adopt()
-      child = jobs.start_in_foreground(job, hold.files, orders.line)
+      child = jobs.start_in_foreground(job, hold.tokens, orders.line)
       var timer = Timer(orders.max_run, Family { child, kind: :first_process, left }, resumes)
       for signal in early {
         // These came before there was a job, so it has had none of them from the terminal.

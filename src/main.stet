@@ -32,7 +32,7 @@ claim before exec.start(_, _) {
 claim never uses pool.hold_again except [keeper.keep]
 claim never uses pool.Turn.attempt except [admission.try_to_start]
 claim never uses pool.Turn.hold_slot except [pool.Turn.attempt]
-claim never uses pool.Turn.lock_slot except [pool.Turn.attempt]
+claim never uses pool.Turn.take_token except [pool.Turn.attempt]
 
 // A decision is made on the slots that were found taken in the same turn.
 claim before pool.Turn.attempt(_, stocks, _) {

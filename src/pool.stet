@@ -2,7 +2,11 @@
 //
 // Slot 2 of the allowance "heat" is slots/heat.2. Each run that uses it holds a shared flock on it,
 // so the kernel frees it when the last of them ends, however that happens. What the file says
-// only means something while it's locked.
+// only means something while the slot is taken.
+//
+// A job never gets that file, as it could open it again to write, through /dev/fd. It inherits a
+// lock on the slot's *token*, the folder tokens/heat.2, which nothing can write to and nobody
+// reads. Either lock keeps the slot taken.
 import backoff
 import io
 import json
@@ -15,6 +19,7 @@ import ./team_files
 
 const licenses_name = "licenses.json"
 const slots_name = "slots"
+const tokens_name = "tokens"
 
 // A file of the pool's that a person has to mend before anything more is granted.
 pub data Invalid { file: Text, reason: Text }
@@ -78,7 +83,16 @@ fn Turn.allowances(self) -> List<Allowance> {
 fn Turn.open_if_taken(self, slot_name: Str) -> io.File? {
   file = @slot_files.open_to_write(slot_name, create: false)
   file.lock(0s) catch io.Error { reason: :busy, .. } { return file }
+
+  // A slot that only earlier versions have used has no token.
+  token = open_token(@folder, slot_name) catch io.Error { reason: :missing, .. } { return none }
+  token.lock(0s) catch io.Error { reason: :busy, .. } { return file }
   none
+}
+
+fn open_token(pool: io.Folder, slot_name: Str) -> io.File {
+  path = "{tokens_name}/{slot_name}"
+  io.File.of(pool.subfolder(path).into_handle(), pool.name_of(path))
 }
 
 fn read_slot(file: io.File, features_now: Features) -> Slot {
@@ -106,14 +120,13 @@ pub fn Turn.stocks(self) -> List<Stock> {
   stocks
 }
 
-// A run's locks on its slots. They last until this and every copy of its files are closed.
-// The job inherits `files`, and so could unlock them. `own_files` lock the same slots out of its
-// reach.
+// A run's locks on its slots. They last until this and every copy of its tokens are closed.
+// The job inherits `tokens`, and so could unlock them. `files` are out of its reach.
 pub type Hold {
   pub readonly request: Request,
   pub readonly slots: List<Text>,
-  pub readonly files: List<io.File>,
-  own_files: List<io.File>,
+  pub readonly tokens: List<io.File>,
+  files: List<io.File>,
 }
 
 pub type Attempt = held(Hold) | short(List<Shortage>)
@@ -129,25 +142,31 @@ pub fn Turn.attempt(self, stocks: [Stock], request: Request) -> Attempt {
       and entrant == request
   }
 
-  claim before Turn.lock_slot(_, offer) {
+  claim before Turn.take_token(_, offer) {
     last decisions.decide(_, request) returned :granted(cover) and cover.has(offer)
   }
 
   claim if succeeds and result is :held(hold) {
     last decisions.decide(_, request) returned :granted(cover)
       and hold.files.size == cover.size
+      and hold.tokens.size == cover.size
       and hold.request == request
       and hold.slots == cover.map(offer => "{offer.allowance}.{offer.number}")
-      and every at in 0..cover.size {
+      and (every at in 0..cover.size {
         any Turn.hold_slot(_, offer, _) returned file {
           offer == cover[at] and identical(file, hold.files[at])
+        }
+      })
+      and every at in 0..cover.size {
+        any Turn.take_token(_, offer) returned token {
+          offer == cover[at] and identical(token, hold.tokens[at])
         }
       }
   }
 
   claim if succeeds and result is :short(shortages) {
     Turn.hold_slot never called
-      and Turn.lock_slot never called
+      and Turn.take_token never called
       and last decisions.decide(_, request) returned :short(decided)
       and decided == shortages
   }
@@ -157,8 +176,8 @@ pub fn Turn.attempt(self, stocks: [Stock], request: Request) -> Attempt {
     :granted(cover) => {
       var files = List<io.File>()
       for offer in cover { files.push(@hold_slot(offer, request)) }
-      own_files = cover.map(offer => @lock_slot(offer))
-      :held(Hold { request, slots: cover.map(file_name), files, own_files })
+      tokens = cover.map(offer => @take_token(offer))
+      :held(Hold { request, slots: cover.map(file_name), tokens, files })
     }
   }
 }
@@ -185,14 +204,34 @@ fn Turn.hold_slot(self, offer: Offer, request: Request) -> io.File {
     record.write_at(0, concat([slot_records.first_line(request.owner, offer.features), [letter]]))
   }
 
-  @lock_slot(offer)
+  lock_file(@slot_files, file_name(offer))
 }
 
 fn file_name(offer: Offer) -> Text { "{offer.allowance}.{offer.number}" }
 
-fn Turn.lock_slot(self, offer: Offer) -> io.File { lock_file(@slot_files, file_name(offer)) }
+fn Turn.take_token(self, offer: Offer) -> io.File {
+  claim if succeeds {
+    any lock_token(_, name) returned token {
+      name == "{offer.allowance}.{offer.number}" and identical(token, result)
+    }
+  }
 
-// A job may inherit the file, so it's read-only: a stray write mustn't change the slot's record.
+  tokens = team_files.open_folder(@folder, tokens_name)
+  _ = team_files.open_folder(tokens, file_name(offer), durable: false)
+  lock_token(@folder, file_name(offer))
+}
+
+fn lock_token(pool: io.Folder, name: Str) -> io.File {
+  claim if succeeds {
+    result.name == pool.name_of("tokens/{name}")
+      and any io.File.lock(locked, _, _) returned _ { identical(locked, result) }
+  }
+
+  token = open_token(pool, name)
+  token.lock(0s, shared: true)
+  token
+}
+
 fn lock_file(slot_files: io.Folder, name: Str) -> io.File {
   claim if succeeds {
     result.name == slot_files.name_of(name)
@@ -205,23 +244,25 @@ fn lock_file(slot_files: io.Folder, name: Str) -> io.File {
 }
 
 // A second process's locks on the slots of a Hold, whose fields these are like.
-pub type SecondHold { pub readonly files: List<io.File>, own_files: List<io.File> }
+pub type SecondHold { pub readonly tokens: List<io.File>, files: List<io.File> }
 
-spec fn are_locked(files: [io.File], slots: [Text]) -> Bool {
-  files.size == slots.size and every at in 0..slots.size {
-    any lock_file(_, name) returned file { name == slots[at] and identical(file, files[at]) }
+spec fn SecondHold.has_locked(self, slots: [Text]) -> Bool {
+  @files.size == slots.size and @tokens.size == slots.size and every at in 0..slots.size {
+    (any lock_file(_, name) returned file { name == slots[at] and identical(file, @files[at]) })
+      and any lock_token(_, name) returned token {
+        name == slots[at] and identical(token, @tokens[at])
+      }
   }
 }
 
 // This needs no turn, as the slots can't be found free for as long as their Hold lasts.
 pub fn hold_again(pool: Path, slots: [Text]) -> SecondHold {
-  claim if succeeds {
-    are_locked(result.files, slots) and are_locked(result.own_files, slots)
-  }
+  claim if succeeds { result.has_locked(slots) }
 
-  slot_files = io.Folder.open_to_read(pool).subfolder(slots_name)
+  folder = io.Folder.open_to_read(pool)
+  slot_files = folder.subfolder(slots_name)
   SecondHold {
+    tokens: slots.map(name => lock_token(folder, name)),
     files: slots.map(name => lock_file(slot_files, name)),
-    own_files: slots.map(name => lock_file(slot_files, name)),
   }
 }

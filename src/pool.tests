@@ -153,3 +153,24 @@ test "counts that add up to more than an Int are no trouble" {
   _hold = try_hold("ann", ["a"])
   expect try_hold("bob", ["a"]) is not none
 }
+
+test "a slot stays its owner's for as long as its token alone is locked" {
+  purchase([shared_a])
+  hold = try_hold("ann", ["a"]) else panic("the slot is free")
+  Hold { tokens, files, .. } = take hold
+  drop(files)
+  expect try_hold("bob", ["a"]) is none and try_hold("ann", ["a"]) is not none
+  drop(tokens)
+  expect try_hold("bob", ["a"]) is not none
+}
+
+test "an earlier version's slot, which has no token, is taken just while its file is locked" {
+  purchase([shared_a])
+  io.make_folders("pool/slots")
+  io.save("pool/slots/a.1", `{"engineer":"ann","features":["a"]}` + "\nb")
+  lock = io.lock("pool/slots/a.1", shared: true)
+  expect try_hold("bob", ["a"]) is none
+  if each(false, true) { expect try_hold("ann", ["a"]) is not none }
+  drop(lock)
+  expect try_hold("bob", ["a"]) is not none
+}

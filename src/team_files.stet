@@ -39,12 +39,12 @@ pub fn save(parent: io.Folder, name: Str, contents: [u8]) {
 }
 
 // Opens a folder, and makes it if it's missing.
-pub fn open_folder(parent: io.Folder, name: Str) -> io.Folder {
+pub fn open_folder(parent: io.Folder, name: Str, durable: Bool = true) -> io.Folder {
   if not parent.exists(name) {
     parent.remove_tree(draft_name, durable: false)
     parent.make_folders(draft_name, durable: false)
     _ = file_details.copy_permissions(parent, parent.subfolder(draft_name))
-    parent.rename_new(draft_name, name)
+    parent.rename_new(draft_name, name, durable)
   }
 
   parent.subfolder(name)

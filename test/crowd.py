@@ -12,9 +12,9 @@ allowances = {
 }
 purchase(*({"name": name, **terms} for name, terms in allowances.items()))
 
-# Each job notes the slot files that it inherited, and later that it's about to end.
+# Each job notes the tokens that it inherited, and later that it's about to end.
 SCRIPT = """
-echo start $0 $(ls -l /proc/$$/fd | sed -n 's|.*/slots/||p') >> events
+echo start $0 $(ls -l /proc/$$/fd | sed -n 's|.*/tokens/||p') >> events
 sleep 0.1
 echo end $0 >> events
 """

@@ -1,7 +1,9 @@
 #!/usr/bin/env python3
 """Nothing that a job writes to a descriptor that it inherited changes what the pool knows."""
 import itertools
+import os
 import pathlib
+import signal
 import subprocess
 import sys
 from harness import *
@@ -59,3 +61,13 @@ for case in itertools.product(["", "-i"], redirections, ["", "b", "progress\n"])
     assert [try_now("-eann -nthermal -nmesh"), try_now("-ebob -nmesh")] == [0, 124], case
     finish("after")
     assert session.ending(case) == 0, case
+
+# What it inherited still keeps its slot once both processes of `seats` have been killed.
+solver = f"(echo progress > /dev/fd/3); {until('solver')}"
+session = Session(PROGRAM, "run", "-eann", "-nthermal", "-i", "sh", "-c", 'setsid sh -c "$0" & wait', solver)
+started("solver")
+os.killpg(session.pid, signal.SIGKILL)
+assert session.ending() == -signal.SIGKILL
+assert [try_now("-eann -nthermal"), try_now("-ebob -nthermal")] == [0, 124]
+finish("solver")
+eventually(lambda: not is_taken("heat.1"))

@@ -17,8 +17,8 @@ purchase(
 DRIVER = """
 import fcntl, os, signal, subprocess, sys
 solver, place, stage = sys.argv[1:]
-for slot_file in [3, 4]:
-    fcntl.flock(slot_file, fcntl.LOCK_UN)
+for token in [3, 4]:
+    fcntl.flock(token, fcntl.LOCK_UN)
 signal.signal(signal.SIGHUP, signal.SIG_IGN)
 child = subprocess.Popen(["sh", "-c", solver], start_new_session=place == "detached")
 if stage != "left behind":

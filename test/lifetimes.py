@@ -18,7 +18,7 @@ settings = [
     "(until [ -e solver.pid ]; do sleep 0.02; done) & exec {run}",
 ]
 
-# The solver has none of the slot files open.
+# The solver has none of the tokens open.
 launch = f"import subprocess; solver = subprocess.Popen(['sh', '-c', {until('solver')!r}]"
 launchers = [f"{launch}); solver.wait()", f"{launch})", f"{launch}, start_new_session=True)"]
 

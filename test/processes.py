@@ -17,7 +17,7 @@ def run(*command, **options):
 
 
 def launcher(name, then):
-    """Starts a solver in a session of its own, with none of the slot files open."""
+    """Starts a solver in a session of its own, with none of the tokens open."""
     solver = f"subprocess.Popen(['sh', '-c', {until(name)!r}], start_new_session=True)"
     return [sys.executable, "-c", f"import subprocess; {solver}{then}"]
 
@@ -26,6 +26,7 @@ def launcher(name, then):
 os.chmod("pool", 0o770)
 assert run("sh", "-c", "umask", umask=0o077).stdout == "0077\n"
 assert os.stat("pool/slots").st_mode & 0o777 == 0o770
+assert os.stat("pool/tokens/heat.1").st_mode & 0o777 == 0o770
 assert os.stat("pool/slots/heat.1").st_mode & 0o777 == 0o660
 
 # Streams, other descriptors, arguments and exit codes pass through.
@@ -39,11 +40,11 @@ assert run("./missing").returncode == 127
 assert run("/etc/passwd").returncode == 126
 assert not is_taken("heat.1")
 
-# A job can't write to the slot file that it inherits.
+# A job can't write to the token that it inherits.
 assert run("sh", "-c", "readlink /proc/self/fd/3").stdout.endswith("heat.1\n")
 assert run("sh", "-c", "echo stray >&3").returncode != 0
 
-# Nor can it free the slot by unlocking that file.
+# Nor can it free the slot by unlocking that.
 unlock = f"{sys.executable} -c 'import fcntl; fcntl.flock(3, fcntl.LOCK_UN)'"
 job = start(ANN, "sh", "-ec", f"{unlock}; {until('unlocker')}")
 started("unlocker")

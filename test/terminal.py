@@ -34,7 +34,7 @@ session.type(b"cells\n")
 session.expect(b"got cells 1")
 assert session.ending() == 0
 
-# What it leaves behind keeps the slot, even with no slot file open, and can still be stopped.
+# What it leaves behind keeps the slot, even with no token open, and can still be stopped.
 launch = f"import subprocess; subprocess.Popen(['sh', '-c', {until('gui')!r}], start_new_session=True)"
 session = run_on_terminal(INTERACTIVE, sys.executable, "-c", launch)
 solver = started("gui")
@@ -63,7 +63,7 @@ assert is_taken("heat.1") and state_of(solver)
 finish("survivor")
 eventually(lambda: not is_taken("heat.1"))
 
-# So does one that has no slot file open. The shell above keeps the terminal from hanging up.
+# So does one that has no token open. The shell above keeps the terminal from hanging up.
 launch = f"import subprocess; subprocess.Popen(['sh', '-c', {until('solver')!r}]).wait()"
 line = f'"$PROGRAM" run {INTERACTIVE} "$@"; sleep 50'
 session = Session("sh", "-c", line, "sh", sys.executable, "-c", launch)
