@@ -20,13 +20,14 @@
 14. No job is ended for its time before it has used that up. Waiting for licenses and being suspended use none of it.
 15. Nothing of a job is left 5 s after it has used up its time.
 16. Nothing that a job writes to a descriptor that it inherited changes what the pool knows.
+17. Unless one of its own two processes was killed, `seats` never signals or waits for a process that the job didn't start.
 
 ## Other rules
 - Each allowance's terms say which runs are related. The default is none, since sharing by mistake would break a license.
 - A run is one copy of each feature that it names, and naming one twice is refused.
 - The engineer's name and `--interactive` are taken on trust, and names are compared exactly.
 - An allowance's lowest-numbered slots are the ones set aside. An interactive job fills those first, and may then take any other.
-- A run lasts until all of its processes have ended, even ones that it left in the background. A process that the wrapper already had, such as the tee in `> >(tee log)`, isn't one of them.
+- A run lasts until all of its processes have ended, even ones that it left in the background. A process that the wrapper already had, such as the tee in `> >(tee log)`, isn't one of them, and nor is any that such a process starts.
 - licenses.json may be edited at any time. No running job is stopped, and slots above a lowered count still count until they end, and can't be joined.
 - A slot counts as a copy of each feature that it was opened with, against all the allowances that have that feature now. If the terms no longer let its runs share, it counts once for every run that it has had, even those that have ended, so there rule 1 comes before rule 6. Nobody gets a slot, even by sharing, while one of its features is over the purchase.
 - Batch jobs together get no more copies of a feature than those that aren't set aside. A slot that has had a batch run counts toward that until it's free, whatever its number.

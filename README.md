@@ -108,7 +108,7 @@ Keeping the queue is only tested: who is in it, who is passed over, restarting c
 **Holding.** These are proved too:
 - An attempt that comes up short takes no slot. One that succeeds has locked the file of each slot that it was granted, and that slot's *token*, an empty folder that keeps it taken too.
 - A job starts only under the hold that was granted to the engineer, study, needs and kind on its command line, and it's passed each of those tokens. That it can't change the pool through its descriptors is only tested. For a job with a keeper, what's proved is that the keeper's orders name just those slots, and that it locks and passes on each slot in its orders. Handing over the orders is only tested.
-- The wrapper keeps those files open, and unlocks none, until it has seen the job or its keeper end. If the job had a keeper or was killed by a signal, the wrapper also waits for the processes that were left behind, unless it fails to list them. For any other job, Stet's helper does that waiting, which is only tested.
+- The wrapper keeps those files open, and unlocks none, until it has seen the job or its keeper end. If it finds that the keeper or Stet's helper ended before the job did, it also waits for the processes that were left behind, unless it fails to list them. Otherwise it waits for none that it has adopted. Finding that out, and the helper's own waiting, are only tested.
 - A keeper doesn't return until it has seen the job's first process end and has then found no other, unless it fails to list them. That it outlives its wrapper, with its locks, is only tested.
 - A job is ended for wanting the terminal just when it's a batch job whose first process was seen stopped by SIGTTIN or SIGTTOU, unless it has run out of time. The message, the signals that end it, the 3 s and the exit code are only tested.
 - None of the wrapper's own messages is printed while it has the pool locked.
@@ -133,6 +133,7 @@ The proofs stop at the operating system, and they don't rule out a crash. These 
 
 ## Limits
 - If both of a job's `seats` processes are killed, a process that the job started may run on. It then keeps the slot only if it has the descriptors that it inherited, which Python's `subprocess` closes by default. `kill -9 %1` reaches a wrapper and its keeper together, along with all of the job but what has left their process group.
+- Once a job's keeper or helper has been killed, the wrapper can't tell the job's orphans from those of a process that it already had, as after `helper & exec seats run ...`. So it counts any that's newer than the job as the job's: it keeps the slots for it, passes signals on to it and ends it at `--max-run`.
 - A suspended wrapper or keeper keeps its slots until it's resumed or killed, even if its job has been killed meanwhile.
 - There's no daemon, so a process that SIGSTOP catches during a look at the pool holds up everyone until it's continued or killed. Their looks then take about 15 s to fail, even under a shorter `--max-wait`. A new job has no place in the queue until it has had a look.
 - A waiter that has just been suspended keeps its turn for 1.25 s, and a job that competes with it waits that out, even under `-w 0s`. One that the machine doesn't run for that long is passed over until it does.

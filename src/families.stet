@@ -8,28 +8,30 @@ import ./processes { Status }
 import ./stopwatches { State, Work }
 
 // What this program started. A tree's tracker or a keeper is a *helper*, and no part of the job.
-pub type Kind = tree | keeper | first_process
+// Once a helper has been killed, the job is the `orphans` that it left to this program.
+pub type Kind = tree | keeper | first_process | orphans
 
 pub data Family { child: read exec.Child, kind: Kind, left: read Orphans }
 
-// A helper stands between this program and the job, unless it has been killed.
-fn Family.has_helper(self) -> Bool { @kind != :first_process and not Exec.has_ended(@child) }
+// The process that adopts the job's orphans. Returns none once that has ended.
+fn Family.adopter(self) -> Int? {
+  if @kind is :first_process | :orphans { return Process.pid() }
+  if Exec.has_ended(@child) { return none }
+  if @kind == :keeper { return Exec.pid(@child) }
+
+  // A tree has the id of its first process, which the tracker doesn't reap until all have ended.
+  processes.status_of(Exec.pid(@child))?.parent
+}
 
 // The job's first process, and those that have lost their parent.
 fn Family.roots(self) -> List<Int> {
-  children = processes.children_of(Process.pid()).filter(pid => not @left.is_bystander(pid))
-  if @has_helper() { children.flat_map(processes.children_of) } else { children }
+  adopter = @adopter() else return []
+  processes.children_of(adopter).filter(pid => not @left.is_bystander(pid))
 }
 
 // Parents come first, so that a script is signaled before it can see its solver end.
 fn Family.members(self) -> List<Status> {
-  var pids = @roots(), at = 0
-  while at < pids.size {
-    pids.append(processes.children_of(pids[at]))
-    at += 1
-  }
-
-  pids.filter_map(processes.status_of)
+  processes.with_descendants(@roots()).filter_map(processes.status_of)
 }
 
 // The job's first process, or once that has ended, all those that it left behind.
@@ -37,9 +39,8 @@ fn Family.leaders(self) -> List<Int> {
   roots = @roots()
 
   // A keeper doesn't say which is the first, but Linux lists children from the oldest.
-  if @kind == :keeper and @has_helper() { return roots.first_items(1) }
+  if @kind == :keeper { return roots.first_items(1) }
 
-  // A tracker doesn't reap the first until all have ended.
   first = Exec.pid(@child)
   if roots.has(first) and processes.is_alive(first) { return [first] }
   roots.filter(pid => pid != first)
@@ -63,11 +64,21 @@ pub fn Family.state(self) -> State {
 pub fn Family.signal(self, signal: SignalKind) {
   require signal is :term | :kill
 
-  if @kind == :tree and @has_helper() {
-    _ = Exec.signal(@child, signal, group: true)  // It may have just ended.
-  } else {
+  if @kind != :tree {
     for member in @members() { member.signal(signal) }
+  } else if signal == :kill {
+    @kill_tree()
+  } else {
+    _ = Exec.signal(@child, signal, group: true)  // It may have just ended.
   }
+}
+
+// A tracker gives up on a process that it may not kill, which then looks like anyone's orphan. So
+// this lists them first.
+pub fn Family.kill_tree(self) {
+  members = @members()
+  _ = Exec.signal(@child, :kill, group: true)  // It may have just ended.
+  for member in members { member.kill_or_outlast() }
 }
 
 pub fn Family.resume(self) {

@@ -188,7 +188,8 @@ fn wants_terminal(event: Exec.wait) -> Bool {
 }
 
 // Ends a batch job that's stopped for the terminal, which it will never get.
-fn evict(child: exec.Child, signals: sockets.SignalQueue) {
+fn evict(family: Family, signals: sockets.SignalQueue) {
+  child = family.child
   io.print_error("seats: this job wants the terminal, so run it with --interactive")
   relay(:term, child)
   deadline = Clock.monotonic() + timers.cleanup_time
@@ -204,7 +205,7 @@ fn evict(child: exec.Child, signals: sockets.SignalQueue) {
     if received is some(signal) and signal is not :tstp | :chld { relay(signal, child) }
   }
 
-  relay(:kill, child)
+  family.kill_tree()
   _ = ending_of(child)
 }
 
@@ -233,7 +234,7 @@ fn supervise(
     }
 
     if mode == :batch and wants_terminal(event) and not timer.has_run_out() {
-      evict(child, signals)
+      evict(timer.family, signals)
       return :wanted_terminal
     }
 
@@ -246,7 +247,7 @@ fn supervise(
   }
 }
 
-// Waits for the processes that a job has left behind.
+// Waits for what's left of a job whose helper was killed.
 fn outlast(left: Orphans, signals: sockets.SignalQueue, edit timer: Timer) {
   claim if succeeds {
     last orphans.running_children() returned children
@@ -255,6 +256,7 @@ fn outlast(left: Orphans, signals: sockets.SignalQueue, edit timer: Timer) {
 
   claim timer.has_run_out() == ((old timer).has_run_out() or Timer.run_out called)
 
+  timer.follow_orphans()
   while left.are_running() {
     timer.enforce()
     signal = signals.next(wait: min(timer.rest(), 1s)) else continue
@@ -276,6 +278,11 @@ pub spec fn has_no_orphans() -> Bool {
   last orphans.running_children() returned children and any orphans.adopt() returned at_first {
     every child in children { at_first.bystanders.has(child) }
   }
+}
+
+// Whether the keeper or the tracker ended before it had seen the job to its end.
+spec fn has_lost_helper() -> Bool {
+  keeper.attend returned :abandoned or orphans.has_adopted returned true
 }
 
 spec fn was_stopped_for_terminal() -> Bool {
@@ -316,33 +323,38 @@ pub fn run(job: Job, hold: Hold, is_on_terminal: Bool, folder: Path, max_run: Du
   claim before Timer.new(limit, _, _) { limit == max_run and exec.start returned :started(_) }
   claim if succeeds { (result is :out_of_time(_)) == Timer.run_out called }
 
-  // Then it looks for what's left of the job, until it finds only the children from before that.
-  // Only a tree that exits needs no look, since its tracker has seen every process end.
+  // It always asks whether the helper saw every process end. If not, it looks for what's left of
+  // the job, until it finds only the processes from before that.
   claim before orphans.adopt() { exec.start never called }
-  claim if succeeds { has_no_orphans() }
+  claim if succeeds { keeper.attend called or orphans.has_adopted called }
+  claim if succeeds { not has_lost_helper() or has_no_orphans() }
   claim if succeeds {
-    (Exec.wait returned :exited(_)
-        and any exec.start(_, options) returned _ { options.group is :tree(_) })
-      or after Exec.wait(_) returned _ { orphans.running_children returned _ }
+    not has_lost_helper() or after Exec.wait(_) returned _ { orphans.running_children returned _ }
   }
+
+  // Otherwise it takes none of its own children for the job's.
+  claim before Orphans.running(_) { has_lost_helper() }
+  claim before Timer.follow_orphans(_) { has_lost_helper() }
+  claim before Timer.new(_, family, _) { family.kind is :tree | :keeper }
 
   sockets.receive_signals([:cont], resumes => sockets.receive_signals(caught_signals, signals => {
     left = orphans.adopt()
     if hold.request.mode == :interactive and is_on_terminal {
       (child, line) = start_keeper(job, folder, hold.slots, max_run)
       var timer = Timer(max_run, Family { child, kind: :keeper, left }, resumes)
-      keeper.attend(child, line, signals, edit timer)
+      parting = keeper.attend(child, line, signals, edit timer)
       ending = ending_of(child)
-      outlast(left, signals, edit timer)  // There's something left if the keeper was killed.
+      if parting == :abandoned { outlast(left, signals, edit timer) }
       return ending_under(timer, ending)
     }
 
     tree = start_tree(job, hold.tokens)
+    first = Exec.pid(tree)
     var timer = Timer(max_run, Family { child: tree, kind: :tree, left }, resumes)
     ending = supervise(tree, hold.request.mode, signals, edit timer)
 
-    // A tree that didn't exit by itself may only have lost its tracker.
-    if ending is not :exited(_) { outlast(left, signals, edit timer) }
+    // A tracker reaps the first process last, so it only leaves that behind if it's killed.
+    if orphans.has_adopted(first) { outlast(left, signals, edit timer) }
     ending_under(timer, ending)
   }))
 }

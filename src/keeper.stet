@@ -46,15 +46,27 @@ const echo: u8 = 0
 // The keeper sends this one as it begins to end the job.
 const time_is_up: u8 = 255
 
+// And this one once the job has no process, whether it has ended or couldn't be started.
+const job_is_over: u8 = 254
+
 // Returns false if the other side has gone, which the next read shows too.
 fn send(line: net.Conn, byte: u8) -> Bool { Net.write(line, [byte]) is :sent }
 
 pub fn tell_time_is_up(line: net.Conn) -> Bool { send(line, time_is_up) }
 
+// A job is `abandoned` if its keeper was killed, or failed, while it may have had processes.
+pub type Parting = finished | abandoned
+
 // The wrapper's side of the line. Returns once the keeper has let go of it.
-pub fn attend(keeper: exec.Child, line: net.Conn, signals: sockets.SignalQueue, edit timer: Timer) {
+pub fn attend(
+  keeper: exec.Child,
+  line: net.Conn,
+  signals: sockets.SignalQueue,
+  edit timer: Timer,
+) -> Parting {
   claim timer.has_run_out() == ((old timer).has_run_out() or Timer.run_out called)
 
+  var parting: Parting = :finished
   loop {
     var asked = List<u8>()
     rest = timer.rest()
@@ -72,8 +84,12 @@ pub fn attend(keeper: exec.Child, line: net.Conn, signals: sockets.SignalQueue, 
       received = signals.next(wait: 0s)
     }
 
-    if outcome is :closed | :malformed { return }
-    if asked.has(echo) { _ = send(line, echo) }
+    if outcome is :closed | :malformed { return parting }
+    if asked.has(job_is_over) { parting = :finished }
+    if asked.has(echo) {
+      parting = :abandoned  // The keeper starts the job at the first answer.
+      _ = send(line, echo)
+    }
   }
 }
 
@@ -196,7 +212,11 @@ pub fn keep(folder: Path, job: Job, orders: Orders) -> Ending {
     [:cont],
     resumes => sockets.receive_signals(jobs.caught_signals, own_signals => {
       left = orphans.adopt()
-      child = jobs.start_in_foreground(job, hold.tokens, orders.line)
+      child = jobs.start_in_foreground(job, hold.tokens, orders.line) catch e {
+        _ = send(line, job_is_over)
+        fail e
+      }
+
       var timer = Timer(orders.max_run, Family { child, kind: :first_process, left }, resumes)
       for signal in early {
         // These came before there was a job, so it has had none of them from the terminal.
@@ -209,6 +229,7 @@ pub fn keep(folder: Path, job: Job, orders: Orders) -> Ending {
       // But a wrapper that doesn't answer mustn't put off killing them.
       if not timer.has_run_out() { _ = catch_up(line) }
       outlast(left, line, own_signals, edit timer)
+      _ = send(line, job_is_over)
       jobs.ending_under(timer, ending)
     }),
   )

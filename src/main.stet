@@ -59,6 +59,7 @@ claim never uses io.File.unlock
 
 // A job is only ended for its time where that's checked.
 claim never uses families.Family.signal except [timers.Timer.enforce]
+claim never uses families.Family.kill_tree except [timers.Timer.enforce, jobs.evict]
 
 spec fn is_request_of(request: Request, asked: RunOptions) -> Bool {
   request.owner.engineer == asked.engineer

@@ -1,12 +1,16 @@
 // Follows the processes that a job leaves behind, by making them this program's children.
+//
+// That also brings it the orphans of any children that it had before the job. So a wrapper takes no
+// orphan for the job's unless its helper, which adopts those first, has been killed.
 import error
 import exec
 import unix
+import ./processes
 
 // A job can outlast a process and then be given its id, so that alone doesn't name one.
 pub data Child { pid: Int, start_time: Int? }
 
-// `bystanders` are the children that this program had before its job, such as the tee in
+// `bystanders` are the descendants that this program had before its job, such as the tee in
 // `> >(tee log)`. They may well be waiting for this program to end.
 pub type Orphans { pub readonly bystanders: List<Child> }
 
@@ -16,7 +20,8 @@ pub fn adopt() -> Orphans {
     fail error.other("can't follow the job's processes: {reason}")
   }
 
-  Orphans { bystanders: running_children() }
+  pids = processes.with_descendants(running_children().map(child => child.pid))
+  Orphans { bystanders: pids.map(pid => Child { pid, start_time: start_time_of(pid) }) }
 }
 
 fn running_children() -> List<Child> {
@@ -50,6 +55,14 @@ pub fn Orphans.running(self) -> List<Int> {
 pub fn Orphans.are_running(self) -> Bool {
   reap()
   not @running().is_empty() or (Exec.unreaped() is :ok(ended) and not ended.is_empty())
+}
+
+// Whether the process has become this program's child, even if it has ended since. If that can't be
+// told, it may have.
+pub fn has_adopted(pid: Int) -> Bool {
+  :ok(running) = Exec.adopted() else return true
+  :ok(ended) = Exec.unreaped() else return true
+  running.has(pid) or ended.has(pid)
 }
 
 pub fn reap() {

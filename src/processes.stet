@@ -54,9 +54,27 @@ pub fn children_of(pid: Int) -> List<Int> {
   })
 }
 
+// These processes and all their descendants. Parents come first.
+pub fn with_descendants(take pids: List<Int>) -> List<Int> {
+  var at = 0
+  while at < pids.size {
+    pids.append(children_of(pids[at]))
+    at += 1
+  }
+
+  pids
+}
+
 // This can't reach a later process with the same id. A failure is ignored, since it may have ended.
 pub fn Status.signal(self, signal: SignalKind) {
   _ = ProcessControl.signal_exact(@pid, @start_time, signal)
+}
+
+// Kills the process, or if that isn't allowed, as under sudo, waits for it to end.
+pub fn Status.kill_or_outlast(self) {
+  if ProcessControl.signal_exact(@pid, @start_time, :kill) is :failed(:denied) {
+    _ = ProcessControl.wait_for_exit(@pid, @start_time)
+  }
 }
 
 pub fn Status.is_stopped(self) -> Bool { @state == 'T' }

@@ -14,7 +14,7 @@ const look_interval = 100ms
 // `resumes` is a queue of SIGCONT that nothing else reads. `kill_at` is set once the job has been
 // told to end.
 pub type Timer {
-  family: Family,
+  pub readonly family: Family,
   resumes: read sockets.SignalQueue,
   limit: Duration?,
   stopwatch: Stopwatch? = none,
@@ -77,6 +77,9 @@ pub fn Timer.has_run_out(self) -> Bool { @kill_at is not none }
 pub fn Timer.rest(self) -> Duration {
   if @limit is none { forever } else { look_interval }
 }
+
+// Goes on with what's left of the job, once its helper has been killed.
+pub fn Timer.follow_orphans(edit self) { @family.kind = :orphans }
 
 // Starts the job's last seconds.
 pub fn Timer.run_out(edit self) {
