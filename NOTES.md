@@ -1,7 +1,7 @@
 # Notes
 
 ## Open questions
-- Does time spent suspended count toward `--max-run`? The ticket doesn't say. It doesn't here, since that would break rule 8, so a job that's suspended on Friday still has its licenses on Monday. "Other rules" says which jobs are suspended. One whose wrapper is stopped counts as suspended even if some of it runs on, since nothing is then awake to time it.
+None.
 
 ## Rules that must always hold
 1. We never use more copies than we bought.
@@ -51,7 +51,7 @@
 - A job that doesn't have the terminal is continued after TERM, HUP, INT or QUIT, so that it can end even if it was stopped.
 - Ctrl-Z does nothing where no shell could resume the job, as under `ssh -t` or in `$(...)`.
 - While a batch job is being ended for wanting the terminal, it's continued each time that the terminal stops it again, and Ctrl-Z does nothing. An interactive job is never ended for that, even if it has no terminal.
-- For `--max-run`, a job is suspended while its wrapper is stopped, as by Ctrl-Z. It's also suspended while its first process is stopped and its others are idle. Once the first has ended, all those that it left behind have to be stopped. Stopping only a solver that a script is waiting for doesn't suspend the job.
+- For `--max-run`, a job is suspended while its wrapper is stopped, as by Ctrl-Z, even if some of it runs on. It's also suspended while its first process is stopped and its others are idle. Once the first has ended, all those that it left behind have to be stopped, and in a batch job none of them by SIGTTIN or SIGTTOU. Stopping only a solver that a script is waiting for doesn't suspend the job.
 - At `--max-run`, every process of the job is sent TERM, even if it has the terminal or a session of its own. Until the kill, any that's stopped is continued, and Ctrl-Z does nothing.
 - A job that's already being ended, for its time or for wanting the terminal, isn't ended again for the other. The first reason gives the message and the exit code.
 - `--max-run` still holds after one of a job's two `seats` processes is killed.

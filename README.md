@@ -73,7 +73,7 @@ Of the jobs that have a cover now, the first starts, and then the order is worke
 
 **A batch job that wants the terminal,** as for a password or a pager, could never go on. When its first process is stopped for that, by SIGTTIN or SIGTTOU, `seats` says so and sends it TERM. Whatever is left 3 s later is killed, and `run` exits with 126. A job that's stopped by Ctrl-Z or SIGSTOP is left alone.
 
-**A job that runs too long** is ended within 1 s of its `--max-run`, along with whatever it left in the background. `seats` says so and sends all of its processes TERM, so that they can save their work. Whatever is left 3 s later is killed, and `run` exits with 123, however the job answered. Time spent waiting for licenses doesn't count. Nor does time spent suspended, by Ctrl-Z or by a SIGSTOP of the job's first process while its others are idle.
+**A job that runs too long** is ended within 1 s of its `--max-run`, along with whatever it left in the background. `seats` says so and sends all of its processes TERM, so that they can save their work. Whatever is left 3 s later is killed, and `run` exits with 123, however the job answered. Time spent waiting for licenses doesn't count. Nor does time spent suspended, by Ctrl-Z or by a SIGSTOP of the job's first process while its others are idle. A batch job isn't suspended just because the terminal has stopped what it left behind, as at a password prompt.
 
 **Least wasteful** means the fewest features in newly taken slots, then the fewest such slots, and then the fewest features in the slots that are reused.
 
@@ -138,7 +138,7 @@ The proofs stop at the operating system, and they don't rule out a crash. These 
 - There's no daemon, so a process that SIGSTOP catches during a look at the pool holds up everyone until it's continued or killed. Their looks then take about 15 s to fail, even under a shorter `--max-wait`. A new job has no place in the queue until it has had a look.
 - A waiter that has just been suspended keeps its turn for 1.25 s, and a job that competes with it waits that out, even under `-w 0s`. One that the machine doesn't run for that long is passed over until it does.
 - `3>/dev/null` doesn't reach the job. A descriptor above 2 that's open on a folder or on a device other than a terminal counts as free, so a token may take its place, even that of an outer `seats run`'s token. A write to a token fails and changes nothing, whether by `>&3` or by a name such as `/dev/fd/3`. Redirect inside the job instead: `seats run -e ann -n thermal sh -c 'exec "$@" 3>/dev/null' sh solver input`.
-- If the terminal stops some other process of a batch job, but not its first, nothing notices. The job keeps its slots until it's interrupted.
+- If the terminal stops some other process of a batch job, but not its first, the job keeps its slots until it's interrupted or reaches its `--max-run`. Linux doesn't show what stopped a set-id program such as sudo, so a job that has left only those behind, all stopped, counts as suspended.
 - A job that wants the terminal is ended only once the message has been written, so a standard error that's blocked, as by Ctrl-S or a full pipe, puts that off.
 - If a batch job's helper is killed while the job is suspended, `fg` doesn't resume what's left of the job. It stays counted until it's killed, or is sent SIGCONT and ends.
 - `--max-run` stands still while the wrapper is suspended, even if some of the job runs on, as it does if it ignores Ctrl-Z or has a session of its own, or if only the wrapper was sent SIGSTOP. A SIGSTOP of `seats` in the job's last 3 s can put off the kill. So can the terminal, if an interactive job uses it from the background then, since that stops `seats` too.

@@ -5,13 +5,14 @@ import exec
 import unix { SignalKind }
 import ./orphans { Orphans }
 import ./processes { Status }
+import ./slots { Mode }
 import ./stopwatches { State, Work }
 
 // What this program started. A tree's tracker or a keeper is a *helper*, and no part of the job.
 // Once a helper has been killed, the job is the `orphans` that it left to this program.
 pub type Kind = tree | keeper | first_process | orphans
 
-pub data Family { child: read exec.Child, kind: Kind, left: read Orphans }
+pub data Family { child: read exec.Child, kind: Kind, mode: Mode, left: read Orphans }
 
 // The process that adopts the job's orphans. Returns none once that has ended.
 fn Family.adopter(self) -> Int? {
@@ -46,6 +47,11 @@ fn Family.leaders(self) -> List<Int> {
   roots.filter(pid => pid != first)
 }
 
+// A batch job never gets the terminal, so a process that's stopped for it has hung.
+fn Family.is_suspended(self, pid: Int) -> Bool {
+  processes.stop_of(pid) is some(stopped) and not (@mode == :batch and stopped.wants_terminal())
+}
+
 pub fn Family.state(self) -> State {
   // Ctrl-Z stops the wrapper, and not its keeper.
   if @kind == :first_process and processes.is_parent_suspended() { return :suspended }
@@ -56,7 +62,7 @@ pub fn Family.state(self) -> State {
     return if @kind == :keeper { :suspended } else { :running }
   }
 
-  if not leaders.all(processes.is_suspended) { return :running }
+  if not leaders.all(pid => @is_suspended(pid)) { return :running }
   :stopped(@members().map(member => Work { pid: member.pid, cpu_time: member.cpu_time }))
 }
 

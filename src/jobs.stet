@@ -339,9 +339,10 @@ pub fn run(job: Job, hold: Hold, is_on_terminal: Bool, folder: Path, max_run: Du
 
   sockets.receive_signals([:cont], resumes => sockets.receive_signals(caught_signals, signals => {
     left = orphans.adopt()
-    if hold.request.mode == :interactive and is_on_terminal {
+    mode = hold.request.mode
+    if mode == :interactive and is_on_terminal {
       (child, line) = start_keeper(job, folder, hold.slots, max_run)
-      var timer = Timer(max_run, Family { child, kind: :keeper, left }, resumes)
+      var timer = Timer(max_run, Family { child, kind: :keeper, mode, left }, resumes)
       parting = keeper.attend(child, line, signals, edit timer)
       ending = ending_of(child)
       if parting == :abandoned { outlast(left, signals, edit timer) }
@@ -350,8 +351,8 @@ pub fn run(job: Job, hold: Hold, is_on_terminal: Bool, folder: Path, max_run: Du
 
     tree = start_tree(job, hold.tokens)
     first = Exec.pid(tree)
-    var timer = Timer(max_run, Family { child: tree, kind: :tree, left }, resumes)
-    ending = supervise(tree, hold.request.mode, signals, edit timer)
+    var timer = Timer(max_run, Family { child: tree, kind: :tree, mode, left }, resumes)
+    ending = supervise(tree, mode, signals, edit timer)
 
     // A tracker reaps the first process last, so it only leaves that behind if it's killed.
     if orphans.has_adopted(first) { outlast(left, signals, edit timer) }

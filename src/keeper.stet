@@ -217,7 +217,8 @@ pub fn keep(folder: Path, job: Job, orders: Orders) -> Ending {
         fail e
       }
 
-      var timer = Timer(orders.max_run, Family { child, kind: :first_process, left }, resumes)
+      family = Family { child, kind: :first_process, mode: :interactive, left }
+      var timer = Timer(orders.max_run, family, resumes)
       for signal in early {
         // These came before there was a job, so it has had none of them from the terminal.
         if signal != :tstp { _ = Exec.signal(child, signal, group: false) }

@@ -3,7 +3,7 @@ import io
 import unix { SignalKind }
 
 // `state` is the letter that ps shows. `ignored_signals` has a bit for each signal, from the lowest
-// up.
+// up. A stopped process's `stop_signal` is 0 if it's hidden, or its parent has waited for the stop.
 pub data Status {
   pid: Int,
   start_time: Int,
@@ -15,6 +15,7 @@ pub data Status {
   has_terminal: Bool,
   foreground_group: Int,
   ignored_signals: Int,
+  stop_signal: Int,
 }
 
 // Returns none if the process has ended, or is hidden from this user.
@@ -39,6 +40,7 @@ fn parse(stat: [u8]) -> Status? {
     has_terminal: (try field(fields, 7)) != 0,
     foreground_group: try field(fields, 8),
     ignored_signals: try field(fields, 33),
+    stop_signal: try field(fields, 52),
   }
 }
 
@@ -79,18 +81,23 @@ pub fn Status.kill_or_outlast(self) {
 
 pub fn Status.is_stopped(self) -> Bool { @state == 'T' }
 
+pub fn Status.wants_terminal(self) -> Bool {
+  @is_stopped() and SignalKind.of_number(@stop_signal) is some(:ttin | :ttou)
+}
+
 pub fn is_alive(pid: Int) -> Bool { status_of(pid) is some(status) and status.state != 'Z' }
 
-// A shell that's starting a command waits in that call if the command is stopped first.
-pub fn is_suspended(pid: Int) -> Bool {
-  status = status_of(pid) else return false
-  status.is_stopped()
-    or (status.state == 'D'
-      and children_of(pid).filter_map(status_of).any(child => child.is_stopped()))
+// The process if it's stopped, or a stopped child that holds it up. A shell that's starting a
+// command waits in that call if the command is stopped first.
+pub fn stop_of(pid: Int) -> Status? {
+  status = try status_of(pid)
+  if status.is_stopped() { return status }
+  if status.state != 'D' { return none }
+  children_of(pid).filter_map(status_of).first_where(child => child.is_stopped())
 }
 
 pub fn is_parent_suspended() -> Bool {
-  status_of(Process.pid()) is some(own) and is_suspended(own.parent)
+  status_of(Process.pid()) is some(own) and stop_of(own.parent) is not none
 }
 
 pub fn is_in_own_group(pid: Int) -> Bool {
@@ -118,7 +125,7 @@ test "a real line is read, whatever the program's name" {
   name = each("solver", "a) S 1 2 (b", "")
   line = "15503 ({name}) R 15484 15485 1436 34816 -1 4194304 143 0 0 0 1 2 3 4 20 0 2 0 84437 "
     + "452796416 446 18446744073709551615 140384123445248 140384125124608 140726681793312 0 0 0 "
-    + "25251847 524288 0 0 0 0 17 2 0 0 0 0 0\n"
+    + "25251847 524288 0 0 0 0 17 2 0 0 0 0 0 1 2 3 4 5 6 7 21\n"
   expect parse(line) == Status {
     pid: 15503,
     start_time: 84437,
@@ -130,5 +137,6 @@ test "a real line is read, whatever the program's name" {
     has_terminal: true,
     foreground_group: -1,
     ignored_signals: 524288,
+    stop_signal: 21,
   }
 }
