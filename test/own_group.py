@@ -1,7 +1,14 @@
 #!/usr/bin/env python3
 """An interactive job whose first process makes its own process group still has the terminal."""
-from harness import *
+import itertools
+import os
+import resource
+import signal
+import sys
+import time
+from timed_jobs import *
 
+resource.setrlimit(resource.RLIMIT_CORE, (0, 0))
 purchase({"name": "heat", "features": ["thermal"], "count": 99})
 RUN = '"$PROGRAM" run -eann -nthermal -i'
 
@@ -11,4 +18,133 @@ session.type(b"hello\n")
 session.expect(b"HELLO")
 session.expect(b"code 0")
 assert not is_taken("heat.1")
+session.close()
+
+# This makes its own group after a delay, and then becomes its command.
+with open("leave.py", "w") as file:
+    file.write("""
+import os, sys, time
+time.sleep(float(sys.argv[1]))
+os.setpgid(0, 0)
+os.execvp(sys.argv[2], sys.argv[2:])
+""")
+STARTERS = ["timeout 1h", f"{sys.executable} leave.py 0", f"{sys.executable} leave.py 1.2"]
+READER = "while read word; do echo got-$word; done"
+SOLVER = "exec sleep 100"
+
+
+def begin(launch, line, script):
+    """Runs a line whose {} stands for the script, and returns the session and the script's id."""
+    name = names.pop()
+    session = launch(line.format(f"sh -c '{announce(name)}; {script}'"))
+    return session, started(name)
+
+
+def converse(session):
+    session.type(b"cells\n")
+    session.expect(b"got-cells")
+
+
+def check_keys(run, starter, script, ending):
+    """The same is asked of the command with `seats` and without."""
+    session, job = begin(at_prompt, f"{run} {starter} {{}}", script)
+    for resume in [b"fg\n", b"bg; sleep 0.3; fg\n"]:
+        if script == READER:
+            converse(session)
+        session.type(b"\x1a")
+        session.expect(b"Stopped")
+        eventually(lambda: state_of(job) == "T")
+        session.type(resume)
+        eventually(lambda: state_of(job) == "S" and os.tcgetpgrp(session.terminal) == os.getpgid(job))
+        if starter == "timeout 1h" and not run:
+            break  # In the background, `timeout` hides a stop from the shell.
+    key, code = ending
+    session.type(key)
+    eventually(lambda: not state_of(job))
+    session.type(b"echo code $?\n")
+    session.expect(b"code %d" % code)
+    session.close()
+
+
+endings = [(b"\x03", 130), (b"\x1c", 131)]
+check_all(check_keys, itertools.product(["", RUN], STARTERS, [READER, SOLVER], endings))
+
+
+def in_script(line):
+    return Session("sh", "-c", line)
+
+
+def check_caller(starter, ending):
+    """However the job ends, its caller can read the terminal. With no shell, Ctrl-Z does nothing."""
+    limit = "-t4s" if ending == "limit" else ""
+    line = f"{RUN} {limit} {starter} {{}}; sleep 0.5; echo back; read word; echo got-$word"
+    session, job = begin(in_script, line, READER)
+    converse(session)
+    session.type(b"\x1a")
+    converse(session)
+    [wrapper] = children_of(session.pid)
+    if ending in ["wrapper", "keeper"]:
+        [keeper] = children_of(wrapper)
+        [first] = children_of(keeper)
+        os.kill(wrapper if ending == "wrapper" else keeper, signal.SIGKILL)
+        eventually(lambda: not state_of(first))
+        kill_with_descendants(job)
+    elif ending != "limit":
+        session.type(ending)
+    session.expect(b"back")
+    converse(session)
+    assert session.ending() == 0
+
+
+check_all(check_caller, itertools.product(STARTERS[:2], [b"\x04", "limit", "wrapper", "keeper"]))
+
+# So it can after a shell, which gives the terminal to other groups, is killed.
+session = in_script(f"{RUN} -t1s bash --norc -ic 'trap \"\" TERM; sleep 20; :'; echo back; {READER}")
+session.expect(b"back")
+converse(session)
+session.close()
+
+# A job that doesn't use the terminal leaves it to the rest of its pipeline, and gets its keys too.
+session, job = begin(at_prompt, f"{RUN} timeout 1h {{}} | ({READER}) < /dev/tty", SOLVER)
+time.sleep(0.5)
+converse(session)
+session.type(b"\x1a")
+session.expect(b"Stopped")
+eventually(lambda: state_of(job) == "T")
+session.type(b"fg\n")
+eventually(lambda: state_of(job) == "S")
+converse(session)
+session.type(b"\x03")
+eventually(lambda: not state_of(job))
+session.close()
+
+# If it does use it, the rest of the pipeline has its own Ctrl-Z.
+session, job = begin(at_prompt, f"{RUN} timeout 1h {{}} | cat", READER)
+converse(session)
+session.type(b"\x1a")
+eventually(lambda: os.tcgetpgrp(session.terminal) != os.getpgid(job))
+session.type(b"\x1a")
+session.expect(b"Stopped")
+session.type(b"fg\n")
+eventually(lambda: state_of(job) == "S")
+converse(session)
+session.close()
+
+# Ctrl-C ends what it has left behind, even if that's stopped for the terminal.
+session, job = begin(at_prompt, f"{RUN} timeout 1h sh -c '\"$@\" &' sh env --default-signal {{}}", "sleep 0.5; read x < /dev/tty")
+eventually(lambda: state_of(job) == "T")
+session.type(b"\x03")
+eventually(lambda: not state_of(job))
+session.close()
+
+# Its --max-run counts the time before it left the group, and not the time that it's suspended.
+session, job = begin(at_prompt, f"{RUN} -t2.5s {STARTERS[2]} {{}}", READER)
+converse(session)
+os.kill(job, signal.SIGSTOP)
+session.expect(b"Stopped")
+time.sleep(2)
+resumed = time.monotonic()
+os.kill(job, signal.SIGCONT)
+session.expect(MESSAGE.strip().encode())
+assert 0.3 < time.monotonic() - resumed < 2.4
 session.close()
