@@ -1,7 +1,7 @@
 # Notes
 
 ## Open questions
-None.
+- May `seats` pass Ctrl-Z and Ctrl-C on to a script or a pipeline around it? While an interactive job has the terminal in a process group of its own, as in `seats run -i timeout 1h python3 | tee log`, the keys reach only that group. Passing them on would break rule 17, so it takes a second Ctrl-Z to get the prompt, and a script goes on after Ctrl-C has ended the job.
 
 ## Rules that must always hold
 1. We never use more copies than we bought.
@@ -46,7 +46,8 @@ None.
 - The report includes waits that are still going on, or were given up or killed. It leaves out time when the pool couldn't be looked at, and suspensions of over 30 s.
 - A job still runs if its wait can't be recorded, but those behind it don't wait for it. The report says how many damaged records it left out.
 - An interactive job has the terminal if the wrapper has one, wherever its streams go.
-- TERM, HUP, INT, QUIT, USR1, USR2, TSTP and CONT are passed on to the job. A process that has the terminal gets INT, QUIT, TSTP and CONT only from there. In such a job, the others go to its first process, and once that has ended, to those that it left behind.
+- If its first process makes its own process group, that group gets the terminal within 0.1 s, until that process ends or stops. In a script or a pipeline, it only does once the terminal has stopped one of its processes. The wrapper is stopped for as long as such a first process is, so that its shell shows that.
+- TERM, HUP, INT, QUIT, USR1, USR2, TSTP and CONT are passed on to the job. A process in the wrapper's group gets INT, QUIT, TSTP and CONT only from the terminal. A group that an interactive job's first process has made is passed those. In a job that has the terminal, the others go to its first process, and once that has ended, to those that it left behind.
 - A keeper ignores those signals if they're sent to it and not to the wrapper. `seats keep` is how the wrapper starts one, and isn't for people.
 - A job that doesn't have the terminal is continued after TERM, HUP, INT or QUIT, so that it can end even if it was stopped.
 - Ctrl-Z does nothing where no shell could resume the job, as under `ssh -t` or in `$(...)`.

@@ -73,6 +73,8 @@ Of the jobs that have a cover now, the first starts, and then the order is worke
 
 **A batch job that wants the terminal,** as for a password or a pager, could never go on. When its first process is stopped for that, by SIGTTIN or SIGTTOU, `seats` says so and sends it TERM. Whatever is left 3 s later is killed, and `run` exits with 126. A job that's stopped by Ctrl-Z or SIGSTOP is left alone.
 
+**An interactive job may make its own process group,** as `timeout` does. Typing, Ctrl-C, `Ctrl-\`, Ctrl-Z and `fg` then work as they do at a prompt without `seats`, and its caller has the terminal back once its first process has ended.
+
 **A job that runs too long** is ended within 1 s of its `--max-run`, along with whatever it left in the background. `seats` says so and sends all of its processes TERM, so that they can save their work. Whatever is left 3 s later is killed, and `run` exits with 123, however the job answered. Time spent waiting for licenses doesn't count. Nor does time spent suspended, by Ctrl-Z or by a SIGSTOP of the job's first process while its others are idle. A batch job isn't suspended just because the terminal has stopped what it left behind, as at a password prompt.
 
 **Least wasteful** means the fewest features in newly taken slots, then the fewest such slots, and then the fewest features in the slots that are reused.
@@ -109,7 +111,7 @@ Keeping the queue is only tested: who is in it, who is passed over, restarting c
 - An attempt that comes up short takes no slot. One that succeeds has locked the file of each slot that it was granted, and that slot's *token*, an empty folder that keeps it taken too.
 - A job starts only under the hold that was granted to the engineer, study, needs and kind on its command line, and it's passed each of those tokens. That it can't change the pool through its descriptors is only tested. For a job with a keeper, what's proved is that the keeper's orders name just those slots, and that it locks and passes on each slot in its orders. Handing over the orders is only tested.
 - The wrapper keeps those files open, and unlocks none, until it has seen the job or its keeper end. If it finds that the keeper or Stet's helper ended before the job did, it also waits for the processes that were left behind, unless it fails to list them. Otherwise it waits for none that it has adopted. Finding that out, and the helper's own waiting, are only tested.
-- A keeper doesn't return until it has seen the job's first process end and has then found no other, unless it fails to list them. That it outlives its wrapper, with its locks, is only tested.
+- A keeper doesn't return until it has seen the job's first process end and has then found no other, unless it fails to list them. If it restarts itself to hand over the terminal, its new orders have the same slots and the time that was left, and start no second job. That it outlives its wrapper, with its locks, is only tested.
 - A job is ended for wanting the terminal just when it's a batch job whose first process was seen stopped by SIGTTIN or SIGTTOU, unless it has run out of time. The message, the signals that end it, the 3 s and the exit code are only tested.
 - None of the wrapper's own messages is printed while it has the pool locked.
 
@@ -139,6 +141,7 @@ The proofs stop at the operating system, and they don't rule out a crash. These 
 - A waiter that has just been suspended keeps its turn for 1.25 s, and a job that competes with it waits that out, even under `-w 0s`. One that the machine doesn't run for that long is passed over until it does.
 - `3>/dev/null` doesn't reach the job. A descriptor above 2 that's open on a folder or on a device other than a terminal counts as free, so a token may take its place, even that of an outer `seats run`'s token. A write to a token fails and changes nothing, whether by `>&3` or by a name such as `/dev/fd/3`. Redirect inside the job instead: `seats run -e ann -n thermal sh -c 'exec "$@" 3>/dev/null' sh solver input`.
 - If the terminal stops some other process of a batch job, but not its first, the job keeps its slots until it's interrupted or reaches its `--max-run`. Linux doesn't show what stopped a set-id program such as sudo, so a job that has left only those behind, all stopped, counts as suspended.
+- Only one process group can have the terminal. So once an interactive job with a group of its own has used it, the keys no longer reach a script or a pipeline around `seats`: Ctrl-C ends just the job, it takes a second Ctrl-Z to get the prompt, and a pager in that pipeline is stopped. Such a job waits up to 0.1 s for the terminal, and a read that ignores SIGTTIN fails until then. Its keeper restarts itself once, and a signal in those few milliseconds kills the keeper.
 - A job that wants the terminal is ended only once the message has been written, so a standard error that's blocked, as by Ctrl-S or a full pipe, puts that off.
 - If a batch job's helper is killed while the job is suspended, `fg` doesn't resume what's left of the job. It stays counted until it's killed, or is sent SIGCONT and ends.
 - `--max-run` stands still while the wrapper is suspended, even if some of the job runs on, as it does if it ignores Ctrl-Z or has a session of its own, or if only the wrapper was sent SIGSTOP. A SIGSTOP of `seats` in the job's last 3 s can put off the kill. So can the terminal, if an interactive job uses it from the background then, since that stops `seats` too.

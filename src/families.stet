@@ -31,8 +31,15 @@ fn Family.roots(self) -> List<Int> {
 }
 
 // Parents come first, so that a script is signaled before it can see its solver end.
-fn Family.members(self) -> List<Status> {
+pub fn Family.members(self) -> List<Status> {
   processes.with_descendants(@roots()).filter_map(processes.status_of)
+}
+
+// Whether this is one of the process groups that the job has made.
+pub fn Family.has_group(self, group: Int) -> Bool {
+  group == Exec.pid(@child)
+    or (group != Process.identity().process_group
+      and @members().any(member => member.group == group))
 }
 
 // The job's first process, or once that has ended, all those that it left behind.

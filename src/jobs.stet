@@ -8,6 +8,7 @@ import system
 import tasks
 import unix { SignalKind }
 import ./families { Family }
+import ./job_control
 import ./keeper
 import ./notices { Notice }
 import ./orphans { Orphans }
@@ -104,6 +105,15 @@ fn start(job: Job, options: exec.Start) -> exec.Child {
   }
 }
 
+// Unlike other children, this one outlives a kill of this program, unless `options` say otherwise.
+fn start_detached(job: Job, options: exec.Start) -> exec.Child {
+  match exec.start_detached(exec.any_program(job.program, job.arguments), options) {
+    :started(id) => id.into_owner()
+    :not_runnable => fail NotStarted { program: job.program, reason: none }
+    :failed(reason) => fail NotStarted { program: job.program, reason }
+  }
+}
+
 // The runtime tracks all of a tree's processes, even one that starts its own session. If this
 // program is killed, the tracker kills them, and only then closes its copies of the tokens.
 fn start_tree(job: Job, tokens: [io.File]) -> exec.Child {
@@ -128,20 +138,32 @@ fn start_keeper(
   orders = keeper.Orders { slots, line: 3 + descriptors.size, max_run }
   command = keeper.command_for(folder, job, orders)
   descriptors.push(far_end)
-
-  // By default a child is killed along with this program. The keeper ignores SIGHUP.
-  options = exec.Start {
-    ..options_with(descriptors),
-    argv0: "seats-keeper",
-    parent_death_signal: :hup,
-  }
-
-  (start(command, options), line)
+  (start_detached(command, exec.Start { ..options_with(descriptors), argv0: "seats-keeper" }), line)
 }
 
+// The child is detached, so that the keeper can restart itself. It still dies with the keeper.
 pub fn start_in_foreground(job: Job, tokens: [io.File], line: Int) -> exec.Child {
   descriptors = descriptors_for(tokens, line)
-  start(job, options_with(descriptors))
+  start_detached(job, exec.Start { ..options_with(descriptors), parent_death_signal: :kill })
+}
+
+// Runs the keeper again in the same process, with the same children. Returns only if that fails.
+// Its files are closed, so its tokens are first put in a socket that it keeps, unread, as its
+// input.
+pub fn restart_keeper(folder: Path, job: Job, orders: keeper.Orders, tokens: [io.File]) {
+  claim before exec.replace(_, _) { Sockets.send_descriptors returned :sent }
+
+  :ok(sender, kept) = Sockets.pair() else return
+  locks: List<sockets.DescriptorId> = tokens.map(token => :file(token.handle.id()))
+  if Sockets.send_descriptors(sender, [0], locks) is not :sent { return }
+  command = keeper.command_for(folder, job, orders)
+  options = exec.Start {
+    input: :conn(kept.id()),
+    passes_inherited_fds: true,
+    argv0: "seats-keeper",
+  }
+
+  _ = exec.replace(exec.any_program(command.program, command.arguments), options)
 }
 
 pub fn ending_of(child: exec.Child) -> Ending {
@@ -167,18 +189,21 @@ pub fn has_no_effect(signal: SignalKind, timer: Timer) -> Bool {
 // A process in this program's group gets these from the terminal, and mustn't get them twice.
 pub const terminal_signals: List<SignalKind> = [:int, :quit, :tstp, :cont]
 
+// A process that's stopped can't end at one of these until it's continued.
+const ending_signals: List<SignalKind> = [:term, :hup, :int, :quit]
+
 // A failure is ignored, since the job may have just ended.
 fn relay(signal: SignalKind, tree: exec.Child) {
   _ = Exec.signal(tree, signal, group: true)
-
-  // A job that's stopped can't end until it's continued.
-  if signal is :term | :hup | :int | :quit { _ = Exec.signal(tree, :cont, group: true) }
+  if ending_signals.has(signal) { _ = Exec.signal(tree, :cont, group: true) }
 }
 
 pub fn relay_to_orphans(signal: SignalKind, left: Orphans) {
   for pid in left.running() {
-    if terminal_signals.has(signal) and processes.is_in_own_group(pid) { continue }
+    shares_terminal = processes.is_in_own_group(pid)
+    if terminal_signals.has(signal) and shares_terminal { continue }
     _ = Exec.signal_adopted(pid, signal)  // It may have just ended.
+    if ending_signals.has(signal) and not shares_terminal { _ = Exec.signal_adopted(pid, :cont) }
   }
 }
 
@@ -257,6 +282,7 @@ fn outlast(left: Orphans, signals: sockets.SignalQueue, edit timer: Timer) {
   claim timer.has_run_out() == ((old timer).has_run_out() or Timer.run_out called)
 
   timer.follow_orphans()
+  job_control.take_back_from(timer.family)
   while left.are_running() {
     timer.enforce()
     signal = signals.next(wait: min(timer.rest(), 1s)) else continue
@@ -275,7 +301,7 @@ pub spec fn passes_all(options: exec.Start, tokens: [io.File]) -> Bool {
 }
 
 pub spec fn has_no_orphans() -> Bool {
-  last orphans.running_children() returned children and any orphans.adopt() returned at_first {
+  last orphans.running_children() returned children and any orphans.adopt(_) returned at_first {
     every child in children { at_first.bystanders.has(child) }
   }
 }
@@ -297,14 +323,22 @@ pub fn run(job: Job, hold: Hold, is_on_terminal: Bool, folder: Path, max_run: Du
     if options.group is :tree(_) {
       passes_all(options, hold.tokens)
     } else {
-      options.parent_death_signal == :hup and any keeper.command_for(_, _, orders) returned _ {
-        orders.slots == hold.slots and orders.max_run == max_run
-      }
+      options.is_detached_
+        and options.parent_death_signal is none
+        and any keeper.command_for(_, _, orders) returned _ {
+          orders.slots == hold.slots and orders.max_run == max_run
+        }
     }
   }
 
   // `hold` is borrowed, so its files stay open until this returns, which is once the job has ended.
-  claim never uses files except [exec.start, processes.status_of, processes.children_of]
+  claim never uses files except [
+    exec.start,
+    exec.start_detached,
+    job_control.open_terminal,
+    processes.status_of,
+    processes.children_of,
+  ]
   claim exec.start.calls.size <= 1
   claim exec.start never returned :started(_)
     or any Exec.wait(_) returned event { event is :exited(_) | :killed(_) }
@@ -325,7 +359,7 @@ pub fn run(job: Job, hold: Hold, is_on_terminal: Bool, folder: Path, max_run: Du
 
   // It always asks whether the helper saw every process end. If not, it looks for what's left of
   // the job, until it finds only the processes from before that.
-  claim before orphans.adopt() { exec.start never called }
+  claim before orphans.adopt(_) { exec.start never called }
   claim if succeeds { keeper.attend called or orphans.has_adopted called }
   claim if succeeds { not has_lost_helper() or has_no_orphans() }
   claim if succeeds {

@@ -4,6 +4,10 @@
 // The two are joined by a *line*, a pair of sockets. A signal that's sent to their process group
 // reaches both, so the keeper ignores its own, and passes on those that come down the line.
 // Both time the job too, but the wrapper leaves ending it to the keeper for as long as that lives.
+//
+// To lend the terminal to a group that the first process made after it started, the keeper needs a
+// new `Child` for that process. It can only get one by restarting itself, which it does at most
+// once.
 import cli
 import error
 import exec
@@ -13,6 +17,7 @@ import system
 import tasks
 import unix { SignalKind }
 import ./families { Family }
+import ./job_control { JobControl }
 import ./jobs { Ending, Job }
 import ./orphans { Orphans }
 import ./pool
@@ -23,6 +28,7 @@ pub data Orders {
   slots: List<Text>,   // a slot that the wrapper holds
   line: Int,           // the descriptor of the line to the wrapper
   max_run: Duration?,  // how long the job may run
+  first: Int? = none,  // the job's first process, if that's already running
 }
 
 pub Orders is cli.Cli { slots as "--slot NAME", max_run as "--max-run TIME" }
@@ -36,6 +42,7 @@ pub fn command_for(folder: Path, job: Job, orders: Orders) -> Job {
   ]
   for slot in orders.slots { arguments.push("--slot={slot}") }
   if orders.max_run is some(limit) { arguments.push("--max-run={limit.micros()}us") }
+  if orders.first is some(pid) { arguments.push("--first={pid}") }
   Job { program: "/proc/self/exe", arguments: arguments + ["--", job.program] + job.arguments }
 }
 
@@ -78,13 +85,14 @@ pub fn attend(
       timer.announce()
     }
 
+    if outcome is :closed | :malformed { return parting }
+
     var received = first else signals.next(wait: 0s)
     while received is some(signal) {
       if not jobs.has_no_effect(signal, timer) { forward(signal, keeper, line) }
       received = signals.next(wait: 0s)
     }
 
-    if outcome is :closed | :malformed { return parting }
     if asked.has(job_is_over) { parting = :finished }
     if asked.has(echo) {
       parting = :abandoned  // The keeper starts the job at the first answer.
@@ -134,28 +142,37 @@ fn next_message(line: net.Conn, own_signals: sockets.SignalQueue, rest: Duration
   if own is not none and message is some(:wrapper_gone) { none } else { message }
 }
 
-fn relay(signal: SignalKind, child: exec.Child) {
-  if not jobs.terminal_signals.has(signal) { _ = Exec.signal(child, signal, group: false) }
+fn relay(signal: SignalKind, child: exec.Child, edit control: JobControl) {
+  if jobs.terminal_signals.has(signal) { return control.relay(signal) }
+  _ = Exec.signal(child, signal, group: false)
 }
 
 // The first process dies with the wrapper, since it's the one that a person meant to kill.
+// `restart` is passed the time that the job has left.
 fn supervise(
   child: exec.Child,
   line: net.Conn,
   own_signals: sockets.SignalQueue,
   edit timer: Timer,
+  edit control: JobControl,
+  restart: fn(Duration?),
 ) -> Ending {
   while not Exec.has_ended(child) {
     timer.enforce(line)
-    message = next_message(line, own_signals, min(timer.rest(), 1s))
+    outcome = control.look(may_suspend: not jobs.has_no_effect(:tstp, timer))
+    if outcome == :cannot_lend and not timer.has_run_out() { restart(timer.time_left()) }
+
+    message = next_message(line, own_signals, min(timer.rest(), job_control.look_interval))
     orphans.reap()
-    if message is some(:signal(signal)) { relay(signal, child) }
+    if message is some(:signal(signal)) { relay(signal, child, edit control) }
     if message is some(:wrapper_gone) {
-      relay(:kill, child)
-      break
+      relay(:kill, child, edit control)
+      control.abandon()
+      return jobs.ending_of(child)
     }
   }
 
+  control.finish()
   jobs.ending_of(child)
 }
 
@@ -166,6 +183,22 @@ fn outlast(left: Orphans, line: net.Conn, own_signals: sockets.SignalQueue, edit
     message = next_message(line, own_signals, rest)
     if message is some(:signal(signal)) { jobs.relay_to_orphans(signal, left) }
     if message is some(:wrapper_gone) { _ = own_signals.next(wait: rest) }
+  }
+}
+
+spec fn has_job() -> Bool {
+  exec.start returned :started(_) or Exec.take_adopted returned :ok(_)
+}
+
+fn first_process(job: Job, orders: Orders, hold: pool.SecondHold, line: net.Conn) -> exec.Child {
+  if orders.first is some(pid) {
+    :ok(child) = Exec.take_adopted(pid) else fail error.other("the keeper has lost its job")
+    return child
+  }
+
+  jobs.start_in_foreground(job, hold.tokens, orders.line) catch e {
+    _ = send(line, job_is_over)
+    fail e
   }
 }
 
@@ -181,22 +214,31 @@ pub fn keep(folder: Path, job: Job, orders: Orders) -> Ending {
   claim before catch_up(_) { pool.hold_again returned _ }
   claim before exec.start(_, _) { catch_up returned some(_) }
 
-  claim before Timer.new(limit, _, _) {
-    limit == orders.max_run and exec.start returned :started(_)
+  claim before Timer.new(limit, _, _) { limit == orders.max_run and has_job() }
+
+  // A restart starts no second job, and has the same slots and the time that the job had left.
+  claim if orders.first is not none { exec.start never called and exec.replace never called }
+
+  claim before jobs.restart_keeper(_, _, next, _) {
+    next.slots == orders.slots
+      and next.first is not none
+      and last Timer.time_left(_) returned left
+      and next.max_run == left
   }
 
   // Whatever becomes of the wrapper, the slots are held until the job's first process has ended,
   // and a later look has found nothing that it left behind.
   claim never uses files except [
-    exec.start,
+    exec.start_detached,
+    exec.replace,
+    job_control.open_terminal,
     pool.hold_again,
     processes.status_of,
     processes.children_of,
   ]
   claim exec.start.calls.size <= 1
-  claim exec.start never returned :started(_)
-    or any Exec.wait(_) returned event { event is :exited(_) | :killed(_) }
-  claim before orphans.adopt() { exec.start never called }
+  claim not has_job() or any Exec.wait(_) returned event { event is :exited(_) | :killed(_) }
+  claim before orphans.adopt(_) { exec.start never called }
   claim if succeeds {
     jobs.has_no_orphans() and after Exec.wait(_) returned _ { orphans.running_children returned _ }
   }
@@ -206,17 +248,18 @@ pub fn keep(folder: Path, job: Job, orders: Orders) -> Ending {
   hold = pool.hold_again(folder, orders.slots)
 
   // The wrapper's answer shows that it kept the slots until they were locked here too.
-  early = catch_up(line) else fail error.other("the wrapper has ended")
+  is_restarted = orders.first is not none
+  early: List<SignalKind> = if is_restarted {
+    []
+  } else {
+    catch_up(line) else fail error.other("the wrapper has ended")
+  }
 
   sockets.receive_signals(
     [:cont],
     resumes => sockets.receive_signals(jobs.caught_signals, own_signals => {
-      left = orphans.adopt()
-      child = jobs.start_in_foreground(job, hold.tokens, orders.line) catch e {
-        _ = send(line, job_is_over)
-        fail e
-      }
-
+      left = orphans.adopt(has_only_job: true)
+      child = first_process(job, orders, hold, line)
       family = Family { child, kind: :first_process, mode: :interactive, left }
       var timer = Timer(orders.max_run, family, resumes)
       for signal in early {
@@ -224,7 +267,12 @@ pub fn keep(folder: Path, job: Job, orders: Orders) -> Ending {
         if signal != :tstp { _ = Exec.signal(child, signal, group: false) }
       }
 
-      ending = supervise(child, line, own_signals, edit timer)
+      var control = JobControl(family, is_owed_terminal: is_restarted)
+      ending = supervise(child, line, own_signals, edit timer, edit control, max_run => {
+        if is_restarted { return }
+        next = Orders { ..orders, max_run, first: Exec.pid(child) }
+        jobs.restart_keeper(folder, job, next, hold.tokens)
+      })
 
       // The Ctrl-C that ended the first process may still be on its way, and isn't for the others.
       // But a wrapper that doesn't answer mustn't put off killing them.

@@ -55,6 +55,7 @@ claim before jobs.run(_, hold, _, _, max_run) {
 
 // There's no other way to start a job, and a lock is only ever released by closing its file.
 claim never uses exec.start except [jobs.run, keeper.keep]
+claim never uses exec.replace except [jobs.restart_keeper]
 claim never uses io.File.unlock
 
 // A job is only ended for its time where that's checked.

@@ -14,12 +14,13 @@ pub data Child { pid: Int, start_time: Int? }
 // `> >(tee log)`. They may well be waiting for this program to end.
 pub type Orphans { pub readonly bystanders: List<Child> }
 
-// Call this before the job starts.
-pub fn adopt() -> Orphans {
+// Call this before the job starts, unless all of this program's children are the job's.
+pub fn adopt(has_only_job: Bool = false) -> Orphans {
   if Exec.adopt_orphans() is :failed(reason) {
     fail error.other("can't follow the job's processes: {reason}")
   }
 
+  if has_only_job { return Orphans { bystanders: [] } }
   pids = processes.with_descendants(running_children().map(child => child.pid))
   Orphans { bystanders: pids.map(pid => Child { pid, start_time: start_time_of(pid) }) }
 }

@@ -72,6 +72,13 @@ pub fn Status.signal(self, signal: SignalKind) {
   _ = ProcessControl.signal_exact(@pid, @start_time, signal)
 }
 
+pub fn Status.leads_group(self) -> Bool { @group == @pid }
+
+// A failure is ignored, since the group may have ended.
+pub fn Status.signal_group(self, signal: SignalKind) {
+  _ = ProcessControl.signal_group(@group, signal)
+}
+
 // Kills the process, or if that isn't allowed, as under sudo, waits for it to end.
 pub fn Status.kill_or_outlast(self) {
   if ProcessControl.signal_exact(@pid, @start_time, :kill) is :failed(:denied) {
@@ -83,6 +90,10 @@ pub fn Status.is_stopped(self) -> Bool { @state == 'T' }
 
 pub fn Status.wants_terminal(self) -> Bool {
   @is_stopped() and SignalKind.of_number(@stop_signal) is some(:ttin | :ttou)
+}
+
+pub fn Status.may_want_terminal(self) -> Bool {
+  @wants_terminal() or (@is_stopped() and @stop_signal == 0)
 }
 
 pub fn is_alive(pid: Int) -> Bool { status_of(pid) is some(status) and status.state != 'Z' }

@@ -73,6 +73,8 @@ fn Timer.is_used_up(self) -> Bool {
 
 pub fn Timer.has_run_out(self) -> Bool { @kill_at is not none }
 
+pub fn Timer.time_left(self) -> Duration? { (try @limit) - (try @stopwatch).used }
+
 // How long its owner may wait before it calls `watch` or `enforce` again.
 pub fn Timer.rest(self) -> Duration {
   if @limit is none { forever } else { look_interval }

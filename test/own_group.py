@@ -138,7 +138,7 @@ eventually(lambda: not state_of(job))
 session.close()
 
 # Its --max-run counts the time before it left the group, and not the time that it's suspended.
-session, job = begin(at_prompt, f"{RUN} -t2.5s {STARTERS[2]} {{}}", READER)
+session, job = begin(at_prompt, f"{RUN} -t2.5s {STARTERS[2]} {{}}", f"read word; echo got-$word; {SOLVER}")
 converse(session)
 os.kill(job, signal.SIGSTOP)
 session.expect(b"Stopped")
