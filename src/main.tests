@@ -3,6 +3,7 @@ import exec { Script }
 import io
 import sim
 import server/scenarios { CommandResult, HostProcess, run_command, start_command, wait }
+import ./waits
 
 with scenarios
 
@@ -823,5 +824,51 @@ test "README.md's limits leave room for a job with several needs" {
     }
 
     expect try_now("-e cat -n thermal -n aging").exit_code == if limit == "" { 124 } else { 0 }
+  })
+}
+
+fn recorded_waits() -> List<waits.Wait> {
+  scenarios.main_host().run_function(() => {
+    var found = List<waits.Wait>()
+    expect wait_log.history(pool.take_turn("pool")).each_wait(each => found.push(each)) == 0
+    found
+  })
+}
+
+fn time_short_of(feature: Str, record: waits.Wait) -> Duration {
+  record.time_when(shortages => shortages.any(shortage => shortage.feature == feature))
+}
+
+const shared_aging = `{"name": "chem", "features": ["aging"], "count": 1, "sharing": "engineer"}`
+
+test "whatever keeps a job from looking, its blame leaves a feature within 1 s of its being free" {
+  set_time_limit(120s)
+  with_queue([one_heat, shared_aging], () => {
+    (crowd, hindrance) = each((1, "locked"), (1, "suspended"), (12, "locked"), (40, "none"))
+    holder = start_job("-e bob -n aging minute")
+    began = Clock.monotonic()
+    sweep = List.filled_by(crowd, n => start_command("run -e ann -n aging -n thermal second {n}"))
+    wait(3s)
+    if hindrance == "suspended" { suspend(sweep[0]) }
+    shortage = scenarios.main_host().run_function(() => {
+      _lock = io.lock("pool/")
+      holder.signal(:kill)
+      length = Clock.monotonic() - began
+      if hindrance != "none" { wait(8s) }
+      length
+    })
+
+    if hindrance == "suspended" { sweep[0].signal(:cont) }
+    wait(1s)
+    expect not run_command("status").stdout.contains("aging (all in use)")
+    for job in sweep { expect job.wait_for_exit(2m) == 0 }
+
+    // Each job then waited for thermal while those before it ran.
+    records = recorded_waits().sorted_by(record => time_short_of("thermal", record))
+    expect records.size == crowd
+    for earlier, record in records {
+      expect shortage - 1s <= time_short_of("aging", record) <= shortage + 1s
+      expect 1s * (earlier - 1) <= time_short_of("thermal", record) <= 1.3s * earlier + 1s
+    }
   })
 }
