@@ -21,6 +21,7 @@
 15. Nothing of a job is left 5 s after it has used up its time.
 16. Nothing that a job writes to a descriptor that it inherited changes what the pool knows.
 17. Unless one of its own two processes was killed, `seats` never signals or waits for a process that the job didn't start.
+18. No crowd makes the report blame a feature for over 1 s after its shortage has ended.
 
 ## Other rules
 - Each allowance's terms say which runs are related. The default is none, since sharing by mistake would break a license.
@@ -38,7 +39,9 @@
 - An engineer's slots, for the order, include places set aside, and go by the features that each was opened with. For a limit, a place is set aside if its number is today.
 - A job is `at the engineer's limit` only while a slot that it could otherwise take is free. If none is, the cause is what it would be for anyone. `"per_engineer": null` makes the pool bad.
 - A job lets one that's ahead of it start first only if they could compete: one allowance could serve both, or two that have a feature in common could. Other jobs start in either order.
-- A job that has only to let others start first prints nothing and doesn't give up, and `status` shows it as short of `its turn`. One that was already waiting keeps the shortages that it last had until they've started.
+- A job that has only to let others start first prints nothing and doesn't give up, and `status` shows it as short of `its turn`. No feature is blamed for that time.
+- Between its own looks, a waiting job is short of what it will lack once all the jobs that can start have. The report and `status` follow that within 1 s, and its messages at its own looks.
+- If a waiter goes for over 1 s without news, as when it's suspended or the pool is locked, the rest of that time is blamed only on what was short both before and after.
 - `status` lists a suspended waiter in its place, and a waiter of an earlier version where it would have one.
 - Waiters keep their order while licenses.json is bad or missing, or the pool is locked. One whose look fails in any other way, as on a full disk, is passed over until a look works.
 - If the queue's file is damaged, waiting jobs keep their times of arrival, and their clocks go back to those.

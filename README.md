@@ -26,7 +26,7 @@ wait
 seats report                                      # or: seats report --since 2027-01-01
 ```
 
-The report puts the worst shortage first. A job that was short of two features counts toward both. ALONE is the time when nothing else was short, which is the best guide to what to buy.
+The report puts the worst shortage first. A job that was short of two features counts toward both. ALONE is the time when nothing else was short, which is the best guide to what to buy. However many jobs wait, each one's blame leaves a feature within 1 s of that shortage's end, and goes to what's then short.
 
 ```
 FEATURE  CAUSE       WAITED   ALONE    JOBS  LONGEST
@@ -126,10 +126,11 @@ None of these says that a slot is freed promptly, or that `seats` waits for and 
 That a job really is ended, with nothing left 5 s after its limit, is only tested. So are making the looks and checks, telling whether a job is suspended, sending the signals to all of its processes, taking over from a killed `seats`, the message and the exit code.
 
 **Reporting.** These are proved:
-- A wait is blamed only on shortages that the job found, or that it would have once those ahead had started.
+- A wait is blamed only on shortages that the job found, that it would have once those ahead had started, or that it read in the *bulletin*, where whoever looks at the pool tells every waiter what it's short of.
+- When a job learns that a shortage is over, at most 1 s of the time since it last knew of it is blamed on it.
 - Each wait that's read back counts as one job for each of its shortages, and for no other. It doesn't count if it began before `--since`.
 
-That a wait is recorded at all is only tested. So are the times, the order of the report's rows, the saved log and reading the `--since` date.
+That a wait is recorded at all is only tested. So are what the bulletin says and how soon it's read, the other times, the order of the report's rows, the saved log and reading the `--since` date.
 
 The proofs stop at the operating system, and they don't rule out a crash. These are only tested: finding which slots are taken, the locks themselves (so that simultaneous jobs don't collide, and a shared slot lasts until its last run ends), following a job's processes, signals and the terminal. src/pool_model.tests checks random jobs and edits against the runs that are really there, and test/edits.py rearranges the purchase under real jobs. That allowances have different names is checked whenever licenses.json is read. slow/crowds.py times 1,000 queued jobs, and isn't part of `stet test`. File modes are tested, but running as different users isn't.
 

@@ -4,6 +4,7 @@ import sockets
 import system
 import unix { Stderr }
 import ./bells
+import ./bulletins { Board, Sighting }
 import ./decisions { Shortage }
 import ./forecasts
 import ./lineups { Fate, Lineup }
@@ -59,6 +60,7 @@ fn suspend_if_asked(ctrl_z: sockets.SignalQueue) {
 type Waiter {
   place: Place,
   recorder: Recorder,
+  board: Board,
   pacer: Pacer,
   announced: Set<Text>,
   is_stuck: Bool = false,
@@ -108,18 +110,19 @@ fn try_to_start(
 // The second result then says why.
 fn Waiter.attempt(edit self, turn: pool.Turn) -> (Outcome, Text?) {
   // What's recorded is what this look found short, or will be once those ahead have started.
-  claim before Recorder.record(_, _, recorded, _) {
+  claim before Recorder.record(_, _, sighting, _) {
+    recorded = sighting.shortages
     recorded.is_empty()
       or (any pool.Turn.attempt(_, _, _) returned :short(shortages) { shortages == recorded })
       or (last forecasts.for_job(_, _, _, _) returned forecast and forecast.shortages == recorded)
   }
 
-  began = Clock.monotonic()
+  (began, seen_at) = (Clock.monotonic(), Clock.monotonic_micros())
   stocks = turn.stocks()
   var lineup = Lineup(turn, @place), failure: Text? = none
   is_overdue = began >= @pacer.deadline
 
-  // In the middle of a wait, the shortages that were last named stand until others have started.
+  // In the middle of a wait, the bulletin says what's left once others have started.
   needs_forecast = is_overdue or not @recorder.has_ticket()
   outcome = try_to_start(turn, stocks, edit lineup, needs_forecast)
   waits_for: List<Shortage> = match outcome {
@@ -130,7 +133,15 @@ fn Waiter.attempt(edit self, turn: pool.Turn) -> (Outcome, Text?) {
 
   is_due = outcome is :behind(_) and waits_for.is_empty()
   goes_on = is_due or (not waits_for.is_empty() and not is_overdue)
-  @recorder.record(turn, waits_for, is_due) catch e { failure = "{e}" }
+  {
+    if is_due and not needs_forecast {
+      @recorder.save()
+    } else {
+      @recorder.record(turn, Sighting { at: seen_at, shortages: waits_for }, is_due)
+    }
+  } catch e {
+    failure = "{e}"
+  }
 
   // Without a ticket, the others would take the job for gone.
   fate: Fate = if outcome is :held(_) {
@@ -143,8 +154,10 @@ fn Waiter.attempt(edit self, turn: pool.Turn) -> (Outcome, Text?) {
 
   var next: Text? = none
   {
-    next = lineup.save(turn, stocks, fate)
+    stocks_now = if fate == :starts { turn.stocks() } else { copy stocks }
+    next = lineup.save(turn, stocks_now, fate)
     if fate == :stays { @pacer.install_bell(turn, @place.id) }
+    @board.publish(turn, lineup.queue, stocks_now, seen_at)
   } catch e {
     failure = "{e}"
   }
@@ -200,11 +213,16 @@ fn Waiter.look(edit self, folder: Path, caller: Caller) -> Look {
 // Returns when it's time for another look. Only the job whose turn it is waits for the pool's lock,
 // since any other would be in its way.
 fn Waiter.pause(edit self) -> Caller {
+  claim before Recorder.hear(_, heard) {
+    last Board.latest(_) returned some(sighting) and sighting == heard
+  }
+
   loop {
     waking = @pacer.nap()
 
     // A job that has been passed over gets its turn back by looking.
     is_passed_over = @is_stuck or not @recorder.touch()
+    if not @is_stuck and @board.latest() is some(sighting) { @recorder.hear(sighting) }
     if is_passed_over or waking == :rung { @pacer.hurry() }
     if waking == :rung { return :next_job }
     if is_passed_over or waking == :may_look { return :waiting_job }
@@ -228,7 +246,14 @@ pub fn acquire(folder: Path, request: Request, max_wait: Duration) -> Hold {
 
   recorder = Recorder(request)
   place = Place { id: recorder.id(), request, arrived: Clock.monotonic_micros() }
-  var waiter = Waiter { place, recorder, pacer: Pacer(max_wait), announced: Set() }
+  var waiter = Waiter {
+    place,
+    recorder,
+    board: Board(place.id),
+    pacer: Pacer(max_wait),
+    announced: Set(),
+  }
+
   var caller: Caller = :new_job
   loop {
     invariant if caller == :new_job { Waiter.pause never called }

@@ -154,3 +154,24 @@ test "a job with no rival ahead changes no cover of those ahead, and they don't 
     }
   }
 }
+
+test "what every job is short of, once all that can have started, is the model's" (seed: u64) {
+  (model, queue) = any_pool(seed)
+  var later = copy model
+  while later.in_order().first_where(job => later.has_cover(job)) is some(next) {
+    later.start(next)
+  }
+
+  found = for_all(queue, model.stocks, model.now, () => true)
+  expect found.values().sum(ids => ids.size) == queue.places.size
+  for job in model.waiting {
+    var expected = List<Shortage>()
+    if later.waiting.any(other => other.place == job.place)
+        and later.decide(job) is :short(shortages)
+        and shortages.all(shortage => shortage.cause.can_pass) {
+      expected = shortages
+    }
+
+    expect found.get(expected) is some(ids) and ids.has(job.place.id)
+  }
+}

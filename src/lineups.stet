@@ -118,7 +118,8 @@ pub fn Lineup.yield_to_rivals(
 // What becomes of the job after its look.
 pub type Fate = starts | stays | leaves
 
-// Saves the queue, and returns the id of the job whose turn it now is.
+// Saves the queue, and returns the id of the job whose turn it now is. `stocks` have to include
+// any slots that this job has just taken.
 pub fn Lineup.save(edit self, turn: Turn, stocks: [Stock], fate: Fate) -> Text? {
   if fate == :starts { @queue.note_start(@own.request, Clock.monotonic_micros()) }
   if fate != :stays {
@@ -126,7 +127,7 @@ pub fn Lineup.save(edit self, turn: Turn, stocks: [Stock], fate: Fate) -> Text? 
     @queue.places.retain(place => place.id != id)
   }
 
-  next = @find_next(turn, if fate == :starts { turn.stocks() } else { copy stocks })
+  next = @find_next(turn, stocks)
   @queue.forget_idle_engineers()
   if @queue != @saved {
     folder = team_files.open_folder(turn.folder, folder_name)

@@ -843,6 +843,10 @@ const shared_aging = `{"name": "chem", "features": ["aging"], "count": 1, "shari
 
 test "whatever keeps a job from looking, its blame leaves a feature within 1 s of its being free" {
   set_time_limit(120s)
+
+  // On a slow disk, nobody can say when each job had its first look, or how long its turn took.
+  is_disk_slow = each(false, true)
+  if not is_disk_slow { sim.set_max_delay(0ms) }
   with_queue([one_heat, shared_aging], () => {
     (crowd, hindrance) = each((1, "locked"), (1, "suspended"), (12, "locked"), (40, "none"))
     holder = start_job("-e bob -n aging minute")
@@ -867,7 +871,9 @@ test "whatever keeps a job from looking, its blame leaves a feature within 1 s o
     records = recorded_waits().sorted_by(record => time_short_of("thermal", record))
     expect records.size == crowd
     for earlier, record in records {
-      expect shortage - 1s <= time_short_of("aging", record) <= shortage + 1s
+      expect time_short_of("aging", record) <= shortage + 1s
+      if is_disk_slow { continue }
+      expect time_short_of("aging", record) >= shortage - 1s
       expect 1s * (earlier - 1) <= time_short_of("thermal", record) <= 1.3s * earlier + 1s
     }
   })

@@ -15,7 +15,8 @@ const file_name = "next_look"
 const rest_end_at = 0
 const last_start_at = 8
 
-// A job's record is only as true as its last look, so even a crowd's jobs each look this often.
+// A job's ticket may only have its wait up to its last look, so even a crowd's jobs look this
+// often.
 fn longest_pause(crowd: Int) -> Duration { min(max(100ms * crowd, 200ms), 10s) }
 
 // A pool that has been locked for this long is reported as busy.

@@ -64,11 +64,12 @@ fn clock_time(length: Duration) -> Text {
 expect clock_time(26h + 3m + 8.5s) == "26:03:09"
 
 fn waiter_row(wait: Wait) -> List<Text> {
+  shortages = wait.shortages()
   [
     describe(wait.request.owner),
     wait.request.mode.name,
     clock_time(wait.length()),
-    wait.stretches.last().map(stretch => decisions.describe(stretch.shortages)) else "its turn",
+    if shortages.is_empty() { "its turn" } else { decisions.describe(shortages) },
   ]
 }
 

@@ -1,14 +1,15 @@
 // Where waits are kept.
 //
-// A waiting job has a ticket in waiting/, which it keeps locked and rewrites at each look. So its
-// wait is on record even if it's killed. Later jobs that have to wait move the tickets that
-// nobody holds to waits.jsonl. The job also touches its ticket whenever it wakes, which shows the
-// others that it hasn't been suspended.
+// A waiting job has a ticket in waiting/, which it keeps locked and rewrites at each look, and
+// whenever a bulletin changes its shortages. So its wait is on record even if it's killed. Later
+// jobs that have to wait move the tickets that nobody holds to waits.jsonl. The job also touches
+// its ticket whenever it wakes, which shows the others that it hasn't been suspended.
 import codec
 import io
 import json
-import ./decisions { Shortage }
+import ./bulletins { Sighting }
 import ./pool { Turn }
+import ./queues { Time }
 import ./slots { Request }
 import ./team_files
 import ./waits { Wait }
@@ -56,8 +57,16 @@ fn read_ticket(folder: io.Folder, name: Str) -> Ticket {
   file = folder.open(name)
   is_held = is_locked(file)
 
+  // Its job may be rewriting it right now.
+  var contents = file.read_all()
+  while is_held {
+    again = file.read_all()
+    if again == contents { break }
+    contents = again
+  }
+
   // What follows the first line is left over from a longer version.
-  Ticket { name, record: file.read_all().cut('\n').0, is_held }
+  Ticket { name, record: contents.cut('\n').0, is_held }
 }
 
 fn read_tickets(turn: Turn) -> List<Ticket> {
@@ -92,11 +101,11 @@ fn archive(turn: Turn, finished: [Ticket]) {
 }
 
 // Keeps one job's ticket up to date. Dropping it ends the wait.
-pub type Recorder { wait: Wait, ticket: io.File?, last_look: MonotonicTime? }
+pub type Recorder { wait: Wait, ticket: io.File?, known_until: Time, has_missed_look: Bool }
 
 pub fn Recorder.new(request: Request) -> Recorder {
   wait = Wait { id: codec.hex(Random.bytes(8)), request, began: Clock.now(), stretches: [] }
-  Recorder { wait, ticket: none, last_look: none }
+  Recorder { wait, ticket: none, known_until: 0, has_missed_look: true }
 }
 
 pub fn Recorder.id(self) -> Text { @wait.id }
@@ -104,23 +113,50 @@ pub fn Recorder.has_ticket(self) -> Bool { @ticket is not none }
 
 // Records a look at the pool. A job leaves no record unless it's short of something, or `is_due`:
 // it has a cover, but has to let another start first.
-pub fn Recorder.record(edit self, turn: Turn, shortages: [Shortage], is_due: Bool = false) {
-  claim before Wait.advance(_, _, noted) { noted == shortages }
+pub fn Recorder.record(edit self, turn: Turn, sighting: Sighting, is_due: Bool = false) {
+  claim before Wait.observe(_, _, noted) { noted == sighting.shortages }
 
-  now = Clock.monotonic()
-  gap = now - (@last_look else now)
-  @last_look = now
-  @wait.advance(if gap <= longest_gap { gap } else { 0s }, shortages)
-  if @wait.stretches.is_empty() and not is_due { return }
+  @note(sighting)
+  if sighting.shortages.is_empty() and not is_due {
+    // The wait is over, and the log only keeps the time when something was short.
+    @wait.stretches.retain(stretch => not stretch.shortages.is_empty())
+    if @wait.stretches.is_empty() { return }
+  }
 
   is_new = @ticket is none
   if is_new { @ticket = open_ticket(turn, @wait.id) }
-  if @ticket is some(file) { file.write_at(0, "{json.encode(@wait)}\n") }
+  @save()
   if is_new { archive(turn, finished_after(turn, @wait.id)) }
 }
 
+// Records what another job's look found, if that's news. This needs no turn.
+pub fn Recorder.hear(edit self, sighting: Sighting) {
+  claim before Wait.observe(_, _, noted) { noted == sighting.shortages }
+
+  if sighting.at <= @known_until { return }
+  has_changed = sighting.shortages != @wait.shortages()
+  @note(sighting)
+  if has_changed {
+    @save() catch io.Error(_) {}  // The job's next look tries again, and reports a failure.
+  }
+}
+
+fn Recorder.note(edit self, sighting: Sighting) {
+  gap = 1us * (sighting.at - @known_until)
+  @wait.observe(if @has_missed_look or gap > longest_gap { 0s } else { gap }, sighting.shortages)
+  @known_until = sighting.at
+  @has_missed_look = false
+}
+
+pub fn Recorder.save(self) {
+  if @ticket is some(file) { file.write_at(0, "{json.encode(@wait)}\n") }
+}
+
 // Notes that the pool couldn't be looked at, so that no shortage is blamed for this time.
-pub fn Recorder.miss_look(edit self) { @last_look = none }
+pub fn Recorder.miss_look(edit self) {
+  @known_until = Clock.monotonic_micros()
+  @has_missed_look = true
+}
 
 // Renews the ticket's time, by writing the byte that it already starts with. Returns false if the
 // job may have been passed over since the last touch.

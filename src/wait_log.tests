@@ -1,11 +1,17 @@
 import file_details
 import random
 import system { FakeDisk }
+import ./decisions { Shortage }
 import ./slots { Owner }
 
 with Fs, Disk, FileInfo, FileControl = FakeDisk.new()
 
-const short_of_mesh: List<Shortage> = [Shortage { feature: "mesh", cause: :in_use }]
+fn short_of_mesh() -> Sighting {
+  Sighting {
+    at: Clock.monotonic_micros(),
+    shortages: [Shortage { feature: "mesh", cause: :in_use }],
+  }
+}
 
 fn new_turn() -> Turn {
   if not io.exists("pool") {
@@ -20,7 +26,7 @@ fn new_turn() -> Turn {
 fn begin_wait(turn: Turn) -> Recorder {
   var recorder =
     Recorder(Request { owner: Owner { engineer: "ann" }, mode: :batch, needs: ["mesh"] })
-  recorder.record(turn, short_of_mesh)
+  recorder.record(turn, short_of_mesh())
   recorder
 }
 
@@ -56,7 +62,7 @@ test "as waits come and go, each look is short, tickets don't pile up and none i
     tickets_before = ticket_count()
     opened = files_opened_by(() => {
       if rng.below(4) == 0 {
-        waiting[rng.below(waiting.size)].record(turn, short_of_mesh)
+        waiting[rng.below(waiting.size)].record(turn, short_of_mesh())
       } else {
         waiting.push(begin_wait(turn))
         begun += 1
