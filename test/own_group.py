@@ -148,3 +148,24 @@ os.kill(job, signal.SIGCONT)
 session.expect(MESSAGE.strip().encode())
 assert 0.3 < time.monotonic() - resumed < 2.4
 session.close()
+
+# A solver that it left before it got the terminal stays counted, whichever `seats` is killed.
+os.environ["S"] = f"trap '' HUP; {until('solver')}"
+for victim in ["none", "wrapper", "keeper"]:
+    eventually(lambda: not is_taken("heat.1"))
+    launcher = """sh -c 'setsid -f sh -c "$S" 3>&-; exec "$@"' sh"""
+    session, job = begin(in_script, f"{RUN} {launcher} {STARTERS[1]} {{}}; sleep 50", READER)
+    solver = started("solver")
+    converse(session)
+    [wrapper] = children_of(session.pid)
+    if victim == "none":
+        session.type(b"\x04")
+    else:
+        os.kill(wrapper if victim == "wrapper" else children_of(wrapper)[0], signal.SIGKILL)
+    eventually(lambda: not state_of(job), victim)
+    time.sleep(0.3)
+    is_counted = state_of(solver) and is_taken("heat.1")
+    finish("solver")
+    assert is_counted, victim
+    eventually(lambda: not is_taken("heat.1"), victim)
+    session.close()
