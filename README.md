@@ -111,7 +111,7 @@ Keeping the queue is only tested: who is in it, who is passed over, restarting c
 - An attempt that comes up short takes no slot. One that succeeds has locked the file of each slot that it was granted, and that slot's *token*, an empty folder that keeps it taken too.
 - A job starts only under the hold that was granted to the engineer, study, needs and kind on its command line, and it's passed each of those tokens. That it can't change the pool through its descriptors is only tested. For a job with a keeper, what's proved is that the keeper's orders name just those slots, and that it locks and passes on each slot in its orders. Handing over the orders is only tested.
 - The wrapper keeps those files open, and unlocks none, until it has seen the job or its keeper end. If it finds that the keeper or Stet's helper ended before the job did, it also waits for the processes that were left behind, unless it fails to list them. Otherwise it waits for none that it has adopted. Finding that out, and the helper's own waiting, are only tested.
-- A keeper doesn't return until it has seen the job's first process end and has then found no other, unless it fails to list them. If it restarts itself to hand over the terminal, its new orders have the same slots and the time that was left, and start no second job. That it outlives its wrapper, with its locks, is only tested.
+- A keeper that has started or taken over its job doesn't return until it has seen the job's first process end and has then found no other, unless it fails to list them. If it restarts itself to hand over the terminal, its new orders have the same slots and the time that was left, and start no second job. That it outlives its wrapper, with its locks, is only tested.
 - A job is ended for wanting the terminal just when it's a batch job whose first process was seen stopped by SIGTTIN or SIGTTOU, unless it has run out of time. The message, the signals that end it, the 3 s and the exit code are only tested.
 - None of the wrapper's own messages is printed while it has the pool locked.
 
@@ -127,7 +127,7 @@ That a job really is ended, with nothing left 5 s after its limit, is only teste
 
 **Reporting.** These are proved:
 - A wait is blamed only on shortages that the job found, that it would have once those ahead had started, or that it read in the *bulletin*, where whoever looks at the pool tells every waiter what it's short of.
-- When a job learns that a shortage is over, at most 1 s of the time since it last knew of it is blamed on it.
+- Given the time since a job last had news, a shortage that it then finds to be over is blamed for at most 1 s of that.
 - Each wait that's read back counts as one job for each of its shortages, and for no other. It doesn't count if it began before `--since`.
 
 That a wait is recorded at all is only tested. So are what the bulletin says and how soon it's read, the other times, the order of the report's rows, the saved log and reading the `--since` date.
@@ -152,4 +152,4 @@ The proofs stop at the operating system, and they don't rule out a crash. These 
 - Versions before tokens take a slot for free once the wrapper of a newer version's job, and any keeper, has been killed. Their own jobs can still overwrite a slot's record.
 - Waiters of the version before turns take any slot that they find free. That version treats a pool with `per_engineer` as bad, and a wait `at the engineer's limit` as a damaged record, so let its waiters start before you add a limit.
 - 1,000 queued jobs of 0.2 s pass through four slots in 54 s, with or without limits. While they wait, they use about 0.8 of a core, and `status` takes about 0.02 s. That speed needs a disk that can hold named pipes.
-- The search for a cover is exact, and others wait while it runs. A new job repeats the searches of those that are about to start ahead of it. Sixteen needs take 0.02 s among all 120 of their pairs, 0.2 s among 200 overlapping bundles and up to 2.5 s among 1,000, each in under 20 MB.
+- The search for a cover is exact, and others wait while it runs. A new job repeats the searches of those that are about to start ahead of it. So does the bulletin, for about 0.02 s. Where that isn't enough it's written less often, and some waiting may be blamed on nothing. Sixteen needs take 0.02 s among all 120 of their pairs, 0.2 s among 200 overlapping bundles and up to 2.5 s among 1,000, each in under 20 MB.
