@@ -148,13 +148,12 @@ pub fn start_in_foreground(job: Job, tokens: [io.File], line: Int) -> exec.Child
 }
 
 // Runs the keeper again in the same process, with the same children. Returns only if that fails.
-// Its files are closed, so its tokens are first put in a socket that it keeps, unread, as its
-// input.
-pub fn restart_keeper(folder: Path, job: Job, orders: keeper.Orders, tokens: [io.File]) {
+// That closes the slots' `files`, so copies are first put in a socket, which becomes its input.
+pub fn restart_keeper(folder: Path, job: Job, orders: keeper.Orders, files: [io.File]) {
   claim before exec.replace(_, _) { Sockets.send_descriptors returned :sent }
 
   :ok(sender, kept) = Sockets.pair() else return
-  locks: List<sockets.DescriptorId> = tokens.map(token => :file(token.handle.id()))
+  locks: List<sockets.DescriptorId> = files.map(file => :file(file.handle.id()))
   if Sockets.send_descriptors(sender, [0], locks) is not :sent { return }
   command = keeper.command_for(folder, job, orders)
   options = exec.Start {

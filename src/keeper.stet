@@ -226,6 +226,14 @@ pub fn keep(folder: Path, job: Job, orders: Orders) -> Ending {
       and next.max_run == left
   }
 
+  // It keeps the locks that the job can't release.
+  claim before jobs.restart_keeper(_, _, _, kept) {
+    any pool.hold_again(_, _) returned hold {
+      kept.size == hold.files.size
+        and every at in 0..kept.size { identical(kept[at], hold.files[at]) }
+    }
+  }
+
   // Whatever becomes of the wrapper, the slots are held until the job's first process has ended,
   // and a later look has found nothing that it left behind.
   claim never uses files except [
@@ -271,7 +279,7 @@ pub fn keep(folder: Path, job: Job, orders: Orders) -> Ending {
       ending = supervise(child, line, own_signals, edit timer, edit control, max_run => {
         if is_restarted { return }
         next = Orders { ..orders, max_run, first: Exec.pid(child) }
-        jobs.restart_keeper(folder, job, next, hold.tokens)
+        jobs.restart_keeper(folder, job, next, hold.files)
       })
 
       // The Ctrl-C that ended the first process may still be on its way, and isn't for the others.

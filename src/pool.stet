@@ -244,7 +244,7 @@ fn lock_file(slot_files: io.Folder, name: Str) -> io.File {
 }
 
 // A second process's locks on the slots of a Hold, whose fields these are like.
-pub type SecondHold { pub readonly tokens: List<io.File>, files: List<io.File> }
+pub type SecondHold { pub readonly tokens: List<io.File>, pub readonly files: List<io.File> }
 
 spec fn SecondHold.has_locked(self, slots: [Text]) -> Bool {
   @files.size == slots.size and @tokens.size == slots.size and every at in 0..slots.size {
