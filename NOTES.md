@@ -1,35 +1,30 @@
 # Notes
 
-## Open questions
-- May `seats` pass Ctrl-Z and Ctrl-C on to a script or a pipeline around it? While an interactive job has the terminal in a process group of its own, as in `seats run -i timeout 1h python3 | tee log`, the keys reach only that group. Passing them on would break rule 17, so it takes a second Ctrl-Z to get the prompt, and a script goes on after Ctrl-C has ended the job.
+README.md explains the terms that are used here.
 
 ## Rules that must always hold
 1. We never use more copies than we bought.
 2. A waiting job holds no part of its request, and a job starts only with all of it.
-3. A shared slot stays taken until its last run ends, and is free after that, however the run ended.
-4. A batch job never gets a place that's set aside for interactive work, not even by sharing it.
-5. A slot is shared only by one engineer's runs, and only where its terms allow.
-6. A job gets the least wasteful cover within the limits. When it has one, it waits only for jobs ahead of it that have one too.
-7. The report blames a wait only on the features that were short at the time.
-8. A job that was only suspended is never ended for it.
-9. Killing the one `seats` process that a person started never leaves a solver running uncounted.
-10. A slot is never freed while a process of its job lives, and is free soon after the last has gone, except that a suspended job keeps its slots.
-11. No job takes a slot that one ahead of it was ready to start on.
-12. A job that has no cover never keeps another from starting.
-13. No start takes an engineer over a limit.
-14. No job is ended for its time before it has used that up. Waiting for licenses and being suspended use none of it.
-15. Nothing of a job is left 5 s after it has used up its time.
-16. Nothing that a job writes to a descriptor that it inherited changes what the pool knows.
-17. Unless one of its own two processes was killed, `seats` never signals or waits for a process that the job didn't start.
-18. No crowd makes the report blame a feature for over 1 s after its shortage has ended.
+3. A slot, shared or not, stays taken while a process of any of its jobs lives. It's free soon after the last has gone, however that ended, except that a suspended job keeps its slots.
+4. Killing the one `seats` process that a person started never leaves a solver running uncounted.
+5. A batch job never gets a place that's set aside for interactive work, not even by sharing it.
+6. A slot is shared only by one engineer's runs, and only where its terms allow.
+7. No start takes an engineer over a limit.
+8. A job gets the least wasteful cover within the limits. When it has one, it waits only for jobs ahead of it that have one too, so a job that has no cover never keeps another from starting.
+9. No job takes a slot that one ahead of it was ready to start on.
+10. The report blames a wait only on the features that were short at the time. However many jobs wait, it blames none for over 1 s after its shortage has ended.
+11. A job that was only suspended is never ended for it.
+12. No job is ended for its time before it has used that up. Waiting for licenses and being suspended use none of it. The exceptions are in README.md's limits, under [Time limits](README.md#time-limits).
+13. Nothing of a job is left 5 s after it has used up its time. Its exceptions are under [Time limits](README.md#time-limits) too.
+14. Nothing that a job writes to a descriptor that it inherited changes what the pool knows.
+15. Unless one of its own two processes was killed, `seats` never signals or waits for a process that the job didn't start. So it doesn't pass Ctrl-C or Ctrl-Z on to a script or a pipeline around it.
 
 ## Other rules
-- Each allowance's terms say which runs are related. The default is none, since sharing by mistake would break a license.
 - A run is one copy of each feature that it names, and naming one twice is refused.
 - The engineer's name and `--interactive` are taken on trust, and names are compared exactly.
 - An allowance's lowest-numbered slots are the ones set aside. An interactive job fills those first, and may then take any other.
 - A run lasts until all of its processes have ended, even ones that it left in the background. A process that the wrapper already had, such as the tee in `> >(tee log)`, isn't one of them, and nor is any that such a process starts.
-- licenses.json may be edited at any time. No running job is stopped, and slots above a lowered count still count until they end, and can't be joined.
+- Slots above a lowered count still count until they end, and can't be joined.
 - A slot counts as a copy of each feature that it was opened with, against all the allowances that have that feature now. If the terms no longer let its runs share, it counts once for every run that it has had, even those that have ended, so there rule 1 comes before rule 6. Nobody gets a slot, even by sharing, while one of its features is over the purchase.
 - Batch jobs together get no more copies of a feature than those that aren't set aside. A slot that has had a batch run counts toward that until it's free, whatever its number.
 - A job can't join a slot if it needs a feature that the allowance gained after the slot was opened, even if it could get that one elsewhere. If sharing is by study, it can't be joined once it has had a run of another study, even one that has ended.
@@ -41,12 +36,12 @@
 - A job lets one that's ahead of it start first only if they could compete: one allowance could serve both, or two that have a feature in common could. Other jobs start in either order.
 - A job that has only to let others start first prints nothing and doesn't give up, and `status` shows it as short of `its turn`. No feature is blamed for that time.
 - Between its own looks, a waiting job is short of what it will lack once all the jobs that can start have. The report and `status` follow that within 1 s, and its messages at its own looks.
-- If a waiter goes for over 1 s without news, as when it's suspended or the pool is locked, the rest of that time is blamed only on what was short both before and after.
 - `status` lists a suspended waiter in its place, and a waiter of an earlier version where it would have one.
 - Waiters keep their order while licenses.json is bad or missing, or the pool is locked. One whose look fails in any other way, as on a full disk, is passed over until a look works.
 - If the queue's file is damaged, waiting jobs keep their times of arrival, and their clocks go back to those.
 - A waiting job looks again every 0.1 to 0.2 s, and down to every 10 s when the pool is crowded. It's woken sooner when its turn comes.
-- The report includes waits that are still going on, or were given up or killed. It leaves out time when the pool couldn't be looked at, and suspensions of over 30 s.
+- The report includes waits that are still going on, or were given up or killed.
+- If a waiter goes for over 1 s without news, as when it's suspended or the pool is locked, the rest of that time is blamed only on what was short both before and after. None of it is blamed if it lasts over 30 s, or if a look fails, as one does at a bad pool or at one that has been locked for 15 s.
 - A job still runs if its wait can't be recorded, but those behind it don't wait for it. The report says how many damaged records it left out.
 - An interactive job has the terminal if the wrapper has one, wherever its streams go.
 - If its first process makes its own process group, that group gets the terminal within 0.1 s, until that process ends or stops. In a script or a pipeline, it only does once the terminal has stopped one of its processes. The wrapper is stopped for as long as such a first process is, so that its shell shows that.
