@@ -878,3 +878,128 @@ test "whatever keeps a job from looking, its blame leaves a feature within 1 s o
     }
   })
 }
+
+// The rows of the table of taken slots.
+fn taken_slots() -> List<Text> {
+  rows = run_command("status").stdout.cut_text("HELD BY\n").1 else ""
+  rows.cut_text("\n\n").0.lines().map(row => Text(row))
+}
+
+test "a job takes the bundle that fits, then single features, and last a bundle that's too large" {
+  with_pool(() => {
+    purchase([
+      `{"name": "trio", "features": ["thermal", "aging", "mesh"], "count": 1}`,
+      one_heat,
+      `{"name": "chem", "features": ["aging"], "count": 1}`,
+      `{"name": "pair", "features": ["thermal", "aging"], "count": 1}`,
+    ])
+
+    _ = start_job("-e ann -n thermal -n aging minute")
+    _ = start_job("-e bob -n thermal -n aging -w 0s minute")
+    _ = start_job("-e cat -n thermal -w 0s minute")
+    expect taken_slots() == ["trio.1  cat", "heat.1  bob", "chem.1  bob", "pair.1  ann"]
+  })
+}
+
+test "the first slot is the one that's set aside" {
+  with_pool(() => {
+    purchase([`{"name": "heat", "features": ["thermal"], "count": 2, "interactive": 1}`])
+    _ = start_job("-e ann -n thermal minute")
+    expect try_now("-e bob -n thermal") == gave_up("thermal (set aside for interactive work)")
+    _ = start_job("-e bob -n thermal -i -w 0s minute")
+    expect taken_slots() == ["heat.1  bob", "heat.2  ann"]
+  })
+}
+
+test "a slot that's shared by study is only for its engineer's runs in that study" {
+  with_pool(() => {
+    purchase([`{"name": "chem", "features": ["aging"], "count": 1, "sharing": "study"}`])
+    _ = start_job("-e ann -s cold -n aging minute")
+    owners = ["ann -s cold", "ann -s hot", "ann", "bob -s cold"]
+    expect owners.map(owner => try_now("-e {owner} -n aging").exit_code) == [0, 124, 124, 124]
+    expect taken_slots() == ["chem.1  ann (cold)"]
+  })
+}
+
+test "neither an end to sharing nor a rename frees a copy that's in use" {
+  with_pool(() => {
+    chem = `{"name": "chem", "features": ["aging"], "count": 2`
+    purchase([chem + `, "sharing": "engineer"}`])
+    for _ in 0..2 { _ = start_job("-e ann -n aging minute") }
+    purchase([chem + "}"])
+    expect taken_slots() == ["chem.1  ann, as 2 copies of aging"]
+    expect try_now("-e bob -n aging").exit_code == 124
+
+    purchase([chem.replace("chem", "chem2") + "}"])
+    refused = try_now("-e bob -n aging")
+    expect refused.exit_code == 125 and refused.stderr.contains("chem is still in use")
+  })
+}
+
+test "a job that's refused, or whose program is missing, leaves no slot taken and no wait" {
+  with_pool(() => {
+    purchase([
+      `{"name": "heat", "features": ["thermal"], "count": 1, "interactive": 1}`,
+      `{"name": "chem", "features": ["aging"], "count": 1}`,
+    ])
+
+    (need, cause) = each(("termal", "not purchased"), ("thermal", "only for interactive work"))
+    expect run_command("run -e ann -n {need} quick") == CommandResult {
+      exit_code: 125,
+      stderr: "seats: this job can never get {need} ({cause})\n",
+    }
+
+    Exec.only_scripts = true
+    expect run_command("run -e ann -n aging ./missing").exit_code == 127
+    expect try_now("-e bob -n aging") == CommandResult {}
+    expect run_command("report") == CommandResult { stdout: "No job has had to wait.\n" }
+  })
+}
+
+// A line of the log, for a batch job of Ann's.
+fn logged_wait(id: Str, began: Str, needs: Str, stretches: [Text]) -> Text {
+  request = `{"owner": {"engineer": "ann"}, "mode": "batch", "needs": ` + needs + "}"
+  "\{\"id\": \"{id}\", \"began\": \"{began}\", \"request\": {request}, "
+    + "\"stretches\": [{stretches.join(", ")}]}\n"
+}
+
+fn stretch(features: [Str], cause: Str, length: Duration) -> Text {
+  shortages = features.map(feature => "\{\"feature\": \"{feature}\", \"cause\": \"{cause}\"}")
+  "\{\"shortages\": [{shortages.join(", ")}], \"length\": {length.ms()}}"
+}
+
+test "the report adds up a saved log around a damaged record, from any day" {
+  with_pool(() => {
+    log: List<Text> = [
+      logged_wait("01", "2027-01-01T23:59:59Z", `["mesh"]`, [stretch(["mesh"], "in_use", 1h)]),
+      logged_wait("02", "2027-01-02T00:00:00Z", `["aging", "mesh"]`, [
+        stretch(["aging", "mesh"], "in_use", 1m),
+        stretch(["aging"], "in_use", 30s),
+      ]),
+      `{"id": "0` + "\n",
+      logged_wait("03", "2027-01-03T09:00:00Z", `["thermal"]`, [
+        stretch(["thermal"], "set_aside", 2h),
+      ]),
+    ]
+
+    scenarios.write_file("pool/waits.jsonl", log.join(""))
+    expect run_command("report") == CommandResult {
+      stdout: """
+        FEATURE  CAUSE                           WAITED   ALONE    JOBS  LONGEST
+        thermal  set aside for interactive work  2:00:00  2:00:00  1     2:00:00
+        mesh     all in use                      1:01:00  1:00:00  2     1:00:00
+        aging    all in use                      0:01:30  0:00:30  1     0:01:30
+
+        """,
+      stderr: "seats: left out 1 damaged record\n",
+    }
+
+    expect run_command("report --since 2027-01-02").stdout == """
+      FEATURE  CAUSE                           WAITED   ALONE    JOBS  LONGEST
+      thermal  set aside for interactive work  2:00:00  2:00:00  1     2:00:00
+      aging    all in use                      0:01:30  0:00:30  1     0:01:30
+      mesh     all in use                      0:01:00  0:00:00  1     0:01:00
+
+      """
+  })
+}

@@ -169,3 +169,18 @@ for victim in ["none", "wrapper", "keeper"]:
     assert is_counted, victim
     eventually(lambda: not is_taken("heat.1"), victim)
     session.close()
+
+# A shell that suspends itself gives back the prompt, and keeps its slot until it exits.
+session = at_prompt(f"HISTFILE= {RUN} bash --norc")
+eventually(lambda: is_taken("heat.1"))
+session.type(b"echo inner-$((1 + 1))\n")
+session.expect(b"inner-2")
+session.type(b"suspend\n")
+session.expect(b"Stopped")
+assert is_taken("heat.1")
+session.type(b"fg; echo code $?\n")
+eventually(lambda: os.tcgetpgrp(session.terminal) != session.pid)
+session.type(b"exit 7\n")
+session.expect(b"code 7")
+assert not is_taken("heat.1")
+session.close()
