@@ -48,6 +48,9 @@ def converse(session):
 def check_keys(run, starter, script, ending):
     """The same is asked of the command with `seats` and without."""
     session, job = begin(at_prompt, f"{run} {starter} {{}}", script)
+
+    # Until then the keeper may be restarting, when it can't catch Ctrl-Z. See README.md's limits.
+    eventually(lambda: os.tcgetpgrp(session.terminal) == os.getpgid(job))
     for resume in [b"fg\n", b"bg; sleep 0.3; fg\n"]:
         if script == READER:
             converse(session)
@@ -68,6 +71,20 @@ def check_keys(run, starter, script, ending):
 
 endings = [(b"\x03", 130), (b"\x1c", 131)]
 check_all(check_keys, itertools.product(["", RUN], STARTERS, [READER, SOLVER], endings))
+
+# Ctrl-Z also works before the keeper has lent the terminal. Stopping the keeper holds that moment.
+staller = f"sh -c 'kill -STOP $PPID; exec \"$@\"' sh {STARTERS[1]}"
+session, job = begin(at_prompt, f"{RUN} {staller} {{}}", SOLVER)
+[wrapper] = children_of(children_of(session.pid)[0])
+session.type(b"\x1a")
+session.expect(b"Stopped")
+os.kill(children_of(wrapper)[0], signal.SIGCONT)
+eventually(lambda: state_of(job) == "T")
+session.type(b"fg\n")
+eventually(lambda: state_of(job) == "S" and os.tcgetpgrp(session.terminal) == job)
+session.type(b"\x03")
+eventually(lambda: not state_of(job))
+session.close()
 
 
 def in_script(line):
@@ -179,7 +196,6 @@ session.type(b"suspend\n")
 session.expect(b"Stopped")
 assert is_taken("heat.1")
 session.type(b"fg; echo code $?\n")
-eventually(lambda: os.tcgetpgrp(session.terminal) != session.pid)
 session.type(b"exit 7\n")
 session.expect(b"code 7")
 assert not is_taken("heat.1")
