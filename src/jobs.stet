@@ -7,6 +7,7 @@ import sockets { Sockets }
 import system
 import tasks
 import unix { SignalKind }
+import ./descriptors
 import ./families { Family }
 import ./job_control
 import ./keeper
@@ -43,85 +44,46 @@ pub const caught_signals: List<SignalKind> = [
   :chld,
 ]
 
-// Whether one of `descriptors` is a copy of `file`, and so has its lock.
-spec fn has_copy(descriptors: [net.Conn], file: io.File) -> Bool {
-  any Exec.from_file(handle, _) returned :ok(lock) {
-    identical(handle, file.handle) and any each in descriptors { each.id() == lock.id() }
-  }
-}
-
-// Adds the descriptors that this program inherited, from the next number up to the first gap. The
-// keeper's `line` counts as a gap, since it's no business of the job's.
-fn add_inherited(edit descriptors: List<net.Conn>, line: Int? = none) {
-  loop {
-    number = 3 + descriptors.size
-    if number == line { return }
-    :ok(inherited) = Exec.inherited(system.any_setting("{number}")) else return
-    descriptors.push(inherited)
-  }
-}
-
-// The job's descriptors from 3 up. Copies of the tokens fill the gaps between those that this
-// program inherited, so that `3> log` and make's jobserver still reach the job.
-fn descriptors_for(tokens: [io.File], line: Int? = none) -> List<net.Conn> {
-  claim if succeeds {
-    every token in tokens { has_copy(result, token) }
-  }
-
-  var descriptors = List<net.Conn>()
-  for token in tokens {
-    add_inherited(edit descriptors, line)
-    match Exec.from_file(token.handle, 0) {
-      :ok(lock) => descriptors.push(lock)
-      :failed(reason) => fail token.error(reason)
-    }
-  }
-
-  descriptors
-}
-
 // A program can open its terminal even if none of its streams is that.
 pub fn has_terminal() -> Bool {
   Terminal.is_terminal(:input) or Exec.open_stream("/dev/tty", :reads) is :ok(_)
 }
 
-// A child with these options has this program's streams and process group.
-fn options_with(descriptors: [net.Conn]) -> exec.Start {
-  exec.Start {
-    input: :inherit,
-    output: :inherit,
-    error: :inherit,
-    group: :inherit,
-    passes_inherited_fds: true,
-    extra_fds: descriptors.map(each => each.id()),
-  }
-}
+fn Job.command(self) -> exec.Command { exec.any_program(@program, @arguments) }
 
-fn start(job: Job, options: exec.Start) -> exec.Child {
-  match exec.start(exec.any_program(job.program, job.arguments), options) {
-    :started(child) => child
-    :not_runnable => fail NotStarted { program: job.program, reason: none }
-    :failed(reason) => fail NotStarted { program: job.program, reason }
-  }
+fn Job.start(self, options: exec.Start) -> exec.Child {
+  @child_from(exec.start(@command(), options))
 }
 
 // Unlike other children, this one outlives a kill of this program, unless `options` say otherwise.
-fn start_detached(job: Job, options: exec.Start) -> exec.Child {
-  match exec.start_detached(exec.any_program(job.program, job.arguments), options) {
-    :started(id) => id.into_owner()
-    :not_runnable => fail NotStarted { program: job.program, reason: none }
-    :failed(reason) => fail NotStarted { program: job.program, reason }
+fn Job.start_detached(self, options: exec.Start) -> exec.Child {
+  @child_from(with_owner(exec.start_detached(@command(), options)))
+}
+
+fn with_owner(detached: exec.DetachedResult) -> exec.StartResult {
+  match detached {
+    :started(id) => :started(id.into_owner())
+    :not_runnable => :not_runnable
+    :failed(reason) => :failed(reason)
+  }
+}
+
+fn Job.child_from(self, take outcome: exec.StartResult) -> exec.Child {
+  match take outcome {
+    :started(child) => child
+    :not_runnable => fail NotStarted { program: @program, reason: none }
+    :failed(reason) => fail NotStarted { program: @program, reason }
   }
 }
 
 // The runtime tracks all of a tree's processes, even one that starts its own session. If this
 // program is killed, the tracker kills them, and only then closes its copies of the tokens.
 fn start_tree(job: Job, tokens: [io.File]) -> exec.Child {
-  descriptors = descriptors_for(tokens)
+  passed = descriptors.for_job(tokens)
 
   // Reading the terminal from the background would stop the job.
   input: exec.Stdio = if Terminal.is_terminal(:input) { :discard } else { :inherit }
-  start(job, exec.Start { ..options_with(descriptors), input, group: :tree(forever) })
+  job.start(exec.Start { ..descriptors.options_with(passed), input, group: :tree(forever) })
 }
 
 // A tree can't use the terminal, so a job that needs it is started by a keeper. Returns that and
@@ -133,18 +95,20 @@ fn start_keeper(
   max_run: Duration?,
 ) -> (exec.Child, net.Conn) {
   :ok(line, far_end) = Sockets.pair() else fail error.other("can't make a line to the keeper")
-  var descriptors = List<net.Conn>()
-  add_inherited(edit descriptors)
-  orders = keeper.Orders { slots, line: 3 + descriptors.size, max_run }
+  var passed = List<net.Conn>()
+  descriptors.add_inherited(edit passed)
+  orders = keeper.Orders { slots, line: 3 + passed.size, max_run }
   command = keeper.command_for(folder, job, orders)
-  descriptors.push(far_end)
-  (start_detached(command, exec.Start { ..options_with(descriptors), argv0: "seats-keeper" }), line)
+  passed.push(far_end)
+  options = exec.Start { ..descriptors.options_with(passed), argv0: "seats-keeper" }
+  (command.start_detached(options), line)
 }
 
 // The child is detached, so that the keeper can restart itself. It still dies with the keeper.
 pub fn start_in_foreground(job: Job, tokens: [io.File], line: Int) -> exec.Child {
-  descriptors = descriptors_for(tokens, line)
-  start_detached(job, exec.Start { ..options_with(descriptors), parent_death_signal: :kill })
+  passed = descriptors.for_job(tokens, line)
+  options = exec.Start { ..descriptors.options_with(passed), parent_death_signal: :kill }
+  job.start_detached(options)
 }
 
 // Runs the keeper again in the same process, with the same children. Returns only if that fails.
@@ -162,7 +126,7 @@ pub fn restart_keeper(folder: Path, job: Job, orders: keeper.Orders, files: [io.
     argv0: "seats-keeper",
   }
 
-  _ = exec.replace(exec.any_program(command.program, command.arguments), options)
+  _ = exec.replace(command.command(), options)
 }
 
 pub fn ending_of(child: exec.Child) -> Ending {
@@ -291,14 +255,6 @@ fn outlast(left: Orphans, signals: sockets.SignalQueue, edit timer: Timer) {
   }
 }
 
-pub spec fn passes_all(options: exec.Start, tokens: [io.File]) -> Bool {
-  every token in tokens {
-    any Exec.from_file(handle, _) returned :ok(lock) {
-      identical(handle, token.handle) and options.extra_fds.has(lock.id())
-    }
-  }
-}
-
 pub spec fn has_no_orphans() -> Bool {
   last orphans.running_children() returned children and any orphans.adopt(_) returned at_first {
     every child in children { at_first.bystanders.has(child) }
@@ -320,7 +276,7 @@ pub fn run(job: Job, hold: Hold, is_on_terminal: Bool, folder: Path, max_run: Du
   // and the time limit, and isn't killed with this program.
   claim before exec.start(_, options) {
     if options.group is :tree(_) {
-      passes_all(options, hold.tokens)
+      descriptors.passes_all(options, hold.tokens)
     } else {
       options.is_detached_
         and options.parent_death_signal is none

@@ -16,6 +16,7 @@ import sockets
 import system
 import tasks
 import unix { SignalKind }
+import ./descriptors
 import ./families { Family }
 import ./job_control { JobControl }
 import ./jobs { Ending, Job }
@@ -207,7 +208,7 @@ pub fn keep(folder: Path, job: Job, orders: Orders) -> Ending {
   // The job inherits every token, and starts only if the wrapper answered once they were locked.
   claim before exec.start(_, options) {
     any pool.hold_again(_, slots) returned hold {
-      slots == orders.slots and jobs.passes_all(options, hold.tokens)
+      slots == orders.slots and descriptors.passes_all(options, hold.tokens)
     }
   }
 
