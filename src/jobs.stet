@@ -1,5 +1,4 @@
 // Runs a job so that none of its processes outlives its slots.
-import error
 import exec
 import io
 import net
@@ -11,6 +10,7 @@ import ./descriptors
 import ./families { Family }
 import ./job_control
 import ./keeper
+import ./lines
 import ./notices { Notice }
 import ./orphans { Orphans }
 import ./pool { Hold }
@@ -93,8 +93,8 @@ fn start_keeper(
   folder: Path,
   slots: [Text],
   max_run: Duration?,
-) -> (exec.Child, net.Conn) {
-  :ok(line, far_end) = Sockets.pair() else fail error.other("can't make a line to the keeper")
+) -> (exec.Child, lines.WrapperEnd) {
+  (line, far_end) = lines.open()
   var passed = List<net.Conn>()
   descriptors.add_inherited(edit passed)
   orders = keeper.Orders { slots, line: 3 + passed.size, max_run }

@@ -1,8 +1,6 @@
 // The keeper is a second copy of this program, between the wrapper and a job that has the terminal.
 // Both hold the slots, and both adopt what's left below them, so either can be killed alone.
 //
-// The two are joined by a *line*, a pair of sockets. A signal that's sent to their process group
-// reaches both, so the keeper ignores its own, and passes on those that come down the line.
 // Both time the job too, but the wrapper leaves ending it to the keeper for as long as that lives.
 //
 // To lend the terminal to a group that the first process made after it started, the keeper needs a
@@ -11,15 +9,14 @@
 import cli
 import error
 import exec
-import net
 import sockets
-import system
 import tasks
 import unix { SignalKind }
 import ./descriptors
 import ./families { Family }
 import ./job_control { JobControl }
 import ./jobs { Ending, Job }
+import ./lines { FromWrapper, KeeperEnd, WrapperEnd }
 import ./orphans { Orphans }
 import ./pool
 import ./processes
@@ -47,28 +44,13 @@ pub fn command_for(folder: Path, job: Job, orders: Orders) -> Job {
   Job { program: "/proc/self/exe", arguments: arguments + ["--", job.program] + job.arguments }
 }
 
-// The keeper sends this byte, and the wrapper sends it back. Any other from the wrapper is a
-// signal's number.
-const echo: u8 = 0
-
-// The keeper sends this one as it begins to end the job.
-const time_is_up: u8 = 255
-
-// And this one once the job has no process, whether it has ended or couldn't be started.
-const job_is_over: u8 = 254
-
-// Returns false if the other side has gone, which the next read shows too.
-fn send(line: net.Conn, byte: u8) -> Bool { Net.write(line, [byte]) is :sent }
-
-pub fn tell_time_is_up(line: net.Conn) -> Bool { send(line, time_is_up) }
-
 // A job is `abandoned` if its keeper was killed, or failed, while it may have had processes.
 pub type Parting = finished | abandoned
 
 // The wrapper's side of the line. Returns once the keeper has let go of it.
 pub fn attend(
   keeper: exec.Child,
-  line: net.Conn,
+  line: WrapperEnd,
   signals: sockets.SignalQueue,
   edit timer: Timer,
 ) -> Parting {
@@ -76,17 +58,15 @@ pub fn attend(
 
   var parting: Parting = :finished
   loop {
-    var asked = List<u8>()
     rest = timer.rest()
-    (outcome, first) =
-      tasks.race(() => Net.read(line, edit asked, 1), () => signals.next(wait: rest))
+    (message, first) = tasks.race(() => line.receive(), () => signals.next(wait: rest))
     timer.watch()
-    if asked.has(time_is_up) {
+    if message is some(:report(:time_is_up)) {
       timer.run_out()
       timer.announce()
     }
 
-    if outcome is :closed | :malformed { return parting }
+    if message is some(:keeper_gone) { return parting }
 
     var received = first else signals.next(wait: 0s)
     while received is some(signal) {
@@ -94,50 +74,26 @@ pub fn attend(
       received = signals.next(wait: 0s)
     }
 
-    if asked.has(job_is_over) { parting = :finished }
-    if asked.has(echo) {
+    if message is some(:report(:job_is_over)) { parting = :finished }
+    if message is some(:report(:question)) {
       parting = :abandoned  // The keeper starts the job at the first answer.
-      _ = send(line, echo)
+      line.answer()
     }
   }
 }
 
-fn forward(signal: SignalKind, keeper: exec.Child, line: net.Conn) {
+fn forward(signal: SignalKind, keeper: exec.Child, line: WrapperEnd) {
   if signal == :chld { return orphans.reap() }
-  _ = send(line, u8(signal.number))
+  line.send_signal(signal)
   if signal == :tstp { processes.suspend_self() }
 
   // The keeper may have been stopped with the whole group, by a signal that it can't catch.
   if signal == :cont { _ = Exec.signal(keeper, :cont, group: false) }
 }
 
-type Message = signal(SignalKind) | echoed | wrapper_gone
-
-// Returns none if the wait is canceled.
-fn receive(line: net.Conn) -> Message? {
-  var bytes = List<u8>()
-  if Net.read(line, edit bytes, 1) is :closed | :malformed { return :wrapper_gone }
-  byte = try bytes.first()
-  if byte == echo { return :echoed }
-  :signal(SignalKind.of_number(Int(byte)) else panic("the wrapper only sends signals"))
-}
-
-// Returns the signals that the wrapper has had until now, or none if it has gone.
-fn catch_up(line: net.Conn) -> List<SignalKind>? {
-  _ = send(line, echo)
-  var signals = List<SignalKind>()
-  loop {
-    match try receive(line) {
-      :signal(signal) => signals.push(signal)
-      :echoed => return signals
-      :wrapper_gone => return none
-    }
-  }
-}
-
 // Returns none at a signal of the keeper's own, such as SIGCHLD, or after `rest`.
-fn next_message(line: net.Conn, own_signals: sockets.SignalQueue, rest: Duration) -> Message? {
-  (message, own) = tasks.race(() => receive(line), () => own_signals.next(wait: rest))
+fn next_message(line: KeeperEnd, own_signals: sockets.SignalQueue, rest: Duration) -> FromWrapper? {
+  (message, own) = tasks.race(() => line.receive(), () => own_signals.next(wait: rest))
 
   // A closed line will show again, and the caller mustn't sleep through what the signal means.
   if own is not none and message is some(:wrapper_gone) { none } else { message }
@@ -152,7 +108,7 @@ fn relay(signal: SignalKind, child: exec.Child, edit control: JobControl) {
 // `restart` is passed the time that the job has left.
 fn supervise(
   child: exec.Child,
-  line: net.Conn,
+  line: KeeperEnd,
   own_signals: sockets.SignalQueue,
   edit timer: Timer,
   edit control: JobControl,
@@ -177,7 +133,7 @@ fn supervise(
   jobs.ending_of(child)
 }
 
-fn outlast(left: Orphans, line: net.Conn, own_signals: sockets.SignalQueue, edit timer: Timer) {
+fn outlast(left: Orphans, line: KeeperEnd, own_signals: sockets.SignalQueue, edit timer: Timer) {
   while left.are_running() {
     timer.enforce(line)
     rest = min(timer.rest(), 1s)
@@ -191,14 +147,14 @@ spec fn has_job() -> Bool {
   exec.start returned :started(_) or Exec.take_adopted returned :ok(_)
 }
 
-fn first_process(job: Job, orders: Orders, hold: pool.SecondHold, line: net.Conn) -> exec.Child {
+fn first_process(job: Job, orders: Orders, hold: pool.SecondHold, line: KeeperEnd) -> exec.Child {
   if orders.first is some(pid) {
     :ok(child) = Exec.take_adopted(pid) else fail error.other("the keeper has lost its job")
     return child
   }
 
   jobs.start_in_foreground(job, hold.tokens, orders.line) catch e {
-    _ = send(line, job_is_over)
+    _ = line.tell(:job_is_over)
     fail e
   }
 }
@@ -212,8 +168,8 @@ pub fn keep(folder: Path, job: Job, orders: Orders) -> Ending {
     }
   }
 
-  claim before catch_up(_) { pool.hold_again returned _ }
-  claim before exec.start(_, _) { catch_up returned some(_) }
+  claim before KeeperEnd.catch_up(_) { pool.hold_again returned _ }
+  claim before exec.start(_, _) { KeeperEnd.catch_up returned some(_) }
 
   claim before Timer.new(limit, _, _) { limit == orders.max_run and has_job() }
 
@@ -252,8 +208,7 @@ pub fn keep(folder: Path, job: Job, orders: Orders) -> Ending {
     jobs.has_no_orphans() and after Exec.wait(_) returned _ { orphans.running_children returned _ }
   }
 
-  :ok(line) = Exec.inherited(system.any_setting("{orders.line}"))
-    else fail error.other("the keeper has no line to its wrapper")
+  line = lines.inherit(orders.line)
   hold = pool.hold_again(folder, orders.slots)
 
   // The wrapper's answer shows that it kept the slots until they were locked here too.
@@ -261,7 +216,7 @@ pub fn keep(folder: Path, job: Job, orders: Orders) -> Ending {
   early: List<SignalKind> = if is_restarted {
     []
   } else {
-    catch_up(line) else fail error.other("the wrapper has ended")
+    line.catch_up() else fail error.other("the wrapper has ended")
   }
 
   sockets.receive_signals(
@@ -285,9 +240,9 @@ pub fn keep(folder: Path, job: Job, orders: Orders) -> Ending {
 
       // The Ctrl-C that ended the first process may still be on its way, and isn't for the others.
       // But a wrapper that doesn't answer mustn't put off killing them.
-      if not timer.has_run_out() { _ = catch_up(line) }
+      if not timer.has_run_out() { _ = line.catch_up() }
       outlast(left, line, own_signals, edit timer)
-      _ = send(line, job_is_over)
+      _ = line.tell(:job_is_over)
       jobs.ending_under(timer, ending)
     }),
   )

@@ -1,8 +1,7 @@
 // Ends a job that has run for as long as its --max-run allows.
-import net
 import sockets
 import ./families { Family }
-import ./keeper
+import ./lines { KeeperEnd }
 import ./notices { Notice }
 import ./stopwatches { Look, Stopwatch }
 
@@ -100,7 +99,7 @@ fn Timer.try_to_print(edit self) {
 }
 
 // A keeper passes its `line`, so that the wrapper knows too, and prints the message.
-pub fn Timer.enforce(edit self, line: read net.Conn? = none) {
+pub fn Timer.enforce(edit self, line: read KeeperEnd? = none) {
   // A job is sent TERM once, just when its stopwatch has reached its limit, and never without one.
   claim @limit == old @limit
   claim @has_run_out() == ((old self).has_run_out() or Timer.run_out called)
@@ -119,7 +118,7 @@ pub fn Timer.enforce(edit self, line: read net.Conn? = none) {
     if Clock.monotonic() < deadline { @family.resume() } else { @family.signal(:kill) }
   } else if @is_used_up() {
     @run_out()
-    if not (line is some(wrapper) and keeper.tell_time_is_up(wrapper)) { @announce() }
+    if not (line is some(open) and open.tell(:time_is_up)) { @announce() }
     @family.signal(:term)
   }
 }
