@@ -47,7 +47,7 @@ fn open_terminal() -> net.Conn? {
 }
 
 // Passes on a signal of the terminal's that the wrapper had, unless the job has had it too.
-pub fn JobControl.relay(edit self, signal: SignalKind) {
+pub fn JobControl.pass_on_key(edit self, signal: SignalKind) {
   first = processes.status_of(Exec.pid(@family.child)) else return
   if not first.leads_group() { return }
   if signal == :tstp { @phase = :stopped_by_wrapper }

@@ -15,6 +15,7 @@ import ./notices { Notice }
 import ./orphans { Orphans }
 import ./pool { Hold }
 import ./processes
+import ./relays
 import ./slots { Mode }
 import ./timers { Timer }
 
@@ -31,18 +32,6 @@ pub NotStarted is Shown {
     "can't run {@program}: {reason}"
   }
 }
-
-pub const caught_signals: List<SignalKind> = [
-  :term,
-  :hup,
-  :int,
-  :quit,
-  :usr1,
-  :usr2,
-  :tstp,
-  :cont,
-  :chld,
-]
 
 // A program can open its terminal even if none of its streams is that.
 pub fn has_terminal() -> Bool {
@@ -144,32 +133,6 @@ pub fn ending_under(timer: Timer, ending: Ending) -> Ending {
   if timer.has_run_out() { :out_of_time(timer.notice) } else { ending }
 }
 
-// Ctrl-Z would put off killing a job that has run out of time.
-pub fn has_no_effect(signal: SignalKind, timer: Timer) -> Bool {
-  signal == :tstp and (timer.has_run_out() or not processes.can_suspend_self())
-}
-
-// A process in this program's group gets these from the terminal, and mustn't get them twice.
-pub const terminal_signals: List<SignalKind> = [:int, :quit, :tstp, :cont]
-
-// A process that's stopped can't end at one of these until it's continued.
-const ending_signals: List<SignalKind> = [:term, :hup, :int, :quit]
-
-// A failure is ignored, since the job may have just ended.
-fn relay(signal: SignalKind, tree: exec.Child) {
-  _ = Exec.signal(tree, signal, group: true)
-  if ending_signals.has(signal) { _ = Exec.signal(tree, :cont, group: true) }
-}
-
-pub fn relay_to_orphans(signal: SignalKind, left: Orphans) {
-  for pid in left.running() {
-    shares_terminal = processes.is_in_own_group(pid)
-    if terminal_signals.has(signal) and shares_terminal { continue }
-    _ = Exec.signal_adopted(pid, signal)  // It may have just ended.
-    if ending_signals.has(signal) and not shares_terminal { _ = Exec.signal_adopted(pid, :cont) }
-  }
-}
-
 fn wants_terminal(event: Exec.wait) -> Bool {
   event is :stopped(number)
     and (number == SignalKind.ttin.number or number == SignalKind.ttou.number)
@@ -179,7 +142,7 @@ fn wants_terminal(event: Exec.wait) -> Bool {
 fn evict(family: Family, signals: sockets.SignalQueue) {
   child = family.child
   io.print_error("seats: this job wants the terminal, so run it with --interactive")
-  relay(:term, child)
+  relays.to_tree(:term, child)
   deadline = Clock.monotonic() + timers.cleanup_time
   while Clock.monotonic() < deadline {
     (event, received) =
@@ -187,10 +150,10 @@ fn evict(family: Family, signals: sockets.SignalQueue) {
     if event is :exited(_) | :killed(_) { return }
 
     // A process that restores the terminal's modes stops its whole group again.
-    if wants_terminal(event) { relay(:cont, child) }
+    if wants_terminal(event) { relays.to_tree(:cont, child) }
 
     // Ctrl-Z would put off the deadline for as long as this program was suspended.
-    if received is some(signal) and signal is not :tstp | :chld { relay(signal, child) }
+    if received is some(signal) and signal is not :tstp | :chld { relays.to_tree(signal, child) }
   }
 
   family.kill_tree()
@@ -227,11 +190,9 @@ fn supervise(
     }
 
     timer.enforce()
-    signal = received else continue
-    if has_no_effect(signal, timer) { continue }
-    if signal == :chld { orphans.reap() } else { relay(signal, child) }
-
-    if signal == :tstp { processes.suspend_self() }
+    if received is some(signal) {
+      relays.handle(signal, timer, () => relays.to_tree(signal, child))
+    }
   }
 }
 
@@ -249,9 +210,7 @@ fn outlast(left: Orphans, signals: sockets.SignalQueue, edit timer: Timer) {
   while left.are_running() {
     timer.enforce()
     signal = signals.next(wait: min(timer.rest(), 1s)) else continue
-    if signal == :chld or has_no_effect(signal, timer) { continue }
-    relay_to_orphans(signal, left)
-    if signal == :tstp { processes.suspend_self() }
+    relays.handle(signal, timer, () => relays.to_orphans(signal, left))
   }
 }
 
@@ -326,7 +285,7 @@ pub fn run(job: Job, hold: Hold, is_on_terminal: Bool, folder: Path, max_run: Du
   claim before Timer.follow_orphans(_) { has_lost_helper() }
   claim before Timer.new(_, family, _) { family.kind is :tree | :keeper }
 
-  sockets.receive_signals([:cont], resumes => sockets.receive_signals(caught_signals, signals => {
+  relays.catch_signals((signals, resumes) => {
     left = orphans.adopt()
     mode = hold.request.mode
     if mode == :interactive and is_on_terminal {
@@ -346,5 +305,5 @@ pub fn run(job: Job, hold: Hold, is_on_terminal: Bool, folder: Path, max_run: Du
     // A tracker reaps the first process last, so it only leaves that behind if it's killed.
     if orphans.has_adopted(first) { outlast(left, signals, edit timer) }
     ending_under(timer, ending)
-  }))
+  })
 }

@@ -20,6 +20,7 @@ import ./lines { FromWrapper, KeeperEnd, WrapperEnd }
 import ./orphans { Orphans }
 import ./pool
 import ./processes
+import ./relays
 import ./timers { Timer }
 
 pub data Orders {
@@ -70,7 +71,7 @@ pub fn attend(
 
     var received = first else signals.next(wait: 0s)
     while received is some(signal) {
-      if not jobs.has_no_effect(signal, timer) { forward(signal, keeper, line) }
+      relays.handle(signal, timer, () => relays.to_keeper(signal, keeper, line))
       received = signals.next(wait: 0s)
     }
 
@@ -82,26 +83,12 @@ pub fn attend(
   }
 }
 
-fn forward(signal: SignalKind, keeper: exec.Child, line: WrapperEnd) {
-  if signal == :chld { return orphans.reap() }
-  line.send_signal(signal)
-  if signal == :tstp { processes.suspend_self() }
-
-  // The keeper may have been stopped with the whole group, by a signal that it can't catch.
-  if signal == :cont { _ = Exec.signal(keeper, :cont, group: false) }
-}
-
 // Returns none at a signal of the keeper's own, such as SIGCHLD, or after `rest`.
 fn next_message(line: KeeperEnd, own_signals: sockets.SignalQueue, rest: Duration) -> FromWrapper? {
   (message, own) = tasks.race(() => line.receive(), () => own_signals.next(wait: rest))
 
   // A closed line will show again, and the caller mustn't sleep through what the signal means.
   if own is not none and message is some(:wrapper_gone) { none } else { message }
-}
-
-fn relay(signal: SignalKind, child: exec.Child, edit control: JobControl) {
-  if jobs.terminal_signals.has(signal) { return control.relay(signal) }
-  _ = Exec.signal(child, signal, group: false)
 }
 
 // The first process dies with the wrapper, since it's the one that a person meant to kill.
@@ -116,14 +103,14 @@ fn supervise(
 ) -> Ending {
   while not Exec.has_ended(child) {
     timer.enforce(line)
-    outcome = control.look(may_suspend: not jobs.has_no_effect(:tstp, timer))
+    outcome = control.look(may_suspend: relays.may_suspend(timer))
     if outcome == :cannot_lend and not timer.has_run_out() { restart(timer.time_left()) }
 
     message = next_message(line, own_signals, min(timer.rest(), job_control.look_interval))
     orphans.reap()
-    if message is some(:signal(signal)) { relay(signal, child, edit control) }
+    if message is some(:signal(signal)) { relays.to_first_process(signal, child, edit control) }
     if message is some(:wrapper_gone) {
-      relay(:kill, child, edit control)
+      relays.to_first_process(:kill, child, edit control)
       control.abandon()
       return jobs.ending_of(child)
     }
@@ -138,7 +125,7 @@ fn outlast(left: Orphans, line: KeeperEnd, own_signals: sockets.SignalQueue, edi
     timer.enforce(line)
     rest = min(timer.rest(), 1s)
     message = next_message(line, own_signals, rest)
-    if message is some(:signal(signal)) { jobs.relay_to_orphans(signal, left) }
+    if message is some(:signal(signal)) { relays.to_orphans(signal, left) }
     if message is some(:wrapper_gone) { _ = own_signals.next(wait: rest) }
   }
 }
@@ -219,31 +206,28 @@ pub fn keep(folder: Path, job: Job, orders: Orders) -> Ending {
     line.catch_up() else fail error.other("the wrapper has ended")
   }
 
-  sockets.receive_signals(
-    [:cont],
-    resumes => sockets.receive_signals(jobs.caught_signals, own_signals => {
-      left = orphans.adopt(has_only_job: true)
-      child = first_process(job, orders, hold, line)
-      family = Family { child, kind: :first_process, mode: :interactive, left }
-      var timer = Timer(orders.max_run, family, resumes)
-      for signal in early {
-        // These came before there was a job, so it has had none of them from the terminal.
-        if signal != :tstp { _ = Exec.signal(child, signal, group: false) }
-      }
+  relays.catch_signals((own_signals, resumes) => {
+    left = orphans.adopt(has_only_job: true)
+    child = first_process(job, orders, hold, line)
+    family = Family { child, kind: :first_process, mode: :interactive, left }
+    var timer = Timer(orders.max_run, family, resumes)
+    for signal in early {
+      // These came before there was a job, so it has had none of them from the terminal.
+      if signal != :tstp { _ = Exec.signal(child, signal, group: false) }
+    }
 
-      var control = JobControl(family, is_owed_terminal: is_restarted)
-      ending = supervise(child, line, own_signals, edit timer, edit control, max_run => {
-        if is_restarted { return }
-        next = Orders { ..orders, max_run, first: Exec.pid(child) }
-        jobs.restart_keeper(folder, job, next, hold.files)
-      })
+    var control = JobControl(family, is_owed_terminal: is_restarted)
+    ending = supervise(child, line, own_signals, edit timer, edit control, max_run => {
+      if is_restarted { return }
+      next = Orders { ..orders, max_run, first: Exec.pid(child) }
+      jobs.restart_keeper(folder, job, next, hold.files)
+    })
 
-      // The Ctrl-C that ended the first process may still be on its way, and isn't for the others.
-      // But a wrapper that doesn't answer mustn't put off killing them.
-      if not timer.has_run_out() { _ = line.catch_up() }
-      outlast(left, line, own_signals, edit timer)
-      _ = line.tell(:job_is_over)
-      jobs.ending_under(timer, ending)
-    }),
-  )
+    // The Ctrl-C that ended the first process may still be on its way, and isn't for the others.
+    // But a wrapper that doesn't answer mustn't put off killing them.
+    if not timer.has_run_out() { _ = line.catch_up() }
+    outlast(left, line, own_signals, edit timer)
+    _ = line.tell(:job_is_over)
+    jobs.ending_under(timer, ending)
+  })
 }
