@@ -6,7 +6,6 @@
 // To lend the terminal to a group that the first process made after it started, the keeper needs a
 // new `Child` for that process. It can only get one by restarting itself, which it does at most
 // once.
-import cli
 import error
 import exec
 import sockets
@@ -16,72 +15,13 @@ import ./descriptors
 import ./families { Family }
 import ./job_control { JobControl }
 import ./jobs { Ending, Job }
-import ./lines { FromWrapper, KeeperEnd, WrapperEnd }
+import ./keeper_orders { Orders }
+import ./lines { FromWrapper, KeeperEnd }
 import ./orphans { Orphans }
 import ./pool
 import ./processes
 import ./relays
 import ./timers { Timer }
-
-pub data Orders {
-  slots: List<Text>,   // a slot that the wrapper holds
-  line: Int,           // the descriptor of the line to the wrapper
-  max_run: Duration?,  // how long the job may run
-  first: Int? = none,  // the job's first process, if that's already running
-}
-
-pub Orders is cli.Cli { slots as "--slot NAME", max_run as "--max-run TIME" }
-
-// The command line that starts a keeper.
-pub fn command_for(folder: Path, job: Job, orders: Orders) -> Job {
-  var arguments: List<Text> = [
-    "--pool={exec.path_argument(folder)}",
-    "keep",
-    "--line={orders.line}",
-  ]
-  for slot in orders.slots { arguments.push("--slot={slot}") }
-  if orders.max_run is some(limit) { arguments.push("--max-run={limit.micros()}us") }
-  if orders.first is some(pid) { arguments.push("--first={pid}") }
-  Job { program: "/proc/self/exe", arguments: arguments + ["--", job.program] + job.arguments }
-}
-
-// A job is `abandoned` if its keeper was killed, or failed, while it may have had processes.
-pub type Parting = finished | abandoned
-
-// The wrapper's side of the line. Returns once the keeper has let go of it.
-pub fn attend(
-  keeper: exec.Child,
-  line: WrapperEnd,
-  signals: sockets.SignalQueue,
-  edit timer: Timer,
-) -> Parting {
-  claim timer.has_run_out() == ((old timer).has_run_out() or Timer.run_out called)
-
-  var parting: Parting = :finished
-  loop {
-    rest = timer.rest()
-    (message, first) = tasks.race(() => line.receive(), () => signals.next(wait: rest))
-    timer.watch()
-    if message is some(:report(:time_is_up)) {
-      timer.run_out()
-      timer.announce()
-    }
-
-    if message is some(:keeper_gone) { return parting }
-
-    var received = first else signals.next(wait: 0s)
-    while received is some(signal) {
-      relays.handle(signal, timer, () => relays.to_keeper(signal, keeper, line))
-      received = signals.next(wait: 0s)
-    }
-
-    if message is some(:report(:job_is_over)) { parting = :finished }
-    if message is some(:report(:question)) {
-      parting = :abandoned  // The keeper starts the job at the first answer.
-      line.answer()
-    }
-  }
-}
 
 // Returns none at a signal of the keeper's own, such as SIGCHLD, or after `rest`.
 fn next_message(line: KeeperEnd, own_signals: sockets.SignalQueue, rest: Duration) -> FromWrapper? {
@@ -140,7 +80,7 @@ fn first_process(job: Job, orders: Orders, hold: pool.SecondHold, line: KeeperEn
     return child
   }
 
-  jobs.start_in_foreground(job, hold.tokens, orders.line) catch e {
+  job.start_in_foreground(hold.tokens, orders.line) catch e {
     _ = line.tell(:job_is_over)
     fail e
   }
@@ -163,7 +103,7 @@ pub fn keep(folder: Path, job: Job, orders: Orders) -> Ending {
   // A restart starts no second job, and has the same slots and the time that the job had left.
   claim if orders.first is not none { exec.start never called and exec.replace never called }
 
-  claim before jobs.restart_keeper(_, _, next, _) {
+  claim before keeper_orders.restart(_, _, next, _) {
     next.slots == orders.slots
       and next.first is not none
       and last Timer.time_left(_) returned left
@@ -171,7 +111,7 @@ pub fn keep(folder: Path, job: Job, orders: Orders) -> Ending {
   }
 
   // It keeps the locks that the job can't release.
-  claim before jobs.restart_keeper(_, _, _, kept) {
+  claim before keeper_orders.restart(_, _, _, kept) {
     any pool.hold_again(_, _) returned hold {
       kept.size == hold.files.size
         and every at in 0..kept.size { identical(kept[at], hold.files[at]) }
@@ -192,7 +132,8 @@ pub fn keep(folder: Path, job: Job, orders: Orders) -> Ending {
   claim not has_job() or any Exec.wait(_) returned event { event is :exited(_) | :killed(_) }
   claim before orphans.adopt(_) { exec.start never called }
   claim if succeeds {
-    jobs.has_no_orphans() and after Exec.wait(_) returned _ { orphans.running_children returned _ }
+    orphans.found_none_left()
+      and after Exec.wait(_) returned _ { orphans.running_children returned _ }
   }
 
   line = lines.inherit(orders.line)
@@ -220,7 +161,7 @@ pub fn keep(folder: Path, job: Job, orders: Orders) -> Ending {
     ending = supervise(child, line, own_signals, edit timer, edit control, max_run => {
       if is_restarted { return }
       next = Orders { ..orders, max_run, first: Exec.pid(child) }
-      jobs.restart_keeper(folder, job, next, hold.files)
+      keeper_orders.restart(folder, job, next, hold.files)
     })
 
     // The Ctrl-C that ended the first process may still be on its way, and isn't for the others.

@@ -13,6 +13,7 @@ import ./covers
 import ./families
 import ./jobs { Job }
 import ./keeper
+import ./keeper_orders { Orders }
 import ./licenses { Features }
 import ./lineups
 import ./pool
@@ -21,6 +22,7 @@ import ./slots { Label, Owner, Request }
 import ./tables
 import ./timers
 import ./wait_log
+import ./wrapper
 
 // Nothing is started until an attempt has got its slots, and they're only taken there. A keeper
 // shares its wrapper's.
@@ -44,7 +46,7 @@ claim never uses pool.take_turn except [admission.with_turn]
 
 // A job runs under the very hold that was granted to the request on its command line, and
 // with the time limit that's there.
-claim before jobs.run(_, hold, _, _, max_run) {
+claim before wrapper.run(_, hold, _, _, max_run) {
   (any pool.Turn.attempt(_, _, _) returned :held(granted) { identical(hold, granted) })
     and any cli.read<Options>(_, _, _, _, _) returned options {
       options.action is :run(_, _, asked)
@@ -54,13 +56,13 @@ claim before jobs.run(_, hold, _, _, max_run) {
 }
 
 // There's no other way to start a job, and a lock is only ever released by closing its file.
-claim never uses exec.start except [jobs.run, keeper.keep]
-claim never uses exec.replace except [jobs.restart_keeper]
+claim never uses exec.start except [wrapper.run, keeper.keep]
+claim never uses exec.replace except [keeper_orders.restart]
 claim never uses io.File.unlock
 
 // A job is only ended for its time where that's checked.
 claim never uses families.Family.signal except [timers.Timer.enforce]
-claim never uses families.Family.kill_tree except [timers.Timer.enforce, jobs.evict]
+claim never uses families.Family.kill_tree except [timers.Timer.enforce, wrapper.evict]
 
 spec fn is_request_of(request: Request, asked: RunOptions) -> Bool {
   request.owner.engineer == asked.engineer
@@ -79,7 +81,7 @@ type Action =
   | run(program: Text, arguments: cli.Rest, RunOptions)  // run a job once it has its licenses
   | status  // show what's in use, and who is waiting
   | report(ReportOptions)  // show which shortages caused the most waiting
-  | keep(program: Text, arguments: cli.Rest, keeper.Orders)  // only for seats itself to start
+  | keep(program: Text, arguments: cli.Rest, Orders)  // only for seats itself to start
 
 type RunTime = Duration where it > 0s, "must be more than zero"
 
@@ -139,7 +141,7 @@ fn run_job(folder: Path, job: Job, options: RunOptions) -> u8 {
   }
 
   hold = admission.acquire(folder, request, options.max_wait else forever)
-  ending = jobs.run(job, hold, jobs.has_terminal(), folder, options.max_run)
+  ending = wrapper.run(job, hold, wrapper.has_terminal(), folder, options.max_run)
   drop(hold)  // There may be a message left to print, which could take any time.
   exit_code_of(ending)
 }

@@ -58,6 +58,13 @@ pub fn Orphans.are_running(self) -> Bool {
   not @running().is_empty() or (Exec.unreaped() is :ok(ended) and not ended.is_empty())
 }
 
+// Whether the latest listing had only the processes from before the job.
+pub spec fn found_none_left() -> Bool {
+  last running_children() returned children and any adopt(_) returned at_first {
+    every child in children { at_first.bystanders.has(child) }
+  }
+}
+
 // Whether the process has become this program's child, even if it has ended since. If that can't be
 // told, it may have.
 pub fn has_adopted(pid: Int) -> Bool {
