@@ -22,23 +22,24 @@ pub type JobControl {
   first: Int,
   terminal: net.Conn?,
   wrapper: Status?,
-  holder: Int?,
+  holder: Int? = none,
   foreground: Int? = none,
-  phase: Phase,
+  phase: Phase = :running,
 }
 
-// A job that `is_owed_terminal` gets it at the first look.
-pub fn JobControl.new(family: Family, is_owed_terminal: Bool) -> JobControl {
-  first = Exec.pid(family.child)
+pub fn JobControl.new(family: Family) -> JobControl {
   parent = Process.identity().parent  // That's the wrapper, unless it has just been killed.
   JobControl {
     family,
-    first,
+    first: Exec.pid(family.child),
     terminal: open_terminal(),
     wrapper: if processes.is_in_own_group(parent) { processes.status_of(parent) } else { none },
-    holder: if is_owed_terminal { first } else { none },
-    phase: if is_owed_terminal { :resuming } else { :running },
   }
+}
+
+// For a job that gets the terminal at the first look.
+pub fn JobControl.owing_terminal(family: Family) -> JobControl {
+  JobControl { ..JobControl(family), holder: Exec.pid(family.child), phase: :resuming }
 }
 
 fn open_terminal() -> net.Conn? {

@@ -1,16 +1,14 @@
 // The keeper is a second copy of this program, between the wrapper and a job that has the terminal.
-// Both hold the slots, and both adopt what's left below them, so either can be killed alone.
-//
-// Both time the job too, but the wrapper leaves ending it to the keeper for as long as that lives.
+// Both hold the slots, and both adopt what's left below them, so either can be killed alone. Both
+// time the job too, but the wrapper leaves ending it to the keeper for as long as that lives.
 //
 // To lend the terminal to a group that the first process made after it started, the keeper needs a
-// new `Child` for that process. It can only get one by restarting itself, which it does at most
-// once.
+// new `Child` for that process. It can only get one by restarting itself. So a keeper begins in one
+// of two ways: it starts the job, or it takes over the job that it had before its restart.
 import error
 import exec
-import sockets
+import sockets { SignalQueue }
 import tasks
-import unix { SignalKind }
 import ./descriptors
 import ./families { Family }
 import ./job_control { JobControl }
@@ -23,67 +21,16 @@ import ./processes
 import ./relays
 import ./timers { Timer }
 
-// Returns none at a signal of the keeper's own, such as SIGCHLD, or after `rest`.
-fn next_message(line: KeeperEnd, own_signals: sockets.SignalQueue, rest: Duration) -> FromWrapper? {
-  (message, own) = tasks.race(() => line.receive(), () => own_signals.next(wait: rest))
-
-  // A closed line will show again, and the caller mustn't sleep through what the signal means.
-  if own is not none and message is some(:wrapper_gone) { none } else { message }
-}
-
-// The first process dies with the wrapper, since it's the one that a person meant to kill.
-// `restart` is passed the time that the job has left.
-fn supervise(
-  child: exec.Child,
-  line: KeeperEnd,
-  own_signals: sockets.SignalQueue,
-  edit timer: Timer,
-  edit control: JobControl,
-  restart: fn(Duration?),
-) -> Ending {
-  while not Exec.has_ended(child) {
-    timer.enforce(line)
-    outcome = control.look(may_suspend: relays.may_suspend(timer))
-    if outcome == :cannot_lend and not timer.has_run_out() { restart(timer.time_left()) }
-
-    message = next_message(line, own_signals, min(timer.rest(), job_control.look_interval))
-    orphans.reap()
-    if message is some(:signal(signal)) { relays.to_first_process(signal, child, edit control) }
-    if message is some(:wrapper_gone) {
-      relays.to_first_process(:kill, child, edit control)
-      control.abandon()
-      return jobs.ending_of(child)
-    }
-  }
-
-  control.finish()
-  jobs.ending_of(child)
-}
-
-fn outlast(left: Orphans, line: KeeperEnd, own_signals: sockets.SignalQueue, edit timer: Timer) {
-  while left.are_running() {
-    timer.enforce(line)
-    rest = min(timer.rest(), 1s)
-    message = next_message(line, own_signals, rest)
-    if message is some(:signal(signal)) { relays.to_orphans(signal, left) }
-    if message is some(:wrapper_gone) { _ = own_signals.next(wait: rest) }
-  }
+type Keeper {
+  folder: Path,
+  job: read Job,
+  orders: read Orders,
+  hold: read pool.SecondHold,
+  line: read KeeperEnd,
 }
 
 spec fn has_job() -> Bool {
   exec.start returned :started(_) or Exec.take_adopted returned :ok(_)
-}
-
-fn first_process(job: Job, orders: Orders, hold: pool.SecondHold, line: KeeperEnd) -> exec.Child {
-  if orders.first is some(pid) {
-    :ok(child) = Exec.take_adopted(pid) else fail error.other("the keeper has lost its job")
-    return child
-  }
-
-  job.start_in_foreground(hold.tokens, orders.line) catch e {
-    _ = line.tell(:job_is_over)
-    fail e
-  }
 }
 
 // Returns how the job's first process ended, once all of its processes have.
@@ -138,37 +85,107 @@ pub fn keep(folder: Path, job: Job, orders: Orders) -> Ending {
 
   line = lines.inherit(orders.line)
   hold = pool.hold_again(folder, orders.slots)
-
-  // The wrapper's answer shows that it kept the slots until they were locked here too.
-  is_restarted = orders.first is not none
-  early: List<SignalKind> = if is_restarted {
-    []
-  } else {
-    line.catch_up() else fail error.other("the wrapper has ended")
+  keeper = Keeper { folder, job, orders, hold, line }
+  match orders.first {
+    none => keeper.start_job()
+    some(pid) => keeper.take_over_job(pid)
   }
+}
 
+fn Keeper.start_job(self) -> Ending {
+  // The wrapper's answer shows that it kept the slots until they were locked here too.
+  early = @line.catch_up() else fail error.other("the wrapper has ended")
   relays.catch_signals((own_signals, resumes) => {
     left = orphans.adopt(has_only_job: true)
-    child = first_process(job, orders, hold, line)
-    family = Family { child, kind: :first_process, mode: :interactive, left }
-    var timer = Timer(orders.max_run, family, resumes)
+    child = @job.start_in_foreground(@hold.tokens, @orders.line) catch e {
+      _ = @line.tell(:job_is_over)
+      fail e
+    }
+
     for signal in early {
       // These came before there was a job, so it has had none of them from the terminal.
       if signal != :tstp { _ = Exec.signal(child, signal, group: false) }
     }
 
-    var control = JobControl(family, is_owed_terminal: is_restarted)
-    ending = supervise(child, line, own_signals, edit timer, edit control, max_run => {
-      if is_restarted { return }
-      next = Orders { ..orders, max_run, first: Exec.pid(child) }
-      keeper_orders.restart(folder, job, next, hold.files)
-    })
-
-    // The Ctrl-C that ended the first process may still be on its way, and isn't for the others.
-    // But a wrapper that doesn't answer mustn't put off killing them.
-    if not timer.has_run_out() { _ = line.catch_up() }
-    outlast(left, line, own_signals, edit timer)
-    _ = line.tell(:job_is_over)
-    jobs.ending_under(timer, ending)
+    family = Family { child, kind: :first_process, mode: :interactive, left }
+    @see_through(family, JobControl(family), own_signals, resumes)
   })
+}
+
+fn Keeper.take_over_job(self, first: Int) -> Ending {
+  relays.catch_signals((own_signals, resumes) => {
+    left = orphans.adopt(has_only_job: true)
+    :ok(child) = Exec.take_adopted(first) else fail error.other("the keeper has lost its job")
+    family = Family { child, kind: :first_process, mode: :interactive, left }
+    @see_through(family, JobControl.owing_terminal(family), own_signals, resumes)
+  })
+}
+
+fn Keeper.see_through(
+  self,
+  family: Family,
+  take control: JobControl,
+  own_signals: SignalQueue,
+  resumes: SignalQueue,
+) -> Ending {
+  var timer = Timer(@orders.max_run, family, resumes)
+  ending = @watch_first_process(family.child, own_signals, edit timer, edit control)
+
+  // The Ctrl-C that ended the first process may still be on its way, and isn't for the others.
+  // But a wrapper that doesn't answer mustn't put off killing them.
+  if not timer.has_run_out() { _ = @line.catch_up() }
+  @watch_leftovers(family.left, own_signals, edit timer)
+  _ = @line.tell(:job_is_over)
+  jobs.ending_under(timer, ending)
+}
+
+// The first process dies with the wrapper, since it's the one that a person meant to kill.
+fn Keeper.watch_first_process(
+  self,
+  child: exec.Child,
+  own_signals: SignalQueue,
+  edit timer: Timer,
+  edit control: JobControl,
+) -> Ending {
+  while not Exec.has_ended(child) {
+    timer.enforce(@line)
+    if control.look(relays.may_suspend(timer)) == :cannot_lend { @try_to_restart(child, timer) }
+
+    message = @next_message(own_signals, min(timer.rest(), job_control.look_interval))
+    orphans.reap()
+    if message is some(:signal(signal)) { relays.to_first_process(signal, child, edit control) }
+    if message is some(:wrapper_gone) {
+      relays.to_first_process(:kill, child, edit control)
+      control.abandon()
+      return jobs.ending_of(child)
+    }
+  }
+
+  control.finish()
+  jobs.ending_of(child)
+}
+
+// A second restart wouldn't help, and one in the job's last seconds would lose track of them.
+fn Keeper.try_to_restart(self, child: exec.Child, timer: Timer) {
+  if @orders.first is not none or timer.has_run_out() { return }
+  next = Orders { ..@orders, max_run: timer.time_left(), first: Exec.pid(child) }
+  keeper_orders.restart(@folder, @job, next, @hold.files)
+}
+
+fn Keeper.watch_leftovers(self, left: Orphans, own_signals: SignalQueue, edit timer: Timer) {
+  while left.are_running() {
+    timer.enforce(@line)
+    rest = min(timer.rest(), 1s)
+    message = @next_message(own_signals, rest)
+    if message is some(:signal(signal)) { relays.to_orphans(signal, left) }
+    if message is some(:wrapper_gone) { _ = own_signals.next(wait: rest) }
+  }
+}
+
+// Returns none at a signal of the keeper's own, such as SIGCHLD, or after `rest`.
+fn Keeper.next_message(self, own_signals: SignalQueue, rest: Duration) -> FromWrapper? {
+  (message, own) = tasks.race(() => @line.receive(), () => own_signals.next(wait: rest))
+
+  // A closed line will show again, and the caller mustn't sleep through what the signal means.
+  if own is not none and message is some(:wrapper_gone) { none } else { message }
 }
