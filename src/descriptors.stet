@@ -3,6 +3,7 @@ import exec
 import io
 import net
 import system
+import ./pool { HeldSlot }
 
 // Whether one of `passed` is a copy of `file`, and so has its lock.
 spec fn has_copy(passed: [net.Conn], file: io.File) -> Bool {
@@ -24,17 +25,17 @@ pub fn add_inherited(edit passed: List<net.Conn>, line: Int? = none) {
 
 // The job's descriptors from 3 up. Copies of the tokens fill the gaps between those that this
 // program inherited, so that `3> log` and make's jobserver still reach the job.
-pub fn for_job(tokens: [io.File], line: Int? = none) -> List<net.Conn> {
+pub fn for_job(slots: [HeldSlot], line: Int? = none) -> List<net.Conn> {
   claim if succeeds {
-    every token in tokens { has_copy(result, token) }
+    every slot in slots { has_copy(result, slot.token) }
   }
 
   var passed = List<net.Conn>()
-  for token in tokens {
+  for slot in slots {
     add_inherited(edit passed, line)
-    match Exec.from_file(token.handle, 0) {
+    match Exec.from_file(slot.token.handle, 0) {
       :ok(lock) => passed.push(lock)
-      :failed(reason) => fail token.error(reason)
+      :failed(reason) => fail slot.token.error(reason)
     }
   }
 
@@ -53,10 +54,10 @@ pub fn options_with(passed: [net.Conn]) -> exec.Start {
   }
 }
 
-pub spec fn passes_all(options: exec.Start, tokens: [io.File]) -> Bool {
-  every token in tokens {
+pub spec fn passes_tokens(options: exec.Start, slots: [HeldSlot]) -> Bool {
+  every slot in slots {
     any Exec.from_file(handle, _) returned :ok(lock) {
-      identical(handle, token.handle) and options.extra_fds.has(lock.id())
+      identical(handle, slot.token.handle) and options.extra_fds.has(lock.id())
     }
   }
 }

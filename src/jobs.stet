@@ -1,9 +1,9 @@
 // Starts a job's first process, and says how it ended.
 import exec
-import io
 import system
 import ./descriptors
 import ./notices { Notice }
+import ./pool { HeldSlot }
 import ./timers { Timer }
 
 pub data Job { program: Text, arguments: List<Text> }
@@ -50,8 +50,8 @@ fn Job.child_from(self, take outcome: exec.StartResult) -> exec.Child {
 // A *helper*, which is a process of Stet's, tracks all of a tree's processes, even one that starts
 // its own session. If this program is killed, the helper kills them, and only then closes its
 // copies of the tokens.
-pub fn Job.start_tree(self, tokens: [io.File]) -> exec.Child {
-  passed = descriptors.for_job(tokens)
+pub fn Job.start_tree(self, slots: [HeldSlot]) -> exec.Child {
+  passed = descriptors.for_job(slots)
 
   // Reading the terminal from the background would stop the job.
   input: exec.Stdio = if Terminal.is_terminal(:input) { :discard } else { :inherit }
@@ -59,8 +59,8 @@ pub fn Job.start_tree(self, tokens: [io.File]) -> exec.Child {
 }
 
 // The child is detached, so that the keeper can restart itself. It still dies with the keeper.
-pub fn Job.start_in_foreground(self, tokens: [io.File], line: Int) -> exec.Child {
-  passed = descriptors.for_job(tokens, line)
+pub fn Job.start_in_foreground(self, slots: [HeldSlot], line: Int) -> exec.Child {
+  passed = descriptors.for_job(slots, line)
   options = exec.Start { ..descriptors.options_with(passed), parent_death_signal: :kill }
   @start_detached(options)
 }

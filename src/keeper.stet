@@ -16,7 +16,7 @@ import ./jobs { Ending, Job }
 import ./keeper_orders { Orders }
 import ./lines { FromWrapper, KeeperEnd }
 import ./orphans { Orphans }
-import ./pool
+import ./pool { HeldSlot }
 import ./processes
 import ./relays
 import ./timers { Timer }
@@ -25,7 +25,7 @@ type Keeper {
   folder: Path,
   job: read Job,
   orders: read Orders,
-  hold: read pool.SecondHold,
+  slots: [HeldSlot],
   line: read KeeperEnd,
 }
 
@@ -37,8 +37,8 @@ spec fn has_job() -> Bool {
 pub fn keep(folder: Path, job: Job, orders: Orders) -> Ending {
   // The job inherits every token, and starts only if the wrapper answered once they were locked.
   claim before exec.start(_, options) {
-    any pool.hold_again(_, slots) returned hold {
-      slots == orders.slots and descriptors.passes_all(options, hold.tokens)
+    any pool.hold_again(_, names) returned held {
+      names == orders.slots and descriptors.passes_tokens(options, held)
     }
   }
 
@@ -57,11 +57,10 @@ pub fn keep(folder: Path, job: Job, orders: Orders) -> Ending {
       and next.max_run == left
   }
 
-  // It keeps the locks that the job can't release.
+  // It keeps every slot that it has locked.
   claim before keeper_orders.restart(_, _, _, kept) {
-    any pool.hold_again(_, _) returned hold {
-      kept.size == hold.files.size
-        and every at in 0..kept.size { identical(kept[at], hold.files[at]) }
+    any pool.hold_again(_, _) returned held {
+      kept.size == held.size and every at in 0..kept.size { identical(kept[at], held[at]) }
     }
   }
 
@@ -84,8 +83,8 @@ pub fn keep(folder: Path, job: Job, orders: Orders) -> Ending {
   }
 
   line = lines.inherit(orders.line)
-  hold = pool.hold_again(folder, orders.slots)
-  keeper = Keeper { folder, job, orders, hold, line }
+  slots = pool.hold_again(folder, orders.slots)
+  keeper = Keeper { folder, job, orders, slots, line }
   match orders.first {
     none => keeper.start_job()
     some(pid) => keeper.take_over_job(pid)
@@ -97,7 +96,7 @@ fn Keeper.start_job(self) -> Ending {
   early = @line.catch_up() else fail error.other("the wrapper has ended")
   relays.catch_signals((own_signals, resumes) => {
     left = orphans.adopt(has_only_job: true)
-    child = @job.start_in_foreground(@hold.tokens, @orders.line) catch e {
+    child = @job.start_in_foreground(@slots, @orders.line) catch e {
       _ = @line.tell(:job_is_over)
       fail e
     }
@@ -169,7 +168,7 @@ fn Keeper.watch_first_process(
 fn Keeper.try_to_restart(self, child: exec.Child, timer: Timer) {
   if @orders.first is not none or timer.has_run_out() { return }
   next = Orders { ..@orders, max_run: timer.time_left(), first: Exec.pid(child) }
-  keeper_orders.restart(@folder, @job, next, @hold.files)
+  keeper_orders.restart(@folder, @job, next, @slots)
 }
 
 fn Keeper.watch_leftovers(self, left: Orphans, own_signals: SignalQueue, edit timer: Timer) {

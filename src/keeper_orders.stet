@@ -1,12 +1,12 @@
 // How a keeper is started, and restarted: as `seats keep`, with its orders on the command line.
 import cli
 import exec
-import io
 import net
 import sockets { Sockets }
 import ./descriptors
 import ./jobs { Job }
 import ./lines { WrapperEnd }
+import ./pool { HeldSlot }
 
 // What `ps` shows.
 const process_name = "seats-keeper"
@@ -38,25 +38,32 @@ fn command_for(folder: Path, job: Job, orders: Orders) -> Job {
 pub fn start(
   job: Job,
   folder: Path,
-  slots: [Text],
+  slots: [HeldSlot],
   max_run: Duration?,
 ) -> (exec.Child, WrapperEnd) {
   (line, far_end) = lines.open()
   var passed = List<net.Conn>()
   descriptors.add_inherited(edit passed)
-  command = command_for(folder, job, Orders { slots, line: 3 + passed.size, max_run })
+  names = slots.map(slot => slot.name)
+  command = command_for(folder, job, Orders { slots: names, line: 3 + passed.size, max_run })
   passed.push(far_end)
   options = exec.Start { ..descriptors.options_with(passed), argv0: process_name }
   (command.start_detached(options), line)
 }
 
 // Runs the keeper again in the same process, with the same children. Returns only if that fails.
-// That closes the slots' `files`, so copies are first put in a socket, which becomes its input.
-pub fn restart(folder: Path, job: Job, orders: Orders, files: [io.File]) {
+// That closes the slots' files, so copies are first put in a socket, which becomes its input.
+pub fn restart(folder: Path, job: Job, orders: Orders, slots: [HeldSlot]) {
   claim before exec.replace(_, _) { Sockets.send_descriptors returned :sent }
 
+  // It keeps the locks that the job can't release.
+  claim before Sockets.send_descriptors(_, _, sent) {
+    sent.size == slots.size
+      and every at in 0..slots.size { sent[at] == :file(slots[at].file.handle.id()) }
+  }
+
   :ok(sender, kept) = Sockets.pair() else return
-  locks: List<sockets.DescriptorId> = files.map(file => :file(file.handle.id()))
+  locks: List<sockets.DescriptorId> = slots.map(slot => :file(slot.file.handle.id()))
   if Sockets.send_descriptors(sender, [0], locks) is not :sent { return }
   options = exec.Start { input: :conn(kept.id()), passes_inherited_fds: true, argv0: process_name }
   command_for(folder, job, orders).replace_this_program(options)

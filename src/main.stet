@@ -33,8 +33,9 @@ claim before exec.start(_, _) {
 
 claim never uses pool.hold_again except [keeper.keep]
 claim never uses pool.Turn.attempt except [admission.try_to_start]
-claim never uses pool.Turn.hold_slot except [pool.Turn.attempt]
-claim never uses pool.Turn.take_token except [pool.Turn.attempt]
+claim never uses pool.Turn.write_entry except [pool.Turn.attempt]
+claim never uses pool.Turn.make_token except [pool.Turn.attempt]
+claim never uses pool.lock_slot except [pool.Turn.attempt, pool.hold_again]
 
 // A decision is made on the slots that were found taken in the same turn.
 claim before pool.Turn.attempt(_, stocks, _) {

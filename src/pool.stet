@@ -120,14 +120,16 @@ pub fn Turn.stocks(self) -> List<Stock> {
   stocks
 }
 
-// A run's locks on its slots. They last until this and every copy of its tokens are closed.
-// The job inherits `tokens`, and so could unlock them. `files` are out of its reach.
-pub type Hold {
-  pub readonly request: Request,
-  pub readonly slots: List<Text>,
-  pub readonly tokens: List<io.File>,
-  files: List<io.File>,
+// One process's two locks on a slot, which last until this and every copy of its token are closed.
+// The job inherits `token`, and so could unlock it. `file` is kept out of its reach.
+pub type HeldSlot {
+  pub readonly name: Text,
+  pub readonly token: io.File,
+  pub readonly file: io.File,
 }
+
+// The slots that a request was granted.
+pub type Hold { pub readonly request: Request, pub readonly slots: List<HeldSlot> }
 
 pub type Attempt = held(Hold) | short(List<Shortage>)
 
@@ -136,37 +138,33 @@ pub fn Turn.attempt(self, stocks: [Stock], request: Request) -> Attempt {
   claim before decisions.decide(decided_on, _) { identical(decided_on, stocks) }
 
   // Only granted slots are held, all of them or, for a job that has to wait, none.
-  claim before Turn.hold_slot(_, offer, entrant) {
+  claim before Turn.write_entry(_, offer, entrant) {
     last decisions.decide(_, request) returned :granted(cover)
       and cover.has(offer)
       and entrant == request
   }
 
-  claim before Turn.take_token(_, offer) {
+  claim before Turn.make_token(_, offer) {
     last decisions.decide(_, request) returned :granted(cover) and cover.has(offer)
+  }
+
+  claim before lock_slots(folder, slot_files, _) {
+    identical(folder, @folder) and identical(slot_files, @slot_files)
   }
 
   claim if succeeds and result is :held(hold) {
     last decisions.decide(_, request) returned :granted(cover)
-      and hold.files.size == cover.size
-      and hold.tokens.size == cover.size
       and hold.request == request
-      and hold.slots == cover.map(offer => "{offer.allowance}.{offer.number}")
       and (every at in 0..cover.size {
-        any Turn.hold_slot(_, offer, _) returned file {
-          offer == cover[at] and identical(file, hold.files[at])
-        }
+        any Turn.write_entry(_, offer, _) returned _ { offer == cover[at] }
       })
-      and every at in 0..cover.size {
-        any Turn.take_token(_, offer) returned token {
-          offer == cover[at] and identical(token, hold.tokens[at])
-        }
-      }
+      and were_locked(hold.slots, cover.map(offer => "{offer.allowance}.{offer.number}"))
   }
 
   claim if succeeds and result is :short(shortages) {
-    Turn.hold_slot never called
-      and Turn.take_token never called
+    Turn.write_entry never called
+      and Turn.make_token never called
+      and lock_slots never called
       and last decisions.decide(_, request) returned :short(decided)
       and decided == shortages
   }
@@ -174,27 +172,20 @@ pub fn Turn.attempt(self, stocks: [Stock], request: Request) -> Attempt {
   match decisions.decide(stocks, request) {
     :short(shortages) => :short(shortages)
     :granted(cover) => {
-      var files = List<io.File>()
-      for offer in cover { files.push(@hold_slot(offer, request)) }
-      tokens = cover.map(offer => @take_token(offer))
-      :held(Hold { request, slots: cover.map(file_name), tokens, files })
+      // The run is on record before it has the locks, so a failure can only make it count for too
+      // much.
+      for offer in cover { @write_entry(offer, request) }
+      for offer in cover { @make_token(offer) }
+      :held(Hold { request, slots: lock_slots(@folder, @slot_files, cover.map(name_of)) })
     }
   }
 }
 
-// The run is on record before it has the lock, so a failure can only make it count for too much.
+fn name_of(offer: Offer) -> Text { "{offer.allowance}.{offer.number}" }
+
 // The file is written in place, because a lock belongs to the file and not to its name.
-fn Turn.hold_slot(self, offer: Offer, request: Request) -> io.File {
-  // The result is this slot's own file, and it has been locked.
-  claim if succeeds {
-    result.name == @slot_files.name_of("{offer.allowance}.{offer.number}")
-  }
-
-  claim if succeeds {
-    any io.File.lock(locked, _, _) returned _ { identical(locked, result) }
-  }
-
-  record = team_files.open_file(@slot_files, file_name(offer))
+fn Turn.write_entry(self, offer: Offer, request: Request) {
+  record = team_files.open_file(@slot_files, name_of(offer))
   if offer.is_reused {
     owner = read_slot(record, offer.features).owner
     record.add([slot_records.letter_of(Entry(request, owner))])
@@ -203,66 +194,55 @@ fn Turn.hold_slot(self, offer: Offer, request: Request) -> io.File {
     record.resize(0)
     record.write_at(0, concat([slot_records.first_line(request.owner, offer.features), [letter]]))
   }
-
-  lock_file(@slot_files, file_name(offer))
 }
 
-fn file_name(offer: Offer) -> Text { "{offer.allowance}.{offer.number}" }
-
-fn Turn.take_token(self, offer: Offer) -> io.File {
-  claim if succeeds {
-    any lock_token(_, name) returned token {
-      name == "{offer.allowance}.{offer.number}" and identical(token, result)
-    }
-  }
-
+// A slot that has been used before has its token already.
+fn Turn.make_token(self, offer: Offer) {
   tokens = team_files.open_folder(@folder, tokens_name)
-  _ = team_files.open_folder(tokens, file_name(offer), durable: false)
-  lock_token(@folder, file_name(offer))
+  _ = team_files.open_folder(tokens, name_of(offer), durable: false)
 }
 
-fn lock_token(pool: io.Folder, name: Str) -> io.File {
+// This writes nothing to the pool, so the slot's file and its token have to be there.
+fn lock_slot(pool: io.Folder, slot_files: io.Folder, name: Str) -> HeldSlot {
+  // The result has this slot's own file and token, and both have been locked.
   claim if succeeds {
-    result.name == pool.name_of("tokens/{name}")
-      and any io.File.lock(locked, _, _) returned _ { identical(locked, result) }
-  }
-
-  token = open_token(pool, name)
-  token.lock(0s, shared: true)
-  token
-}
-
-fn lock_file(slot_files: io.Folder, name: Str) -> io.File {
-  claim if succeeds {
-    result.name == slot_files.name_of(name)
-      and any io.File.lock(locked, _, _) returned _ { identical(locked, result) }
+    result.name == name
+      and result.file.name == slot_files.name_of(name)
+      and result.token.name == pool.name_of("tokens/{name}")
+      and (any io.File.lock(locked, _, _) returned _ { identical(locked, result.file) })
+      and any io.File.lock(locked, _, _) returned _ { identical(locked, result.token) }
   }
 
   file = slot_files.open(name)
   file.lock(0s, shared: true)
-  file
+  token = open_token(pool, name)
+  token.lock(0s, shared: true)
+  HeldSlot { name, token, file }
 }
 
-// A second process's locks on the slots of a Hold, whose fields these are like.
-pub type SecondHold { pub readonly tokens: List<io.File>, pub readonly files: List<io.File> }
-
-spec fn SecondHold.has_locked(self, slots: [Text]) -> Bool {
-  @files.size == slots.size and @tokens.size == slots.size and every at in 0..slots.size {
-    (any lock_file(_, name) returned file { name == slots[at] and identical(file, @files[at]) })
-      and any lock_token(_, name) returned token {
-        name == slots[at] and identical(token, @tokens[at])
-      }
+fn lock_slots(pool: io.Folder, slot_files: io.Folder, names: [Text]) -> List<HeldSlot> {
+  claim before lock_slot(folder, files, _) {
+    identical(folder, pool) and identical(files, slot_files)
   }
+
+  claim if succeeds {
+    result.size == names.size and every at in 0..names.size {
+      any lock_slot(_, _, name) returned slot { name == names[at] and identical(slot, result[at]) }
+    }
+  }
+
+  names.map(name => lock_slot(pool, slot_files, name))
 }
 
-// This needs no turn, as the slots can't be found free for as long as their Hold lasts.
-pub fn hold_again(pool: Path, slots: [Text]) -> SecondHold {
-  claim if succeeds { result.has_locked(slots) }
+spec fn were_locked(held: [HeldSlot], names: [Text]) -> Bool {
+  any lock_slots(_, _, asked) returned locked { asked == names and identical(locked[..], held) }
+}
+
+// Takes a second process's locks on the slots of a Hold. This needs no turn, as they can't be found
+// free for as long as that lasts.
+pub fn hold_again(pool: Path, names: [Text]) -> List<HeldSlot> {
+  claim if succeeds { were_locked(result, names) }
 
   folder = io.Folder.open_to_read(pool)
-  slot_files = folder.subfolder(slots_name)
-  SecondHold {
-    tokens: slots.map(name => lock_token(folder, name)),
-    files: slots.map(name => lock_file(slot_files, name)),
-  }
+  lock_slots(folder, folder.subfolder(slots_name), names)
 }

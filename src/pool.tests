@@ -156,11 +156,11 @@ test "counts that add up to more than an Int are no trouble" {
 
 test "a slot stays its owner's for as long as its token alone is locked" {
   purchase([shared_a])
-  hold = try_hold("ann", ["a"]) else panic("the slot is free")
-  Hold { tokens, files, .. } = take hold
-  drop(files)
+  var hold = try_hold("ann", ["a"]) else panic("the slot is free")
+  HeldSlot { token, file, .. } = hold.slots.remove(0)
+  drop(file)
   expect try_hold("bob", ["a"]) is none and try_hold("ann", ["a"]) is not none
-  drop(tokens)
+  drop(token)
   expect try_hold("bob", ["a"]) is not none
 }
 

@@ -134,8 +134,8 @@ fn Team.has_slot_for(self, need: Name, request: Request, heeds_limits: Bool = tr
 // Reads the slots from the tokens that the job would inherit.
 fn Team.seats_of(self, hold: Hold, request: Request) -> List<Seat> {
   var uncovered: List<Name> = request.needs, seats = List<Seat>()
-  for token in hold.tokens {
-    [.., name, suffix] = token.name.split_in(ascii_set("/.")).list() else panic("it's a token")
+  for slot in hold.slots {
+    [.., name, suffix] = slot.token.name.split_in(ascii_set("/.")).list() else panic("it's a token")
     terms = @terms(name)
     number = suffix.to_int() else panic("a slot has a number")
     uses = uncovered.filter(need => terms.features.has(need))

@@ -157,12 +157,12 @@ pub fn run(job: Job, hold: Hold, is_on_terminal: Bool, folder: Path, max_run: Du
   // and the time limit, and isn't killed with this program.
   claim before exec.start(_, options) {
     if options.group is :tree(_) {
-      descriptors.passes_all(options, hold.tokens)
+      descriptors.passes_tokens(options, hold.slots)
     } else {
       options.is_detached_
         and options.parent_death_signal is none
         and any keeper_orders.command_for(_, _, orders) returned _ {
-          orders.slots == hold.slots and orders.max_run == max_run
+          orders.slots == hold.slots.map(slot => slot.name) and orders.max_run == max_run
         }
     }
   }
@@ -220,7 +220,7 @@ pub fn run(job: Job, hold: Hold, is_on_terminal: Bool, folder: Path, max_run: Du
       return jobs.ending_under(timer, ending)
     }
 
-    tree = job.start_tree(hold.tokens)
+    tree = job.start_tree(hold.slots)
     first = Exec.pid(tree)
     var timer = Timer(max_run, Family { child: tree, kind: :tree, mode, left }, resumes)
     ending = watch_tree(tree, mode, signals, edit timer)
