@@ -3,6 +3,7 @@ import io
 import sockets
 import system
 import unix { Stderr }
+import ./instants
 import ./bells
 import ./bulletins { Board, Sighting }
 import ./decisions { Shortage }
@@ -117,7 +118,7 @@ fn Waiter.attempt(edit self, turn: pool.Turn) -> (Outcome, Text?) {
       or (last forecasts.for_job(_, _, _, _) returned forecast and forecast.shortages == recorded)
   }
 
-  (began, seen_at) = (Clock.monotonic(), Clock.monotonic_micros())
+  began = instants.now()
   stocks = turn.stocks()
   var lineup = Lineup(turn, @place), failure: Text? = none
   is_overdue = began >= @pacer.deadline
@@ -137,7 +138,7 @@ fn Waiter.attempt(edit self, turn: pool.Turn) -> (Outcome, Text?) {
     if is_due and not needs_forecast {
       @recorder.save()
     } else {
-      @recorder.record(turn, Sighting { at: seen_at, shortages: waits_for }, is_due)
+      @recorder.record(turn, Sighting { at: began, shortages: waits_for }, is_due)
     }
   } catch e {
     failure = "{e}"
@@ -157,7 +158,7 @@ fn Waiter.attempt(edit self, turn: pool.Turn) -> (Outcome, Text?) {
     stocks_now = if fate == :starts { turn.stocks() } else { copy stocks }
     next = lineup.save(turn, stocks_now, fate)
     if fate == :stays { @pacer.install_bell(turn, @place.id) }
-    @board.publish(turn, lineup.queue, stocks_now, seen_at)
+    @board.publish(turn, lineup.queue, stocks_now, began)
   } catch e {
     failure = "{e}"
   }
@@ -181,7 +182,7 @@ fn lasting(shortages: [Shortage]) -> List<Shortage> {
 // A job that's already waiting outlasts a bad pool, so that one typo in licenses.json or a disk
 // that's full for a while doesn't cost a night's jobs.
 fn Waiter.look(edit self, folder: Path, caller: Caller) -> Look {
-  began = Clock.monotonic()
+  began = instants.now()
   is_waiting = caller != :new_job
   (outcome, complaint) = with_turn(folder, caller, turn => @attempt(turn)) catch e {
     is_busy = e is io.Error(failure) and failure.reason is :busy
@@ -245,7 +246,7 @@ pub fn acquire(folder: Path, request: Request, max_wait: Duration) -> Hold {
   claim if fails and not (fails Refusal) { Waiter.pause never called }
 
   recorder = Recorder(request)
-  place = Place { id: recorder.id(), request, arrived: Clock.monotonic_micros() }
+  place = Place { id: recorder.id(), request, arrived: instants.now() }
   var waiter = Waiter {
     place,
     recorder,
@@ -261,7 +262,7 @@ pub fn acquire(folder: Path, request: Request, max_wait: Duration) -> Hold {
     match waiter.look(folder, caller) {
       :held(hold) => return hold
       :blocked(obstacle) => {
-        if Clock.monotonic() >= waiter.pacer.deadline { fail Refusal.gave_up(obstacle) }
+        if instants.now() >= waiter.pacer.deadline { fail Refusal.gave_up(obstacle) }
         waiter.announce("waiting for {obstacle}")
       }
       :due | :locked_out => {}

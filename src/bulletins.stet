@@ -7,10 +7,11 @@ import crc
 import io
 import json { Json }
 import unix
+import ./instants { Instant }
 import ./decisions { Shortage }
 import ./forecasts
 import ./pool { Turn }
-import ./queues { Queue, Time }
+import ./queues { Queue }
 import ./slots { Stock }
 import ./team_files
 
@@ -23,19 +24,19 @@ const longest_forecast = 20ms
 const rest_per_cost = 10
 
 // `checksum` is that of the lines. It shows whether they've changed, or were read half written.
-data Header { seen_at: Time, next_at: Time, checksum: u32 }
+data Header { seen_at: Instant, next_at: Instant, checksum: u32 }
 
 const header_size = 20
 
 fn Header.encode(self) -> List<u8> {
-  concat([u64(@seen_at).le_bytes(), u64(@next_at).le_bytes(), @checksum.le_bytes()])
+  concat([@seen_at.encode(), @next_at.encode(), @checksum.le_bytes()])
 }
 
 fn read_header(file: io.File) -> Header? {
   bytes = try file.read_exact(0, header_size)
   Header {
-    seen_at: try Int.of(try bytes.le64(0)),
-    next_at: try Int.of(try bytes.le64(8)),
+    seen_at: try instants.decode(bytes, 0),
+    next_at: try instants.decode(bytes, 8),
     checksum: try bytes.le32(16),
   }
 }
@@ -44,7 +45,7 @@ data Finding { shortages: List<Shortage> }
 Finding is Json { is_saved = true }
 
 // What a job was short of at this time.
-pub data Sighting { at: Time, shortages: List<Shortage> }
+pub data Sighting { at: Instant, shortages: List<Shortage> }
 
 // One job's access to the bulletin. `known` is the checksum that it last read, and its line there.
 pub type Board { id: Text, file: io.File? = none, known: (u32, Finding?)? = none }
@@ -55,7 +56,7 @@ pub fn Board.new(id: Str) -> Board { Board { id } }
 fn work_done() -> Duration { 1us * (Process.read_clock(:thread) / 1000) }
 
 // Writes a new bulletin if one is due. `stocks` were found no earlier than `seen_at`.
-pub fn Board.publish(edit self, turn: Turn, queue: Queue, stocks: [Stock], seen_at: Time) {
+pub fn Board.publish(edit self, turn: Turn, queue: Queue, stocks: [Stock], seen_at: Instant) {
   if queue.places.is_empty() { return }
   if @file is none { @file = team_files.open_file(turn.folder, file_name) }
   some(file) = @file else panic("it was just opened")
@@ -67,11 +68,11 @@ pub fn Board.publish(edit self, turn: Turn, queue: Queue, stocks: [Stock], seen_
   forecast = forecasts.for_all(
     queue,
     copy stocks,
-    Clock.monotonic_micros(),
+    instants.now(),
     () => work_done() - began < longest_forecast,
   )
   lines = format_lines(forecast)
-  next_at = seen_at + max(interval, (work_done() - began) * rest_per_cost).micros()
+  next_at = seen_at.plus(max(interval, (work_done() - began) * rest_per_cost))
   header = Header { seen_at, next_at, checksum: crc.crc32(0, lines) }
   file.write_at(0, concat([header.encode(), lines]))
   file.resize(header_size + lines.size)
@@ -87,7 +88,7 @@ fn format_lines(forecast: Map<List<Shortage>, List<Text>>) -> Text {
 pub fn Board.latest(edit self) -> Sighting? {
   some(file) = @file else return none
   header = try (read_header(file) catch io.Error(_) { none })
-  if header.seen_at > Clock.monotonic_micros() { return none }
+  if header.seen_at > instants.now() { return none }
   if @known?.0 != header.checksum {
     contents = file.read_all() catch io.Error(_) { return none }
     lines = try contents.slice(header_size, contents.size)

@@ -1,7 +1,8 @@
 // Works out what will be left for a job once those ahead of it have started.
+import ./instants { Instant }
 import ./copies { Ledger }
 import ./decisions { Shortage }
-import ./queues { Place, Queue, Rank, Time }
+import ./queues { Place, Queue, Rank }
 import ./slots { Request, Stock }
 
 // `starters` start before the job, in this order. `shortages` is empty if it then has a cover.
@@ -26,7 +27,7 @@ fn is_before(a: (Rank, Int), b: (Rank, Int)) -> Bool { a < b }
 fn start_in_turn(
   take queue: Queue,
   edit stocks: List<Stock>,
-  now: Time,
+  now: Instant,
   goes_on: fn(Rank, Queue, [Stock]) -> Bool,
 ) -> List<Place> {
   var lanes = lanes_of(queue), ledger = Ledger(stocks), starters = List<Place>()
@@ -45,7 +46,7 @@ fn start_in_turn(
       start(edit stocks, place.request)
       ledger = Ledger(stocks)
       starters.push(place)
-      queue.note_start(place.request, now + starters.size)
+      queue.note_start(place.request, now.plus(1us * starters.size))
     } else {
       continue
     }
@@ -56,7 +57,7 @@ fn start_in_turn(
   starters
 }
 
-pub fn for_job(take queue: Queue, take stocks: List<Stock>, job: Place, now: Time) -> Forecast {
+pub fn for_job(take queue: Queue, take stocks: List<Stock>, job: Place, now: Instant) -> Forecast {
   starters =
     start_in_turn(queue, edit stocks, now, (rank, order, taken) => rank < order.rank(taken, job))
   Forecast { starters, shortages: shortages_of(job.request, stocks, Ledger(stocks)) }
@@ -68,7 +69,7 @@ pub fn for_job(take queue: Queue, take stocks: List<Stock>, job: Place, now: Tim
 pub fn for_all(
   queue: Queue,
   take stocks: List<Stock>,
-  now: Time,
+  now: Instant,
   has_time: fn() -> Bool,
 ) -> Map<List<Shortage>, List<Text>> {
   starters = start_in_turn(queue, edit stocks, now, (_, _, _) => has_time())

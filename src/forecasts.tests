@@ -31,8 +31,8 @@ fn any_allowance(edit rng: random.Rng, name: Name) -> Allowance {
 }
 
 // `clock` is when the job's clock last started.
-data Job { place: Place, clock: Time }
-data Model { stocks: List<Stock>, waiting: List<Job>, now: Time = 0 }
+data Job { place: Place, clock: Instant }
+data Model { stocks: List<Stock>, waiting: List<Job>, now: Instant = 0 }
 
 fn Model.in_order(self) -> List<Job> {
   @waiting.filter(job => not job.place.is_passed_over).sorted_by(job => {

@@ -3,6 +3,7 @@
 // A job can't take itself out when it's killed or suspended. So whenever the queue would have this
 // job wait for another, that one's ticket is checked first.
 import json
+import ./instants
 import ./bells
 import ./copies { Ledger }
 import ./decisions { Shortage }
@@ -34,9 +35,9 @@ fn read_queue(turn: Turn) -> Queue {
 pub fn in_order(turn: Turn, stocks: [Stock], waiting: [Wait]) -> List<Wait> {
   queue = read_queue(turn)
   arrivals = Map.of(queue.places, place => (place.id, place.arrived))
-  (now, wall_now) = (Clock.monotonic_micros(), Clock.now())
+  (now, wall_now) = (instants.now(), Clock.now())
   ranks = Map.of(waiting, wait => {
-    arrived = arrivals.get(wait.id) else (now - (wall_now - wait.began).micros())
+    arrived = arrivals.get(wait.id) else now.plus(wait.began - wall_now)
     (wait.id, queue.rank(stocks, Place { id: wait.id, request: wait.request, arrived }))
   })
 
@@ -48,7 +49,7 @@ pub fn Lineup.new(turn: Turn, own: Place) -> Lineup {
 
   saved = read_queue(turn)
   var lineup = Lineup { queue: saved, own, saved }
-  lineup.queue.forget_starts_after(Clock.monotonic_micros())
+  lineup.queue.forget_starts_after(instants.now())
   if edit lineup.queue.places.first_where(place => place.id == own.id) is some(place) {
     place = own
   } else {
@@ -103,7 +104,7 @@ pub fn Lineup.yield_to_rivals(
   if decisions.has_cover(stocks, @own.request, Ledger(stocks)) { @recall_passed_over(turn) }
   while @queue.has_rival_ahead(stocks, @own) {
     if needs_forecast {
-      forecast = forecasts.for_job(copy @queue, copy stocks, @own, Clock.monotonic_micros())
+      forecast = forecasts.for_job(copy @queue, copy stocks, @own, instants.now())
       if forecast.starters.all(place => is_present(turn, place)) { return forecast.shortages }
     } else if @queue.next(stocks) is some(next) and is_present(turn, next) {
       return List<Shortage>()
@@ -121,7 +122,7 @@ pub type Fate = starts | stays | leaves
 // Saves the queue, and returns the id of the job whose turn it now is. `stocks` have to include
 // any slots that this job has just taken.
 pub fn Lineup.save(edit self, turn: Turn, stocks: [Stock], fate: Fate) -> Text? {
-  if fate == :starts { @queue.note_start(@own.request, Clock.monotonic_micros()) }
+  if fate == :starts { @queue.note_start(@own.request, instants.now()) }
   if fate != :stays {
     id = @own.id
     @queue.places.retain(place => place.id != id)

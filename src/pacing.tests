@@ -6,7 +6,7 @@ with Fs, Disk, FileInfo, FileControl = FakeDisk.new()
 fn look(edit pacer: Pacer, length: Duration, crowd: Int = 1) {
   io.make_folders("pool")
   io.save("pool/licenses.json", `{"allowances": []}`)
-  began = Clock.monotonic()
+  began = instants.now()
   _ = tasks.sleep(length)
   pacer.begin_rest(pool.take_turn("pool"), began, crowd)
   pacer.note_look(began)
@@ -49,7 +49,7 @@ test "a job in a crowd still looks in time for its record, and at its deadline" 
 fn rest_after_look(edit pacer: Pacer) -> Duration {
   look(edit pacer, 10ms)
   end = pacer.read_time(rest_end_at) else panic("a look begins a rest")
-  Duration.from_ms((end - Clock.monotonic_micros()) / 1000)
+  end.since(instants.now())
 }
 
 test "rests are short just while jobs are starting" {

@@ -2,24 +2,22 @@
 import json { Json }
 import ./copies { Ledger }
 import ./decisions
+import ./instants { Instant }
 import ./licenses { Name }
 import ./slots { Label, Request, Stock }
 
-// Microseconds on the machine's monotonic clock, which all of its processes share.
-pub type Time = Int
-
 // A waiting job. One that's passed over, as when it's suspended, keeps its place but gets no turn.
-pub data Place { id: Text, request: Request, arrived: Time, is_passed_over: Bool = false }
+pub data Place { id: Text, request: Request, arrived: Instant, is_passed_over: Bool = false }
 
 // `last_starts` has when each engineer last started a job that needs each feature. The order
 // depends on the slots that are taken, so `places` is unsorted.
-pub data Queue { places: List<Place> = [], last_starts: Map<Label, Map<Name, Time>> = Map() }
+pub data Queue { places: List<Place> = [], last_starts: Map<Label, Map<Name, Instant>> = Map() }
 
 pub Queue is Json { is_saved = true }
 
 // A job with a lower rank is ahead. These are: whether it's a batch job, its engineer's slots, when
 // its clock started and when it arrived. The id makes sure that no two jobs are level.
-pub type Rank = (Bool, Int, Time, Time, Text)
+pub type Rank = (Bool, Int, Instant, Instant, Text)
 
 pub fn Queue.rank(self, stocks: [Stock], place: Place) -> Rank {
   request = place.request
@@ -41,14 +39,14 @@ fn slots_held(stocks: [Stock], request: Request) -> Int {
 }
 
 // Whether the job's engineer last started one that has one of its needs at this time.
-spec fn Queue.restarts(self, place: Place, time: Time) -> Bool {
+spec fn Queue.restarts(self, place: Place, time: Instant) -> Bool {
   @last_starts.get(place.request.owner.engineer) is some(starts)
     and any need in place.request.needs { starts.get(need) == time }
 }
 
-fn Queue.clock_start(self, place: Place) -> Time {
+fn Queue.clock_start(self, place: Place) -> Instant {
   claim result >= place.arrived and (result == place.arrived or @restarts(place, result))
-  claim every time: Time {
+  claim every time: Instant {
     if @restarts(place, time) { time <= result }
   }
 
@@ -62,13 +60,13 @@ fn Queue.clock_start(self, place: Place) -> Time {
 }
 
 // Restarts the clocks of the engineer's jobs that have a need in common with this one.
-pub fn Queue.note_start(edit self, request: Request, now: Time) {
+pub fn Queue.note_start(edit self, request: Request, now: Instant) {
   edit starts = @last_starts.get_or_insert(request.owner.engineer, Map())
   for need in request.needs { starts[need] = now }
 }
 
 // The clock starts again with the machine, so a start that seems yet to come was before that.
-pub fn Queue.forget_starts_after(edit self, now: Time) {
+pub fn Queue.forget_starts_after(edit self, now: Instant) {
   @last_starts.retain((_, starts) => starts.all((_, start) => start <= now))
 }
 

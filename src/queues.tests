@@ -11,7 +11,7 @@ fn queue_of(requests: [Request]) -> Queue {
     places: List.filled_by(requests.size, at => Place {
       id: "{at}",
       request: requests[at],
-      arrived: at,
+      arrived: Instant(at),
     }),
   }
 }

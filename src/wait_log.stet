@@ -7,9 +7,9 @@
 import codec
 import io
 import json
+import ./instants { Instant }
 import ./bulletins { Sighting }
 import ./pool { Turn }
-import ./queues { Time }
 import ./slots { Request }
 import ./team_files
 import ./waits { Wait }
@@ -101,7 +101,7 @@ fn archive(turn: Turn, finished: [Ticket]) {
 }
 
 // Keeps one job's ticket up to date. Dropping it ends the wait.
-pub type Recorder { wait: Wait, ticket: io.File?, known_until: Time, has_missed_look: Bool }
+pub type Recorder { wait: Wait, ticket: io.File?, known_until: Instant, has_missed_look: Bool }
 
 pub fn Recorder.new(request: Request) -> Recorder {
   wait = Wait { id: codec.hex(Random.bytes(8)), request, began: Clock.now(), stretches: [] }
@@ -142,7 +142,7 @@ pub fn Recorder.hear(edit self, sighting: Sighting) {
 }
 
 fn Recorder.note(edit self, sighting: Sighting) {
-  gap = 1us * (sighting.at - @known_until)
+  gap = sighting.at.since(@known_until)
   @wait.observe(if @has_missed_look or gap > longest_gap { 0s } else { gap }, sighting.shortages)
   @known_until = sighting.at
   @has_missed_look = false
@@ -154,7 +154,7 @@ pub fn Recorder.save(self) {
 
 // Notes that the pool couldn't be looked at, so that no shortage is blamed for this time.
 pub fn Recorder.miss_look(edit self) {
-  @known_until = Clock.monotonic_micros()
+  @known_until = instants.now()
   @has_missed_look = true
 }
 

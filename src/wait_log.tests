@@ -7,10 +7,7 @@ import ./slots { Owner }
 with Fs, Disk, FileInfo, FileControl = FakeDisk.new()
 
 fn short_of_mesh() -> Sighting {
-  Sighting {
-    at: Clock.monotonic_micros(),
-    shortages: [Shortage { feature: "mesh", cause: :in_use }],
-  }
+  Sighting { at: instants.now(), shortages: [Shortage { feature: "mesh", cause: :in_use }] }
 }
 
 fn new_turn() -> Turn {
