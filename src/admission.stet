@@ -3,12 +3,12 @@ import io
 import sockets
 import system
 import unix { Stderr }
-import ./instants
-import ./bells
 import ./bulletins { Board, Sighting }
 import ./decisions { Shortage }
 import ./forecasts
-import ./lineups { Fate, Lineup }
+import ./instants { Instant }
+import ./lineups { Lineup }
+import ./outcomes { Outcome }
 import ./pacing { Pacer }
 import ./pool { Caller, Hold }
 import ./processes
@@ -67,12 +67,6 @@ type Waiter {
   is_stuck: Bool = false,
 }
 
-// A job that's behind a rival has the shortages that it will have once those ahead have started. If
-// it knows of none, it's *due*, and waits the moment that they take even if its time is up.
-type Outcome = held(Hold) | short(List<Shortage>) | behind(List<Shortage>)
-
-type Look = held(Hold) | blocked(obstacle: Text) | due | locked_out
-
 fn Waiter.announce(edit self, message: Str) {
   if @announced.add(message) { io.print_error("seats: {message}") }
 }
@@ -87,31 +81,42 @@ fn try_to_start(
   claim if succeeds and result is :held(_) { lineup.queue.is_turn_of(stocks, lineup.own) }
 
   // It's kept from starting only by a job that has a cover, or by a shortage of its own.
-  claim if succeeds and result is :behind(_) {
+  claim if succeeds and result.yields_to_rival() {
     lineup.queue.has_ready_job_before(stocks, lineup.own)
       and decisions.can_ever_start(stocks, lineup.own.request)
   }
 
-  claim if succeeds and result is :short(_) { not decisions.can_start(stocks, lineup.own.request) }
+  claim if succeeds and result is :short(_) | :hopeless(_) {
+    not decisions.can_start(stocks, lineup.own.request)
+  }
+
   claim lineup.own == old lineup.own
 
   request = lineup.own.request
   if decisions.can_ever_start(stocks, request)
-      and lineup.yield_to_rivals(turn, stocks, needs_forecast) is some(shortages) {
-    return :behind(shortages)
+      and lineup.yield_to_rivals(turn, stocks, needs_forecast) is some(outcome) {
+    return outcome
   }
 
   match take turn.attempt(stocks, request) {
     :held(hold) => :held(hold)
-    :short(shortages) => :short(shortages)
+    :short(shortages) => {
+      lasting = shortages.filter(shortage => not shortage.cause.can_pass)
+      if lasting.is_empty() { :short(shortages) } else { :hopeless(lasting) }
+    }
   }
 }
 
-// The job matters more than the report or its place, so it goes on if its wait can't be recorded.
-// The second result then says why.
+// The job matters more than the report or its place, so it goes on if one of the steps that keep
+// those fails, and so do the other steps. `failure` then says why.
+fn do_if_possible<E: Shown>(edit failure: Text?, step: fn() fails E) {
+  step() catch e { failure = "{e}" }
+}
+
+// Does all that a job does during its turn. The second result says why some of it failed.
 fn Waiter.attempt(edit self, turn: pool.Turn) -> (Outcome, Text?) {
   // What's recorded is what this look found short, or will be once those ahead have started.
-  claim before Recorder.record(_, _, sighting, _) {
+  claim before Recorder.record(_, _, sighting) {
     recorded = sighting.shortages
     recorded.is_empty()
       or (any pool.Turn.attempt(_, _, _) returned :short(shortages) { shortages == recorded })
@@ -121,94 +126,88 @@ fn Waiter.attempt(edit self, turn: pool.Turn) -> (Outcome, Text?) {
   began = instants.now()
   stocks = turn.stocks()
   var lineup = Lineup(turn, @place), failure: Text? = none
-  is_overdue = began >= @pacer.deadline
-
-  // In the middle of a wait, the bulletin says what's left once others have started.
-  needs_forecast = is_overdue or not @recorder.has_ticket()
-  outcome = try_to_start(turn, stocks, edit lineup, needs_forecast)
-  waits_for: List<Shortage> = match outcome {
-    :short(shortages) if lasting(shortages).is_empty() => shortages
-    :behind(shortages) => shortages
-    else => []
-  }
-
-  is_due = outcome is :behind(_) and waits_for.is_empty()
-  goes_on = is_due or (not waits_for.is_empty() and not is_overdue)
-  {
-    if is_due and not needs_forecast {
-      @recorder.save()
-    } else {
-      @recorder.record(turn, Sighting { at: began, shortages: waits_for }, is_due)
-    }
-  } catch e {
-    failure = "{e}"
-  }
-
-  // Without a ticket, the others would take the job for gone.
-  fate: Fate = if outcome is :held(_) {
-    :starts
-  } else if goes_on and @recorder.has_ticket() {
-    :stays
-  } else {
-    :leaves
-  }
-
-  var next: Text? = none
-  {
-    stocks_now = if fate == :starts { turn.stocks() } else { copy stocks }
-    next = lineup.save(turn, stocks_now, fate)
-    if fate == :stays { @pacer.install_bell(turn, @place.id) }
-    @board.publish(turn, lineup.queue, stocks_now, began)
-  } catch e {
-    failure = "{e}"
-  }
-
-  {
-    if fate == :starts { @pacer.note_start() }
-    if goes_on { @pacer.begin_rest(turn, began, lineup.queue.places.size) }
-  } catch e {
-    failure = "{e}"
-  }
-
-  // This comes last, so that the pool is unlocked by the time that job wakes.
-  if next is some(id) { bells.ring(turn, id) }
+  outcome = try_to_start(turn, stocks, edit lineup, @needs_forecast(began))
+  do_if_possible(edit failure, () => @record(turn, outcome, began))
+  do_if_possible(edit failure, () => @tell_others(turn, outcome, began, edit lineup, stocks))
+  do_if_possible(edit failure, () => @pace(turn, outcome, began, lineup.queue.places.size))
+  lineup.wake_next(turn)  // This comes last, so that the pool is unlocked by the time it wakes.
   (outcome, failure)
 }
 
-fn lasting(shortages: [Shortage]) -> List<Shortage> {
-  shortages.filter(shortage => not shortage.cause.can_pass)
+fn Waiter.has_time(self, at: Instant) -> Bool { at < @pacer.deadline }
+
+// In the middle of a wait, the bulletin says what's left once others have started.
+fn Waiter.needs_forecast(self, at: Instant) -> Bool {
+  not @has_time(at) or not @recorder.has_ticket()
 }
 
-// A job that's already waiting outlasts a bad pool, so that one typo in licenses.json or a disk
-// that's full for a while doesn't cost a night's jobs.
-fn Waiter.look(edit self, folder: Path, caller: Caller) -> Look {
+fn Waiter.record(edit self, turn: pool.Turn, outcome: Outcome, at: Instant) {
+  match outcome {
+    :held(_) | :hopeless(_) => @recorder.finish(turn, at)
+    :short(shortages) | :outrun(shortages) => @recorder.record(turn, Sighting { at, shortages })
+    :due => @recorder.record(turn, Sighting { at, shortages: [] })
+    :behind => @recorder.save()
+  }
+}
+
+// Brings the queue and the bulletin up to date. `found` are the stocks that the look began with.
+fn Waiter.tell_others(
+  edit self,
+  turn: pool.Turn,
+  outcome: Outcome,
+  began: Instant,
+  edit lineup: Lineup,
+  found: [Stock],
+) {
+  stocks = if outcome is :held(_) { turn.stocks() } else { copy found }
+  if outcome is :held(_) { lineup.note_start() }
+
+  // Without a ticket, the others would take the job for gone.
+  keeps_place = outcome.keeps_waiting(@has_time(began)) and @recorder.has_ticket()
+  if not keeps_place { lineup.leave() }
+  lineup.save(turn, stocks)
+  if keeps_place { @pacer.install_bell(turn, @place.id) }
+  @board.publish(turn, lineup.queue, stocks, began)
+}
+
+fn Waiter.pace(edit self, turn: pool.Turn, outcome: Outcome, began: Instant, crowd: Int) {
+  if outcome is :held(_) { @pacer.note_start() }
+  if outcome.keeps_waiting(@has_time(began)) { @pacer.begin_rest(turn, began, crowd) }
+}
+
+// Says what the job is waiting for, or gives up if its time has run out.
+fn Waiter.wait_for(edit self, obstacle: Str) {
+  if not @has_time(instants.now()) { fail Refusal.gave_up(obstacle) }
+  @announce("waiting for {obstacle}")
+}
+
+// Returns none if the job has to look again. One that's already waiting outlasts a bad pool, so
+// that one typo in licenses.json or a disk that's full for a while doesn't cost a night's jobs.
+fn Waiter.look(edit self, folder: Path, caller: Caller) -> Hold? {
   began = instants.now()
   is_waiting = caller != :new_job
   (outcome, complaint) = with_turn(folder, caller, turn => @attempt(turn)) catch e {
     is_busy = e is io.Error(failure) and failure.reason is :busy
     if not is_waiting and not is_busy { fail e }
-    if is_waiting and is_busy and not @pacer.note_lockout() { return :locked_out }
+    if is_waiting and is_busy and not @pacer.note_lockout() { return none }
     @is_stuck = e is io.Error(failure) and not is_busy and not pool.lacks_licenses(failure)
     @pacer.note_look(began)
     @recorder.miss_look()
-    return :blocked("the pool: {e}")
+    @wait_for("the pool: {e}")
+    return none
   }
 
   @is_stuck = false
   @pacer.note_look(began)
   if complaint is some(failure) { @announce("can't record this wait: {failure}") }
   match take outcome {
-    :held(hold) => :held(hold)
-    :short(shortages) => {
-      if not lasting(shortages).is_empty() { fail Refusal.hopeless(lasting(shortages)) }
-      :blocked(decisions.describe(shortages))
-    }
-    :behind(shortages) => if shortages.is_empty() {
-      :due
-    } else {
-      :blocked(decisions.describe(shortages))
-    }
+    :held(hold) => return hold
+    :hopeless(shortages) => fail Refusal.hopeless(shortages)
+    :short(shortages) | :outrun(shortages) => @wait_for(decisions.describe(shortages))
+    :due | :behind => {}
   }
+
+  none
 }
 
 // Returns when it's time for another look. Only the job whose turn it is waits for the pool's lock,
@@ -259,15 +258,7 @@ pub fn acquire(folder: Path, request: Request, max_wait: Duration) -> Hold {
   loop {
     invariant if caller == :new_job { Waiter.pause never called }
 
-    match waiter.look(folder, caller) {
-      :held(hold) => return hold
-      :blocked(obstacle) => {
-        if instants.now() >= waiter.pacer.deadline { fail Refusal.gave_up(obstacle) }
-        waiter.announce("waiting for {obstacle}")
-      }
-      :due | :locked_out => {}
-    }
-
+    if waiter.look(folder, caller) is some(hold) { return hold }
     caller = waiter.pause()
   }
 }

@@ -7,9 +7,9 @@ import crc
 import io
 import json { Json }
 import unix
-import ./instants { Instant }
 import ./decisions { Shortage }
 import ./forecasts
+import ./instants { Instant }
 import ./pool { Turn }
 import ./queues { Queue }
 import ./slots { Stock }

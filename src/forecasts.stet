@@ -1,7 +1,7 @@
 // Works out what will be left for a job once those ahead of it have started.
-import ./instants { Instant }
 import ./copies { Ledger }
 import ./decisions { Shortage }
+import ./instants { Instant }
 import ./queues { Place, Queue, Rank }
 import ./slots { Request, Stock }
 

@@ -3,11 +3,12 @@
 // A job can't take itself out when it's killed or suspended. So whenever the queue would have this
 // job wait for another, that one's ticket is checked first.
 import json
-import ./instants
 import ./bells
 import ./copies { Ledger }
-import ./decisions { Shortage }
+import ./decisions
 import ./forecasts
+import ./instants
+import ./outcomes { Outcome }
 import ./pool { Turn }
 import ./queues { Place, Queue }
 import ./slots { Stock }
@@ -18,8 +19,14 @@ import ./waits { Wait }
 const folder_name = "queue"
 const file_name = "order.json"
 
-// `queue` always has the job's `own` place. `saved` is what the file has.
-pub type Lineup { pub readonly queue: Queue, pub readonly own: Place, saved: Queue }
+// `queue` has the job's `own` place until it leaves. `saved` is what the file had. `next` is the id
+// of the job whose turn it is, once the queue has been saved.
+pub type Lineup {
+  pub readonly queue: Queue,
+  pub readonly own: Place,
+  saved: Queue,
+  next: Text? = none,
+}
 
 // A file that's damaged, as by a power cut, counts as empty, and each job puts itself back in it.
 fn read_queue(turn: Turn) -> Queue {
@@ -85,29 +92,30 @@ fn Lineup.recall_passed_over(edit self, turn: Turn) {
   @call_roll(turn, place => place.is_passed_over)
 }
 
-// Returns none unless the job has to let a rival start first. Then it returns what the job will be
-// short of once those ahead have started, but only if it `needs_forecast`, as that repeats their
-// searches for a cover.
+// Returns none unless the job has to let a rival start first. What that will leave for it is only
+// worked out if it `needs_forecast`, as that repeats the searches of those ahead.
 pub fn Lineup.yield_to_rivals(
   edit self,
   turn: Turn,
   stocks: [Stock],
   needs_forecast: Bool,
-) -> List<Shortage>? {
+) -> Outcome? {
   claim @own == old @own
-  claim if result is none {
-    @queue.is_turn_of(stocks, @own)
+  claim if result is some(outcome) {
+    outcome.yields_to_rival() and @queue.has_ready_job_before(stocks, @own)
   } else {
-    @queue.has_ready_job_before(stocks, @own)
+    @queue.is_turn_of(stocks, @own)
   }
 
   if decisions.has_cover(stocks, @own.request, Ledger(stocks)) { @recall_passed_over(turn) }
   while @queue.has_rival_ahead(stocks, @own) {
     if needs_forecast {
       forecast = forecasts.for_job(copy @queue, copy stocks, @own, instants.now())
-      if forecast.starters.all(place => is_present(turn, place)) { return forecast.shortages }
+      if forecast.starters.all(place => is_present(turn, place)) {
+        return if forecast.shortages.is_empty() { :due } else { :outrun(forecast.shortages) }
+      }
     } else if @queue.next(stocks) is some(next) and is_present(turn, next) {
-      return List<Shortage>()
+      return :behind
     }
 
     @call_roll(turn, _ => true)
@@ -116,18 +124,17 @@ pub fn Lineup.yield_to_rivals(
   none
 }
 
-// What becomes of the job after its look.
-pub type Fate = starts | stays | leaves
+// Restarts the clocks of the engineer's other jobs.
+pub fn Lineup.note_start(edit self) { @queue.note_start(@own.request, instants.now()) }
 
-// Saves the queue, and returns the id of the job whose turn it now is. `stocks` have to include
-// any slots that this job has just taken.
-pub fn Lineup.save(edit self, turn: Turn, stocks: [Stock], fate: Fate) -> Text? {
-  if fate == :starts { @queue.note_start(@own.request, instants.now()) }
-  if fate != :stays {
-    id = @own.id
-    @queue.places.retain(place => place.id != id)
-  }
+pub fn Lineup.leave(edit self) {
+  id = @own.id
+  @queue.places.retain(place => place.id != id)
+}
 
+// Saves the queue, and finds whose turn it now is. `stocks` have to include any slots that this job
+// has just taken.
+pub fn Lineup.save(edit self, turn: Turn, stocks: [Stock]) {
   next = @find_next(turn, stocks)
   @queue.forget_idle_engineers()
   if @queue != @saved {
@@ -139,7 +146,11 @@ pub fn Lineup.save(edit self, turn: Turn, stocks: [Stock], fate: Fate) -> Text? 
     }
   }
 
-  next
+  @next = next
+}
+
+pub fn Lineup.wake_next(self, turn: Turn) {
+  if @next is some(id) { bells.ring(turn, id) }
 }
 
 fn Lineup.find_next(edit self, turn: Turn, stocks: [Stock]) -> Text? {

@@ -5,8 +5,8 @@
 // that wake during a rest go back to sleep.
 import io
 import tasks
-import ./instants { Instant }
 import ./bells { Bell }
+import ./instants { Instant }
 import ./pool { Turn }
 import ./team_files
 

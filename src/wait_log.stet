@@ -7,8 +7,8 @@
 import codec
 import io
 import json
-import ./instants { Instant }
 import ./bulletins { Sighting }
+import ./instants { Instant }
 import ./pool { Turn }
 import ./slots { Request }
 import ./team_files
@@ -111,18 +111,25 @@ pub fn Recorder.new(request: Request) -> Recorder {
 pub fn Recorder.id(self) -> Text { @wait.id }
 pub fn Recorder.has_ticket(self) -> Bool { @ticket is not none }
 
-// Records a look at the pool. A job leaves no record unless it's short of something, or `is_due`:
-// it has a cover, but has to let another start first.
-pub fn Recorder.record(edit self, turn: Turn, sighting: Sighting, is_due: Bool = false) {
+// Records a look that left the job waiting. If nothing was short, it's waiting for its turn.
+pub fn Recorder.record(edit self, turn: Turn, sighting: Sighting) {
   claim before Wait.observe(_, _, noted) { noted == sighting.shortages }
 
   @note(sighting)
-  if sighting.shortages.is_empty() and not is_due {
-    // The wait is over, and the log only keeps the time when something was short.
-    @wait.stretches.retain(stretch => not stretch.shortages.is_empty())
-    if @wait.stretches.is_empty() { return }
-  }
+  @write_ticket(turn)
+}
 
+// Records the look that ended the wait. The log only keeps the time when something was short, so a
+// job that had none leaves no record.
+pub fn Recorder.finish(edit self, turn: Turn, at: Instant) {
+  claim before Wait.observe(_, _, noted) { noted.is_empty() }
+
+  @note(Sighting { at, shortages: [] })
+  @wait.stretches.retain(stretch => not stretch.shortages.is_empty())
+  if not @wait.stretches.is_empty() { @write_ticket(turn) }
+}
+
+fn Recorder.write_ticket(edit self, turn: Turn) {
   is_new = @ticket is none
   if is_new { @ticket = open_ticket(turn, @wait.id) }
   @save()

@@ -17,10 +17,10 @@ import ./keeper_orders
 import ./lines { WrapperEnd }
 import ./orphans { Orphans }
 import ./pool { Hold }
+import ./processes
 import ./relays
 import ./slots { Mode }
 import ./timers { Timer }
-import ./processes
 
 // A program can open its terminal even if none of its streams is that.
 pub fn has_terminal() -> Bool {
