@@ -8,8 +8,8 @@ import ./processes { Status }
 import ./slots { Mode }
 import ./stopwatches { State, Work }
 
-// What this program started. A tree's tracker or a keeper is a *helper*, and no part of the job.
-// Once a helper has been killed, the job is the `orphans` that it left to this program.
+// What this program started. Neither a keeper nor a tree's helper is part of the job. Once that
+// process has been killed, the job is the `orphans` that it left to this program.
 pub type Kind = tree | keeper | first_process | orphans
 
 pub data Family { child: read exec.Child, kind: Kind, mode: Mode, left: read Orphans }
@@ -20,7 +20,7 @@ fn Family.adopter(self) -> Int? {
   if Exec.has_ended(@child) { return none }
   if @kind == :keeper { return Exec.pid(@child) }
 
-  // A tree has the id of its first process, which the tracker doesn't reap until all have ended.
+  // A tree has the id of its first process, which the helper doesn't reap until all have ended.
   processes.status_of(Exec.pid(@child))?.parent
 }
 
@@ -73,7 +73,7 @@ pub fn Family.state(self) -> State {
   :stopped(@members().map(member => Work { pid: member.pid, cpu_time: member.cpu_time }))
 }
 
-// A tracker passes these two signals on to every process.
+// A helper passes these two signals on to every process.
 pub fn Family.signal(self, signal: SignalKind) {
   require signal is :term | :kill
 
@@ -86,7 +86,7 @@ pub fn Family.signal(self, signal: SignalKind) {
   }
 }
 
-// A tracker gives up on a process that it may not kill, which then looks like anyone's orphan. So
+// A helper gives up on a process that it may not kill, which then looks like anyone's orphan. So
 // this lists them first.
 pub fn Family.kill_tree(self) {
   members = @members()

@@ -1,5 +1,5 @@
-// Checks the order, the forecasts and the rule for rivals against a slow model of the ticket's
-// words, on random pools that have been edited under their jobs.
+// Checks the order, the forecasts and the rule for rivals against a slow model of README.md's
+// rules for taking turns, on random pools that have been edited under their jobs.
 import random
 import ./licenses { Allowance, Features, Name, Sharing }
 import ./slots { Label, Owner, Slot }

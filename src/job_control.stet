@@ -33,7 +33,7 @@ pub fn JobControl.new(family: Family) -> JobControl {
     family,
     first: Exec.pid(family.child),
     terminal: open_terminal(),
-    wrapper: if processes.is_in_own_group(parent) { processes.status_of(parent) } else { none },
+    wrapper: if processes.shares_this_group(parent) { processes.status_of(parent) } else { none },
   }
 }
 
@@ -105,7 +105,7 @@ fn JobControl.is_wrapper_alone(self) -> Bool {
   wrapper = @wrapper else return false
   wrapper.leads_group()
     and processes.children_of(wrapper.parent)
-      .filter(processes.is_in_own_group)
+      .filter(processes.shares_this_group)
       .all(pid => pid == wrapper.pid)
 }
 

@@ -1,7 +1,7 @@
 // Follows the processes that a job leaves behind, by making them this program's children.
 //
 // That also brings it the orphans of any children that it had before the job. So a wrapper takes no
-// orphan for the job's unless its helper, which adopts those first, has been killed.
+// orphan for the job's unless its keeper or helper, which adopts those first, has been killed.
 import error
 import exec
 import unix

@@ -16,8 +16,8 @@ const file_name = "next_look"
 const rest_end_at = 0
 const last_start_at = 8
 
-// A job's ticket may only have its wait up to its last look, so even a crowd's jobs look this
-// often.
+// Unless its shortages change, a job only saves its ticket at a look, so even a crowd's jobs look
+// this often.
 fn longest_pause(crowd: Int) -> Duration { min(max(100ms * crowd, 200ms), 10s) }
 
 // A pool that has been locked for this long is reported as busy.

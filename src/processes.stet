@@ -88,10 +88,13 @@ pub fn Status.kill_or_outlast(self) {
 
 pub fn Status.is_stopped(self) -> Bool { @state == 'T' }
 
+// Whether it's known to have been stopped for using the terminal from the background.
 pub fn Status.wants_terminal(self) -> Bool {
   @is_stopped() and SignalKind.of_number(@stop_signal) is some(:ttin | :ttou)
 }
 
+// This also accepts a stop whose signal Linux hides, as it does for sudo. That's a safe guess for
+// lending the terminal, but not for counting a job's time, which may end the job.
 pub fn Status.may_want_terminal(self) -> Bool {
   @wants_terminal() or (@is_stopped() and @stop_signal == 0)
 }
@@ -111,7 +114,8 @@ pub fn is_parent_suspended() -> Bool {
   status_of(Process.pid()) is some(own) and stop_of(own.parent) is not none
 }
 
-pub fn is_in_own_group(pid: Int) -> Bool {
+// Whether the process is in the same process group as this program.
+pub fn shares_this_group(pid: Int) -> Bool {
   status_of(pid)?.group == Process.identity().process_group
 }
 

@@ -67,7 +67,7 @@ pub fn to_first_process(signal: SignalKind, first: exec.Child, edit control: Job
 
 pub fn to_orphans(signal: SignalKind, left: Orphans) {
   for pid in left.running() {
-    shares_terminal = processes.is_in_own_group(pid)
+    shares_terminal = processes.shares_this_group(pid)
     if terminal_signals.has(signal) and shares_terminal { continue }
     _ = Exec.signal_adopted(pid, signal)  // It may have just ended.
     if ending_signals.has(signal) and not shares_terminal { _ = Exec.signal_adopted(pid, :cont) }

@@ -79,7 +79,7 @@ pub fn Timer.rest(self) -> Duration {
   if @limit is none { forever } else { look_interval }
 }
 
-// Goes on with what's left of the job, once its helper has been killed.
+// Goes on with what's left of the job, once its keeper or helper has been killed.
 pub fn Timer.follow_orphans(edit self) { @family.kind = :orphans }
 
 // Starts the job's last seconds.

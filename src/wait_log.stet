@@ -27,6 +27,10 @@ const max_tickets_passed = 8
 // A job wakes at least every 0.5 s. One whose ticket is older than this is passed over.
 const longest_silence = 1.25s
 
+// A job checks its ticket's age a moment before it renews it, and another may pass it over in
+// between. So it assumes that it was passed over if it came within this much of that.
+const touch_margin = 250ms
+
 data Ticket { name: Text, record: List<u8>, is_held: Bool }
 
 fn is_locked(ticket: io.File) -> Bool {
@@ -170,7 +174,7 @@ pub fn Recorder.miss_look(edit self) {
 pub fn Recorder.touch(self) -> Bool {
   some(file) = @ticket else return true
   {
-    was_fresh = time_since_touch(file) < longest_silence - 250ms
+    was_fresh = time_since_touch(file) < longest_silence - touch_margin
     file.write_at(0, "\{")
     was_fresh
   } catch io.Error(_) {

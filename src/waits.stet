@@ -7,7 +7,8 @@ import ./slots { Request }
 // All the time during which a job had exactly these shortages. With none, it waited for its turn.
 pub data Stretch { shortages: List<Shortage>, length: time.Milliseconds }
 
-// The last of `stretches` is the one that the job was in when it last looked.
+// The last of `stretches` is the one that the job was in at its latest news, which comes from a
+// look of its own or from a bulletin.
 pub data Wait { id: Text, request: Request, began: Moment, stretches: List<Stretch> }
 
 pub Wait is Json { is_saved = true }
@@ -51,7 +52,7 @@ pub fn Wait.observe(edit self, elapsed: Duration, shortages: [Shortage]) {
   @advance(elapsed - longest_doubt, shortages)
 }
 
-// Blames the time since the last look on what was short then, and notes what's short now.
+// Blames the time since the latest news on what was short then, and notes what's short now.
 pub fn Wait.advance(edit self, elapsed: Duration, shortages: [Shortage]) {
   claim every shortage: Shortage {
     @was_short_of(shortage) == ((old self).was_short_of(shortage) or shortages.has(shortage))

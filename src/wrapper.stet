@@ -147,6 +147,8 @@ spec fn has_lost_second_process() -> Bool {
   watch_keeper returned :abandoned or orphans.has_adopted returned true
 }
 
+// These are the numbers of SIGTTIN and SIGTTOU on Linux. They're written out, so that the claims
+// don't share a slip with `wants_terminal`.
 spec fn was_stopped_for_terminal() -> Bool {
   Exec.wait returned :stopped(21) or Exec.wait returned :stopped(22)
 }

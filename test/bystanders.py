@@ -8,7 +8,7 @@ from timed_jobs import *
 
 purchase({"name": "heat", "features": ["thermal"], "count": 99})
 
-# A helper starts a viewer beside `seats`, and leaves.
+# A script starts a viewer beside `seats`, and leaves.
 viewer = f"trap '' HUP; {until('viewer')}"
 line = '(sh -c "$0" & sleep 0.5) & exec "$PROGRAM" run -eann -nthermal -i -t2s sleep 1'
 session = Session("bash", "-c", line, viewer)

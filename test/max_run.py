@@ -48,18 +48,18 @@ def check_last_seconds(kind, interruption):
 check_all(check_last_seconds, [*itertools.product(KINDS, [":"]), ("batch", "kill -TTOU $$")])
 
 
-def check_killed_helper(kind, moment):
+def check_killed_second(kind, moment):
     """The limit holds whenever the second process of `seats` is killed."""
     solver = "trap 'echo warned' TERM; while :; do sleep 0.1; done"
     job = Job(kind, "2s", f'setsid sh -c "{solver}" & wait')
     time.sleep(moment)
-    [helper] = children_of(job.wrapper.pid)
-    os.kill(helper, signal.SIGKILL)
+    [second] = children_of(job.wrapper.pid)
+    os.kill(second, signal.SIGKILL)
     job.check_end(123, 5)
     assert job.output() == "warned\n", job.output()
 
 
-check_all(check_killed_helper, itertools.product(KINDS, [1.3, 4]))
+check_all(check_killed_second, itertools.product(KINDS, [1.3, 4]))
 
 
 def check_killed_wrapper(moment):

@@ -110,11 +110,11 @@ os.killpg(job.pid, signal.SIGKILL)
 eventually(lambda: not is_taken("heat.1"))
 assert state_of(solver) is None
 
-# If the process that tracks the job is killed instead, a solver that survives keeps its slot.
+# If the job's helper is killed instead, a solver that survives keeps its slot.
 job = start(ANN, *launcher("untracked", then=".wait()"))
 solver = started("untracked")
-[tracker] = children_of(job.pid)
-os.kill(tracker, signal.SIGKILL)
+[helper] = children_of(job.pid)
+os.kill(helper, signal.SIGKILL)
 time.sleep(0.5)
 is_counted = is_taken("heat.1") or not state_of(solver)
 finish("untracked")
