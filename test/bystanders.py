@@ -4,7 +4,7 @@ import itertools
 import os
 import shlex
 import sys
-from timed_jobs import *
+from harness import *
 
 purchase({"name": "heat", "features": ["thermal"], "count": 99})
 
@@ -45,7 +45,7 @@ while os.path.exists("bystander.pid"):
 
 def check(mode, birth, ending):
     limit, script, code = ending
-    folder = names.pop()
+    folder = new_name()
     os.mkdir(folder)
     job = f"{announce('job')}; until [ -e bystander.pid ]; do sleep 0.02; done; {script}"
     line = f"""

@@ -1,5 +1,8 @@
 """Helpers for the scripts that run the built program, $PROGRAM, in an empty folder."""
 import atexit
+import contextlib
+import fcntl
+import itertools
 import json
 import os
 import pty
@@ -7,9 +10,13 @@ import select
 import signal
 import subprocess
 import time
+from concurrent.futures import ThreadPoolExecutor
 
 PROGRAM = os.environ["PROGRAM"]
 os.environ["SEATS_POOL"] = os.path.abspath("pool")
+
+OUT_OF_TIME = "seats: this job has reached its --max-run\n"
+WANTS_TERMINAL = "seats: this job wants the terminal, so run it with --interactive\n"
 
 
 def purchase(*allowances):
@@ -17,6 +24,42 @@ def purchase(*allowances):
     with open("pool/licenses.new", "w") as file:
         json.dump({"allowances": allowances}, file)
     os.replace("pool/licenses.new", "pool/licenses.json")
+
+
+def purchase_named_features():
+    """Buys one copy of f0, and of a feature for each `new_name()`, so that no case waits for another."""
+    purchase(*({"name": f"f{n}", "features": [f"f{n}"], "count": 1} for n in range(200)))
+
+
+name_numbers = itertools.count(1)
+
+
+def new_name():
+    return f"f{next(name_numbers)}"
+
+
+def check_all(check, cases):
+    """Runs the cases side by side, since most take seconds."""
+
+    def check_one(case):
+        try:
+            check(*case)
+        except AssertionError as failure:
+            raise AssertionError(case) from failure
+
+    with ThreadPoolExecutor(12) as threads:
+        list(threads.map(check_one, cases))
+
+
+@contextlib.contextmanager
+def pool_locked():
+    """Holds the lock that `seats` takes for each look at the pool."""
+    pool = os.open("pool", os.O_RDONLY)
+    try:
+        fcntl.flock(pool, fcntl.LOCK_EX)
+        yield
+    finally:
+        os.close(pool)
 
 
 def seats(*arguments, input="", **options):

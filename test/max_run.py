@@ -4,7 +4,10 @@ import itertools
 import os
 import signal
 import time
-from timed_jobs import *
+from harness import *
+from timed_jobs import KINDS, Job
+
+purchase_named_features()
 
 # A script, what it prints, its exit code, and how long it lasts under a limit of 1 s.
 SCRIPTS = [
@@ -80,7 +83,7 @@ for flags, kill in itertools.product(["", "-i"], [":", "sleep 0.1; kill -KILL $P
     script = f"setsid sleep 8 & {kill}; wait"
     run = f'exec "$PROGRAM" run -eann -nf0 -t0.3s {flags} sh -c "$0" 2> >(cat; echo spared)'
     session = Session("bash", "-c", f"({run}) | cat > log; exit ${{PIPESTATUS[0]}}", script)
-    assert session.ending() == 123 and open("log").read() == f"{MESSAGE}spared\n", (flags, kill)
+    assert session.ending() == 123 and open("log").read() == f"{OUT_OF_TIME}spared\n", (flags, kill)
 
 # Ctrl-Z at a prompt doesn't keep a job from saving its work.
 os.environ["S"] = "trap 'echo saving; sleep 1; echo saved; exit' TERM; sleep 8"
@@ -95,7 +98,7 @@ for flags in ["", "-i"]:
 
 # A job that's already being ended for wanting the terminal keeps that reason.
 job = Job("batch", "1s", "trap '' TERM; kill -TTIN $$; sleep 8")
-assert job.wrapper.wait(30) == 126 and MESSAGE not in job.errors()
+assert job.wrapper.wait(30) == 126 and OUT_OF_TIME not in job.errors()
 
 # Time spent waiting doesn't count, and the next job gets the slot of one that's ended.
 holder = Job("batch", "2s", "sleep 8; echo no")

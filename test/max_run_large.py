@@ -1,7 +1,10 @@
 #!/usr/bin/env python3
 """--max-run leaves nothing of a job that's large, or hard to catch."""
 import sys
-from timed_jobs import *
+from harness import *
+from timed_jobs import Job
+
+purchase_named_features()
 
 THREADED = """
 import ctypes, signal, subprocess, threading, time

@@ -6,7 +6,10 @@ import os
 import socket
 import subprocess
 import time
-from timed_jobs import *
+from harness import *
+from timed_jobs import KINDS, Job
+
+purchase_named_features()
 
 HANG = "trap '' TERM; sleep 20"
 
@@ -20,7 +23,7 @@ def check_full_pipe(kind, case):
     os.close(errors)
     eventually(lambda: not is_taken(f"{job.name}.1"))
     assert time.monotonic() < job.running_by + seconds + 1 and job.processes() == [job.wrapper.pid]
-    assert open(pager, "rb").read() == filling + MESSAGE.encode()
+    assert open(pager, "rb").read() == filling + OUT_OF_TIME.encode()
     assert job.wrapper.wait(30) == 123
 
 
@@ -32,7 +35,7 @@ def check_prompt(kind, open_pair):
     reader, errors = open_pair()
     job = Job(kind, "1s", HANG, errors)
     os.close(errors)
-    assert os.read(reader, 99) == MESSAGE.encode() and time.monotonic() < job.running_by + 2
+    assert os.read(reader, 99) == OUT_OF_TIME.encode() and time.monotonic() < job.running_by + 2
     assert job.wrapper.wait(30) == 123 and os.read(reader, 99) == b""
 
 
@@ -58,7 +61,7 @@ for redirection in [">", ">>"]:
     open("log", "w").close()
     line = f'"$PROGRAM" run -eann -nf0 -t0.3s sh -c "$0" {redirection} log 2>&1'
     assert subprocess.run(["sh", "-c", line, script]).returncode == 123
-    assert open("log").read() == f"started\n{MESSAGE}saved\n", open("log").read()
+    assert open("log").read() == f"started\n{OUT_OF_TIME}saved\n", open("log").read()
 
 # Nor is the end put off by Ctrl-S, or by a terminal that stops writers in the background.
 os.environ["S"] = until("job")
@@ -70,6 +73,6 @@ for flags, obstacle in itertools.product(["", "-i"], ["Ctrl-S", "tostop"]):
         session.type(b"\x13")
     eventually(lambda: not is_taken("f0.1"), (flags, obstacle))
     session.type(b"\x11" if obstacle == "Ctrl-S" else b"fg\n")
-    session.expect(MESSAGE.strip().encode(), (flags, obstacle))
+    session.expect(OUT_OF_TIME.strip().encode(), (flags, obstacle))
     session.close()
     finish("job")

@@ -4,12 +4,15 @@ import itertools
 import os
 import signal
 import time
-from timed_jobs import *
+from harness import *
+from timed_jobs import Job
+
+purchase_named_features()
 
 run = '''"$PROGRAM" run -eann -nf0 -t1s sh -c '(sleep 0.2; read x < /dev/tty) & echo started' '''
 began = time.monotonic()
 session = at_prompt(f"{run}; echo code $?")
-session.expect(MESSAGE.strip().encode())
+session.expect(OUT_OF_TIME.strip().encode())
 session.expect(b"code 123")
 assert time.monotonic() - began < 6 and not is_taken("f0.1")
 session.close()

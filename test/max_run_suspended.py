@@ -4,7 +4,10 @@ import itertools
 import os
 import signal
 import time
-from timed_jobs import *
+from harness import *
+from timed_jobs import KINDS, Job
+
+purchase_named_features()
 
 
 def signal_each(pids, number):

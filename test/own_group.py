@@ -6,7 +6,7 @@ import resource
 import signal
 import sys
 import time
-from timed_jobs import *
+from harness import *
 
 resource.setrlimit(resource.RLIMIT_CORE, (0, 0))
 purchase({"name": "heat", "features": ["thermal"], "count": 99})
@@ -35,7 +35,7 @@ SOLVER = "exec sleep 100"
 
 def begin(launch, line, script):
     """Runs a line whose {} stands for the script, and returns the session and the script's id."""
-    name = names.pop()
+    name = new_name()
     session = launch(line.format(f"sh -c '{announce(name)}; {script}'"))
     return session, started(name)
 
@@ -162,7 +162,7 @@ session.expect(b"Stopped")
 time.sleep(2)
 resumed = time.monotonic()
 os.kill(job, signal.SIGCONT)
-session.expect(MESSAGE.strip().encode())
+session.expect(OUT_OF_TIME.strip().encode())
 assert 0.3 < time.monotonic() - resumed < 2.4
 session.close()
 

@@ -76,12 +76,10 @@ job.send_signal(signal.SIGUSR1)
 assert job.wait(30) == 128 + signal.SIGUSR1
 
 # A wrapper that's suspended as it looks at the pool finishes its turn first.
-pool = os.open("pool", os.O_RDONLY)
-fcntl.flock(pool, fcntl.LOCK_EX)
-job = start(ANN, "true", process_group=0)
-eventually(lambda: is_in_turn(job.pid))
-job.send_signal(signal.SIGTSTP)
-os.close(pool)
+with pool_locked():
+    job = start(ANN, "true", process_group=0)
+    eventually(lambda: is_in_turn(job.pid))
+    job.send_signal(signal.SIGTSTP)
 eventually(lambda: state_of(job.pid) == "T")
 assert is_taken("heat.1")
 job.send_signal(signal.SIGCONT)

@@ -6,32 +6,23 @@ import signal
 import subprocess
 import sys
 import time
-from concurrent.futures import ThreadPoolExecutor
 from harness import *
 
-MESSAGE = "seats: this job wants the terminal, so run it with --interactive\n"
-
-# Most cases take seconds, so they run side by side, each with a feature of its own.
-names = [f"f{n}" for n in range(200)]
-purchase(*({"name": name, "features": [name], "count": 1} for name in names))
+purchase_named_features()
 
 
-def check_all(check, cases):
-    with ThreadPoolExecutor(16) as threads:
-        list(threads.map(lambda case: check(names.pop(), *case), cases))
-
-
-def run(name, script, *flags):
+def run(script, *flags):
     """Runs a job with no terminal, and checks that its slot is free afterward."""
+    name = new_name()
     result = seats("run", "-eann", "-n", name, *flags, "sh", "-c", script, start_new_session=True)
     assert seats("run", "-ebob", "-n", name, "-w0s", "true").returncode == 0, script
     return result.returncode, result.stdout, result.stderr
 
 
-def check_ended(name, stop, earlier, reaction):
+def check_ended(stop, earlier, reaction):
     setup, output = reaction
-    outcome = run(name, f"{setup}\necho before; {earlier}; kill -{stop} $$; sleep 20; echo after")
-    assert outcome == (126, f"before\n{output}", MESSAGE), (stop, earlier, reaction, outcome)
+    outcome = run(f"{setup}\necho before; {earlier}; kill -{stop} $$; sleep 20; echo after")
+    assert outcome == (126, f"before\n{output}", WANTS_TERMINAL), (stop, earlier, reaction, outcome)
 
 
 # What a job does about TERM, and what it then prints.
@@ -48,9 +39,9 @@ suspension = "(sleep 0.3; kill -CONT $$) & kill -STOP $$; wait"
 check_all(check_ended, itertools.product(["TTIN", "TTOU"], [":", suspension], reactions))
 
 
-def check_left_alone(name, flags, stop):
+def check_left_alone(flags, stop):
     script = f"(sleep 4; kill -CONT 0) & {stop}; echo resumed; exit 7"
-    outcome = run(name, script, *flags)
+    outcome = run(script, *flags)
     assert outcome == (7, "resumed\n", ""), (flags, stop, outcome)
 
 
@@ -71,7 +62,7 @@ uses = [
 ]
 for use in uses:
     session = Session(PROGRAM, "run", "-eann", "-nf0", "sh", "-c", f"{use}; sleep 50")
-    session.expect(MESSAGE.strip().encode(), use)
+    session.expect(WANTS_TERMINAL.strip().encode(), use)
     assert session.ending(use) == 126, use
     assert not is_taken("f0.1"), use
 

@@ -87,7 +87,7 @@ assert not is_taken("heat.2")
 
 # One that asks for a password is told why it can't, and ends.
 session = run_on_terminal(BATCH, sys.executable, "-c", "import getpass; getpass.getpass()")
-session.expect(b"seats: this job wants the terminal, so run it with --interactive")
+session.expect(WANTS_TERMINAL.strip().encode())
 assert session.ending() == 126
 assert not is_taken("heat.2")
 

@@ -1,34 +1,18 @@
-"""Helpers for the scripts about --max-run. Their cases take seconds, so they run side by side."""
+"""A job under --max-run, for the scripts about that. They first call `purchase_named_features()`."""
 import atexit
 import os
 import subprocess
 import time
-from concurrent.futures import ThreadPoolExecutor
 from harness import *
 
-MESSAGE = "seats: this job has reached its --max-run\n"
 KINDS = ["batch", "interactive", "on a terminal"]
-
-names = [f"f{n}" for n in range(200)]
-purchase(*({"name": name, "features": [name], "count": 1} for name in names))
-
-
-def check_all(check, cases):
-    def check_one(case):
-        try:
-            check(*case)
-        except AssertionError as failure:
-            raise AssertionError(case) from failure
-
-    with ThreadPoolExecutor(12) as threads:
-        list(threads.map(check_one, cases))
 
 
 class Job:
     """A shell script that runs under `seats`, with a feature and a folder of its own."""
 
     def __init__(self, kind, limit, script, stderr=None):
-        self.name = names.pop()
+        self.name = new_name()
         os.mkdir(self.name)
         flags = ["-eann", "-n", self.name, "-t", limit] + ([] if kind == "batch" else ["-i"])
         script = f"exec 2> /dev/null; {announce('first')}; {script}"
@@ -72,5 +56,5 @@ class Job:
         assert self.wrapper.wait(30) == (wrapper_code or code), (self.wrapper.returncode, self.errors())
         now = time.monotonic()
         assert self.began + seconds <= now < self.running_by + seconds + lateness, now - self.began
-        assert self.errors() == (MESSAGE if code == 123 else ""), self.errors()
+        assert self.errors() == (OUT_OF_TIME if code == 123 else ""), self.errors()
         assert not self.processes() and not is_taken(f"{self.name}.1")

@@ -1,6 +1,5 @@
 #!/usr/bin/env python3
 """Waiters that can't take their turn are passed over within 2 s, however many there are."""
-import fcntl
 import os
 import signal
 import subprocess
@@ -18,12 +17,10 @@ def queue(engineer, **options):
 
 def signal_all(jobs, kind):
     """The lock keeps a stop from landing during a look."""
-    pool = os.open("pool", os.O_RDONLY)
-    fcntl.flock(pool, fcntl.LOCK_EX)
-    for job in jobs:
-        job.send_signal(kind)
-    eventually(lambda: all(state_of(job.pid) in ["T", None] for job in jobs))
-    os.close(pool)
+    with pool_locked():
+        for job in jobs:
+            job.send_signal(kind)
+        eventually(lambda: all(state_of(job.pid) in ["T", None] for job in jobs))
 
 
 def overtake(ahead, obstruct):
