@@ -71,3 +71,15 @@ assert session.ending() == -signal.SIGKILL
 assert [try_now("-eann -nthermal"), try_now("-ebob -nthermal")] == [0, 124]
 finish("solver")
 eventually(lambda: not is_taken("heat.1"))
+
+# A job can't write to the token that it inherits.
+assert seats("run", "-eann", "-nthermal", "sh", "-c", "readlink /proc/self/fd/3").stdout.endswith("heat.1\n")
+assert seats("run", "-eann", "-nthermal", "sh", "-c", "echo stray >&3").returncode != 0
+
+# Nor can it free the slot by unlocking that.
+unlock = f"{sys.executable} -c 'import fcntl; fcntl.flock(3, fcntl.LOCK_UN)'"
+job = start("-e ann -n thermal", "sh", "-ec", f"{unlock}; {until('unlocker')}")
+started("unlocker")
+assert is_taken("heat.1")
+finish("unlocker")
+assert job.wait(30) == 0

@@ -9,6 +9,7 @@ import pty
 import select
 import signal
 import subprocess
+import sys
 import time
 from concurrent.futures import ThreadPoolExecutor
 
@@ -107,6 +108,12 @@ def started(name):
 
 def finish(name):
     os.remove(f"{name}.pid")
+
+
+def launcher_of(name, then):
+    """A command that starts a solver in a session of its own, with none of the tokens open."""
+    solver = f"subprocess.Popen(['sh', '-c', {until(name)!r}], start_new_session=True)"
+    return [sys.executable, "-c", f"import subprocess; {solver}{then}"]
 
 
 def state_of(pid):

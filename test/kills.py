@@ -72,3 +72,29 @@ for case in itertools.product(
     assert not state_of(solver), case
     finish("wrapper")
     session.close()
+
+# If the wrapper is killed, the solver is gone before its slot is free.
+job = start("-e ann -n thermal", *launcher_of("orphan", then=".wait()"))
+solver = started("orphan")
+job.kill()
+eventually(lambda: not is_taken("heat.1"))
+assert state_of(solver) is None
+
+# So it is if the wrapper's whole group is killed, as by `kill -9 %1`.
+job = start("-e ann -n thermal", *launcher_of("grouped", then=".wait()"), start_new_session=True)
+solver = started("grouped")
+os.killpg(job.pid, signal.SIGKILL)
+eventually(lambda: not is_taken("heat.1"))
+assert state_of(solver) is None
+
+# If the job's helper is killed instead, a solver that survives keeps its slot.
+job = start("-e ann -n thermal", *launcher_of("untracked", then=".wait()"))
+solver = started("untracked")
+[helper] = children_of(job.pid)
+os.kill(helper, signal.SIGKILL)
+time.sleep(0.5)
+is_counted = is_taken("heat.1") or not state_of(solver)
+finish("untracked")
+assert is_counted
+assert job.wait(30) == 128 + signal.SIGKILL
+assert not is_taken("heat.1")

@@ -2,6 +2,7 @@
 """A slot is taken for as long as its job has a process, whatever else the wrapper has."""
 import itertools
 import shlex
+import signal
 import sys
 import time
 from harness import *
@@ -32,3 +33,25 @@ for case in itertools.product(["", "-i"], settings, launchers):
     finish("solver")
     assert session.ending(case) == 0, case
     assert not is_taken("heat.1"), case
+
+# A solver that its launcher leaves behind keeps the slot.
+job = start("-e ann -n thermal", *launcher_of("daemon", then=""))
+solver = started("daemon")
+time.sleep(0.5)
+assert is_taken("heat.1") and state_of(solver) and job.poll() is None
+finish("daemon")
+assert job.wait(30) == 0
+assert not is_taken("heat.1")
+
+# A shared slot outlasts the run that opened it.
+purchase({"name": "heat", "features": ["thermal"], "count": 1, "sharing": "engineer"})
+first = start("-e ann -n thermal", "sh", "-c", until("first"))
+started("first")
+second = start("-e ann -n thermal", "sh", "-c", until("second"))
+started("second")
+first.terminate()
+assert first.wait(30) == 128 + signal.SIGTERM
+assert is_taken("heat.1")
+finish("second")
+assert second.wait(30) == 0
+assert not is_taken("heat.1")

@@ -5,6 +5,7 @@ import os
 import resource
 import shlex
 import signal
+import subprocess
 import sys
 import time
 from harness import *
@@ -101,3 +102,14 @@ for case in itertools.product(["running", "left behind", "detached"], modes, [b"
     session.type(key)
     assert session.ending(case) == 0, case
     assert open("presses").read() == "1", case
+
+# Suspending the wrapper suspends the job, which keeps its slot.
+job = start("-e ann -n thermal", "sh", "-c", "echo $$; exec sleep 60", stdout=subprocess.PIPE, process_group=0)
+solver = int(job.stdout.readline())
+job.send_signal(signal.SIGTSTP)
+eventually(lambda: state_of(job.pid) == state_of(solver) == "T")
+assert is_taken("heat.1")
+job.send_signal(signal.SIGCONT)
+eventually(lambda: state_of(solver) == "S")
+job.send_signal(signal.SIGUSR1)
+assert job.wait(30) == 128 + signal.SIGUSR1
