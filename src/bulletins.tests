@@ -1,6 +1,7 @@
 import system { FakeDisk }
 import tasks
 import unix { FakeProcess }
+import ./fake_pools
 import ./queues { Place }
 import ./slots { Owner, Request }
 
@@ -11,9 +12,7 @@ const short_of_mesh: List<Shortage> = [Shortage { feature: "mesh", cause: :in_us
 
 // These jobs are waiting, in this order, for one free slot.
 fn publish(edit board: Board, ids: [Str], seen_at: Instant) {
-  io.make_folders("pool")
-  io.save("pool/licenses.json", `{"allowances": [{"name": "a", "features": ["mesh"], "count": 1}]}`)
-  turn = pool.take_turn("pool")
+  turn = fake_pools.new_turn()
   places = List.filled_by(ids.size, at => Place { id: ids[at], request, arrived: Instant(at) })
   board.publish(turn, Queue { places }, turn.stocks(), seen_at)
 }

@@ -3,46 +3,13 @@ import exec { Script }
 import io
 import sim
 import server/scenarios { CommandResult, HostProcess, run_command, start_command, wait }
+import ./scenes {
+  team_licenses, idle_status, one_heat, with_pool, with_queue, purchase, start_job, queue_job,
+  starts, try_now, gave_up, suspend, while_pool_is_locked,
+}
 import ./waits
 
 with scenarios
-
-const team_licenses = `
-  {"allowances": [
-    {"name": "heat", "features": ["thermal"], "count": 2, "interactive": 1},
-    {"name": "pack", "features": ["thermal", "aging"], "count": 1, "sharing": "engineer"},
-    {"name": "grid", "features": ["mesh"], "count": 1}
-  ]}
-  `
-
-fn with_pool(scene: fn()) {
-  scenarios.run(
-    main,
-    autostart: false,
-    settings: ["SEATS_POOL=pool"],
-    files: [("pool/licenses.json", team_licenses)],
-    () => {
-      Exec.register("quick", Script {})
-      Exec.register("minute", Script { steps: [:sleep(1m)] })
-      scene()
-    },
-  )
-}
-
-// Starts a job, and gives it a second to get its slots.
-fn start_job(arguments: Str) -> HostProcess {
-  process = start_command("run {arguments}")
-  wait(1s)
-  process
-}
-
-const idle_status = """
-  ALLOWANCE  FEATURES       IN USE  SET ASIDE  SHARING
-  heat       thermal        0 of 2  1          off
-  pack       thermal aging  0 of 1  0          engineer
-  grid       mesh           0 of 1  0          off
-
-  """
 
 test "status lists the allowances" {
   with_pool(() => {
@@ -291,8 +258,7 @@ test "a waiting job outlasts a licenses.json that it may not read" {
 
 test "a new job waits out a pool that stays locked" {
   with_pool(() => {
-    job = scenarios.main_host().run_function(() => {
-      _lock = io.lock("pool/")
+    job = while_pool_is_locked(() => {
       started = start_job("-e ann -n mesh quick")
       expect started.wait_for_exit(1m) is none
       started
@@ -306,8 +272,7 @@ test "a waiting job says so once the pool has been locked for 15 s, and goes on 
   with_pool(() => {
     _ = start_job("-e ann -n mesh minute")
     waiter = start_job("-e bob -n mesh quick")
-    scenarios.main_host().run_function(() => {
-      _lock = io.lock("pool/")
+    while_pool_is_locked(() => {
       wait(14s)
       expect not waiter.stderr().contains("the pool")
       wait(1m)
@@ -482,16 +447,6 @@ test "the pool still works if a power cut gave a folder its draft's name back" {
   })
 }
 
-fn purchase(allowances: [Str]) {
-  scenarios.write_file("pool/licenses.json", `{"allowances": [` + allowances.join(",") + "]}")
-}
-
-fn try_now(arguments: Str) -> CommandResult { run_command("run {arguments} -w 0s quick") }
-
-fn gave_up(obstacle: Str) -> CommandResult {
-  CommandResult { exit_code: 124, stderr: "seats: gave up waiting for {obstacle}\n" }
-}
-
 test "an engineer waits at a limit, and the report says so" {
   with_pool(() => {
     purchase([
@@ -583,24 +538,6 @@ test "whatever the order and the disk's faults, the last slot goes to at most on
   })
 }
 
-const one_heat = `{"name": "heat", "features": ["thermal"], "count": 1}`
-
-// Starts a job that takes a second, and that `starts` will show by this name.
-fn queue_job(name: Str, flags: Str) -> HostProcess { start_job("{flags} second {name}") }
-
-// Runs a scene in which `queue_job` works.
-fn with_queue(allowances: [Str], scene: fn()) {
-  with_pool(() => {
-    Exec.register("second", Script { steps: [:sleep(1s)] })
-    purchase(allowances)
-    scene()
-  })
-}
-
-fn starts() -> Text {
-  Exec.calls.filter(call => call[0] == "second").map(call => call[1]).join(" ")
-}
-
 test "engineers take turns, and each one's jobs start as they arrived" {
   with_queue([one_heat], () => {
     _ = start_job("-e zed -n thermal minute")
@@ -624,14 +561,6 @@ test "a job with no cover holds up nobody, and a loop of runs can't jump the lin
     expect run_command("run -e ann -n thermal second ann").exit_code == 0
     wait(1m)
     expect starts() == "bob cat ann dan"
-  })
-}
-
-// The lock keeps the stop from landing during a look.
-fn suspend(waiter: HostProcess) {
-  scenarios.main_host().run_function(() => {
-    _lock = io.lock("pool/")
-    waiter.signal(:stop)
   })
 }
 
@@ -705,8 +634,7 @@ test "the order outlasts a bad edit, a locked pool and the loss of the queue's f
         wait(20s)
         purchase([one_heat])
       }
-      "locked" => scenarios.main_host().run_function(() => {
-        _lock = io.lock("pool/")
+      "locked" => while_pool_is_locked(() => {
         holder.signal(:kill)
         wait(20s)
       })
@@ -781,8 +709,7 @@ test "a waiter that's resumed while the pool is locked has its place before it h
     wait(2s)
     second_holder = start_job("-e zed -n thermal -w 0s minute")
     expect second_holder.exit_code() is none
-    scenarios.main_host().run_function(() => {
-      _lock = io.lock("pool/")
+    while_pool_is_locked(() => {
       waiter.signal(:cont)
       second_holder.signal(:kill)
       wait(2s)
@@ -854,8 +781,7 @@ test "whatever keeps a job from looking, its blame leaves a feature within 1 s o
     sweep = List.filled_by(crowd, n => start_command("run -e ann -n aging -n thermal second {n}"))
     wait(3s)
     if hindrance == "suspended" { suspend(sweep[0]) }
-    shortage = scenarios.main_host().run_function(() => {
-      _lock = io.lock("pool/")
+    shortage = while_pool_is_locked(() => {
       holder.signal(:kill)
       length = Clock.monotonic() - began
       if hindrance != "none" { wait(8s) }

@@ -1,14 +1,14 @@
 import system { FakeDisk }
+import ./fake_pools
 
 with Fs, Disk, FileInfo, FileControl = FakeDisk.new()
 
 // Has a job look at the pool for this long.
 fn look(edit pacer: Pacer, length: Duration, crowd: Int = 1) {
-  io.make_folders("pool")
-  io.save("pool/licenses.json", `{"allowances": []}`)
+  fake_pools.purchase([])  // This takes time, which is no part of the look.
   began = instants.now()
   _ = tasks.sleep(length)
-  pacer.begin_rest(pool.take_turn("pool"), began, crowd)
+  pacer.begin_rest(fake_pools.new_turn(), began, crowd)
   pacer.note_look(began)
 }
 

@@ -1,12 +1,8 @@
 import system { FakeDisk }
+import ./fake_pools { purchase }
 import ./slots { Label, Mode, Owner }
 
 with Fs, Disk, FileInfo, FileControl = FakeDisk.new()
-
-fn purchase(items: [Str]) {
-  io.make_folders("pool")
-  io.save("pool/licenses.json", `{"allowances": [` + items.join(",") + "]}")
-}
 
 const shared_a = `{"name": "a", "features": ["a"], "count": 1, "sharing": "engineer"}`
 const single_b = `{"name": "b", "features": ["b"], "count": 1}`

@@ -2,21 +2,13 @@ import file_details
 import random
 import system { FakeDisk }
 import ./decisions { Shortage }
+import ./fake_pools { new_turn, one_mesh, purchase }
 import ./slots { Owner }
 
 with Fs, Disk, FileInfo, FileControl = FakeDisk.new()
 
 fn short_of_mesh() -> Sighting {
   Sighting { at: instants.now(), shortages: [Shortage { feature: "mesh", cause: :in_use }] }
-}
-
-fn new_turn() -> Turn {
-  if not io.exists("pool") {
-    io.make_folders("pool")
-    io.save("pool/licenses.json", `{"allowances": []}`)
-  }
-
-  pool.take_turn("pool")
 }
 
 // A wait that goes on until the result is dropped.
@@ -86,8 +78,7 @@ test "a ticket that was left half made is passed over" {
 }
 
 test "wherever a job's first wait breaks off, the rest of the team can use the pool" {
-  io.make_folders("pool")
-  io.save("pool/licenses.json", `{"allowances": [{"name": "a", "features": ["mesh"], "count": 1}]}`)
+  purchase([one_mesh])
   file_details.chmod("pool", 0o770)
   Fs.default_umask = 0o077
   first_failure = Fs.changes_tried + each(0..30)
