@@ -101,7 +101,7 @@ The compiler proves these rules for every input. The proofs stop at the operatin
 - A job is found short only if some feature has no slot for it, and exactly those features are named, each with its true cause.
 - A job is told that it "can never get" a feature just when an empty pool couldn't serve it either. Once it has begun to wait, a bad pool doesn't turn it away.
 
-After an edit of licenses.json, the rules on waste and shortages leave out a slot that would take a feature over the copies allowed, or that was opened before its allowance gained a feature that the job needs. Finding which slots are taken, writing and reading their records, and giving up only at `--max-wait` are only tested.
+After an edit of licenses.json, the rules on waste and shortages leave out a slot that would take a feature over the copies allowed, or that was opened before its allowance gained a feature that the job needs. Finding which slots are taken, writing and reading their records, and giving up only at `--max-wait` are only tested. The proofs need allowances to have different names, which is checked whenever licenses.json is read.
 
 **Taking turns.** Given the queue that a job has read, it's proved that:
 - It doesn't start while a job ahead of it has a cover, if one allowance could serve both.
@@ -172,7 +172,7 @@ That a wait is recorded at all is only tested. So are what waiting jobs are told
 ### Crowds and speed
 - 1,000 queued jobs of 0.2 s pass through four slots in 54 s, if the disk can hold named pipes. While they wait, they use about 0.8 of a core, and `status` takes about 0.02 s.
 - When 1,000 six-need jobs arrive at once under `-w 0s`, about half give up because the pool is busy, with licenses free.
-- Others wait while a job searches for its cover. Sixteen needs take 0.2 s among 200 overlapping bundles and up to 2.5 s among 1,000, in under 20 MB. A new job repeats the searches of those that are about to start ahead of it. When searches are that slow, waiting jobs get news less often, and some waiting may be blamed on nothing.
+- Others wait while a job searches for its cover. Sixteen needs take 0.2 s among 200 overlapping bundles and up to 2.5 s among 1,000, in under 20 MB. A new job repeats the searches of those that are about to start ahead of it. When those take over 0.02 s, waiting jobs get news less often, and some waiting may be blamed on nothing.
 - Timing a job takes about 0.006 of a core. A job of 5,000 processes is gone within 1 s of its TERM, or within 4 s if it ignores that.
 
 ## Upgrading
